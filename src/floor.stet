@@ -1,0 +1,79 @@
+// The kitchen floor, and where spaghetti lands on it. Distances are in millimeters.
+import math { tau }
+import random
+
+pub const board_width = 100
+
+// The middle of each strand lands in this area. Its width is a whole number of boards, or the
+// estimate would be biased. The boards carry on beyond it.
+pub const landing_width = 10 * board_width
+pub const landing_depth = 500
+
+pub const whole_strand = 250
+const shortest_piece = 60
+
+pub type Coordinate = Int where -10_000 <= it <= 10_000
+
+// x runs across the boards, and y along them.
+pub data Point { x: Coordinate, y: Coordinate }
+
+// A straight stretch of spaghetti.
+pub data Leg { from: Point, to: Point }
+
+pub type Strand = straight(Leg) | bent(Point, Point, Point)
+
+// Board n begins at x = n * board_width. A crack runs between two millimeters, so no point is on
+// one.
+fn Point.board(self) -> Int { @x.floor_div(board_width) }
+
+pub fn Leg.length(self) -> Size {
+  across = @to.x - @from.x
+  along = @to.y - @from.y
+
+  // This rounds to the nearest millimeter.
+  ((4 * (across * across + along * along)).isqrt() + 1) / 2
+}
+
+pub fn Leg.crossings(self) -> Size { (@to.board() - @from.board()).abs() }
+
+pub fn Strand.legs(self) -> List<Leg> {
+  match self {
+    :straight(leg) => [leg]
+    :bent(head, elbow, tail) => [Leg { from: head, to: elbow }, Leg { from: elbow, to: tail }]
+  }
+}
+
+pub fn Strand.length(self) -> Size { @legs().sum(leg => leg.length()) }
+
+// A bent strand that crosses a crack and comes back has crossed it twice.
+pub fn Strand.crossings(self) -> Size { @legs().sum(leg => leg.crossings()) }
+
+fn Point.moved(self, heading: F64, distance: Int) -> Point {
+  Point {
+    x: @x + nearest_millimeter(F64(distance) * heading.cos()),
+    y: @y + nearest_millimeter(F64(distance) * heading.sin()),
+  }
+}
+
+fn nearest_millimeter(distance: F64) -> Int {
+  distance.round().to_int() else panic("a distance on the floor is finite")
+}
+
+fn drop_strand(edit rng: random.Rng) -> Strand {
+  length = if rng.chance(0.25) { rng.between(shortest_piece, 190) } else { whole_strand }
+  middle = Point { x: rng.below(landing_width), y: rng.below(landing_depth) }
+  heading = rng.float() * tau
+  head = middle.moved(heading, length / 2)
+  if rng.chance(0.7) {
+    return :straight(Leg { from: head, to: middle.moved(heading, -(length / 2)) })
+  }
+
+  elbow_angle = F64(rng.between(60, 140)).to_radians()
+  :bent(head, middle, middle.moved(heading + elbow_angle, length / 2))
+}
+
+pub fn drop_handful(edit rng: random.Rng, size: Size) -> List<Strand> {
+  var strands = List<Strand>()
+  for _ in 0..size { strands.push(drop_strand(edit rng)) }
+  strands
+}
