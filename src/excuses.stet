@@ -1,0 +1,96 @@
+// Every ruling that the cook is capable of, and what each does to a count.
+import ./score { Count }
+import ./spill { Noodle, Subject }
+
+pub table Effect | meaning: Str {
+  void           | "those strands are left out"
+  double         | "their cracks count twice"
+  no_cracks      | "their length counts, but not their cracks"
+}
+
+// `catchword` is a word from the reason that's enough to bring the ruling up again.
+pub data Excuse { subject: Subject, effect: Effect, decree: Text, reason: Text, catchword: Text }
+
+// She says this when she invents the ruling, and it's all that anyone ever quotes.
+pub fn Excuse.words(self) -> Text { "{@decree} {@reason}" }
+
+fn entry(subject: Subject, effect: Effect, decree: Str, reason: Str, catchword: Str) -> Excuse {
+  Excuse { subject, effect, decree, reason, catchword }
+}
+
+pub const repertoire: List<Excuse> = [
+  entry(:bent, :void, "Bent ones don't count.", "That is macaroni with ambitions.", "macaroni"),
+  entry(:bent, :double, "Bent ones count double.", "They have suffered.", "suffered"),
+  entry(:bent, :no_cracks, "Bent ones get no cracks.", "They swerved on purpose.", "swerved"),
+  entry(:broken, :void, "Broken ones don't count.", "That is practically orzo.", "orzo"),
+  entry(:broken, :double, "Broken ones count double.", "They are orphans.", "orphans"),
+  entry(:broken, :no_cracks, "Broken ones get no cracks.", "They've cracked already.", "cracked"),
+  entry(:lonely, :void, "Loners don't count.", "Spaghetti is a plural.", "plural"),
+  entry(:lonely, :double, "Loners count double.", "They did it with no sous-chef.", "sous"),
+  entry(:lonely, :no_cracks, "Loners get no cracks.", "There were no witnesses.", "witnesses"),
+  entry(:idle, :void, "Idlers that cross nothing don't count.", "I don't pay loafers.", "loafers"),
+  entry(:greedy, :void, "Show-offs don't count.", "Three cracks is vulgar.", "vulgar"),
+  entry(:greedy, :double, "Show-offs count double.", "Three cracks is virtuosity.", "virtuosity"),
+  entry(:cat, :double, "Anything touching the cat counts double.", "He is staff.", "staff"),
+  entry(:cat, :void, "Anything touching the cat doesn't count.", "Ask any inspector.", "inspector"),
+  entry(:cat, :no_cracks, "No cracks for anything touching the cat.", "He is a liquid.", "liquid"),
+  entry(:puddle, :void, "Anything in the puddle doesn't count.", "That is soup now.", "soup"),
+  entry(:puddle, :double, "Anything in the puddle counts double.", "Pasta swells.", "swells"),
+  entry(:puddle, :no_cracks, "No cracks in the puddle.", "Maritime law applies.", "maritime"),
+  entry(:flour, :void, "Anything in the flour doesn't count.", "It went home to mother.", "mother"),
+  entry(:flour, :double, "Anything in the flour counts double.", "It is double zero.", "zero"),
+  entry(:flour, :no_cracks, "No cracks in the flour.", "The roads are snowed under.", "snowed"),
+  entry(:drain, :void, "Anything over the drain doesn't count.", "It belongs to the city.", "city"),
+  entry(:drain, :double, "Anything over the drain counts double.", "Hazard pay.", "hazard"),
+  entry(:clogs, :void, "Anything touching my clogs doesn't count.", "That is a lace.", "lace"),
+  entry(
+    :clogs,
+    :double,
+    "Anything touching my clogs counts double.",
+    "It came to worship.",
+    "worship",
+  ),
+  entry(
+    :clogs,
+    :no_cracks,
+    "No cracks at my clogs.",
+    "Where I stand, the floor is flawless.",
+    "flawless",
+  ),
+]
+
+fn Excuse.does(self, effect: Effect, noodle: Noodle) -> Bool {
+  @effect == effect and noodle.subjects.has(@subject)
+}
+
+// What one strand is worth under these rulings. Their order doesn't matter.
+pub fn worth(noodle: Noodle, as_it_lies: Count, rulings: [Excuse]) -> Count {
+  // A strand that no ruling names is counted as it lies.
+  claim if rulings.all(ruling => not noodle.subjects.has(ruling.subject)) { result == as_it_lies }
+
+  if rulings.any(ruling => ruling.does(:void, noodle)) { return Count {} }
+  if rulings.any(ruling => ruling.does(:no_cracks, noodle)) {
+    return Count { length: as_it_lies.length }
+  }
+
+  var crossings = as_it_lies.crossings
+  for ruling in rulings {
+    if ruling.does(:double, noodle) { crossings *= 2 }
+  }
+
+  Count { length: as_it_lies.length, crossings }
+}
+
+// This isn't told whose handful it is.
+pub fn count_under(handful: [Noodle], rulings: [Excuse]) -> Count {
+  var total = Count {}
+  for noodle in handful {
+    total = total.plus(worth(noodle, spill.count([noodle]), rulings))
+  }
+
+  total
+}
+
+pub fn find(subject: Subject, effect: Effect) -> Excuse? {
+  repertoire.first_where(excuse => excuse.subject == subject and excuse.effect == effect)
+}
