@@ -1,0 +1,116 @@
+// The record of the evening: what was spilled, and what was ruled. No score is stored. Each is
+// worked out from the strands when it's wanted, so withdrawing a ruling rescores its rounds.
+import ./excuses { Excuse }
+import ./score { Count, Side }
+import ./spill { Spill, Subject }
+
+// Rounds are numbered from 1.
+pub type Standing = governs(rounds: List<Int>) | eaten(round: Int)
+
+pub data Ruling { excuse: Excuse, made_in: Int, standing: Standing }
+
+pub fn Ruling.governs(self, round: Int) -> Bool {
+  @standing is :governs(rounds) and rounds.has(round)
+}
+
+pub fn Ruling.is_eaten(self) -> Bool { @standing is :eaten(_) }
+
+spec fn keeps_spills(was: [Spill], now: [Spill]) -> Bool {
+  was.size <= now.size and every at in 0..was.size { now[at] == was[at] }
+}
+
+spec fn keeps_words(was: [Ruling], now: [Ruling]) -> Bool {
+  was.size <= now.size and every at in 0..was.size {
+    now[at].excuse == was[at].excuse
+      and now[at].made_in == was[at].made_in
+      and (now[at].standing is :eaten(_) or was[at].standing is not :eaten(_))
+  }
+}
+
+pub type Contest { pub readonly spills: List<Spill>, pub readonly book: List<Ruling> }
+  // No strand is ever moved or swept up.
+  claim every method { keeps_spills(old @spills, @spills) }
+  // No ruling is forgotten, reworded or redated, and one that's eaten stays eaten.
+  claim every method { keeps_words(old @book, @book) }
+  // She never rules on a subject twice, so "the cat ruling" means one thing.
+  claim every a in 0..@book.size {
+    every b in 0..a { @book[a].excuse.subject != @book[b].excuse.subject }
+  }
+
+pub fn Contest.new() -> Contest { Contest { spills: [], book: [] } }
+
+// The round that's on the floor, or 0 before the first.
+pub fn Contest.round(self) -> Size { @spills.size }
+
+pub fn Contest.begin_round(edit self, take landed: Spill) { @spills.push(landed) }
+
+// Returns the ruling's place in the book.
+pub fn Contest.ruling_on(self, subject: Subject) -> Size? {
+  @book.find_where(ruling => ruling.excuse.subject == subject)
+}
+
+pub fn Contest.invent(edit self, take excuse: Excuse) {
+  require @book.all(ruling => ruling.excuse.subject != excuse.subject)
+
+  @book.push(Ruling { excuse, made_in: @round(), standing: :governs([@round()]) })
+}
+
+// Applies a ruling to the round that's on the floor.
+pub fn Contest.honor(edit self, at: Size) {
+  require at < @book.size and not @book[at].is_eaten()
+  claim @book[at].governs(@round())
+
+  round = @round()
+  if edit @book[at].standing is :governs(rounds) { _ = rounds.push_unique(round) }
+}
+
+// Withdraws a ruling from every round.
+pub fn Contest.eat(edit self, at: Size) {
+  require at < @book.size
+  claim @book[at].is_eaten()
+
+  @book[at].standing = :eaten(@round())
+}
+
+// Lifts a ruling from the round that's on the floor. She still said it, so it can be brought up.
+pub fn Contest.waive(edit self, at: Size) {
+  require at < @book.size
+  claim not @book[at].governs(@round())
+
+  round = @round()
+  if edit @book[at].standing is :governs(rounds) { rounds.retain(other => other != round) }
+}
+
+pub fn Contest.in_force(self, round: Int) -> List<Excuse> {
+  // Words that she has eaten count in no round.
+  claim every ruling in @book {
+    if ruling.is_eaten() { not result.has(ruling.excuse) }
+  }
+
+  claim every ruling in @book {
+    if ruling.governs(round) { result.has(ruling.excuse) }
+  }
+
+  @book.filter(ruling => ruling.governs(round)).map(ruling => ruling.excuse)
+}
+
+// The count on the chalkboard, with the round's rulings applied.
+pub fn Contest.chalked(self, round: Int, side: Side) -> Count {
+  excuses.count_under(@spills[round - 1].handful(side), @in_force(round))
+}
+
+pub fn Contest.winner(self, round: Int) -> Side? {
+  score.closer(@chalked(round, :player), @chalked(round, :cook))
+}
+
+// Who is winning the round that's on the floor.
+pub fn Contest.leader(self) -> Side? { @winner(@round()) }
+
+pub fn Contest.rounds_won(self, side: Side) -> Size {
+  var won = 0
+  for round in 1..=@round() {
+    if @winner(round) == side { won += 1 }
+  }
+
+  won
+}
