@@ -1,0 +1,145 @@
+// One evening in the kitchen. It takes typed lines and returns lines to print, and uses no ports.
+import random
+import ./contest { Contest }
+import ./intent
+import ./score { Count, Side }
+import ./spill
+import ./transcript { Line }
+
+pub const rounds_until_closing = 9
+const largest_handful = 60
+
+pub type Game {
+  seed: Int,
+  pub readonly record: Contest = Contest.new(),
+  pub readonly is_over: Bool = false,
+  pending: List<Line> = [],
+}
+
+pub fn Game.new(seed: Int) -> Game { Game { seed } }
+
+pub fn Game.open(edit self) -> List<Line> {
+  @pending.push(:narration("THAT NOODLE DOESN'T COUNT"))
+  @pending.push(:gap)
+  @narrate("""
+    The last table has paid. Ottavia, the cook, has cleared a stretch of floor and opened a box of
+    spaghetti. Emil, the dishwasher, has a pencil behind his ear. The cat has not been consulted.
+    """)
+  @pending.push(:gap)
+  @narrate("""
+    Spill spaghetti on floorboards 10 cm wide, and pi is about 2 x length spilled / (10 cm x cracks
+    crossed). Whoever lands closer to 3.1416 takes the round. There are {rounds_until_closing}
+    rounds until closing time.
+    """)
+  @pending.push(:gap)
+  @narrate("Type \"spill\" to tip out a handful, or \"help\" for ways to argue.")
+  replace(edit @pending, [])
+}
+
+pub fn Game.respond(edit self, typed: Str) -> List<Line> {
+  match intent.understand(typed) {
+    :help => @show_help()
+    :leave => @close()
+    :spill(strands) => @reach_for_box(strands)
+    :ask_score => @show_score()
+    :silence | :baffling => @narrate("She points at the spaghetti.")
+  }
+
+  replace(edit @pending, [])
+}
+
+// Ends the evening when there's no more input.
+pub fn Game.walk_out(edit self) -> List<Line> {
+  @close()
+  replace(edit @pending, [])
+}
+
+// The text's own line breaks don't matter.
+fn Game.narrate(edit self, text: Str) { @pending.push(:narration(text.replace("\n", " "))) }
+
+fn Game.show(edit self, take figures: Text) { @pending.push(:figures(figures)) }
+
+fn Game.show_help(edit self) {
+  @narrate("Talk to her in short phrases. For instance:")
+  for (example, meaning) in [
+    ("spill", "start the next round (or: a pinch, a fistful, spill 30)"),
+    ("score", "read the chalkboard"),
+    ("good night", "close up early"),
+  ] {
+    @show("{example.pad_end(23)}{meaning}")
+  }
+}
+
+fn Game.reach_for_box(edit self, strands: Int) {
+  if not (1 <= strands <= largest_handful) {
+    @narrate("A hand holds from 1 to {largest_handful} strands.")
+    return
+  }
+
+  if @record.round() == rounds_until_closing { return @close() }
+
+  @settle_round()
+
+  // Each round has random numbers of its own, so nothing that's said changes how strands fall.
+  var rng = random.stream(@seed, @record.round() + 1)
+  @record.begin_round(spill.tip_out(edit rng, strands))
+  @narrate("--- Round {@record.round()} of {rounds_until_closing} ---")
+  @narrate("You tip out {strands.with_noun("strand", "strands")}. She takes as many, and lets fly.")
+  @show_counts()
+  if @record.round() == rounds_until_closing {
+    @narrate("That's the last of the box. Say \"done\" when you've finished arguing.")
+  }
+}
+
+fn Game.settle_round(edit self) {
+  if @record.round() == 0 { return }
+
+  outcome = match @record.leader() {
+    some(:player) => "goes to you"
+    some(:cook) => "goes to Ottavia"
+    none => "is a tie"
+  }
+
+  @narrate("Round {@record.round()} {outcome}. {@rounds_so_far()}")
+  @pending.push(:gap)
+}
+
+fn Game.rounds_so_far(self) -> Text {
+  "The chalkboard says: you {@record.rounds_won(:player)}, Ottavia {@record.rounds_won(:cook)}."
+}
+
+table name(side: Side) -> Str {
+  :player => "You"
+  :cook   => "Ottavia"
+}
+
+fn count_row(side: Side, count: Count, leader: Side?) -> Text {
+  length = score.centimeters(count.length).pad_start(9)
+  cracks = count.crossings.with_noun("crack ", "cracks").pad_start(10)
+  mark = if leader == side { "  << closer" } else { "" }
+  "{name(side).pad_end(8)}{length} {cracks}   {count.verdict()}{mark}"
+}
+
+fn Game.show_counts(edit self) {
+  for side in Side.all {
+    @show(count_row(side, @record.chalked(@record.round(), side), @record.leader()))
+  }
+}
+
+fn Game.show_score(edit self) {
+  if @record.round() == 0 {
+    return @narrate("The chalkboard is blank. Nobody has spilled yet.")
+  }
+
+  @narrate("Round {@record.round()}, as it stands:")
+  @show_counts()
+  @narrate(
+    "Counting this round: you {@record.rounds_won(:player)}, Ottavia {@record.rounds_won(:cook)}."
+  )
+}
+
+fn Game.close(edit self) {
+  @settle_round()
+  @narrate("--- Closing time ---")
+  @is_over = true
+}

@@ -1,0 +1,37 @@
+import ./staged
+
+fn text_of(lines: [Line]) -> Text {
+  lines.flat_map(line => line.rows()).map(row => row.trim()).join(" ")
+}
+
+// Returns the reply as one line of text.
+fn Game.hear(edit self, typed: Str) -> Text { text_of(@respond(typed)) }
+
+test "the kitchen closes after the last round's argument" {
+  var game = Game(1)
+  for round in 1..=9 { expect game.hear("spill").contains("Round {round} of 9") }
+  expect not game.is_over
+  expect game.hear("done").contains("Closing time")
+  expect game.is_over and game.record.round() == 9
+}
+
+test "she matches the handful, if a hand could hold it" {
+  var game = Game(1)
+  _ = game.hear(each("spill 0", "spill 61", "spill 99999999999999999999999"))
+  expect game.record.round() == 0
+
+  strands = each(1, 60)
+  _ = game.hear("spill {strands}")
+  expect game.record.spills[0].player.size == strands and game.record.spills[0].cook.size == strands
+}
+
+test "the chalkboard shows both counts, and who is closer" {
+  var game = Game(1)
+  game.record.begin_round(staged.cat_wrecks_her())
+  expect game.respond("score").flat_map(line => line.rows()) == [
+    "Round 1, as it stands:",
+    "  You      250.0 cm  15 cracks   pi = 3.3333, off by 0.1917",
+    "  Ottavia  250.0 cm  16 cracks   pi = 3.1250, off by 0.0166  << closer",
+    "Counting this round: you 0, Ottavia 1.",
+  ]
+}

@@ -1,0 +1,88 @@
+// A typed line, reduced to lower-case words so that it can be searched.
+import unicode
+
+pub type Phrase { pub readonly words: List<Text>, has_question_mark: Bool }
+
+// Apostrophes are dropped, so "don't" and "dont" are one word. Other punctuation ends a word.
+pub fn Phrase.new(line: Str) -> Phrase {
+  var spaced = ""
+  for c in unicode.lower(line).chars {
+    if unicode.is_letter(c) or c.is_digit() {
+      spaced.push_char(c)
+    } else if c is not '\'' | '’' {
+      spaced.push(' ')
+    }
+  }
+
+  Phrase { words: spaced.words().map(word => copy word), has_question_mark: line.has('?') }
+}
+
+// A vocabulary is a list of terms with commas between them. A term may have several words, and a
+// word that ends in * stands for any word that begins that way.
+fn terms(vocabulary: Str) -> List<List<Str>> {
+  vocabulary.split(',').map(term => term.words().list())
+}
+
+fn fits(word: Str, pattern: Str) -> Bool {
+  if pattern.strip_suffix("*") is some(stem) { word.starts_with(stem) } else { word == pattern }
+}
+
+fn Phrase.has_at(self, at: Size, term: [Str]) -> Bool {
+  at + term.size <= @words.size and every i in 0..term.size { fits(@words[at + i], term[i]) }
+}
+
+// Returns where the earliest of the vocabulary's terms begins.
+pub fn Phrase.find(self, vocabulary: Str) -> Size? {
+  wanted = terms(vocabulary)
+  for at in 0..@words.size {
+    if wanted.any(term => @has_at(at, term)) { return at }
+  }
+
+  none
+}
+
+pub fn Phrase.says(self, vocabulary: Str) -> Bool { @find(vocabulary) is not none }
+
+const fillers = """
+  ok, okay, alright, well, so, please, now, then, just, chef, ottavia, i, ill, im, lets, let, me,
+  a, an, the, and, to, will, want, fine, oh, but, hey
+  """
+
+// Whether the phrase has one of these terms, and nothing else but fillers and the `extras`.
+pub fn Phrase.is_only(self, vocabulary: Str, extras: Str = fillers) -> Bool {
+  allowed = terms(vocabulary) + terms(extras) + terms(fillers)
+  var covered = 0
+  for at, word in @words {
+    for term in allowed {
+      if @has_at(at, term) { covered = max(covered, at + term.size) }
+    }
+
+    if covered <= at and not is_number(word) { return false }
+  }
+
+  @says(vocabulary)
+}
+
+fn is_number(word: Str) -> Bool { word.bytes.all(byte => byte.is_digit()) }
+
+// The first number in the phrase. One that's too long for an Int is the largest Int.
+pub fn Phrase.number(self) -> Int? {
+  digits = try @words.first_where(word => is_number(word))
+  digits.to_int() else Int.max_value()
+}
+
+pub fn Phrase.is_question(self) -> Bool {
+  @has_question_mark or @find("what*, which, how*, why, where*, who, whos, whose, tell me") == 0
+}
+
+pub fn Phrase.is_negated(self) -> Bool {
+  @says("not, no, never, dont, doesnt, isnt, arent, cant, cannot, wont, shouldnt, didnt, hardly")
+}
+
+expect Phrase("  Don’t  TOUCH the cat's-tail!").words == ["dont", "touch", "the", "cats", "tail"]
+expect Phrase("you are cheating").says("liar, cheat*")
+expect not Phrase("scatter them").says("cat")
+expect Phrase("ok, I give up").is_only("quit, give up")
+expect not Phrase("quit cheating").is_only("quit, give up")
+expect not Phrase("ok").is_only("quit")
+expect Phrase("spill 12 of them").number() == 12
