@@ -1,5 +1,6 @@
 // One evening in the kitchen. It takes typed lines and returns lines to print, and uses no ports.
 import random
+import ./closing
 import ./contest { Contest }
 import ./intent
 import ./score { Count, Side }
@@ -108,16 +109,11 @@ fn Game.rounds_so_far(self) -> Text {
   "The chalkboard says: you {@record.rounds_won(:player)}, Ottavia {@record.rounds_won(:cook)}."
 }
 
-table name(side: Side) -> Str {
-  :player => "You"
-  :cook   => "Ottavia"
-}
-
 fn count_row(side: Side, count: Count, leader: Side?) -> Text {
   length = score.centimeters(count.length).pad_start(9)
   cracks = count.crossings.with_noun("crack ", "cracks").pad_start(10)
   mark = if leader == side { "  << closer" } else { "" }
-  "{name(side).pad_end(8)}{length} {cracks}   {count.verdict()}{mark}"
+  "{side.title.pad_end(8)}{length} {cracks}   {count.verdict()}{mark}"
 }
 
 fn Game.show_counts(edit self) {
@@ -141,5 +137,6 @@ fn Game.show_score(edit self) {
 fn Game.close(edit self) {
   @settle_round()
   @narrate("--- Closing time ---")
+  @pending.append(closing.reveal_tally(@record))
   @is_over = true
 }

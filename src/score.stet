@@ -5,7 +5,10 @@ import ./floor { Strand, board_width }
 // what's compared.
 pub const pi = 31_416
 
-pub type Side = player | cook
+pub table Side | title: Str {
+  player       | "You"
+  cook         | "Ottavia"
+}
 
 pub data Count { length: Size = 0, crossings: Size = 0 }
 

@@ -5,6 +5,7 @@ import unicode/wrapping
 pub type Line =
   | gap
   | narration(Text)
+  | dishwasher(Text)
   | figures(Text)  // This is already laid out, so it isn't wrapped.
 
 const screen_width = 78
@@ -23,6 +24,7 @@ pub fn Line.rows(self) -> List<Text> {
   match self {
     :gap => [""]
     :narration(text) => wrapped(text, "")
+    :dishwasher(text) => wrapped("Emil: {text}", "    ")
     :figures(text) => ["  {text}"]
   }
 }
