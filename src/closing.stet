@@ -38,7 +38,7 @@ fn embarrassment(record: Contest, entries: [Entry], side: Side) -> Text {
   }
 
   if real.estimate() is none {
-    return "{who} missed every crack in round {round}. It's mostly cracks."
+    return "{who} missed every crack in round {round}. That takes aim."
   }
 
   remark = if badness(real) > hexagon_miss { "A hexagon does better." } else { "I've seen worse." }

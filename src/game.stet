@@ -1,11 +1,15 @@
 // One evening in the kitchen. It takes typed lines and returns lines to print, and uses no ports.
+part courtesy
+
 import random
 import ./closing
 import ./contest { Contest }
 import ./intent
+import ./mood { Mood, Stir }
 import ./score { Count, Side }
 import ./spill
 import ./transcript { Line }
+import ./voice { Cue, Voice }
 
 pub const rounds_until_closing = 9
 const largest_handful = 60
@@ -14,10 +18,15 @@ pub type Game {
   seed: Int,
   pub readonly record: Contest = Contest.new(),
   pub readonly is_over: Bool = false,
+  mood: Mood = :smug,
+  compliments: List<Compliment> = [],
+  charm: Int = 0,  // This counts the compliments since she was last won over or insulted.
+  charm_needed: Int = 2,
+  voice: Voice,
   pending: List<Line> = [],
 }
 
-pub fn Game.new(seed: Int) -> Game { Game { seed } }
+pub fn Game.new(seed: Int) -> Game { Game { seed, voice: Voice(random.stream(seed, 0)) } }
 
 pub fn Game.open(edit self) -> List<Line> {
   @pending.push(:narration("THAT NOODLE DOESN'T COUNT"))
@@ -33,6 +42,8 @@ pub fn Game.open(edit self) -> List<Line> {
     rounds until closing time.
     """)
   @pending.push(:gap)
+  @say(:greeting)
+  @pending.push(:gap)
   @narrate("Type \"spill\" to tip out a handful, or \"help\" for ways to argue.")
   replace(edit @pending, [])
 }
@@ -43,7 +54,11 @@ pub fn Game.respond(edit self, typed: Str) -> List<Line> {
     :leave => @close()
     :spill(strands) => @reach_for_box(strands)
     :ask_score => @show_score()
-    :silence | :baffling => @narrate("She points at the spaghetti.")
+    :flatter(praise) => @hear_compliment(praise, typed)
+    :insult => @hear_insult()
+    :apologize => @hear_apology()
+    :silence => @say(:silence)
+    :baffling => @say(:baffled)
   }
 
   replace(edit @pending, [])
@@ -60,10 +75,22 @@ fn Game.narrate(edit self, text: Str) { @pending.push(:narration(text.replace("\
 
 fn Game.show(edit self, take figures: Text) { @pending.push(:figures(figures)) }
 
+fn Game.say(edit self, cue: Cue, detail: Str = "") {
+  line = @voice.line(cue, @mood, detail)
+  @pending.push(:cook(@mood, line))
+}
+
+fn Game.stir(edit self, stir: Stir) {
+  next = mood.after(@mood, stir)
+  if next != @mood { @narrate(next.onset) }
+  @mood = next
+}
+
 fn Game.show_help(edit self) {
   @narrate("Talk to her in short phrases. For instance:")
   for (example, meaning) in [
     ("spill", "start the next round (or: a pinch, a fistful, spill 30)"),
+    ("what a lovely wrist", "flatter her (or insult her, or apologize)"),
     ("score", "read the chalkboard"),
     ("good night", "close up early"),
   ] {
@@ -72,10 +99,7 @@ fn Game.show_help(edit self) {
 }
 
 fn Game.reach_for_box(edit self, strands: Int) {
-  if not (1 <= strands <= largest_handful) {
-    @narrate("A hand holds from 1 to {largest_handful} strands.")
-    return
-  }
+  if not (1 <= strands <= largest_handful) { return @say(:odd_handful, "{largest_handful}") }
 
   if @record.round() == rounds_until_closing { return @close() }
 
@@ -87,6 +111,12 @@ fn Game.reach_for_box(edit self, strands: Int) {
   @narrate("--- Round {@record.round()} of {rounds_until_closing} ---")
   @narrate("You tip out {strands.with_noun("strand", "strands")}. She takes as many, and lets fly.")
   @show_counts()
+  match @record.leader() {
+    some(:cook) => @say(:ahead)
+    some(:player) => {}
+    none => @say(:tied)
+  }
+
   if @record.round() == rounds_until_closing {
     @narrate("That's the last of the box. Say \"done\" when you've finished arguing.")
   }
@@ -102,6 +132,11 @@ fn Game.settle_round(edit self) {
   }
 
   @narrate("Round {@record.round()} {outcome}. {@rounds_so_far()}")
+  if @record.leader() is some(side) {
+    @say(if side == :cook { :won_round } else { :lost_round })
+    @stir(if side == :cook { :won_round } else { :lost_round })
+  }
+
   @pending.push(:gap)
 }
 
@@ -137,6 +172,11 @@ fn Game.show_score(edit self) {
 fn Game.close(edit self) {
   @settle_round()
   @narrate("--- Closing time ---")
+  lead = @record.rounds_won(:cook) - @record.rounds_won(:player)
+  @say(if lead > 0 { :won_night } else if lead < 0 { :lost_night } else { :drew_night })
+  @pending.push(:gap)
   @pending.append(closing.reveal_tally(@record))
+  @pending.push(:gap)
+  @say(:after_tally)
   @is_over = true
 }

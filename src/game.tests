@@ -35,3 +35,24 @@ test "the chalkboard shows both counts, and who is closer" {
     "Counting this round: you 0, Ottavia 1.",
   ]
 }
+
+test "two compliments win her over, and a third in the same round gives the game away" {
+  var game = Game(1)
+  _ = game.hear("you are a genius")
+  expect game.mood == :smug
+  _ = game.hear("what a lovely wrist")
+  expect game.mood == :fond
+  _ = game.hear("magnificent sauce")
+  expect game.mood == :icy
+}
+
+test "she quotes a compliment back when it's used again, and an apology thaws her" {
+  var game = Game(1)
+  game.record.begin_round(staged.cat_wrecks_her())
+  _ = game.hear("You're a Genius, 100%")
+  game.record.begin_round(staged.cat_wrecks_her())
+  expect game.hear("pure genius").contains("In round 1 you said \"You're a Genius, 100%\".")
+  expect game.mood == :icy
+  _ = game.hear("sorry")
+  expect game.mood == :smug
+}

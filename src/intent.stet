@@ -1,7 +1,16 @@
 // Works out what the player means by a line.
 import ./phrase { Phrase }
 
-pub type Intent = silence | help | leave | spill(strands: Int) | ask_score | baffling
+pub type Intent =
+  | silence
+  | help
+  | leave
+  | spill(strands: Int)
+  | ask_score
+  | flatter(praise: Text)
+  | insult
+  | apologize
+  | baffling
 
 pub const usual_handful = 20
 
@@ -33,6 +42,36 @@ fn handful_asked_for(phrase: Phrase) -> Int? {
   usual_handful
 }
 
+const praising = """
+  brillian*, genius, beautiful*, lovely, gorgeous, wonderful*, amazing*, magnificent*, superb*,
+  splendid, marvel*, fantastic, excellent, incredible, impress*, elegan*, graceful*, talent*,
+  gifted, clever*, smart*, wise, wisdom, delicious, divine, perfect*, master*, maestr*, legend*,
+  artist*, best, finest, great*, good, nice*, awesome, stunning, exquisite, admire, adore, brava,
+  bravo, skill*, inspir*, queen, goddess, handsome, charming, radiant, sublime, flatter*,
+  compliment*, praise, well done, well played, like you*, love you*, cute, tasty, heavenly
+  """
+const insulting = """
+  stupid, idiot*, dumb, fool*, moron*, ugly, terrible, awful, horrible, worst, lousy, bad, hate,
+  suck*, stink*, shut up, fraud, hack, hag, witch, loser, overcook*, soggy, mushy, bland, amateur,
+  disgusting, pathetic, useless, crazy, insane, ketchup, canned, microwave*, pineapple, insult,
+  fuck*, shit*, bitch*, screw you, go to hell, clumsy, incompetent, rude, petty
+  """
+const apologizing = "sorry, apolog*, forgive, pardon me, my bad, i take it back"
+
+// "Not bad" is praise and "not very good" isn't, but "I've never seen such skill" is.
+fn read_courtesy(phrase: Phrase) -> Intent? {
+  if phrase.find(apologizing) is some(at) {
+    return if phrase.is_negated_at(at) { :insult } else { :apologize }
+  }
+
+  if phrase.find(insulting) is some(at) {
+    return if phrase.is_negated_at(at) { :flatter("not {phrase.words[at]}") } else { :insult }
+  }
+
+  at = try phrase.find(praising)
+  if phrase.is_negated_at(at) { :insult } else { :flatter(phrase.words[at]) }
+}
+
 pub fn understand(line: Str) -> Intent {
   phrase = Phrase(line)
   if phrase.words.is_empty() {
@@ -46,5 +85,5 @@ pub fn understand(line: Str) -> Intent {
     return :ask_score
   }
 
-  :baffling
+  read_courtesy(phrase) else :baffling
 }

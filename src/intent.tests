@@ -20,3 +20,12 @@ test "ways to leave" {
 expect understand("  ") == :silence
 expect understand("?") == :help
 expect understand("who's winning?") == :ask_score
+
+test "praise and abuse" {
+  expect understand("You're a GENIUS, chef") == :flatter("genius")
+  expect understand("I've never seen such skill") == :flatter("skill")
+  expect understand("not bad") == :flatter("not bad")
+  expect understand(each("your sauce is bland", "you're not very good", "you're no genius"))
+    == :insult
+  expect understand("I'm sorry I called you stupid") == :apologize
+}

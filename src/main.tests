@@ -24,3 +24,15 @@ test "each line is answered before the next is read, and the end of input closes
     expect process.stdout().contains("Closing time")
   })
 }
+
+test "at a terminal, she takes longer to answer when she's icy" with scenarios {
+  with_tool(() => {
+    process = start_command("--seed 7", has_terminal: true)
+    expect becomes_true(2s, () => process.terminal_output().contains("> "))
+    process.type_text("idiot\n")
+    expect becomes_true(1s, () => process.terminal_output().contains("turns icy"))
+    process.type_text("idiot\n")
+    expect not becomes_true(1500ms, () => process.terminal_output().contains("(icy)"))
+    expect becomes_true(1s, () => process.terminal_output().contains("(icy)"))
+  })
+}

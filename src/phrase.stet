@@ -75,8 +75,14 @@ pub fn Phrase.is_question(self) -> Bool {
   @has_question_mark or @find("what*, which, how*, why, where*, who, whos, whose, tell me") == 0
 }
 
-pub fn Phrase.is_negated(self) -> Bool {
-  @says("not, no, never, dont, doesnt, isnt, arent, cant, cannot, wont, shouldnt, didnt, hardly")
+const negations = "not, dont, doesnt, isnt, arent, cant, cannot, wont, shouldnt, didnt, hardly"
+
+pub fn Phrase.is_negated(self) -> Bool { @says(negations) or @says("no, never") }
+
+// Whether a negation comes in the three words before this one.
+pub fn Phrase.is_negated_at(self, at: Size) -> Bool {
+  before = @words[..at].last_items(3)
+  Phrase { words: before, has_question_mark: false }.says(negations) or before.last() == "no"
 }
 
 expect Phrase("  Don’t  TOUCH the cat's-tail!").words == ["dont", "touch", "the", "cats", "tail"]

@@ -1,0 +1,46 @@
+// Compliments, insults and apologies.
+part of game
+
+const compliments_per_round = 2
+
+// She keeps each compliment, to notice when its word of praise comes around again.
+data Compliment { praise: Text, words: Text, round: Int }
+
+fn Game.hear_compliment(edit self, praise: Str, typed: Str) {
+  round = @record.round()
+  if @compliments.first_where(earlier => earlier.praise == praise) is some(earlier) {
+    when = if earlier.round == 0 { "Before we began" } else { "In round {earlier.round}" }
+    reminder = "{when} you said \"{earlier.words}\"."
+    @stir(:offended)
+    return @say(:stale_flattery, reminder)
+  }
+
+  @compliments.push(Compliment { praise, words: transcript.printable(typed), round })
+  if @compliments.count(compliment => compliment.round == round) > compliments_per_round {
+    @stir(:offended)
+    return @say(:too_much_flattery)
+  }
+
+  @charm += 1
+  if @mood is :smug | :rattled and @charm >= @charm_needed {
+    // She's harder to win over each time.
+    @charm = 0
+    @charm_needed += 1
+    @stir(:charmed)
+    return @say(:charmed)
+  }
+
+  @say(:flattered)
+  @stir(:flattered)
+}
+
+fn Game.hear_insult(edit self) {
+  @charm = 0
+  @say(:insulted)
+  @stir(:offended)
+}
+
+fn Game.hear_apology(edit self) {
+  @say(:apology)
+  @stir(:apologized_to)
+}

@@ -1,0 +1,193 @@
+// What the cook says. A line here never reports the past, except by a detail that goes in its %.
+import random
+import ./mood { Mood }
+
+pub type Cue =
+  | greeting
+  | ahead
+  | tied
+  | won_round
+  | lost_round
+  | odd_handful
+  | flattered
+  | charmed
+  | stale_flattery
+  | too_much_flattery
+  | insulted
+  | apology
+  | silence
+  | baffled
+  | won_night
+  | lost_night
+  | drew_night
+  | after_tally
+
+// The choices are on separate lines.
+table script(cue: Cue, mood: Mood) -> Str {
+  :greeting          | _        => """
+    Thirty years I have been dropping pasta. You go first. I like to see what I'm beating.
+    Archimedes needed ninety-six sides. I need one wrist. After you.
+    A French count did this with needles, because he could not cook. Go on, spill.
+    """
+  :ahead             | :smug    => """
+    It's all in the wrist. Yours is for wearing a watch.
+    Look at that. You could cut a wheel of parmesan by it.
+    Yours is a nice effort too. It just isn't pi.
+    I wasn't even looking. I was thinking about fennel.
+    Take your time. It will still be beautiful in a minute.
+    """
+  :ahead             | :rattled => """
+    Ha! There! Nobody breathe on it!
+    Mine's closer. It is closer, yes? Yes. Obviously. Next!
+    You see? You SEE? Emil, come and see.
+    """
+  :ahead             | :icy     => """
+    The floor has spoken.
+    Closer.
+    I believe that one is mine.
+    """
+  :ahead             | :fond    => """
+    Mine, I'm afraid. But yours had a lovely scatter.
+    Loosen the elbow next time. I shouldn't be telling you that.
+    I'm closer, and I am only enjoying it the normal amount.
+    """
+  :tied              | _        => """
+    A tie. How disgusting.
+    Level. I have never been so insulted by a floor.
+    """
+  :won_round         | :smug    => """
+    Chalk it up. Larger.
+    I would be modest, but I respect numbers.
+    One for the memoirs.
+    The cat saw it coming.
+    Somebody should be painting this.
+    """
+  :won_round         | :rattled => """
+    Mine! Chalk it before anybody thinks of anything.
+    Never in doubt. Is there any brandy?
+    """
+  :won_round         | :icy     => """
+    Naturally.
+    Noted.
+    As it should be.
+    """
+  :won_round         | :fond    => """
+    Don't make that face. It works on me.
+    Mine. Have an olive.
+    """
+  :lost_round        | :smug    => """
+    I let the guest have one. It's called hospitality.
+    There was a draft.
+    Even a stopped clock is round.
+    """
+  :lost_round        | :rattled => """
+    It's this box. This box is from a bad year.
+    Fine! Fine. Who waxed this floor? Emil, did you wax?
+    I am perfectly calm. Hand me something I can snap.
+    """
+  :lost_round        | :icy     => """
+    Enjoy it.
+    I will remember this at your next meal.
+    """
+  :lost_round        | :fond    => """
+    Not bad. Right, that's enough tenderness.
+    I taught you that, by standing near you.
+    """
+  :odd_handful       | _        => """
+    A handful is from 1 to % strands. I have measured a great many hands.
+    From 1 to % strands. Anything else is either mime or catering.
+    """
+  :flattered         | :smug    => """
+    Yes. Go on.
+    I know, but it's good for you to practice saying it.
+    Accurate, if understated. Is there more?
+    That's a starter. Where is the main course?
+    """
+  :flattered         | :rattled => """
+    You think so? I mean, I know. But you think so?
+    Don't be kind to me, I'm holding a ladle.
+    """
+  :flattered         | :icy     => """
+    Hm. So there is something behind the eyes.
+    Transparent. Like a good consomme. I do like a good consomme.
+    """
+  :flattered         | :fond    => """
+    Stop it. I'll oversalt something.
+    Enough. Here, you can have the good spoon.
+    """
+  :charmed           | _        => """
+    That's the onions. I am not moved, it's the onions.
+    You are a dreadful little crawler. Have you eaten?
+    My second husband said things like that. He got the restaurant in Bari.
+    """
+  :stale_flattery    | _        => """
+    % I don't serve leftovers and I don't eat them.
+    % Did you think I wouldn't notice it reheated?
+    """
+  :too_much_flattery | _        => """
+    That much butter is always hiding something.
+    You are basting me. I know what comes after basting.
+    """
+  :insulted          | :icy     => """
+    Do go on. I am deciding which pan.
+    I have been called worse by better, in French.
+    """
+  :insulted          | _        => """
+    I see. And you, a person who eats food that I prepare.
+    Emil, this guest will be having the fish from Monday.
+    What a brave thing to say in a room with this many knives.
+    """
+  :apology           | :icy     => """
+    Accepted. It was underseasoned, but accepted.
+    Good. I was getting tired of holding my face like that.
+    """
+  :apology           | _        => """
+    Don't apologize to me. Apologize to geometry.
+    Sorry is for people who rinse their pasta. Stand up straight.
+    """
+  :silence           | _        => """
+    Speechless. It takes people that way.
+    I can wait. I have made ragu.
+    Use words, or use spaghetti.
+    """
+  :baffled           | _        => """
+    Is that a kind of pasta? Then it can wait.
+    I heard a noise, but there was no spaghetti in it.
+    """
+  :won_night         | :fond    => "I win. Come back tomorrow, you were nearly interesting."
+  :won_night         | _        => "I win, as foretold. I don't think we need to hear from anyone else."
+  :lost_night        | :fond    => "You win. If it had to be somebody, I'm glad it was... no. Go home."
+  :lost_night        | _        => "The chalk is defective. Emil! You kept a count. Tell us what really happened."
+  :drew_night        | _        => "Level. I can't sleep on level. Emil, what have you got?"
+  :after_tally       | :smug    => "A touching document. Pi has simply not caught up with me yet."
+  :after_tally       | :rattled => "That pad is wet! Wet pads don't count! Everybody heard me!"
+  :after_tally       | :icy     => "Thank you, Emil. You may do the grease trap."
+  :after_tally       | :fond    => "We never speak of this. Sit down, I'll put the water on."
+}
+
+// This remembers what has been said, so that she goes through every choice before she repeats one.
+pub type Voice { rng: random.Rng, times_said: Map<Text, Int> }
+
+pub fn Voice.new(take rng: random.Rng) -> Voice { Voice { rng, times_said: Map() } }
+
+pub fn Voice.line(edit self, cue: Cue, mood: Mood, detail: Str = "") -> Text {
+  var choices = script(cue, mood).lines()
+  @rng.shuffle(edit choices)
+  chosen =
+    choices.min_by(choice => @times_said.get(choice) else 0) else panic("every cue has a line")
+  @times_said.increment(chosen)
+  chosen.replace("%", detail)
+}
+
+test "she says every line for a cue before she repeats one" (cue: Cue, mood: Mood, seed: u32) {
+  var voice = Voice(random.new(seed)), heard = Set<Text>()
+  choices = script(cue, mood).lines()
+  for _ in choices { heard.add(voice.line(cue, mood, "%")) }
+  expect heard.size == choices.size and not heard.has("")
+}
+
+test "if one line for a cue has a place for the detail, they all do" {
+  cue = each(Cue.all)
+  choices = Mood.all.flat_map(mood => script(cue, mood).lines())
+  expect choices.all(choice => choice.has('%') == choices[0].has('%'))
+}
