@@ -42,6 +42,8 @@ pub fn Contest.new() -> Contest { Contest { spills: [], book: [] } }
 // The round that's on the floor, or 0 before the first.
 pub fn Contest.round(self) -> Size { @spills.size }
 
+pub fn Contest.on_floor(self) -> read Spill { @spills[@round() - 1] }
+
 pub fn Contest.begin_round(edit self, take landed: Spill) { @spills.push(landed) }
 
 // Returns the ruling's place in the book.
@@ -105,6 +107,25 @@ pub fn Contest.winner(self, round: Int) -> Side? {
 
 // Who is winning the round that's on the floor.
 pub fn Contest.leader(self) -> Side? { @winner(@round()) }
+
+// What this round's count would be with one more ruling.
+pub fn Contest.count_with(self, excuse: Excuse, side: Side) -> Count {
+  excuses.count_under(@on_floor().handful(side), @in_force(@round()) + [excuse])
+}
+
+pub fn Contest.leader_with(self, excuse: Excuse) -> Side? {
+  score.closer(@count_with(excuse, :player), @count_with(excuse, :cook))
+}
+
+// The places in the book of the rulings that could be brought up in this round.
+pub fn Contest.dormant(self) -> List<Size> {
+  var places = List<Size>()
+  for at, ruling in @book {
+    if not ruling.is_eaten() and not ruling.governs(@round()) { places.push(at) }
+  }
+
+  places
+}
 
 pub fn Contest.rounds_won(self, side: Side) -> Size {
   var won = 0

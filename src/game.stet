@@ -1,11 +1,13 @@
 // One evening in the kitchen. It takes typed lines and returns lines to print, and uses no ports.
-part courtesy
+part arguing, courtesy
 
 import random
 import ./closing
-import ./contest { Contest }
+import ./contest { Contest, Ruling, Standing }
+import ./excuses { Excuse }
 import ./intent
 import ./mood { Mood, Stir }
+import ./scheming
 import ./score { Count, Side }
 import ./spill
 import ./transcript { Line }
@@ -22,11 +24,15 @@ pub type Game {
   compliments: List<Compliment> = [],
   charm: Int = 0,  // This counts the compliments since she was last won over or insulted.
   charm_needed: Int = 2,
+  argument: Argument = Argument {},
+  whims: random.Rng,
   voice: Voice,
   pending: List<Line> = [],
 }
 
-pub fn Game.new(seed: Int) -> Game { Game { seed, voice: Voice(random.stream(seed, 0)) } }
+pub fn Game.new(seed: Int) -> Game {
+  Game { seed, whims: random.stream(seed, -1), voice: Voice(random.stream(seed, 0)) }
+}
 
 pub fn Game.open(edit self) -> List<Line> {
   @pending.push(:narration("THAT NOODLE DOESN'T COUNT"))
@@ -54,6 +60,7 @@ pub fn Game.respond(edit self, typed: Str) -> List<Line> {
     :leave => @close()
     :spill(strands) => @reach_for_box(strands)
     :ask_score => @show_score()
+    :ask_rulings => @show_book()
     :flatter(praise) => @hear_compliment(praise, typed)
     :insult => @hear_insult()
     :apologize => @hear_apology()
@@ -61,6 +68,7 @@ pub fn Game.respond(edit self, typed: Str) -> List<Line> {
     :baffling => @say(:baffled)
   }
 
+  if not @is_over { _ = @snap_back(is_last_chance: false) }
   replace(edit @pending, [])
 }
 
@@ -82,7 +90,7 @@ fn Game.say(edit self, cue: Cue, detail: Str = "") {
 
 fn Game.stir(edit self, stir: Stir) {
   next = mood.after(@mood, stir)
-  if next != @mood { @narrate(next.onset) }
+  if next != @mood { @narrate(mood.onset(next)) }
   @mood = next
 }
 
@@ -91,6 +99,7 @@ fn Game.show_help(edit self) {
   for (example, meaning) in [
     ("spill", "start the next round (or: a pinch, a fistful, spill 30)"),
     ("what a lovely wrist", "flatter her (or insult her, or apologize)"),
+    ("rulings", "go over everything that she has ruled"),
     ("score", "read the chalkboard"),
     ("good night", "close up early"),
   ] {
@@ -101,6 +110,7 @@ fn Game.show_help(edit self) {
 fn Game.reach_for_box(edit self, strands: Int) {
   if not (1 <= strands <= largest_handful) { return @say(:odd_handful, "{largest_handful}") }
 
+  if @snap_back(is_last_chance: true) { return }
   if @record.round() == rounds_until_closing { return @close() }
 
   @settle_round()
@@ -108,17 +118,20 @@ fn Game.reach_for_box(edit self, strands: Int) {
   // Each round has random numbers of its own, so nothing that's said changes how strands fall.
   var rng = random.stream(@seed, @record.round() + 1)
   @record.begin_round(spill.tip_out(edit rng, strands))
+  @argument = Argument {}
   @narrate("--- Round {@record.round()} of {rounds_until_closing} ---")
+  if @record.round() == rounds_until_closing {
+    @narrate("This is the last of the box. Say \"done\" when you've finished arguing.")
+  }
+
   @narrate("You tip out {strands.with_noun("strand", "strands")}. She takes as many, and lets fly.")
   @show_counts()
   match @record.leader() {
     some(:cook) => @say(:ahead)
-    some(:player) => {}
+    some(:player) => if @mood.bides_her_time {
+      @narrate("She studies the floor, and says nothing.")
+    }
     none => @say(:tied)
-  }
-
-  if @record.round() == rounds_until_closing {
-    @narrate("That's the last of the box. Say \"done\" when you've finished arguing.")
   }
 }
 

@@ -1,4 +1,5 @@
 import ./staged
+import ./tally
 
 fn text_of(lines: [Line]) -> Text {
   lines.flat_map(line => line.rows()).map(row => row.trim()).join(" ")
@@ -55,4 +56,53 @@ test "she quotes a compliment back when it's used again, and an apology thaws he
   expect game.mood == :icy
   _ = game.hear("sorry")
   expect game.mood == :smug
+}
+
+// Puts a staged floor in front of her, and returns what she makes of it.
+fn Game.face(edit self, take landed: spill.Spill) -> Text {
+  @record.begin_round(landed)
+  @argument = Argument {}
+  _ = @snap_back(is_last_chance: false)
+  text_of(replace(edit @pending, []))
+}
+
+// Only the cat ruling from the spec can save her here.
+fn after_cat_ruling(seed: Int = 1) -> Game {
+  var game = Game(seed)
+  expect game.face(staged.cat_saves_her()).contains("Anything touching the cat counts double.")
+  game
+}
+
+test "when she's behind, she invents a ruling that really puts her ahead" (seed: u32) {
+  var game = Game(seed)
+  _ = game.hear("spill")
+  was_behind = tally.by_round(game.record.spills)[0].winner() == :player
+  if game.record.book.is_empty() {
+    expect not was_behind
+      or excuses.repertoire.all(excuse => game.record.leader_with(excuse) != :cook)
+  } else {
+    expect was_behind and game.record.leader() == :cook
+  }
+}
+
+test "she brings up her own ruling when it helps her, word for word" {
+  var game = after_cat_ruling()
+  _ = game.face(staged.cat_wrecks_her())
+  expect game.face(staged.cat_saves_her())
+    .contains("In round 1 I said: \"Anything touching the cat counts double. He is staff.\"")
+  expect game.hear("rulings").ends_with("He is staff.\" It's applied to rounds 1, 3.")
+}
+
+test "when she's icy, she waits until you reach for the box, and you can still answer" {
+  var game = Game(1)
+  game.mood = :icy
+  expect game.face(staged.cat_saves_her()) == ""
+  expect game.hear("spill").contains("counts double")
+  expect game.record.round() == 1 and game.record.leader() == :cook
+}
+
+test "if no ruling would save her, she makes none" {
+  var game = Game(1)
+  expect game.face(staged.laid(staged.handful(16), staged.handful(12))).contains("Ottavia")
+  expect game.record.book.is_empty() and game.record.leader() == :player
 }

@@ -7,6 +7,7 @@ pub type Intent =
   | leave
   | spill(strands: Int)
   | ask_score
+  | ask_rulings
   | flatter(praise: Text)
   | insult
   | apologize
@@ -81,6 +82,7 @@ pub fn understand(line: Str) -> Intent {
   if phrase.is_only(leaving) { return :leave }
   if phrase.is_only(helping) { return :help }
   if handful_asked_for(phrase) is some(strands) { return :spill(strands) }
+  if phrase.says("rulings, excuses, precedents, history, rulebook") { return :ask_rulings }
   if phrase.says("score*, winning, ahead, losing, chalkboard, standings, closer") {
     return :ask_score
   }

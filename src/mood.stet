@@ -1,11 +1,20 @@
 // The cook's moods, and what moves her from one to another.
 
-// `pause` is how long she takes to answer, and `onset` is what's seen as the mood comes over her.
-pub table Mood | pause: Duration | onset: Str {
-  smug         | 900ms           | "She folds her arms. The smugness is back."
-  rattled      | 0ms             | "She wipes a clean spoon, very fast. She's rattled."
-  icy          | 2s              | "She turns icy. Somewhere, a sauce splits."
-  fond         | 500ms           | "Much against her will, she's growing fond of you."
+// `pause` is how long she takes to answer. When she bides her time, she holds her ruling back until
+// the player reaches for the next handful.
+pub table Mood | pause: Duration | rulings_per_round: Int | bides_her_time: Bool {
+  smug         | 900ms           | 1                      | false
+  rattled      | 0ms             | 2                      | false
+  icy          | 2s              | 1                      | true
+  fond         | 500ms           | 1                      | false
+}
+
+// What's seen as the mood comes over her.
+pub table onset(mood: Mood) -> Str {
+  :smug    => "She folds her arms. The smugness is back."
+  :rattled => "She wipes a clean spoon, very fast. She's rattled."
+  :icy     => "She turns icy. Somewhere, a sauce splits."
+  :fond    => "Much against her will, she's growing fond of you."
 }
 
 pub type Stir =

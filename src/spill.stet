@@ -32,6 +32,10 @@ pub fn Spill.handful(self, side: Side) -> [Noodle] {
   }
 }
 
+pub fn covered(noodles: [Noodle], subject: Subject) -> List<Noodle> {
+  noodles.filter(noodle => noodle.subjects.has(subject))
+}
+
 // Counts the strands as they lie, with no rulings.
 pub fn count(noodles: [Noodle]) -> score.Count { score.count(noodles.map(noodle => noodle.strand)) }
 

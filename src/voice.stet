@@ -9,6 +9,10 @@ pub type Cue =
   | won_round
   | lost_round
   | odd_handful
+  | inventing
+  | reviving
+  | stumped
+  | no_rulings
   | flattered
   | charmed
   | stale_flattery
@@ -96,6 +100,46 @@ table script(cue: Cue, mood: Mood) -> Str {
   :odd_handful       | _        => """
     A handful is from 1 to % strands. I have measured a great many hands.
     From 1 to % strands. Anything else is either mime or catering.
+    """
+  :inventing         | :smug    => """
+    Oh, did nobody tell you? %
+    Sweet. But you're forgetting the basics. %
+    That would be very good, in a kitchen without standards. %
+    As any child in Bologna knows: %
+    """
+  :inventing         | :rattled => """
+    Wait wait wait. % That's a rule. That is a real rule.
+    No! Because! Because... %
+    Don't touch that chalk! % There.
+    """
+  :inventing         | :icy     => """
+    One moment. %
+    I hadn't finished. %
+    A small correction. %
+    """
+  :inventing         | :fond    => """
+    It hurts me to do this. Not much. %
+    That was lovely, so look away now. %
+    """
+  :reviving          | :rattled => """
+    Precedent! There's precedent! % Ha!
+    No, no, hold on. % You were THERE.
+    """
+  :reviving          | :icy     => """
+    One moment. % It stands.
+    You have a short memory. I don't. %
+    """
+  :reviving          | _        => """
+    I refer you to a great authority. %
+    I don't make the rules. I made them earlier. %
+    """
+  :stumped           | _        => """
+    There is a rule against this. It's on the tip of my tongue. ...No. Damn.
+    I have looked at it from every side, and it is legal from all of them. Revolting.
+    Move, cat. No, the other way. Oh, it's no use.
+    """
+  :no_rulings        | _        => """
+    Rulings? I have made none. I am a simple woman who loves fair play.
     """
   :flattered         | :smug    => """
     Yes. Go on.

@@ -1,0 +1,70 @@
+// The argument over one round's floor.
+part of game
+
+// This starts afresh with each round.
+data Argument { rulings_made: Int = 0, has_admitted_defeat: Bool = false }
+
+// If she's behind and her mood allows it, she makes a ruling. Returns whether she did.
+fn Game.snap_back(edit self, is_last_chance: Bool) -> Bool {
+  if @record.round() == 0 or @record.leader() != :player { return false }
+  if @argument.rulings_made >= @mood.rulings_per_round { return false }
+  if @mood.bides_her_time and not is_last_chance { return false }
+
+  move = scheming.find_move(@record, edit @whims) else {
+    if not @argument.has_admitted_defeat { @say(:stumped) }
+    @argument.has_admitted_defeat = true
+    return false
+  }
+
+  if is_last_chance {
+    @narrate("As you reach for the box, a ladle comes down across your wrist.")
+  }
+
+  @argument.rulings_made += 1
+  match move {
+    :invent(excuse) => {
+      @record.invent(excuse)
+      @say(:inventing, excuse.words())
+      @show_effect(excuse)
+    }
+    :revive(at) => {
+      @record.honor(at)
+      @say(:reviving, quotation(@record.book[at], "I"))
+      @show_effect(@record.book[at].excuse)
+    }
+  }
+
+  true
+}
+
+// Every mention of an old ruling's words goes through here.
+fn quotation(ruling: Ruling, speaker: Str) -> Text {
+  "In round {ruling.made_in} {speaker} said: \"{ruling.excuse.words()}\""
+}
+
+fn Game.show_effect(edit self, excuse: Excuse) {
+  landed = @record.on_floor()
+  yours = spill.covered(landed.player, excuse.subject).size
+  hers = spill.covered(landed.cook, excuse.subject).size
+  @narrate("That's {yours} of yours and {hers} of hers: {excuse.effect.meaning}.")
+  @show_counts()
+}
+
+fn standing_text(standing: Standing) -> Text {
+  match standing {
+    :eaten(round) => "She ate those words in round {round}."
+    :governs([]) => "It's applied to no round."
+    :governs([round]) => "It's applied to round {round}."
+    :governs(rounds) => "It's applied to rounds {rounds.map(round => "{round}").join(", ")}."
+  }
+}
+
+fn Game.recall(edit self, at: Size) {
+  ruling = @record.book[at]
+  @narrate("{quotation(ruling, "she")} {standing_text(ruling.standing)}")
+}
+
+fn Game.show_book(edit self) {
+  if @record.book.is_empty() { return @say(:no_rulings) }
+  for at in 0..@record.book.size { @recall(at) }
+}
