@@ -2,12 +2,17 @@
 part of game
 
 // This starts afresh with each round.
-data Argument { rulings_made: Int = 0, has_admitted_defeat: Bool = false }
+data Argument {
+  rulings_made: Int = 0,
+  has_yielded: Bool = false,  // She has given this round up, and will make no more rulings in it.
+  has_admitted_defeat: Bool = false,
+  has_fidgeted: Bool = false,
+}
 
 // If she's behind and her mood allows it, she makes a ruling. Returns whether she did.
 fn Game.snap_back(edit self, is_last_chance: Bool) -> Bool {
   if @record.round() == 0 or @record.leader() != :player { return false }
-  if @argument.rulings_made >= @mood.rulings_per_round { return false }
+  if @argument.has_yielded or @argument.rulings_made >= @mood.rulings_per_round { return false }
   if @mood.bides_her_time and not is_last_chance { return false }
 
   move = scheming.find_move(@record, edit @whims) else {
@@ -25,12 +30,12 @@ fn Game.snap_back(edit self, is_last_chance: Bool) -> Bool {
     :invent(excuse) => {
       @record.invent(excuse)
       @say(:inventing, excuse.words())
-      @show_effect(excuse)
+      @show_effect(@record.book.size - 1)
     }
     :revive(at) => {
       @record.honor(at)
       @say(:reviving, quotation(@record.book[at], "I"))
-      @show_effect(@record.book[at].excuse)
+      @show_effect(at)
     }
   }
 
@@ -42,7 +47,8 @@ fn quotation(ruling: Ruling, speaker: Str) -> Text {
   "In round {ruling.made_in} {speaker} said: \"{ruling.excuse.words()}\""
 }
 
-fn Game.show_effect(edit self, excuse: Excuse) {
+fn Game.show_effect(edit self, at: Size) {
+  excuse = @record.book[at].excuse
   landed = @record.on_floor()
   yours = spill.covered(landed.player, excuse.subject).size
   hers = spill.covered(landed.cook, excuse.subject).size
@@ -53,9 +59,15 @@ fn Game.show_effect(edit self, excuse: Excuse) {
 fn standing_text(standing: Standing) -> Text {
   match standing {
     :eaten(round) => "She ate those words in round {round}."
-    :governs([]) => "It's applied to no round."
-    :governs([round]) => "It's applied to round {round}."
-    :governs(rounds) => "It's applied to rounds {rounds.map(round => "{round}").join(", ")}."
+    :governs(rounds) => "It's applied to {rounds_text(rounds)}."
+  }
+}
+
+fn rounds_text(rounds: [Int]) -> Text {
+  match rounds {
+    [] => "no round"
+    [round] => "round {round}"
+    else => "rounds {rounds.map(round => "{round}").join(", ")}"
   }
 }
 

@@ -127,6 +127,15 @@ pub fn Contest.dormant(self) -> List<Size> {
   places
 }
 
+pub fn Contest.made_in(self, round: Int) -> List<Size> {
+  var places = List<Size>()
+  for at, ruling in @book {
+    if ruling.made_in == round { places.push(at) }
+  }
+
+  places
+}
+
 pub fn Contest.rounds_won(self, side: Side) -> Size {
   var won = 0
   for round in 1..=@round() {
@@ -135,3 +144,6 @@ pub fn Contest.rounds_won(self, side: Side) -> Size {
 
   won
 }
+
+// How many rounds she's ahead by, counting the one on the floor.
+pub fn Contest.lead(self) -> Int { @rounds_won(:cook) - @rounds_won(:player) }

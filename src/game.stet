@@ -1,11 +1,10 @@
 // One evening in the kitchen. It takes typed lines and returns lines to print, and uses no ports.
-part arguing, courtesy
+part arguing, courtesy, quoting
 
 import random
 import ./closing
 import ./contest { Contest, Ruling, Standing }
-import ./excuses { Excuse }
-import ./intent
+import ./intent { Reference }
 import ./mood { Mood, Stir }
 import ./scheming
 import ./score { Count, Side }
@@ -25,6 +24,7 @@ pub type Game {
   charm: Int = 0,  // This counts the compliments since she was last won over or insulted.
   charm_needed: Int = 2,
   argument: Argument = Argument {},
+  has_had_hint: Bool = false,
   whims: random.Rng,
   voice: Voice,
   pending: List<Line> = [],
@@ -55,12 +55,13 @@ pub fn Game.open(edit self) -> List<Line> {
 }
 
 pub fn Game.respond(edit self, typed: Str) -> List<Line> {
-  match intent.understand(typed) {
+  match intent.understand(typed, @record.book.map(ruling => ruling.excuse)) {
     :help => @show_help()
     :leave => @close()
     :spill(strands) => @reach_for_box(strands)
     :ask_score => @show_score()
     :ask_rulings => @show_book()
+    :quote(reference, says_double) => @hear_quote(reference, says_double)
     :flatter(praise) => @hear_compliment(praise, typed)
     :insult => @hear_insult()
     :apologize => @hear_apology()
@@ -68,7 +69,11 @@ pub fn Game.respond(edit self, typed: Str) -> List<Line> {
     :baffling => @say(:baffled)
   }
 
-  if not @is_over { _ = @snap_back(is_last_chance: false) }
+  if not @is_over {
+    _ = @snap_back(is_last_chance: false)
+    @betray_weakness()
+  }
+
   replace(edit @pending, [])
 }
 
@@ -99,6 +104,7 @@ fn Game.show_help(edit self) {
   for (example, meaning) in [
     ("spill", "start the next round (or: a pinch, a fistful, spill 30)"),
     ("what a lovely wrist", "flatter her (or insult her, or apologize)"),
+    ("remember the cat?", "hold her to an old ruling, in this round"),
     ("rulings", "go over everything that she has ruled"),
     ("score", "read the chalkboard"),
     ("good night", "close up early"),
@@ -144,7 +150,7 @@ fn Game.settle_round(edit self) {
     none => "is a tie"
   }
 
-  @narrate("Round {@record.round()} {outcome}. {@rounds_so_far()}")
+  @narrate("Round {@record.round()} {outcome}. {@chalkboard()}")
   if @record.leader() is some(side) {
     @say(if side == :cook { :won_round } else { :lost_round })
     @stir(if side == :cook { :won_round } else { :lost_round })
@@ -153,7 +159,7 @@ fn Game.settle_round(edit self) {
   @pending.push(:gap)
 }
 
-fn Game.rounds_so_far(self) -> Text {
+fn Game.chalkboard(self) -> Text {
   "The chalkboard says: you {@record.rounds_won(:player)}, Ottavia {@record.rounds_won(:cook)}."
 }
 
@@ -185,7 +191,7 @@ fn Game.show_score(edit self) {
 fn Game.close(edit self) {
   @settle_round()
   @narrate("--- Closing time ---")
-  lead = @record.rounds_won(:cook) - @record.rounds_won(:player)
+  lead = @record.lead()
   @say(if lead > 0 { :won_night } else if lead < 0 { :lost_night } else { :drew_night })
   @pending.push(:gap)
   @pending.append(closing.reveal_tally(@record))

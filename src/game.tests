@@ -1,3 +1,4 @@
+import ./excuses
 import ./staged
 import ./tally
 
@@ -105,4 +106,70 @@ test "if no ruling would save her, she makes none" {
   var game = Game(1)
   expect game.face(staged.laid(staged.handful(16), staged.handful(12))).contains("Ottavia")
   expect game.record.book.is_empty() and game.record.leader() == :player
+}
+
+// The cat ruling won her round 1, and five spills later it would lose her round 6.
+fn cornered(mood: Mood) -> Game {
+  var game = after_cat_ruling()
+  for _ in 0..4 {
+    _ = game.face(staged.laid(staged.handful(12), staged.handful(16)))
+  }
+
+  _ = game.face(staged.cat_wrecks_her())
+  game.mood = mood
+  game
+}
+
+test "five spills later, smug or fond, she honors the cat ruling and loses the round" {
+  var game = cornered(each(Mood.smug, Mood.fond))
+  reply = game.hear("remember the cat?")
+  expect reply.contains(
+    "In round 1 she said: \"Anything touching the cat counts double. He is staff.\""
+  )
+  expect reply.contains("pi = 2.5000") and reply.contains("round 1 must be rescored")
+  expect game.record.winner(1) == :cook and game.record.winner(6) == :player
+}
+
+test "rattled or icy, she eats her words, loses the old round, and can't be made to again" {
+  var game = cornered(each(Mood.rattled, Mood.icy))
+  expect game.hear("he is staff").contains("struck from every round")
+  expect game.record.winner(1) == :player and game.record.winner(6) == :cook
+  expect game.hear("remember the cat?").contains("In round 6 I took it back.")
+  expect game.record.winner(6) == :cook
+}
+
+test "icy, she honors a ruling that has won her two rounds, and respects you for it" {
+  var game = after_cat_ruling()
+  _ = game.face(staged.cat_saves_her())
+  _ = game.face(staged.cat_wrecks_her())
+  game.mood = :icy
+  expect game.hear("the cat counts double").contains("rounds 1, 2 must be rescored")
+  expect game.record.leader() == :player and game.mood == :fond
+}
+
+test "a ruling that's misquoted, never made or beside the point changes nothing" {
+  var game = cornered(:smug)
+  before = copy game.record
+  expect game.hear("you said the cat doesn't count").contains("counts double. He is staff.")
+  expect game.hear("you said bent ones don't count").contains("no bent ruling")
+  expect game.record == before
+
+  _ = game.face(staged.laid(staged.handful(12), staged.handful(16)))
+  expect game.hear("what you said in round 1").contains("is touching the cat")
+  expect game.record.book == before.book
+}
+
+test "a careless quote can hand her the round" {
+  var game = after_cat_ruling()
+  game.mood = :icy
+  _ = game.face(staged.cat_saves_her())
+  expect game.record.leader() == :player
+  _ = game.hear("remember the cat?")
+  expect game.record.leader() == :cook
+}
+
+test "she gives away the ruling that would hurt" {
+  var game = cornered(:rattled)
+  expect game.hear("score").contains("between you and the cat")
+  expect not game.hear("score").contains("the cat")
 }

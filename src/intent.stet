@@ -1,5 +1,10 @@
 // Works out what the player means by a line.
+import ./excuses { Excuse }
 import ./phrase { Phrase }
+import ./spill { Subject }
+
+// How the player points to a ruling.
+pub type Reference = subject(Subject) | round(Int) | vague
 
 pub type Intent =
   | silence
@@ -8,6 +13,7 @@ pub type Intent =
   | spill(strands: Int)
   | ask_score
   | ask_rulings
+  | quote(Reference, says_double: Bool?)  // The Bool is none if they don't say what it does.
   | flatter(praise: Text)
   | insult
   | apologize
@@ -73,7 +79,60 @@ fn read_courtesy(phrase: Phrase) -> Intent? {
   if phrase.is_negated_at(at) { :insult } else { :flatter(phrase.words[at]) }
 }
 
-pub fn understand(line: Str) -> Intent {
+table names(subject: Subject) -> Str {
+  :bent   => "bent, bend*, crooked, curved, curly, kink*"
+  :broken => "broke*, short, shorter, snapped, fragment*, stub*"
+  :lonely => "lone*, alone, solitary, isolated, stray*"
+  :idle   => "idle*, lazy, cross nothing, crosses nothing, crossing nothing"
+  :greedy => "show off*, showoff*, greedy, three cracks, 3 cracks, triple*"
+  :cat    => "cat, cats, kitty, kitten, feline"
+  :puddle => "puddle*, wet, water"
+  :flour  => "flour*"
+  :drain  => "drain*"
+  :clogs  => "clog*, shoe*, foot, feet"
+}
+
+fn subject_of(phrase: Phrase) -> Subject? {
+  named = Subject.all.filter_map(subject => phrase.find(names(subject)).map(at => (at, subject)))
+  named.min_by(pair => pair.0).map(pair => pair.1)
+}
+
+const recalling = """
+  you said, you say, youd said, you ruled, you told, you claimed, you declared, remember, recall,
+  remind*, earlier, quote, your words, own words, honor, honour, invoke, cite, apply, applies,
+  bring up, hold you, precedent, last time
+  """
+const ruling_nouns = "ruling, rule, excuse"
+const doubling = "double*, twice"
+const discounting = "dont count, doesnt count, not count, didnt count, no cracks"
+
+fn says_double(phrase: Phrase) -> Bool? {
+  if phrase.says(doubling) { true } else if phrase.says(discounting) { false } else { none }
+}
+
+fn read_quote(phrase: Phrase, said: [Excuse]) -> Intent? {
+  is_recalling = phrase.says(recalling) or phrase.says(ruling_nouns)
+  effect = says_double(phrase)
+  if subject_of(phrase) is some(subject) and (is_recalling or effect is not none) {
+    return :quote(:subject(subject), effect)
+  }
+
+  // "Your soup is divine" is a compliment, even once the puddle has been ruled to be soup.
+  if said.first_where(excuse => phrase.says(excuse.catchword)) is some(excuse)
+      and (is_recalling or read_courtesy(phrase) is none) {
+    return :quote(:subject(excuse.subject), effect)
+  }
+
+  if not is_recalling { return none }
+  if phrase.number() is some(round) {
+    :quote(:round(round), effect)
+  } else {
+    :quote(:vague, effect)
+  }
+}
+
+// `said` has the rulings that she has made so far.
+pub fn understand(line: Str, said: [Excuse] = []) -> Intent {
   phrase = Phrase(line)
   if phrase.words.is_empty() {
     return if line.has('?') { :help } else { :silence }
@@ -83,6 +142,7 @@ pub fn understand(line: Str) -> Intent {
   if phrase.is_only(helping) { return :help }
   if handful_asked_for(phrase) is some(strands) { return :spill(strands) }
   if phrase.says("rulings, excuses, precedents, history, rulebook") { return :ask_rulings }
+  if read_quote(phrase, said) is some(quote) { return quote }
   if phrase.says("score*, winning, ahead, losing, chalkboard, standings, closer") {
     return :ask_score
   }

@@ -29,3 +29,27 @@ test "praise and abuse" {
     == :insult
   expect understand("I'm sorry I called you stupid") == :apologize
 }
+
+test "ways to bring up a ruling" {
+  expect understand(each("remember the cat?", "what about the cat ruling", "apply the cat rule"))
+    == :quote(:subject(:cat), none)
+  expect understand("But you said the cat counts double!") == :quote(:subject(:cat), true)
+  expect understand("bent ones don't count") == :quote(:subject(:bent), false)
+  expect understand("what you said in round 2") == :quote(:round(2), none)
+  expect understand("remember your ruling") == :quote(:vague, none)
+}
+
+test "her own words, or any part of them, always bring up that ruling" {
+  excuse = each(excuses.repertoire)
+  is_double = excuse.effect == :double
+  expect understand(each(excuse.words(), excuse.decree), [excuse])
+    == :quote(:subject(excuse.subject), is_double)
+  expect understand(excuse.reason, [excuse]) is :quote(:subject(subject), _)
+    and subject == excuse.subject
+}
+
+test "a catchword only counts once she has said it, and not in a compliment" {
+  soup = excuses.find(:puddle, :void) else panic("no such excuse")
+  expect understand("soup") is not :quote(_, _)
+  expect understand("your soup is divine", [soup]) == :flatter("divine")
+}

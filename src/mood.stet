@@ -1,12 +1,13 @@
 // The cook's moods, and what moves her from one to another.
 
 // `pause` is how long she takes to answer. When she bides her time, she holds her ruling back until
-// the player reaches for the next handful.
-pub table Mood | pause: Duration | rulings_per_round: Int | bides_her_time: Bool {
-  smug         | 900ms           | 1                      | false
-  rattled      | 0ms             | 2                      | false
-  icy          | 2s              | 1                      | true
-  fond         | 500ms           | 1                      | false
+// the player reaches for the next handful. A tell gives away an old ruling that would hurt her.
+pub table Mood | pause: Duration | rulings_per_round: Int | bides_her_time: Bool
+    | chance_of_tell: F64 {
+  smug    | 900ms | 1 | false | 0.6
+  rattled | 0ms   | 2 | false | 1.0
+  icy     | 2s    | 1 | true  | 0.0
+  fond    | 500ms | 1 | false | 1.0
 }
 
 // What's seen as the mood comes over her.
@@ -24,15 +25,22 @@ pub type Stir =
   | apologized_to
   | won_round
   | lost_round
+  | cornered  // She honored a ruling that hurt.
+  | ate_words
+  | vindicated
 
 pub table after(mood: Mood, stir: Stir) -> Mood {
-  _        | :offended                                  => :icy
-  :icy     | :flattered or :charmed or :apologized_to   => :smug
-  _        | :charmed                                   => :fond
-  :rattled | :won_round                                 => :smug
-  :fond    | :lost_round                                => :smug
-  _        | :lost_round                                => :rattled
-  _        | :flattered or :apologized_to or :won_round => mood
+  _             | :offended                                => :icy
+  :icy          | :flattered or :charmed or :apologized_to => :smug
+  _             | :charmed                                 => :fond
+  :rattled      | :won_round or :vindicated                => :smug
+  :fond         | :lost_round                              => :smug
+  _             | :lost_round                              => :rattled
+  :icy or :fond | :cornered                                => :fond
+  _             | :cornered                                => :rattled
+  :icy          | :ate_words                               => :rattled
+  _             | :ate_words                               => :icy
+  _             | :flattered or :apologized_to or :won_round or :vindicated => mood
 }
 
 // However she's been treated, an apology thaws her.

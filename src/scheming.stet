@@ -2,6 +2,8 @@
 import random
 import ./contest { Contest }
 import ./excuses { Excuse }
+import ./mood { Mood }
+import ./score { Side }
 
 pub type Move = invent(Excuse) | revive(at: Size)
 
@@ -30,4 +32,45 @@ pub fn find_move(record: Contest, edit rng: random.Rng) -> Move? {
 
   chosen = try rng.weighted(inventions.map(excuse => appeal(excuse)))
   :invent(inventions[chosen])
+}
+
+table value_to_her(winner: Side?) -> Int {
+  some(:cook)   => 1
+  none          => 0
+  some(:player) => -1
+}
+
+// Whether applying this ruling would make this round's result worse for her.
+pub fn would_wreck(record: Contest, at: Size) -> Bool {
+  value_to_her(record.leader_with(record.book[at].excuse)) < value_to_her(record.leader())
+}
+
+// Her lead on the chalkboard after each way out, and the rounds that eating her words would cost.
+pub data Dilemma { lead_if_honored: Int, lead_if_eaten: Int, rounds_at_stake: List<Int> }
+
+pub fn weigh(record: Contest, at: Size) -> Dilemma {
+  var honored = copy record, eaten = copy record, rounds_at_stake = List<Int>()
+  honored.honor(at)
+  eaten.eat(at)
+  for round in 1..=record.round() {
+    if value_to_her(eaten.winner(round)) < value_to_her(record.winner(round)) {
+      rounds_at_stake.push(round)
+    }
+  }
+
+  Dilemma { lead_if_honored: honored.lead(), lead_if_eaten: eaten.lead(), rounds_at_stake }
+}
+
+pub type Choice = honor | eat
+
+// Smug and icy both take the cheaper way. At the same price, pride honors and spite eats.
+pub fn choose(mood: Mood, dilemma: Dilemma) -> Choice {
+  is_honored = match mood {
+    :fond => true
+    :smug => dilemma.lead_if_honored >= dilemma.lead_if_eaten
+    :icy => dilemma.lead_if_honored > dilemma.lead_if_eaten
+    :rattled => false
+  }
+
+  if is_honored { :honor } else { :eat }
 }

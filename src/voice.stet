@@ -1,6 +1,7 @@
 // What the cook says. A line here never reports the past, except by a detail that goes in its %.
 import random
 import ./mood { Mood }
+import ./spill { Subject }
 
 pub type Cue =
   | greeting
@@ -13,6 +14,16 @@ pub type Cue =
   | reviving
   | stumped
   | no_rulings
+  | never_said
+  | which_ruling
+  | misquoted
+  | already_eaten
+  | already_applied
+  | beside_the_point
+  | backfired
+  | harmless
+  | honoring
+  | eating
   | flattered
   | charmed
   | stale_flattery
@@ -141,6 +152,64 @@ table script(cue: Cue, mood: Mood) -> Str {
   :no_rulings        | _        => """
     Rulings? I have made none. I am a simple woman who loves fair play.
     """
+  :never_said        | _        => """
+    There is no % ruling. I would know, I'd have been proud of it.
+    I have made no % ruling, and you don't get to. You haven't the hat.
+    """
+  :which_ruling      | _        => """
+    I have said many fine things. Name the one you mean.
+    Be specific. It's a large body of work.
+    """
+  :misquoted         | _        => """
+    No. % If you must throw my words, throw the right ones.
+    I never said that. % I am a cheat, perhaps, but I am an accurate one.
+    """
+  :already_eaten     | _        => """
+    % It was chewy, and I won't eat it twice.
+    % We don't serve that any more.
+    """
+  :already_applied   | _        => """
+    % And it's on this floor already. Do keep up.
+    % It's applied. You can't salt the same water twice.
+    """
+  :beside_the_point  | _        => """
+    Beautifully put. And not one strand here %.
+    Yes, I said it. Now find me a strand that %. Go on.
+    """
+  :backfired         | _        => """
+    Why, so I did! How honest of you. Look what it does.
+    I was saving that, but if you insist.
+    """
+  :harmless          | _        => """
+    Certainly. Apply it. Wear it as a hat, for all the good it does you.
+    I stand by every word, since it costs me nothing.
+    By all means. I love hearing me.
+    """
+  :honoring          | :smug    => """
+    ...I did say that. And a great cook is never wrong, so it stands. It STANDS. Oh, no.
+    Naturally it applies. I'd rather lose than have been mistaken. Let me just sit down.
+    My word is law. I hadn't considered that it might be law for me.
+    """
+  :honoring          | :fond    => """
+    You were listening. Nobody listens. Take it, you horrible child.
+    Word for word. I could slap you, or adopt you. It stands.
+    """
+  :honoring          | _        => """
+    It stands. I have done the arithmetic, and this is the smaller knife.
+    Apply it. Don't smile.
+    """
+  :eating            | :rattled => """
+    I was hot! I'd been over the stockpot! I take it back, all of it, it's eaten!
+    That was a stupid rule, whoever made it. Yes, me! Strike it!
+    """
+  :eating            | :icy     => """
+    I withdraw it. Emil, a fork.
+    I was wrong. You will not hear that sentence again, so chew it slowly.
+    """
+  :eating            | _        => """
+    I withdraw it. Even my words are delicious.
+    That ruling was a seasonal special. It's off the menu.
+    """
   :flattered         | :smug    => """
     Yes. Go on.
     I know, but it's good for you to practice saying it.
@@ -207,6 +276,20 @@ table script(cue: Cue, mood: Mood) -> Str {
   :after_tally       | :rattled => "That pad is wet! Wet pads don't count! Everybody heard me!"
   :after_tally       | :icy     => "Thank you, Emil. You may do the grease trap."
   :after_tally       | :fond    => "We never speak of this. Sit down, I'll put the water on."
+}
+
+// What she does when she hopes that nobody will think of this ruling.
+pub table tell(subject: Subject) -> Str {
+  :bent   => "She is trying to straighten a bent strand with her toe, and thinks better of it."
+  :broken => "She's taking great care not to look at the broken ones."
+  :lonely => "She glances at a strand that's lying all alone, and starts to hum."
+  :idle   => "She eyes the idlers between the cracks, and changes the subject to herself."
+  :greedy => "She notices the show-offs, three cracks apiece, and has a coughing fit."
+  :cat    => "She has moved, very casually, to stand between you and the cat."
+  :puddle => "She remarks that the puddle is hardly a puddle at all, really."
+  :flour  => "Her apron has somehow come to hang between you and the flour."
+  :drain  => "She looks at the drain, then at the ceiling, and stays with the ceiling."
+  :clogs  => "She is keeping her clogs extremely still."
 }
 
 // This remembers what has been said, so that she goes through every choice before she repeats one.

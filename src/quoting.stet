@@ -1,0 +1,110 @@
+// Holding her to what she said.
+part of game
+
+fn Game.hear_quote(edit self, reference: Reference, says_double: Bool?) {
+  at = @look_up(reference) else return
+  ruling = @record.book[at]
+  if ruling.standing is :eaten(round) {
+    return @say(:already_eaten, "{quotation(ruling, "I")} In round {round} I took it back.")
+  }
+
+  if says_double is some(claimed) and claimed != (ruling.excuse.effect == :double) {
+    @say(:misquoted, quotation(ruling, "I"))
+    return @stir(:vindicated)
+  }
+
+  if ruling.governs(@record.round()) { return @say(:already_applied, quotation(ruling, "I")) }
+
+  @narrate("You clear your throat. {quotation(ruling, "she")}")
+  subject = ruling.excuse.subject
+  if Side.all.all(side => spill.covered(@record.on_floor().handful(side), subject).is_empty()) {
+    return @say(:beside_the_point, subject.one)
+  }
+
+  @hold_her_to(at)
+}
+
+// Returns the ruling's place in the book. If there isn't just one that fits, she says so.
+fn Game.look_up(edit self, reference: Reference) -> Size? {
+  if reference is :subject(subject) {
+    found = @record.ruling_on(subject)
+    if found is none { @say(:never_said, subject.title) }
+    return found
+  }
+
+  places = if reference is :round(round) { @record.made_in(round) } else { @record.dormant() }
+  if places is [only] { return only }
+
+  if @record.book.is_empty() {
+    @say(:no_rulings)
+  } else {
+    @say(:which_ruling)
+    @show_book()
+  }
+
+  none
+}
+
+fn Game.hold_her_to(edit self, at: Size) {
+  require at < @record.book.size and not @record.book[at].is_eaten()
+
+  // She honors it or eats her words. There's no third way out.
+  claim @record.book[at].governs(@record.round()) or @record.book[at].is_eaten()
+
+  if not scheming.would_wreck(@record, at) {
+    lead_before = @record.lead()
+    @record.honor(at)
+    @say(if @record.lead() > lead_before { :backfired } else { :harmless })
+    return @show_effect(at)
+  }
+
+  dilemma = scheming.weigh(@record, at)
+  @describe(dilemma, at)
+  match scheming.choose(@mood, dilemma) {
+    :honor => {
+      @record.honor(at)
+      @argument.has_yielded = true
+      @say(:honoring)
+      @show_effect(at)
+      @stir(:cornered)
+    }
+    :eat => {
+      @record.eat(at)
+      @say(:eating)
+      @narrate("The ruling is struck from every round. {@chalkboard()}")
+      @stir(:ate_words)
+    }
+  }
+}
+
+fn Game.describe(edit self, dilemma: scheming.Dilemma, at: Size) {
+  wrecked = @record.count_with(@record.book[at].excuse, :cook)
+  price = if dilemma.rounds_at_stake.is_empty() {
+    "it costs her no round, only pride"
+  } else {
+    "{rounds_text(dilemma.rounds_at_stake)} must be rescored against her"
+  }
+
+  @narrate("""
+    She sees it. If she honors the ruling, she loses her grip on this round: {wrecked.verdict()}. If
+    she eats her words, {price}.
+    """)
+}
+
+// She knows which old ruling would hurt, and unless she's icy it may show.
+fn Game.betray_weakness(edit self) {
+  if @record.round() == 0 or @argument.has_fidgeted or @record.leader() != :cook { return }
+
+  dangers = @record.dormant().filter(at => scheming.would_wreck(@record, at))
+  at = @whims.choice(dangers) else return
+  @argument.has_fidgeted = true
+  if @has_had_hint and not @whims.chance(@mood.chance_of_tell) { return }
+
+  subject = @record.book[at].excuse.subject
+  @narrate(voice.tell(subject))
+  if not @has_had_hint {
+    @narrate("(You could try: \"remember the {subject.title} ruling?\")")
+  }
+
+  @has_had_hint = true
+}
