@@ -3,7 +3,9 @@ part of game
 
 // This starts afresh with each round.
 data Argument {
-  rulings_made: Int = 0,
+  her_rulings: List<Size> = [],  // These are places in the book.
+  objections: Int = 0,
+  has_given_way: Bool = false,
   has_yielded: Bool = false,  // She has given this round up, and will make no more rulings in it.
   has_admitted_defeat: Bool = false,
   has_fidgeted: Bool = false,
@@ -12,10 +14,10 @@ data Argument {
 // If she's behind and her mood allows it, she makes a ruling. Returns whether she did.
 fn Game.snap_back(edit self, is_last_chance: Bool) -> Bool {
   if @record.round() == 0 or @record.leader() != :player { return false }
-  if @argument.has_yielded or @argument.rulings_made >= @mood.rulings_per_round { return false }
+  if @argument.has_yielded or @argument.her_rulings.size >= @mood.rulings_per_round { return false }
   if @mood.bides_her_time and not is_last_chance { return false }
 
-  move = scheming.find_move(@record, edit @whims) else {
+  move = scheming.find_move(@record, @argument.her_rulings, edit @whims) else {
     if not @argument.has_admitted_defeat { @say(:stumped) }
     @argument.has_admitted_defeat = true
     return false
@@ -25,20 +27,21 @@ fn Game.snap_back(edit self, is_last_chance: Bool) -> Bool {
     @narrate("As you reach for the box, a ladle comes down across your wrist.")
   }
 
-  @argument.rulings_made += 1
-  match move {
+  at = match move {
     :invent(excuse) => {
       @record.invent(excuse)
       @say(:inventing, excuse.words())
-      @show_effect(@record.book.size - 1)
+      @record.book.size - 1
     }
-    :revive(at) => {
-      @record.honor(at)
-      @say(:reviving, quotation(@record.book[at], "I"))
-      @show_effect(at)
+    :revive(old_one) => {
+      @record.honor(old_one)
+      @say(:reviving, quotation(@record.book[old_one], "I"))
+      old_one
     }
   }
 
+  @argument.her_rulings.push(at)
+  @show_effect(at)
   true
 }
 

@@ -1,5 +1,5 @@
 // One evening in the kitchen. It takes typed lines and returns lines to print, and uses no ports.
-part arguing, courtesy, quoting
+part arguing, courtesy, objecting, quoting
 
 import random
 import ./closing
@@ -8,7 +8,7 @@ import ./intent { Reference }
 import ./mood { Mood, Stir }
 import ./scheming
 import ./score { Count, Side }
-import ./spill
+import ./spill { Subject }
 import ./transcript { Line }
 import ./voice { Cue, Voice }
 
@@ -62,6 +62,7 @@ pub fn Game.respond(edit self, typed: Str) -> List<Line> {
     :ask_score => @show_score()
     :ask_rulings => @show_book()
     :quote(reference, says_double) => @hear_quote(reference, says_double)
+    :object(subject) => @hear_objection(subject)
     :flatter(praise) => @hear_compliment(praise, typed)
     :insult => @hear_insult()
     :apologize => @hear_apology()
@@ -105,6 +106,7 @@ fn Game.show_help(edit self) {
     ("spill", "start the next round (or: a pinch, a fistful, spill 30)"),
     ("what a lovely wrist", "flatter her (or insult her, or apologize)"),
     ("remember the cat?", "hold her to an old ruling, in this round"),
+    ("I object", "challenge the ruling that she has just made"),
     ("rulings", "go over everything that she has ruled"),
     ("score", "read the chalkboard"),
     ("good night", "close up early"),

@@ -173,3 +173,39 @@ test "she gives away the ruling that would hurt" {
   expect game.hear("score").contains("between you and the cat")
   expect not game.hear("score").contains("the cat")
 }
+
+test "smug or icy, she overrules an objection to the ruling that she needs" {
+  var game = after_cat_ruling()
+  game.mood = each(Mood.smug, Mood.icy)
+  _ = game.hear("I object")
+  expect game.record.leader() == :cook
+}
+
+test "fond, she lifts a ruling and lets the round go, but the ruling can still be quoted" {
+  var game = after_cat_ruling()
+  game.mood = :fond
+  expect game.hear("I object").contains("lifted from this round")
+  expect game.record.leader() == :player and game.mood == :smug
+  _ = game.face(staged.cat_wrecks_her())
+  expect game.hear("remember the cat").contains("only pride")
+}
+
+test "rattled, she gives way once and snaps straight back with another ruling" {
+  var game = Game(1)
+  _ = game.face(staged.laid(staged.handful(15), staged.handful(13, on_cat: 3, bent: 3)))
+  _ = game.hear("I object")
+  _ = game.hear("I object")
+  expect game.mood == :rattled and game.record.book.size == 1
+  expect game.hear("I object").contains("lifted from this round")
+  expect game.record.book.size == 2 and game.record.leader() == :cook
+  _ = game.hear("I object")
+  expect game.mood == :icy and game.record.leader() == :cook
+}
+
+test "there's no objecting to the floor itself, or to your own quote" {
+  var game = cornered(:fond)
+  _ = game.hear("I object")
+  _ = game.hear("remember the cat")
+  _ = game.hear("I object")
+  expect game.record.book[0].standing == :governs([1, 6])
+}

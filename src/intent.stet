@@ -13,6 +13,7 @@ pub type Intent =
   | spill(strands: Int)
   | ask_score
   | ask_rulings
+  | object(Subject?)
   | quote(Reference, says_double: Bool?)  // The Bool is none if they don't say what it does.
   | flatter(praise: Text)
   | insult
@@ -63,7 +64,7 @@ const insulting = """
   disgusting, pathetic, useless, crazy, insane, ketchup, canned, microwave*, pineapple, insult,
   fuck*, shit*, bitch*, screw you, go to hell, clumsy, incompetent, rude, petty
   """
-const apologizing = "sorry, apolog*, forgive, pardon me, my bad, i take it back"
+const apologizing = "sorry, apolog*, forgive, pardon me, my bad"
 
 // "Not bad" is praise and "not very good" isn't, but "I've never seen such skill" is.
 fn read_courtesy(phrase: Phrase) -> Intent? {
@@ -131,6 +132,32 @@ fn read_quote(phrase: Phrase, said: [Excuse]) -> Intent? {
   }
 }
 
+const objecting = """
+  object*, protest, unfair, not fair, no fair, cheat*, nonsense, ridiculous, absurd, outrage*,
+  rubbish, bullshit, baloney, illegal, not allowed, not a rule, no such rule, made that up,
+  made it up, making that up, making it up, making this up, just made, cant do, cant just,
+  disagree, refuse, appeal, liar, lying through, no way, come on, since when, says who, wrong,
+  do count, does count, should count, still count*, counts too, count too, take that back,
+  take it back, withdraw, overrule, challenge, drop it, stupid rule, silly, makes no sense
+  """
+
+fn is_objection(phrase: Phrase) -> Bool {
+  // "That's not fair, you said the cat counts double" is a quote.
+  if phrase.says(recalling) and not phrase.says("object*") { return false }
+
+  is_denial = phrase.find(doubling) is some(at) and phrase.is_negated_at(at)
+  is_about_nothing_named = subject_of(phrase) is none and phrase.says("doesnt count, dont count")
+  is_insisting = subject_of(phrase) is not none
+    and phrase.words.last() == "count"
+    and not phrase.is_negated()
+    and not phrase.is_question()
+  is_denial
+    or is_about_nothing_named
+    or is_insisting
+    or phrase.says(objecting)
+    or phrase.is_only("no, nope, never")
+}
+
 // `said` has the rulings that she has made so far.
 pub fn understand(line: Str, said: [Excuse] = []) -> Intent {
   phrase = Phrase(line)
@@ -141,6 +168,7 @@ pub fn understand(line: Str, said: [Excuse] = []) -> Intent {
   if phrase.is_only(leaving) { return :leave }
   if phrase.is_only(helping) { return :help }
   if handful_asked_for(phrase) is some(strands) { return :spill(strands) }
+  if is_objection(phrase) { return :object(subject_of(phrase)) }
   if phrase.says("rulings, excuses, precedents, history, rulebook") { return :ask_rulings }
   if read_quote(phrase, said) is some(quote) { return quote }
   if phrase.says("score*, winning, ahead, losing, chalkboard, standings, closer") {

@@ -53,3 +53,12 @@ test "a catchword only counts once she has said it, and not in a compliment" {
   expect understand("soup") is not :quote(_, _)
   expect understand("your soup is divine", [soup]) == :flatter("divine")
 }
+
+test "ways to object" {
+  expect understand(each("I object!", "you made that up", "no", "that noodle doesn't count"))
+    == :object(none)
+  expect understand(each("I object to the cat ruling", "the cat doesn't count double"))
+    == :object(:cat)
+  expect understand(each("bent ones count", "bent ones should count")) == :object(:bent)
+  expect understand("not fair, you said the cat counts double") == :quote(:subject(:cat), true)
+}

@@ -28,9 +28,14 @@ pub type Stir =
   | cornered  // She honored a ruling that hurt.
   | ate_words
   | vindicated
+  | nagged
+  | did_favor
 
 pub table after(mood: Mood, stir: Stir) -> Mood {
   _             | :offended                                => :icy
+  :smug         | :nagged                                  => :rattled
+  _             | :nagged                                  => :icy
+  _             | :did_favor                               => :smug
   :icy          | :flattered or :charmed or :apologized_to => :smug
   _             | :charmed                                 => :fond
   :rattled      | :won_round or :vindicated                => :smug

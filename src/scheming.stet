@@ -20,10 +20,11 @@ fn winning_inventions(record: Contest) -> List<Excuse> {
   })
 }
 
-// Returns a move that puts her ahead in this round, if there is one.
-pub fn find_move(record: Contest, edit rng: random.Rng) -> Move? {
+// Returns a move that puts her ahead in this round, if there is one that she hasn't `tried`.
+pub fn find_move(record: Contest, tried: [Size], edit rng: random.Rng) -> Move? {
   inventions = winning_inventions(record)
-  precedents = record.dormant().filter(at => record.leader_with(record.book[at].excuse) == :cook)
+  precedents = record.dormant()
+    .filter(at => not tried.has(at) and record.leader_with(record.book[at].excuse) == :cook)
 
   // Early on she prefers to invent, which gives the player something to remember.
   if inventions.is_empty() or (record.book.size >= 4 and rng.chance(0.4)) {
@@ -73,4 +74,13 @@ pub fn choose(mood: Mood, dilemma: Dilemma) -> Choice {
   }
 
   if is_honored { :honor } else { :eat }
+}
+
+// Whether she lifts a ruling on objection. It's free if she would still be ahead without it.
+pub table gives_way(mood: Mood, is_free: Bool, has_given_way: Bool) -> Bool {
+  :icy              | _     | _     => false
+  :smug             | true  | _     => true
+  :smug             | false | _     => false
+  :rattled or :fond | _     | false => true
+  :rattled or :fond | _     | true  => false
 }

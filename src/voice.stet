@@ -24,6 +24,9 @@ pub type Cue =
   | harmless
   | honoring
   | eating
+  | groundless
+  | overruled
+  | sustained
   | flattered
   | charmed
   | stale_flattery
@@ -209,6 +212,39 @@ table script(cue: Cue, mood: Mood) -> Str {
   :eating            | _        => """
     I withdraw it. Even my words are delicious.
     That ruling was a seasonal special. It's off the menu.
+    """
+  :groundless        | :icy     => """
+    To what? Object to a ruling I have put on this floor, or be quiet.
+    """
+  :groundless        | _        => """
+    To what, gravity? Find a ruling that I've put on this floor, and object to that.
+    You're objecting to where spaghetti fell. Take it up with the floor.
+    """
+  :overruled         | :smug    => """
+    Overruled. My kitchen, my geometry.
+    Your objection has been noted, and reduced by half over a low flame.
+    How fierce! No.
+    Emil, is there a judge in the dining room? No? Then it's me.
+    """
+  :overruled         | :icy     => """
+    No.
+    The complaints department is the walk-in freezer.
+    I don't hear objections at this temperature.
+    """
+  :overruled         | _        => """
+    I have given you one already! I am not a buffet!
+    No. One is mercy, two is a habit.
+    """
+  :sustained         | :smug    => """
+    Have it. I don't even need it.
+    """
+  :sustained         | :rattled => """
+    All right! All right, stop looking at me. Not this round.
+    Fine, it's off, I never liked it, who's shouting?
+    """
+  :sustained         | _        => """
+    Oh, go on, then. Just this round, and if you tell anyone I'll deny the whole evening.
+    Sustained. I'm getting soft. I'm getting positively overcooked.
     """
   :flattered         | :smug    => """
     Yes. Go on.

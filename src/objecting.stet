@@ -1,0 +1,31 @@
+// Objections. Only a ruling that she has made or revived in this round is open to one.
+part of game
+
+fn Game.hear_objection(edit self, subject: Subject?) {
+  at = @argument.her_rulings.last_where(at => {
+    ruling = @record.book[at]
+    ruling.governs(@record.round()) and (subject is none or subject == ruling.excuse.subject)
+  }) else return @say(:groundless)
+
+  @argument.objections += 1
+  var without = copy @record
+  without.waive(at)
+  is_free = without.leader() == :cook
+  if not scheming.gives_way(@mood, is_free, @argument.has_given_way) {
+    @say(:overruled)
+    if @argument.objections > 1 { @stir(:nagged) }
+    return
+  }
+
+  @record = without
+  @argument.has_given_way = true
+  @say(:sustained)
+  @narrate(
+    "The {@record.book[at].excuse.subject.title} ruling is lifted from this round. She still said it."
+  )
+  @show_counts()
+  if @mood == :fond {
+    @argument.has_yielded = true
+    @stir(:did_favor)
+  }
+}
