@@ -8,6 +8,7 @@ data Argument {
   has_given_way: Bool = false,
   has_yielded: Bool = false,  // She has given this round up, and will make no more rulings in it.
   has_admitted_defeat: Bool = false,
+  has_recounted: Bool = false,
   has_fidgeted: Bool = false,
 }
 

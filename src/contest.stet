@@ -27,7 +27,11 @@ spec fn keeps_words(was: [Ruling], now: [Ruling]) -> Bool {
   }
 }
 
-pub type Contest { pub readonly spills: List<Spill>, pub readonly book: List<Ruling> }
+pub type Contest {
+  pub readonly spills: List<Spill>,
+  pub readonly book: List<Ruling>,
+  pub readonly squinted: List<Int>,  // These are the rounds in which her handful is counted by eye.
+}
   // No strand is ever moved or swept up.
   claim every method { keeps_spills(old @spills, @spills) }
   // No ruling is forgotten, reworded or redated, and one that's eaten stays eaten.
@@ -37,7 +41,7 @@ pub type Contest { pub readonly spills: List<Spill>, pub readonly book: List<Rul
     every b in 0..a { @book[a].excuse.subject != @book[b].excuse.subject }
   }
 
-pub fn Contest.new() -> Contest { Contest { spills: [], book: [] } }
+pub fn Contest.new() -> Contest { Contest { spills: [], book: [], squinted: [] } }
 
 // The round that's on the floor, or 0 before the first.
 pub fn Contest.round(self) -> Size { @spills.size }
@@ -83,6 +87,13 @@ pub fn Contest.waive(edit self, at: Size) {
   if edit @book[at].standing is :governs(rounds) { rounds.retain(other => other != round) }
 }
 
+pub fn Contest.squint(edit self) { _ = @squinted.push_unique(@round()) }
+
+pub fn Contest.measure(edit self) {
+  round = @round()
+  @squinted.retain(other => other != round)
+}
+
 pub fn Contest.in_force(self, round: Int) -> List<Excuse> {
   // Words that she has eaten count in no round.
   claim every ruling in @book {
@@ -96,9 +107,14 @@ pub fn Contest.in_force(self, round: Int) -> List<Excuse> {
   @book.filter(ruling => ruling.governs(round)).map(ruling => ruling.excuse)
 }
 
+fn Contest.count_under(self, round: Int, side: Side, rulings: [Excuse]) -> Count {
+  is_by_eye = side == :cook and @squinted.has(round)
+  excuses.count_under(@spills[round - 1].handful(side), rulings, is_by_eye)
+}
+
 // The count on the chalkboard, with the round's rulings applied.
 pub fn Contest.chalked(self, round: Int, side: Side) -> Count {
-  excuses.count_under(@spills[round - 1].handful(side), @in_force(round))
+  @count_under(round, side, @in_force(round))
 }
 
 pub fn Contest.winner(self, round: Int) -> Side? {
@@ -110,7 +126,7 @@ pub fn Contest.leader(self) -> Side? { @winner(@round()) }
 
 // What this round's count would be with one more ruling.
 pub fn Contest.count_with(self, excuse: Excuse, side: Side) -> Count {
-  excuses.count_under(@on_floor().handful(side), @in_force(@round()) + [excuse])
+  @count_under(@round(), side, @in_force(@round()) + [excuse])
 }
 
 pub fn Contest.leader_with(self, excuse: Excuse) -> Side? {

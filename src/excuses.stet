@@ -81,11 +81,13 @@ pub fn worth(noodle: Noodle, as_it_lies: Count, rulings: [Excuse]) -> Count {
   Count { length: as_it_lies.length, crossings }
 }
 
-// This isn't told whose handful it is.
-pub fn count_under(handful: [Noodle], rulings: [Excuse]) -> Count {
+// This isn't told whose handful it is. By eye, a near miss passes for one more crack.
+pub fn count_under(handful: [Noodle], rulings: [Excuse], is_by_eye: Bool = false) -> Count {
   var total = Count {}
   for noodle in handful {
-    total = total.plus(worth(noodle, spill.count([noodle]), rulings))
+    extra = if is_by_eye and noodle.strand.nearly_crosses() { 1 } else { 0 }
+    seen = Count { length: noodle.strand.length(), crossings: noodle.strand.crossings() + extra }
+    total = total.plus(worth(noodle, seen, rulings))
   }
 
   total

@@ -48,6 +48,22 @@ pub fn Strand.length(self) -> Size { @legs().sum(leg => leg.length()) }
 // A bent strand that crosses a crack and comes back has crossed it twice.
 pub fn Strand.crossings(self) -> Size { @legs().sum(leg => leg.crossings()) }
 
+const hair = 5
+
+// Whether the leg's far end would reach another board if it went a hair further across.
+fn Leg.stops_just_short(self) -> Bool {
+  (@to.x + hair * (@to.x - @from.x).sign()).floor_div(board_width) != @to.board()
+}
+
+pub fn Strand.nearly_crosses(self) -> Bool {
+  tips = match self {
+    :straight(leg) => [leg, Leg { from: leg.to, to: leg.from }]
+    :bent(head, elbow, tail) => [Leg { from: elbow, to: head }, Leg { from: elbow, to: tail }]
+  }
+
+  tips.any(tip => tip.stops_just_short())
+}
+
 fn Point.moved(self, heading: F64, distance: Int) -> Point {
   Point {
     x: @x + nearest_millimeter(F64(distance) * heading.cos()),

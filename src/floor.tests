@@ -30,3 +30,9 @@ test "enough spaghetti finds pi" {
   estimate = score.count(drop_handful(edit rng, 100_000)).estimate() else panic("no crossings")
   expect (estimate - 31_416).abs() < 200
 }
+
+test "a near miss stops within 5 mm of a crack that it hasn't crossed" {
+  expect Strand.straight(each(leg(50, 0, 95, 0), leg(104, 0, 150, 0))).nearly_crosses()
+  expect not Strand.straight(each(leg(50, 0, 94, 0), leg(50, 0, 101, 0), leg(105, 0, 150, 0)))
+    .nearly_crosses()
+}

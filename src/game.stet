@@ -1,5 +1,5 @@
 // One evening in the kitchen. It takes typed lines and returns lines to print, and uses no ports.
-part arguing, courtesy, objecting, quoting
+part arguing, courtesy, objecting, quoting, recounting
 
 import random
 import ./closing
@@ -63,6 +63,7 @@ pub fn Game.respond(edit self, typed: Str) -> List<Line> {
     :ask_rulings => @show_book()
     :quote(reference, says_double) => @hear_quote(reference, says_double)
     :object(subject) => @hear_objection(subject)
+    :recount => @hear_recount()
     :flatter(praise) => @hear_compliment(praise, typed)
     :insult => @hear_insult()
     :apologize => @hear_apology()
@@ -107,6 +108,7 @@ fn Game.show_help(edit self) {
     ("what a lovely wrist", "flatter her (or insult her, or apologize)"),
     ("remember the cat?", "hold her to an old ruling, in this round"),
     ("I object", "challenge the ruling that she has just made"),
+    ("recount", "check her eyesight with a ruler"),
     ("rulings", "go over everything that she has ruled"),
     ("score", "read the chalkboard"),
     ("good night", "close up early"),
@@ -133,6 +135,7 @@ fn Game.reach_for_box(edit self, strands: Int) {
   }
 
   @narrate("You tip out {strands.with_noun("strand", "strands")}. She takes as many, and lets fly.")
+  @squint_if_it_helps()
   @show_counts()
   match @record.leader() {
     some(:cook) => @say(:ahead)

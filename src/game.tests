@@ -1,6 +1,5 @@
 import ./excuses
 import ./staged
-import ./tally
 
 fn text_of(lines: [Line]) -> Text {
   lines.flat_map(line => line.rows()).map(row => row.trim()).join(" ")
@@ -63,6 +62,7 @@ test "she quotes a compliment back when it's used again, and an apology thaws he
 fn Game.face(edit self, take landed: spill.Spill) -> Text {
   @record.begin_round(landed)
   @argument = Argument {}
+  @squint_if_it_helps()
   _ = @snap_back(is_last_chance: false)
   text_of(replace(edit @pending, []))
 }
@@ -77,7 +77,9 @@ fn after_cat_ruling(seed: Int = 1) -> Game {
 test "when she's behind, she invents a ruling that really puts her ahead" (seed: u32) {
   var game = Game(seed)
   _ = game.hear("spill")
-  was_behind = tally.by_round(game.record.spills)[0].winner() == :player
+  var before = copy game.record
+  if not before.book.is_empty() { before.eat(0) }
+  was_behind = before.leader() == :player
   if game.record.book.is_empty() {
     expect not was_behind
       or excuses.repertoire.all(excuse => game.record.leader_with(excuse) != :cook)
@@ -208,4 +210,29 @@ test "there's no objecting to the floor itself, or to your own quote" {
   _ = game.hear("remember the cat")
   _ = game.hear("I object")
   expect game.record.book[0].standing == :governs([1, 6])
+}
+
+test "a recount takes back her near misses" {
+  var game = Game(1)
+  expect game.face(staged.two_near_misses()).contains("squints at 2 tips")
+  expect game.record.chalked(1, :cook).crossings == 16 and game.record.leader() == :cook
+  expect game.hear("recount").contains("Ottavia 6 with 1, 4 with 2: 14 in all")
+  expect game.record.chalked(1, :cook).crossings == 14 and game.record.leader() == :player
+  expect game.mood == :rattled
+}
+
+test "icy, she refuses a recount" {
+  var game = Game(1)
+  _ = game.face(staged.two_near_misses())
+  game.mood = :icy
+  _ = game.hear("recount")
+  expect game.record.chalked(1, :cook).crossings == 16
+}
+
+test "recounting an honest count changes nothing, and restores her confidence" {
+  var game = after_cat_ruling()
+  game.mood = :rattled
+  before = copy game.record
+  expect game.hear("recount").contains("So it stays")
+  expect game.record == before and game.mood == :smug
 }

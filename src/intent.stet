@@ -13,6 +13,7 @@ pub type Intent =
   | spill(strands: Int)
   | ask_score
   | ask_rulings
+  | recount
   | object(Subject?)
   | quote(Reference, says_double: Bool?)  // The Bool is none if they don't say what it does.
   | flatter(praise: Text)
@@ -158,6 +159,12 @@ fn is_objection(phrase: Phrase) -> Bool {
     or phrase.is_only("no, nope, never")
 }
 
+const recounting = """
+  recount*, re count, miscount*, remeasure, measure, ruler, count again, count them again,
+  count it again, count that again, count those again, check again, double check, check the count, near miss*,
+  squint*, counted wrong, verify
+  """
+
 // `said` has the rulings that she has made so far.
 pub fn understand(line: Str, said: [Excuse] = []) -> Intent {
   phrase = Phrase(line)
@@ -168,6 +175,10 @@ pub fn understand(line: Str, said: [Excuse] = []) -> Intent {
   if phrase.is_only(leaving) { return :leave }
   if phrase.is_only(helping) { return :help }
   if handful_asked_for(phrase) is some(strands) { return :spill(strands) }
+  if phrase.says(recounting) or phrase.is_only("count", "them, it, those, cracks") {
+    return :recount
+  }
+
   if is_objection(phrase) { return :object(subject_of(phrase)) }
   if phrase.says("rulings, excuses, precedents, history, rulebook") { return :ask_rulings }
   if read_quote(phrase, said) is some(quote) { return quote }

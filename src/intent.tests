@@ -62,3 +62,6 @@ test "ways to object" {
   expect understand(each("bent ones count", "bent ones should count")) == :object(:bent)
   expect understand("not fair, you said the cat counts double") == :quote(:subject(:cat), true)
 }
+
+expect understand("that one doesn't count, it rolled") == :object(none)
+expect understand(each("I demand a recount", "count them", "double-check that")) == :recount

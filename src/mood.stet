@@ -30,12 +30,15 @@ pub type Stir =
   | vindicated
   | nagged
   | did_favor
+  | caught_out
 
 pub table after(mood: Mood, stir: Stir) -> Mood {
   _             | :offended                                => :icy
   :smug         | :nagged                                  => :rattled
   _             | :nagged                                  => :icy
   _             | :did_favor                               => :smug
+  :fond         | :caught_out                              => :fond
+  _             | :caught_out                              => :rattled
   :icy          | :flattered or :charmed or :apologized_to => :smug
   _             | :charmed                                 => :fond
   :rattled      | :won_round or :vindicated                => :smug

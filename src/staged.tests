@@ -21,6 +21,13 @@ pub fn handful(cracks: Int, on_cat: Int = 0, bent: Int = 0) -> List<Noodle> {
   noodles
 }
 
+// She has 14 cracks to the player's 15, and two tips that stop 2 mm short.
+pub fn two_near_misses() -> Spill {
+  leg = Leg { from: Point { x: 48, y: 0 }, to: Point { x: 198, y: 200 } }
+  near_miss = Noodle { strand: :straight(leg), subjects: [] }
+  laid(handful(15), handful(14)[..8] + [near_miss, near_miss])
+}
+
 pub fn laid(take player: List<Noodle>, take cook: List<Noodle>) -> Spill {
   Spill { patches: [], player, cook }
 }

@@ -27,6 +27,11 @@ pub type Cue =
   | groundless
   | overruled
   | sustained
+  | nothing_spilled
+  | recount_refused
+  | recounted_already
+  | caught_squinting
+  | count_confirmed
   | flattered
   | charmed
   | stale_flattery
@@ -245,6 +250,31 @@ table script(cue: Cue, mood: Mood) -> Str {
   :sustained         | _        => """
     Oh, go on, then. Just this round, and if you tell anyone I'll deny the whole evening.
     Sustained. I'm getting soft. I'm getting positively overcooked.
+    """
+  :nothing_spilled   | _        => """
+    The floor is bare. Spill first, quibble after.
+    There is nothing down there but the cat. Spill something.
+    """
+  :recount_refused   | _        => """
+    I don't kneel for people I'm not speaking to.
+    The ruler is unavailable. It is offended too.
+    """
+  :recounted_already | _        => """
+    We have measured it. They don't breed.
+    Again? I have two knees, and you have used both.
+    """
+  :caught_squinting  | :fond    => """
+    Well spotted. I was checking that you were paying attention.
+    """
+  :caught_squinting  | _        => """
+    It was over when I looked. Pasta shrinks as it cools, everyone knows that.
+    That ruler is French.
+    A hair! You would take a crack from an old woman over a hair!
+    """
+  :count_confirmed   | _        => """
+    The same! Imagine. Help me up.
+    When I cheat you will know, because I'll announce it.
+    Did you enjoy that? The cat did.
     """
   :flattered         | :smug    => """
     Yes. Go on.
