@@ -1,11 +1,12 @@
 // One evening in the kitchen. It takes typed lines and returns lines to print, and uses no ports.
-part arguing, courtesy, objecting, quoting, recounting
+part arguing, asking, courtesy, objecting, quoting, recounting
 
 import random
 import ./closing
 import ./contest { Contest, Ruling, Standing }
 import ./intent { Reference }
 import ./mood { Mood, Stir }
+import ./picture
 import ./scheming
 import ./score { Count, Side }
 import ./spill { Subject }
@@ -64,6 +65,12 @@ pub fn Game.respond(edit self, typed: Str) -> List<Line> {
     :quote(reference, says_double) => @hear_quote(reference, says_double)
     :object(subject) => @hear_objection(subject)
     :recount => @hear_recount()
+    :ask_about(subject) => @tell_about(subject)
+    :ask_strands => @show_overview()
+    :ask_list(side) => @list_strands(side)
+    :look(side) => @show_floor(side)
+    :ask_why => @justify()
+    :ask_method => @say(:explaining)
     :flatter(praise) => @hear_compliment(praise, typed)
     :insult => @hear_insult()
     :apologize => @hear_apology()
@@ -106,6 +113,9 @@ fn Game.show_help(edit self) {
   for (example, meaning) in [
     ("spill", "start the next round (or: a pinch, a fistful, spill 30)"),
     ("what a lovely wrist", "flatter her (or insult her, or apologize)"),
+    ("how many are bent?", "ask about some strands, and any ruling on them"),
+    ("strands", "see what lies where (or: list hers, list mine)"),
+    ("look", "draw her handful (or: look at mine)"),
     ("remember the cat?", "hold her to an old ruling, in this round"),
     ("I object", "challenge the ruling that she has just made"),
     ("recount", "check her eyesight with a ruler"),

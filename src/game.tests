@@ -236,3 +236,19 @@ test "recounting an honest count changes nothing, and restores her confidence" {
   expect game.hear("recount").contains("So it stays")
   expect game.record == before and game.mood == :smug
 }
+
+test "asking about an old ruling shows what it would do, without doing it" {
+  var game = cornered(:icy)
+  before = copy game.record
+  reply = game.hear("how many touch the cat?")
+  expect reply.contains("You     no strand is touching the cat")
+  expect reply.contains("Ottavia 4 are touching the cat: 100.0 cm, 4 cracks")
+  expect reply.contains("20 cracks   pi = 2.5000")
+  expect game.hear("strands").contains("are touching the cat        0      4   ruled on in round 1")
+  expect game.record == before
+}
+
+test "asked why, she gives the reason that she gave" {
+  var game = after_cat_ruling()
+  expect game.hear("why?").contains("He is staff.")
+}

@@ -1,6 +1,7 @@
 // Works out what the player means by a line.
 import ./excuses { Excuse }
 import ./phrase { Phrase }
+import ./score { Side }
 import ./spill { Subject }
 
 // How the player points to a ruling.
@@ -13,6 +14,12 @@ pub type Intent =
   | spill(strands: Int)
   | ask_score
   | ask_rulings
+  | ask_about(Subject)
+  | ask_strands
+  | ask_list(Side)
+  | look(Side)
+  | ask_why
+  | ask_method
   | recount
   | object(Subject?)
   | quote(Reference, says_double: Bool?)  // The Bool is none if they don't say what it does.
@@ -165,6 +172,40 @@ const recounting = """
   squint*, counted wrong, verify
   """
 
+const inquiring =
+  "what was, what is, whats, what did, what have, what if, what would, how many, why"
+
+const strand_nouns = """
+  strand*, noodle*, spaghetti, handful*, crack*, cross*, how many, how long, length, longest,
+  shortest, inspect, examine, mine, yours, hers
+  """
+const method_nouns = """
+  pi, π, buffon*, formula, math*, theorem, explain, this work, it work, that work, the rules
+  """
+
+fn side_of(phrase: Phrase) -> Side {
+  if phrase.says("mine, my") { :player } else { :cook }
+}
+
+fn read_question(phrase: Phrase) -> Intent? {
+  if subject_of(phrase) is some(subject) { return :ask_about(subject) }
+  if phrase.says("list, each strand, every strand, one by one") {
+    return :ask_list(side_of(phrase))
+  }
+
+  if phrase.says(
+    "score*, winning, ahead, losing, chalkboard, standings, closer, what round, estimate*"
+  ) {
+    return :ask_score
+  }
+
+  if phrase.says("look, draw, picture, map, floor, show me") { return :look(side_of(phrase)) }
+  if phrase.says(method_nouns) { return :ask_method }
+  if phrase.says(strand_nouns) { return :ask_strands }
+  if phrase.is_only("why, how come, how so", "not, is, that, though") { return :ask_why }
+  none
+}
+
 // `said` has the rulings that she has made so far.
 pub fn understand(line: Str, said: [Excuse] = []) -> Intent {
   phrase = Phrase(line)
@@ -181,10 +222,17 @@ pub fn understand(line: Str, said: [Excuse] = []) -> Intent {
 
   if is_objection(phrase) { return :object(subject_of(phrase)) }
   if phrase.says("rulings, excuses, precedents, history, rulebook") { return :ask_rulings }
-  if read_quote(phrase, said) is some(quote) { return quote }
-  if phrase.says("score*, winning, ahead, losing, chalkboard, standings, closer") {
-    return :ask_score
+
+  // Asking what she said is safe, where bringing it up may backfire.
+  if phrase.find(inquiring) == 0 {
+    if subject_of(phrase) is some(subject) { return :ask_about(subject) }
+    if phrase.says("you say, you said, rule, ruled, ruling") { return :ask_rulings }
   }
 
-  read_courtesy(phrase) else :baffling
+  if read_quote(phrase, said) is some(quote) { return quote }
+  if phrase.is_question() {
+    return read_question(phrase) else read_courtesy(phrase) else :baffling
+  }
+
+  read_courtesy(phrase) else read_question(phrase) else :baffling
 }

@@ -72,7 +72,10 @@ pub fn Phrase.number(self) -> Int? {
 }
 
 pub fn Phrase.is_question(self) -> Bool {
-  @has_question_mark or @find("what*, which, how*, why, where*, who, whos, whose, tell me") == 0
+  is_exclamation = @find("what a, what an") == 0
+  @has_question_mark
+    or (not is_exclamation
+      and @find("what*, which, how*, why, where*, who, whos, whose, tell me") == 0)
 }
 
 const negations = "not, dont, doesnt, isnt, arent, cant, cannot, wont, shouldnt, didnt, hardly"

@@ -32,6 +32,10 @@ pub type Cue =
   | recounted_already
   | caught_squinting
   | count_confirmed
+  | inspected
+  | justifying
+  | no_reason
+  | explaining
   | flattered
   | charmed
   | stale_flattery
@@ -276,6 +280,34 @@ table script(cue: Cue, mood: Mood) -> Str {
     When I cheat you will know, because I'll announce it.
     Did you enjoy that? The cat did.
     """
+  :inspected         | :smug    => """
+    Look all you like. It's like touring a cathedral.
+    Take notes. Future generations will want them.
+    """
+  :inspected         | :rattled => """
+    Why are you counting those? What do you know?
+    There's nothing to see. Stop seeing it.
+    """
+  :inspected         | :icy     => """
+    Browsing is free.
+    """
+  :inspected         | :fond    => """
+    You've a good eye. Try not to use it on me.
+    """
+  :justifying        | :icy     => """
+    % I will not be taking further questions.
+    """
+  :justifying        | _        => """
+    % I don't see how I can make it more scientific than that.
+    % Buffon himself would have said so, if he'd had my troubles.
+    """
+  :no_reason         | _        => """
+    Because a circle is a circle, and I am who I am.
+    Why is water wet? Why is fusilli? Watch the floor.
+    """
+  :explaining        | _        => """
+    A noodle crosses cracks in proportion to its length, however it bends. Average over every way it can point, and out falls pi: twice the length, over ten centimeters times the cracks. Too few cracks and your pi is fat. Too many and it's thin. The rest is wrist.
+    """
   :flattered         | :smug    => """
     Yes. Go on.
     I know, but it's good for you to practice saying it.
@@ -342,6 +374,20 @@ table script(cue: Cue, mood: Mood) -> Str {
   :after_tally       | :rattled => "That pad is wet! Wet pads don't count! Everybody heard me!"
   :after_tally       | :icy     => "Thank you, Emil. You may do the grease trap."
   :after_tally       | :fond    => "We never speak of this. Sit down, I'll put the water on."
+}
+
+// What she thinks of a subject that she hasn't ruled on.
+pub table opinion(subject: Subject) -> Str {
+  :bent   => "Bent ones cross just as many cracks, on average. That's the theorem. I may overrule it."
+  :broken => "I never break spaghetti. It comes like that, out of fear."
+  :lonely => "Some strands need room to think. I was the same at school."
+  :idle   => "Lying between two cracks, doing nothing. I have a nephew like that."
+  :greedy => "Three cracks with one body. Whether I admire it depends on whose it is."
+  :cat    => "That is Archimedes. Do not disturb his circles. I have no position on him, as yet."
+  :puddle => "That puddle was here when I bought the place. It's on the deeds."
+  :flour  => "The flour is not a mess. It is tomorrow's gnocchi, resting."
+  :drain  => "The only perfect circle in this kitchen, and look what we do to it."
+  :clogs  => "These clogs have outlasted two husbands and a health inspector."
 }
 
 // What she does when she hopes that nobody will think of this ruling.
