@@ -2,14 +2,14 @@
 part of game
 
 fn Game.tell_about(edit self, subject: Subject) {
-  if @record.round() == 0 { return @pending.push(:cook(@mood, voice.opinion(subject))) }
+  if @record.round() == 0 { return @speak(voice.opinion(subject)) }
 
   for side in Side.all {
     found = spill.covered(@record.on_floor().handful(side), subject)
     @show("{side.title.pad_end(8)}{describe_strands(found, subject)}")
   }
 
-  at = @record.ruling_on(subject) else return @pending.push(:cook(@mood, voice.opinion(subject)))
+  at = @record.ruling_on(subject) else return @speak(voice.opinion(subject))
   @recall(at)
   if not @record.dormant().has(at) { return }
 

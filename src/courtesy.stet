@@ -1,4 +1,4 @@
-// Compliments, insults and apologies.
+// Compliments, insults and other remarks that don't touch the floor.
 part of game
 
 const compliments_per_round = 2
@@ -43,4 +43,17 @@ fn Game.hear_insult(edit self) {
 fn Game.hear_apology(edit self) {
   @say(:apology)
   @stir(:apologized_to)
+}
+
+fn Game.hear_boast(edit self) {
+  if @record.round() == 0 or @record.leader() != :player { return @say(:idle_boast) }
+
+  @say(:taunted)
+  @stir(:caught_out)
+}
+
+fn Game.hear_nonsense(edit self, word: Text?) {
+  if word is some(striking) { @say(:baffled_by, striking) } else { @say(:baffled) }
+  @times_baffled += 1
+  if @times_baffled % 3 == 0 { @narrate("(Type \"help\" for things that she understands.)") }
 }

@@ -2,6 +2,7 @@
 part arguing, asking, courtesy, objecting, quoting, recounting
 
 import random
+import ./chatter
 import ./closing
 import ./contest { Contest, Ruling, Standing }
 import ./intent { Reference }
@@ -25,6 +26,7 @@ pub type Game {
   charm: Int = 0,  // This counts the compliments since she was last won over or insulted.
   charm_needed: Int = 2,
   argument: Argument = Argument {},
+  times_baffled: Int = 0,
   has_had_hint: Bool = false,
   whims: random.Rng,
   voice: Voice,
@@ -75,7 +77,10 @@ pub fn Game.respond(edit self, typed: Str) -> List<Line> {
     :insult => @hear_insult()
     :apologize => @hear_apology()
     :silence => @say(:silence)
-    :baffling => @say(:baffled)
+    :boast => @hear_boast()
+    :ask_mood => @say(:asked_mood)
+    :chat(topic) => @speak(@voice.pick(chatter.replies(topic)))
+    :baffling(word) => @hear_nonsense(word)
   }
 
   if not @is_over {
@@ -97,10 +102,9 @@ fn Game.narrate(edit self, text: Str) { @pending.push(:narration(text.replace("\
 
 fn Game.show(edit self, take figures: Text) { @pending.push(:figures(figures)) }
 
-fn Game.say(edit self, cue: Cue, detail: Str = "") {
-  line = @voice.line(cue, @mood, detail)
-  @pending.push(:cook(@mood, line))
-}
+fn Game.speak(edit self, take words: Text) { @pending.push(:cook(@mood, words)) }
+
+fn Game.say(edit self, cue: Cue, detail: Str = "") { @speak(@voice.line(cue, @mood, detail)) }
 
 fn Game.stir(edit self, stir: Stir) {
   next = mood.after(@mood, stir)
@@ -121,6 +125,7 @@ fn Game.show_help(edit self) {
     ("recount", "check her eyesight with a ruler"),
     ("rulings", "go over everything that she has ruled"),
     ("score", "read the chalkboard"),
+    ("how are you?", "find out what her mood is good for"),
     ("good night", "close up early"),
   ] {
     @show("{example.pad_end(23)}{meaning}")

@@ -252,3 +252,19 @@ test "asked why, she gives the reason that she gave" {
   var game = after_cat_ruling()
   expect game.hear("why?").contains("He is staff.")
 }
+
+test "she turns a baffling remark back to pasta in every mood, and nothing else changes" {
+  var game = cornered(each(Mood.all))
+  before = copy game
+  expect game.hear("my uncle owns a submarine").contains("\"submarine")
+  expect game.record == before.record and game.mood == before.mood
+}
+
+test "a boast only rattles her if it's true" {
+  var game = after_cat_ruling()
+  _ = game.hear("I win")
+  expect game.mood == :smug
+  _ = game.face(staged.laid(staged.handful(16), staged.handful(12)))
+  _ = game.hear("I win")
+  expect game.mood == :rattled
+}

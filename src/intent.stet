@@ -1,4 +1,5 @@
 // Works out what the player means by a line.
+import ./chatter
 import ./excuses { Excuse }
 import ./phrase { Phrase }
 import ./score { Side }
@@ -26,7 +27,10 @@ pub type Intent =
   | flatter(praise: Text)
   | insult
   | apologize
-  | baffling
+  | boast
+  | ask_mood
+  | chat(chatter.Topic)
+  | baffling(word: Text?)
 
 pub const usual_handful = 20
 
@@ -206,6 +210,23 @@ fn read_question(phrase: Phrase) -> Intent? {
   none
 }
 
+const boasting = """
+  i win, i won, im winning, im closer, im ahead, im better, i am winning, i am closer, i am better,
+  im the best, mine is closer, mine is better, mines closer, beat that, beat you, you lose,
+  youre losing, gotcha, take that, in your face
+  """
+
+const asking_after_her =
+  "how are you, how do you feel, mood, are you ok*, are you angry, are you mad, are you upset"
+
+fn read_remark(phrase: Phrase) -> Intent? {
+  if chatter.set_phrase(phrase) is some(topic) { return :chat(topic) }
+  if phrase.says(asking_after_her) { return :ask_mood }
+  if phrase.is_question() { return read_question(phrase) else read_courtesy(phrase) }
+  if phrase.says(boasting) { return :boast }
+  read_courtesy(phrase) else read_question(phrase)
+}
+
 // `said` has the rulings that she has made so far.
 pub fn understand(line: Str, said: [Excuse] = []) -> Intent {
   phrase = Phrase(line)
@@ -230,9 +251,7 @@ pub fn understand(line: Str, said: [Excuse] = []) -> Intent {
   }
 
   if read_quote(phrase, said) is some(quote) { return quote }
-  if phrase.is_question() {
-    return read_question(phrase) else read_courtesy(phrase) else :baffling
-  }
-
-  read_courtesy(phrase) else read_question(phrase) else :baffling
+  read_remark(phrase)
+    else chatter.topic_of(phrase).map(topic => Intent.chat(topic))
+    else :baffling(chatter.striking_word(phrase))
 }

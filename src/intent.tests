@@ -83,3 +83,12 @@ test "ways to look" {
   expect understand("look at mine") == :look(:player)
   expect understand("you look lovely") == :flatter("lovely")
 }
+
+test "small talk" {
+  expect understand("good evening") == :chat(:hello)
+  expect understand("pet the cat") == :chat(:petting)
+  expect understand("what does the dishwasher's tally say?") == :chat(:dishwasher)
+  expect understand("I'm winning") == :boast
+  expect understand("how are you?") == :ask_mood
+  expect understand("my uncle owns a submarine") == :baffling("submarine")
+}

@@ -44,6 +44,10 @@ pub type Cue =
   | apology
   | silence
   | baffled
+  | baffled_by
+  | asked_mood
+  | taunted
+  | idle_boast
   | won_night
   | lost_night
   | drew_night
@@ -361,9 +365,55 @@ table script(cue: Cue, mood: Mood) -> Str {
     I can wait. I have made ragu.
     Use words, or use spaghetti.
     """
+  :baffled           | :icy     => """
+    That was not about pasta.
+    I'll wait until you say something with gluten in it.
+    """
   :baffled           | _        => """
     Is that a kind of pasta? Then it can wait.
     I heard a noise, but there was no spaghetti in it.
+    I strained that remark, and nothing was left in the colander. The floor, please.
+    """
+  :baffled_by        | :smug    => """
+    "%." I believe that's a small ridged pasta from Umbria. It would lose to mine too.
+    People always bring up "%" when they can't face the spaghetti.
+    I had "%" on the menu once. It wanted salt, and it told us nothing about pi.
+    You say "%", and I hear a person who is frightened of linguine.
+    """
+  :baffled_by        | :rattled => """
+    "%"? What do you mean, "%"? Is it on the floor? Did it cross a crack?
+    Don't say "%" to me now, I am trying to hold eleven noodles in my head!
+    """
+  :baffled_by        | :icy     => """
+    We do not serve "%". We serve spaghetti, on the floor.
+    "%." How nice for you. The pasta is down there.
+    """
+  :baffled_by        | :fond    => """
+    "%." You're a strange little dumpling. Tell me after, over a plate of whatever we sweep up.
+    My nonna used to go on about "%" too, near the end. We'd give her some spaghetti to drop.
+    """
+  :asked_mood        | :smug    => """
+    Superb. Too proud to take back a word I've said, if I can help it. You may compliment me.
+    """
+  :asked_mood        | :rattled => """
+    Fine! I'm fine! I'd cave at the first objection, and then I'd think of something worse!
+    """
+  :asked_mood        | :icy     => """
+    I am at the temperature at which nothing is conceded. An apology has been known to help.
+    """
+  :asked_mood        | :fond    => """
+    Tolerable, curse you. If you objected to something now I might even listen.
+    """
+  :taunted           | :fond    => """
+    Gloating suits you. It's like looking in a small, badly made mirror.
+    """
+  :taunted           | _        => """
+    It is one handful! One! Chew with your mouth closed.
+    Crow, then. I have a very good recipe for crow.
+    """
+  :idle_boast        | _        => """
+    Bold, from someone who isn't closer. Read the floor.
+    I admire confidence. It's what people have instead of pi.
     """
   :won_night         | :fond    => "I win. Come back tomorrow, you were nearly interesting."
   :won_night         | _        => "I win, as foretold. I don't think we need to hear from anyone else."
@@ -410,12 +460,17 @@ pub type Voice { rng: random.Rng, times_said: Map<Text, Int> }
 pub fn Voice.new(take rng: random.Rng) -> Voice { Voice { rng, times_said: Map() } }
 
 pub fn Voice.line(edit self, cue: Cue, mood: Mood, detail: Str = "") -> Text {
-  var choices = script(cue, mood).lines()
+  @pick(script(cue, mood)).replace("%", detail)
+}
+
+// Picks one line of the text.
+pub fn Voice.pick(edit self, text: Str) -> Text {
+  var choices = text.lines()
   @rng.shuffle(edit choices)
   chosen =
     choices.min_by(choice => @times_said.get(choice) else 0) else panic("every cue has a line")
   @times_said.increment(chosen)
-  chosen.replace("%", detail)
+  chosen
 }
 
 test "she says every line for a cue before she repeats one" (cue: Cue, mood: Mood, seed: u32) {
