@@ -3,6 +3,7 @@ part of game
 
 // This starts afresh with each round.
 data Argument {
+  began_icy: Bool = false,
   her_rulings: List<Size> = [],  // These are places in the book.
   objections: Int = 0,
   has_given_way: Bool = false,
@@ -16,9 +17,9 @@ data Argument {
 fn Game.snap_back(edit self, is_last_chance: Bool) -> Bool {
   if @record.round() == 0 or @record.leader() != :player { return false }
   if @argument.has_yielded or @argument.her_rulings.size >= @mood.rulings_per_round { return false }
-  if @mood.bides_her_time and not is_last_chance { return false }
+  if @mood.bides_her_time() and not is_last_chance { return false }
 
-  move = scheming.find_move(@record, @argument.her_rulings, edit @whims) else {
+  move = scheming.find_move(@record, @mood, @argument.her_rulings, edit @whims) else {
     if not @argument.has_admitted_defeat { @say(:stumped) }
     @argument.has_admitted_defeat = true
     return false
@@ -43,6 +44,7 @@ fn Game.snap_back(edit self, is_last_chance: Bool) -> Bool {
 
   @argument.her_rulings.push(at)
   @show_effect(at)
+  if @record.leader() != :cook { @say(:fell_short) }
   true
 }
 

@@ -84,7 +84,7 @@ pub fn Game.respond(edit self, typed: Str) -> List<Line> {
   }
 
   if not @is_over {
-    _ = @snap_back(is_last_chance: false)
+    while @snap_back(is_last_chance: false) {}
     @betray_weakness()
   }
 
@@ -143,18 +143,19 @@ fn Game.reach_for_box(edit self, strands: Int) {
   // Each round has random numbers of its own, so nothing that's said changes how strands fall.
   var rng = random.stream(@seed, @record.round() + 1)
   @record.begin_round(spill.tip_out(edit rng, strands))
-  @argument = Argument {}
+  @argument = Argument { began_icy: @mood == :icy }
   @narrate("--- Round {@record.round()} of {rounds_until_closing} ---")
   if @record.round() == rounds_until_closing {
     @narrate("This is the last of the box. Say \"done\" when you've finished arguing.")
   }
 
-  @narrate("You tip out {strands.with_noun("strand", "strands")}. She takes as many, and lets fly.")
+  her_throw = @voice.pick(voice.throws).replace("%", "{spill.her_share(strands)}")
+  @narrate("You tip out {strands.with_noun("strand", "strands")}. {her_throw}")
   @squint_if_it_helps()
   @show_counts()
   match @record.leader() {
     some(:cook) => @say(:ahead)
-    some(:player) => if @mood.bides_her_time {
+    some(:player) => if @mood.bides_her_time() {
       @narrate("She studies the floor, and says nothing.")
     }
     none => @say(:tied)
@@ -173,7 +174,11 @@ fn Game.settle_round(edit self) {
   @narrate("Round {@record.round()} {outcome}. {@chalkboard()}")
   if @record.leader() is some(side) {
     @say(if side == :cook { :won_round } else { :lost_round })
-    @stir(if side == :cook { :won_round } else { :lost_round })
+    @stir(match side {
+      :cook if @mood == :icy and @argument.began_icy => :had_revenge
+      :cook => :won_round
+      :player => :lost_round
+    })
   }
 
   @pending.push(:gap)

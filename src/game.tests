@@ -1,4 +1,3 @@
-import ./excuses
 import ./staged
 
 fn text_of(lines: [Line]) -> Text {
@@ -16,14 +15,14 @@ test "the kitchen closes after the last round's argument" {
   expect game.is_over and game.record.round() == 9
 }
 
-test "she matches the handful, if a hand could hold it" {
+test "she spills half as many, if a hand could hold them" {
   var game = Game(1)
   _ = game.hear(each("spill 0", "spill 61", "spill 99999999999999999999999"))
   expect game.record.round() == 0
 
-  strands = each(1, 60)
+  (strands, hers) = each((1, 1), (60, 30))
   _ = game.hear("spill {strands}")
-  expect game.record.spills[0].player.size == strands and game.record.spills[0].cook.size == strands
+  expect game.record.spills[0].player.size == strands and game.record.spills[0].cook.size == hers
 }
 
 test "the chalkboard shows both counts, and who is closer" {
@@ -63,7 +62,7 @@ fn Game.face(edit self, take landed: spill.Spill) -> Text {
   @record.begin_round(landed)
   @argument = Argument {}
   @squint_if_it_helps()
-  _ = @snap_back(is_last_chance: false)
+  while @snap_back(is_last_chance: false) {}
   text_of(replace(edit @pending, []))
 }
 
@@ -74,18 +73,31 @@ fn after_cat_ruling(seed: Int = 1) -> Game {
   game
 }
 
-test "when she's behind, she invents a ruling that really puts her ahead" (seed: u32) {
+test "when she's behind, and only then, she invents a ruling that really helps her" (seed: u32) {
   var game = Game(seed)
   _ = game.hear("spill")
   var before = copy game.record
   if not before.book.is_empty() { before.eat(0) }
-  was_behind = before.leader() == :player
-  if game.record.book.is_empty() {
-    expect not was_behind
-      or excuses.repertoire.all(excuse => game.record.leader_with(excuse) != :cook)
-  } else {
-    expect was_behind and game.record.leader() == :cook
-  }
+  expect game.record.book.is_empty()
+    == (before.leader() != :player or game.argument.has_admitted_defeat)
+  if not game.record.book.is_empty() { expect gap(game.record) < gap(before) }
+}
+
+// How much further from pi she is than the player, in the first round.
+fn gap(record: Contest) -> Int {
+  misses = Side.all.map(side => record.chalked(1, side).miss() else 1_000_000_000)
+  misses[1] - misses[0]
+}
+
+test "she stays icy for a whole round, and winning it is revenge enough" {
+  var game = Game(1)
+  _ = game.face(staged.cat_wrecks_her())
+  _ = game.hear("idiot")
+  _ = game.hear("spill")
+  expect game.mood == :icy
+  game.record.begin_round(staged.cat_wrecks_her())
+  _ = game.hear("spill")
+  expect game.mood == :smug
 }
 
 test "she brings up her own ruling when it helps her, word for word" {
@@ -132,12 +144,24 @@ test "five spills later, smug or fond, she honors the cat ruling and loses the r
   expect game.record.winner(1) == :cook and game.record.winner(6) == :player
 }
 
-test "rattled or icy, she eats her words, loses the old round, and can't be made to again" {
-  var game = cornered(each(Mood.rattled, Mood.icy))
+test "icy, she eats her words, loses the old round, and can't be made to again" {
+  var game = cornered(:icy)
   expect game.hear("he is staff").contains("struck from every round")
   expect game.record.winner(1) == :player and game.record.winner(6) == :cook
   expect game.hear("remember the cat?").contains("In round 6 I took it back.")
   expect game.record.winner(6) == :cook
+}
+
+test "rattled, she may go either way, and it costs her one round or the other" {
+  var outcomes = Set<(Side?, Side?)>()
+  for seed in 0..12 {
+    var game = cornered(:rattled)
+    game.whims = random.new(seed)
+    _ = game.hear("remember the cat?")
+    outcomes.add((game.record.winner(1), game.record.winner(6)))
+  }
+
+  expect outcomes.size == 2 and outcomes.has((:player, :cook)) and outcomes.has((:cook, :player))
 }
 
 test "icy, she honors a ruling that has won her two rounds, and respects you for it" {
@@ -194,14 +218,16 @@ test "fond, she lifts a ruling and lets the round go, but the ruling can still b
 
 test "rattled, she gives way once and snaps straight back with another ruling" {
   var game = Game(1)
-  _ = game.face(staged.laid(staged.handful(15), staged.handful(13, on_cat: 3, bent: 3)))
+  game.record.begin_round(staged.laid(staged.handful(15), staged.handful(13, on_cat: 3, bent: 3)))
+  game.record.invent(staged.excuse(:cat, :double))
+  game.argument.her_rulings.push(0)
   _ = game.hear("I object")
   _ = game.hear("I object")
   expect game.mood == :rattled and game.record.book.size == 1
   expect game.hear("I object").contains("lifted from this round")
-  expect game.record.book.size == 2 and game.record.leader() == :cook
+  expect game.record.in_force(1).map(excuse => excuse.subject) == [:bent]
   _ = game.hear("I object")
-  expect game.mood == :icy and game.record.leader() == :cook
+  expect game.mood == :icy and game.record.book[1].governs(1)
 }
 
 test "there's no objecting to the floor itself, or to your own quote" {

@@ -32,7 +32,7 @@ pub type Intent =
   | chat(chatter.Topic)
   | baffling(word: Text?)
 
-pub const usual_handful = 20
+const usual_handful = 24
 
 const leaving = """
   quit, q, exit, bye, goodbye, goodnight, good night, leave, leaving, go home, going home, give up,
@@ -57,8 +57,8 @@ fn handful_asked_for(phrase: Phrase) -> Int? {
   if not is_order and not phrase.is_only(spilling, spilling_extras) { return none }
 
   if phrase.number() is some(strands) and not phrase.says("round") { return strands }
-  if phrase.says("pinch, small, little, tiny, few") { return 8 }
-  if phrase.says("fistful, big, large, huge, lot") { return 40 }
+  if phrase.says("pinch, small, little, tiny, few") { return 10 }
+  if phrase.says("fistful, big, large, huge, lot") { return 48 }
   usual_handful
 }
 

@@ -1,10 +1,10 @@
 test "ways to spill" {
   expect understand(each("spill", "Next!", "ok, my turn", "I tip out a handful", "go again"))
-    == :spill(20)
-  expect understand("a pinch") == :spill(8)
-  expect understand("throw a big handful on the floor") == :spill(40)
+    == :spill(24)
+  expect understand("a pinch") == :spill(10)
+  expect understand("throw a big handful on the floor") == :spill(48)
   expect understand("spill 33 strands") == :spill(33)
-  expect understand("next round 2") == :spill(20)
+  expect understand("next round 2") == :spill(24)
 }
 
 test "mentioning a spill doesn't end the argument" {

@@ -60,7 +60,7 @@ fn Game.hold_her_to(edit self, at: Size) {
 
   dilemma = scheming.weigh(@record, at)
   @describe(dilemma, at)
-  match scheming.choose(@mood, dilemma) {
+  match scheming.choose(@mood, dilemma, edit @whims) {
     :honor => {
       @record.honor(at)
       @argument.has_yielded = true
@@ -98,7 +98,7 @@ fn Game.betray_weakness(edit self) {
   dangers = @record.dormant().filter(at => scheming.would_wreck(@record, at))
   at = @whims.choice(dangers) else return
   @argument.has_fidgeted = true
-  if @has_had_hint and not @whims.chance(@mood.chance_of_tell) { return }
+  if @has_had_hint and not @whims.chance(@mood.tells) { return }
 
   subject = @record.book[at].excuse.subject
   @narrate(voice.tell(subject))

@@ -3,7 +3,7 @@ import random
 import ./contest { Contest }
 import ./excuses { Excuse }
 import ./mood { Mood }
-import ./score { Side }
+import ./score { Count, Side }
 
 pub type Move = invent(Excuse) | revive(at: Size)
 
@@ -14,24 +14,38 @@ table appeal(excuse: Excuse) -> F64 {
   else                                         => 1.0
 }
 
-fn winning_inventions(record: Contest) -> List<Excuse> {
-  excuses.repertoire.filter(excuse => {
-    record.ruling_on(excuse.subject) is none and record.leader_with(excuse) == :cook
-  })
+// How much closer to pi she is than the player. Having no estimate is worse than any estimate.
+fn margin(player: Count, cook: Count) -> Int {
+  no_estimate = 1_000_000_000
+  (player.miss() else no_estimate) - (cook.miss() else no_estimate)
 }
 
-// Returns a move that puts her ahead in this round, if there is one that she hasn't `tried`.
-pub fn find_move(record: Contest, tried: [Size], edit rng: random.Rng) -> Move? {
-  inventions = winning_inventions(record)
-  precedents = record.dormant()
-    .filter(at => not tried.has(at) and record.leader_with(record.book[at].excuse) == :cook)
+fn helps(record: Contest, excuse: Excuse) -> Bool {
+  round = record.round()
+  margin(record.count_with(excuse, :player), record.count_with(excuse, :cook))
+    > margin(record.chalked(round, :player), record.chalked(round, :cook))
+}
+
+// Returns a move that helps her in this round, if there's one that she hasn't `tried`. An old
+// ruling is only worth reviving if it wins.
+pub fn find_move(record: Contest, mood: Mood, tried: [Size], edit rng: random.Rng) -> Move? {
+  inventions = excuses.repertoire.filter(excuse => {
+    record.ruling_on(excuse.subject) is none and helps(record, excuse)
+  })
+
+  precedents = record.dormant().filter(at => {
+    not tried.has(at) and record.leader_with(record.book[at].excuse) == :cook
+  })
 
   // Early on she prefers to invent, which gives the player something to remember.
   if inventions.is_empty() or (record.book.size >= 4 and rng.chance(0.4)) {
     if rng.choice(precedents) is some(at) { return :revive(at) }
   }
 
-  chosen = try rng.weighted(inventions.map(excuse => appeal(excuse)))
+  chosen = try rng.weighted(inventions.map(excuse => {
+    appeal(excuse) * if record.leader_with(excuse) == :cook { mood.aim } else { 1.0 }
+  }))
+
   :invent(inventions[chosen])
 }
 
@@ -64,13 +78,12 @@ pub fn weigh(record: Contest, at: Size) -> Dilemma {
 
 pub type Choice = honor | eat
 
-// Smug and icy both take the cheaper way. At the same price, pride honors and spite eats.
-pub fn choose(mood: Mood, dilemma: Dilemma) -> Choice {
+// Pride and affection honor. Rattled, she blurts out either. Only icy does she count the cost.
+pub fn choose(mood: Mood, dilemma: Dilemma, edit rng: random.Rng) -> Choice {
   is_honored = match mood {
-    :fond => true
-    :smug => dilemma.lead_if_honored >= dilemma.lead_if_eaten
+    :smug | :fond => true
     :icy => dilemma.lead_if_honored > dilemma.lead_if_eaten
-    :rattled => false
+    :rattled => rng.chance(0.5)
   }
 
   if is_honored { :honor } else { :eat }

@@ -108,7 +108,10 @@ const fixtures: List<Patch> = [
   Patch { subject: :clogs, center: Point { x: 790, y: 410 }, radius: 80 },
 ]
 
-// The cat finds a new place for each round. Both cooks then spill the same number of strands.
+// She takes half as many strands as the player, out of vanity, and so is more often behind.
+pub fn her_share(size: Size) -> Size { size.ceil_div(2) }
+
+// The cat finds a new place for each round.
 pub fn tip_out(edit rng: random.Rng, size: Size) -> Spill {
   cat = Patch {
     subject: :cat,
@@ -118,6 +121,6 @@ pub fn tip_out(edit rng: random.Rng, size: Size) -> Spill {
 
   patches = fixtures + [cat]
   player = survey(floor.drop_handful(edit rng, size), patches)
-  cook = survey(floor.drop_handful(edit rng, size), patches)
+  cook = survey(floor.drop_handful(edit rng, her_share(size)), patches)
   Spill { patches, player, cook }
 }

@@ -28,7 +28,7 @@ test "bent and broken strands are told by their shape" {
 test "touching a patch matches a walk along the strand" (seed: u32) {
   var rng = random.new(seed)
   spill = tip_out(edit rng, 3)
-  for noodle in spill.cook {
+  for noodle in spill.player {
     for patch in spill.patches {
       var nearest = F64.infinity()
       for leg in noodle.strand.legs() {
@@ -49,7 +49,7 @@ test "touching a patch matches a walk along the strand" (seed: u32) {
 
 test "every subject turns up, and none covers most strands" {
   var rng = random.new(1), noodles = List<Noodle>()
-  for _ in 0..50 { noodles.append(tip_out(edit rng, 20).cook) }
+  for _ in 0..50 { noodles.append(tip_out(edit rng, 20).player) }
   for subject in Subject.all {
     expect 50 < noodles.count(noodle => noodle.subjects.has(subject)) < 500
   }

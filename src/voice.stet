@@ -36,6 +36,7 @@ pub type Cue =
   | justifying
   | no_reason
   | explaining
+  | fell_short
   | flattered
   | charmed
   | stale_flattery
@@ -210,6 +211,10 @@ table script(cue: Cue, mood: Mood) -> Str {
     You were listening. Nobody listens. Take it, you horrible child.
     Word for word. I could slap you, or adopt you. It stands.
     """
+  :honoring          | :rattled => """
+    It stands! No, wait. No, it stands. Oh, why do I TALK?
+    Yes! Fine! I said it! Who remembers things? What kind of person does that?
+    """
   :honoring          | _        => """
     It stands. I have done the arithmetic, and this is the smaller knife.
     Apply it. Don't smile.
@@ -312,6 +317,15 @@ table script(cue: Cue, mood: Mood) -> Str {
   :explaining        | _        => """
     A noodle crosses cracks in proportion to its length, however it bends. Average over every way it can point, and out falls pi: twice the length, over ten centimeters times the cracks. Too few cracks and your pi is fat. Too many and it's thin. The rest is wrist.
     """
+  :fell_short        | :icy     => """
+    I see. The floor and I will discuss this later.
+    """
+  :fell_short        | _        => """
+    ...That was supposed to do more.
+    Still? STILL? It was a perfectly good rule.
+    Well, it's the principle of the thing.
+    Hm. It needed longer in the oven.
+    """
   :flattered         | :smug    => """
     Yes. Go on.
     I know, but it's good for you to practice saying it.
@@ -393,7 +407,7 @@ table script(cue: Cue, mood: Mood) -> Str {
     My nonna used to go on about "%" too, near the end. We'd give her some spaghetti to drop.
     """
   :asked_mood        | :smug    => """
-    Superb. Too proud to take back a word I've said, if I can help it. You may compliment me.
+    Superb. Far too proud to take back a word I've said. You may compliment me.
     """
   :asked_mood        | :rattled => """
     Fine! I'm fine! I'd cave at the first objection, and then I'd think of something worse!
@@ -425,6 +439,15 @@ table script(cue: Cue, mood: Mood) -> Str {
   :after_tally       | :icy     => "Thank you, Emil. You may do the grease trap."
   :after_tally       | :fond    => "We never speak of this. Sit down, I'll put the water on."
 }
+
+// How she spills her % strands.
+pub const throws = """
+  She takes only %, that being all an artist needs.
+  She answers with %, from shoulder height.
+  She counts out % and lets go without looking.
+  She blows on her % like dice, and lets fly.
+  She releases %, with a small cry of encouragement.
+  """
 
 // What she thinks of a subject that she hasn't ruled on.
 pub table opinion(subject: Subject) -> Str {
