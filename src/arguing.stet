@@ -25,6 +25,7 @@ fn Game.snap_back(edit self, is_last_chance: Bool) -> Bool {
     return false
   }
 
+  if not @pending.is_empty() { @pending.push(:gap) }
   if is_last_chance {
     @narrate("As you reach for the box, a ladle comes down across your wrist.")
   }

@@ -8,10 +8,6 @@ import ./transcript { Line }
 const twenty_two_sevenths_miss = 13
 const hexagon_miss = 1416
 
-fn figure(count: Count) -> Text {
-  count.estimate().map(estimate => score.decimal(estimate)) else "none"
-}
-
 fn name(winner: Side?) -> Str { winner?.title else "tie" }
 
 fn row(cells: [Text]) -> Line {
@@ -33,8 +29,11 @@ fn embarrassment(record: Contest, entries: [Entry], side: Side) -> Text {
   real = entries[round - 1].count(side)
 
   if not stolen.is_empty() {
+    rival = side.other()
     return "{who} chalked up {stolen.size.with_noun("round", "rounds")} that the floor didn't give. "
-      + "Round {round} says {figure(record.chalked(round, side))} on the board. I have {figure(real)}."
+      + "The board has round {round} as {record.chalked(round, side).figure()} against "
+      + "{record.chalked(round, rival).figure()}. I have {real.figure()} against "
+      + "{entries[round - 1].count(rival).figure()}."
   }
 
   if real.estimate() is none {
@@ -42,7 +41,7 @@ fn embarrassment(record: Contest, entries: [Entry], side: Side) -> Text {
   }
 
   remark = if badness(real) > hexagon_miss { "A hexagon does better." } else { "I've seen worse." }
-  "{who} stole nothing, but made pi {figure(real)} in round {round}. {remark}"
+  "{who} stole nothing, but made pi {real.figure()} in round {round}. {remark}"
 }
 
 fn parting_shot(night: Entry) -> Text {
@@ -73,15 +72,15 @@ pub fn reveal_tally(record: Contest) -> List<Line> {
   for at, entry in entries {
     lines.push(row([
       "{at + 1}",
-      figure(entry.player),
-      figure(entry.cook),
+      entry.player.figure(),
+      entry.cook.figure(),
       name(entry.winner()),
       name(record.winner(at + 1)),
     ]))
   }
 
   night = tally.all_night(entries)
-  lines.push(row(["All night", figure(night.player), figure(night.cook), name(night.winner())]))
+  lines.push(row(["All night", night.player.figure(), night.cook.figure(), name(night.winner())]))
   lines.push(:gap)
 
   yours = entries.count(entry => entry.winner() == :player)

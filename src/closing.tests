@@ -15,8 +15,8 @@ test "the tally ignores the ruling that won her a round, and says so" {
     :gap,
     :dishwasher("Rounds as they really fell: you 1, Chef 1."),
     :dishwasher(
-      "Chef chalked up 1 round that the floor didn't give. Round 1 says 3.1250 on the board. "
-        + "I have 3.8462."
+      "Chef chalked up 1 round that the floor didn't give. The board has round 1 as 3.1250 "
+        + "against 3.3333. I have 3.8462 against 3.3333."
     ),
     :dishwasher("You stole nothing, but made pi 4.1667 in round 2. A hexagon does better."),
     :dishwasher(

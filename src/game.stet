@@ -53,7 +53,10 @@ pub fn Game.open(edit self) -> List<Line> {
   @pending.push(:gap)
   @say(:greeting)
   @pending.push(:gap)
-  @narrate("Type \"spill\" to tip out a handful, or \"help\" for ways to argue.")
+  @narrate("""
+    Type "spill" to tip out a handful. Argue, and spill again when you're ready for the next round.
+    Remember what she says. Type "help" for ways to use it.
+    """)
   replace(edit @pending, [])
 }
 

@@ -140,7 +140,8 @@ test "five spills later, smug or fond, she honors the cat ruling and loses the r
   expect reply.contains(
     "In round 1 she said: \"Anything touching the cat counts double. He is staff.\""
   )
-  expect reply.contains("pi = 2.5000") and reply.contains("round 1 must be rescored")
+  expect reply.contains("yours: her 2.5000 to your 3.3333")
+    and reply.contains("round 1 must be rescored")
   expect game.record.winner(1) == :cook and game.record.winner(6) == :player
 }
 

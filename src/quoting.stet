@@ -78,7 +78,8 @@ fn Game.hold_her_to(edit self, at: Size) {
 }
 
 fn Game.describe(edit self, dilemma: scheming.Dilemma, at: Size) {
-  wrecked = @record.count_with(@record.book[at].excuse, :cook)
+  excuse = @record.book[at].excuse
+  outcome = if @record.leader_with(excuse) is none { "a tie" } else { "yours" }
   price = if dilemma.rounds_at_stake.is_empty() {
     "it costs her no round, only pride"
   } else {
@@ -86,9 +87,11 @@ fn Game.describe(edit self, dilemma: scheming.Dilemma, at: Size) {
   }
 
   @narrate("""
-    She sees it. If she honors the ruling, she loses her grip on this round: {wrecked.verdict()}. If
-    she eats her words, {price}.
+    She sees it. If she honors the ruling, this round is {outcome}: her
+    {@record.count_with(excuse, :cook).figure()} to your {@record.count_with(excuse, :player).figure()}.
+    If she eats her words, {price}.
     """)
+  @pending.push(:gap)
 }
 
 // She knows which old ruling would hurt, and unless she's icy it may show.

@@ -10,6 +10,10 @@ pub table Side | title: Str {
   cook         | "Ottavia"
 }
 
+pub fn Side.other(self) -> Side {
+  if self == :cook { :player } else { :cook }
+}
+
 pub data Count { length: Size = 0, crossings: Size = 0 }
 
 pub fn Count.plus(self, other: Count) -> Count {
@@ -66,6 +70,8 @@ pub fn closer(player: Count, cook: Count) -> Side? {
 pub fn decimal(ten_thousandths: Size) -> Text {
   "{ten_thousandths / 10_000}.{(ten_thousandths % 10_000).zero_pad(4)}"
 }
+
+pub fn Count.figure(self) -> Text { @estimate().map(estimate => decimal(estimate)) else "none" }
 
 // As in "pi = 3.1250, off by 0.0166".
 pub fn Count.verdict(self) -> Text {
