@@ -10,6 +10,7 @@ data Argument {
   has_yielded: Bool = false,  // She has given this round up, and will make no more rulings in it.
   has_admitted_defeat: Bool = false,
   has_recounted: Bool = false,
+  last_asked_about: Size? = none,  // This is the ruling that "it" refers to.
   has_fidgeted: Bool = false,
 }
 

@@ -1,4 +1,4 @@
-// Questions about the strands. Asking changes nothing.
+// Questions about the strands. Asking never changes a score.
 part of game
 
 fn Game.tell_about(edit self, subject: Subject) {
@@ -11,6 +11,7 @@ fn Game.tell_about(edit self, subject: Subject) {
 
   at = @record.ruling_on(subject) else return @speak(voice.opinion(subject))
   @recall(at)
+  @argument.last_asked_about = at
   if not @record.dormant().has(at) { return }
 
   excuse = @record.book[at].excuse

@@ -23,7 +23,7 @@ pub type Topic =
 
 table vocabulary(topic: Topic) -> Str {
   :hello      => "hello, hi, hey, ciao, howdy, good evening, good morning, good luck, buona*"
-  :agreement  => "yes, yeah, yep, ok, okay, fine, sure, alright, agreed, fair enough, whatever, good point, you win, youre right, i see, hm*, ugh, damn, oh no, too bad, good grief, nice try"
+  :agreement  => "yes, yeah, yep, ok, okay, fine, sure, alright, agreed, fair enough, whatever, good point, you win, concede, youre right, i see, hm*, ugh, damn, oh no, too bad, good grief, nice try"
   :thanks     => "thank*, grazie, cheers"
   :laughter   => "ha, hah*, lol, heh*, funny"
   :petting    => "pet, stroke, scratch, feed, pick up, shoo, meow, archimedes"

@@ -295,3 +295,14 @@ test "a boast only rattles her if it's true" {
   _ = game.hear("I win")
   expect game.mood == :rattled
 }
+
+test "with several rulings to choose from, \"it\" is the one that was last asked about" {
+  var game = after_cat_ruling()
+  game.record.invent(staged.excuse(:bent, :void))
+  _ = game.face(staged.cat_wrecks_her())
+  _ = game.hear("honor it")
+  expect game.record.leader() == :cook
+  _ = game.hear("cat?")
+  _ = game.hear("honor it")
+  expect game.record.leader() == :player
+}

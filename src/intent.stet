@@ -36,9 +36,12 @@ const usual_handful = 24
 
 const leaving = """
   quit, q, exit, bye, goodbye, goodnight, good night, leave, leaving, go home, going home, give up,
-  closing time, close up, call it a night
+  closing time, close up, call it a night, stop, end, end game
   """
-const helping = "help, h, commands, instructions, how do i play, what can i say, what do i do"
+const helping = """
+  help, h, commands, instructions, hint, how do i play, what can i say, what do i do, what now,
+  what next
+  """
 
 const spilling = """
   spill, tip, drop, throw, toss, pour, dump, scatter, next, again, another, go, continue, move on,
@@ -46,7 +49,8 @@ const spilling = """
   """
 const spilling_extras = """
   out, some, more, of, them, my, mine, spaghetti, pasta, noodle*, strand*, round, one, on, floor,
-  big, large, huge, small, little, tiny, few, lot, can, shall, we, onto, ahead
+  big, large, huge, small, little, tiny, few, lot, can, shall, we, onto, ahead, id, like, would,
+  for, time, its
   """
 
 // Spilling ends the argument for good, so a remark that only mentions a spill isn't taken for one.
@@ -113,7 +117,7 @@ fn subject_of(phrase: Phrase) -> Subject? {
 const recalling = """
   you said, you say, youd said, you ruled, you told, you claimed, you declared, remember, recall,
   remind*, earlier, quote, your words, own words, honor, honour, invoke, cite, apply, applies,
-  bring up, hold you, precedent, last time
+  bring up, hold you, hold her, precedent, last time
   """
 const ruling_nouns = "ruling, rule, excuse"
 const doubling = "double*, twice"
@@ -150,7 +154,8 @@ const objecting = """
   made it up, making that up, making it up, making this up, just made, cant do, cant just,
   disagree, refuse, appeal, liar, lying through, no way, come on, since when, says who, wrong,
   do count, does count, should count, still count*, counts too, count too, take that back,
-  take it back, withdraw, overrule, challenge, drop it, stupid rule, silly, makes no sense
+  take it back, withdraw, overrule, challenge, drop it, stupid rule, silly, makes no sense,
+  made up, making up, making things up, be serious, kidding, not right, dont think, dont agree
   """
 
 fn is_objection(phrase: Phrase) -> Bool {
@@ -173,7 +178,7 @@ fn is_objection(phrase: Phrase) -> Bool {
 const recounting = """
   recount*, re count, miscount*, remeasure, measure, ruler, count again, count them again,
   count it again, count that again, count those again, check again, double check, check the count, near miss*,
-  squint*, counted wrong, verify
+  squint*, counted wrong, verify, are you sure
   """
 
 const inquiring =
@@ -198,15 +203,25 @@ fn read_question(phrase: Phrase) -> Intent? {
   }
 
   if phrase.says(
-    "score*, winning, ahead, losing, chalkboard, standings, closer, what round, estimate*"
+    "score*, winning, ahead, losing, chalkboard, standings, closer, who won, what round, estimate*"
   ) {
     return :ask_score
   }
 
   if phrase.says("look, draw, picture, map, floor, show me") { return :look(side_of(phrase)) }
   if phrase.says(method_nouns) { return :ask_method }
-  if phrase.says(strand_nouns) { return :ask_strands }
-  if phrase.is_only("why, how come, how so", "not, is, that, though") { return :ask_why }
+
+  // "I love spaghetti" isn't a request to see it.
+  is_request =
+    phrase.is_question() or phrase.says("ask, about, show, check, inspect, examine, count")
+  if (is_request and phrase.says(strand_nouns)) or phrase.is_only(strand_nouns, "my, her, your") {
+    return :ask_strands
+  }
+
+  if phrase.is_only("why, how come, how so, what do you mean, huh", "not, is, that, though") {
+    return :ask_why
+  }
+
   none
 }
 

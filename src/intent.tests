@@ -92,3 +92,15 @@ test "small talk" {
   expect understand("how are you?") == :ask_mood
   expect understand("my uncle owns a submarine") == :baffling("submarine")
 }
+
+test "phrases that were misheard in trial games" {
+  expect understand(
+    each("you're making things up", "you can't be serious", "I don't think that's right")
+  ) == :object(none)
+  expect understand("I'd like to spill another handful") == :spill(24)
+  expect understand("are you sure?") == :recount
+  expect understand("what do you mean") == :ask_why
+  expect understand("who won that round") == :ask_score
+  expect understand("what now?") == :help
+  expect understand("I love spaghetti") == :chat(:romance)
+}

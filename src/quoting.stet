@@ -32,6 +32,8 @@ fn Game.look_up(edit self, reference: Reference) -> Size? {
     return found
   }
 
+  if reference is :vague and @argument.last_asked_about is some(at) { return at }
+
   places = if reference is :round(round) { @record.made_in(round) } else { @record.dormant() }
   if places is [only] { return only }
 
