@@ -1,0 +1,166 @@
+// Whole evenings of random argument, checked against the rules in NOTES.md.
+import random
+import ./contest { Contest }
+import ./floor { Point }
+import ./game { Game }
+import ./score { Count, Side }
+import ./transcript { Line }
+
+const remarks: List<Text> = [
+  "spill 8",
+  "a pinch",
+  "spill 1",
+  "I object",
+  "I object",
+  "recount",
+  "genius",
+  "lovely",
+  "superb",
+  "sorry",
+  "idiot",
+  "I win",
+  "rulings",
+  "why",
+  "strands",
+  "look",
+  "list",
+  "score",
+  "honor it",
+  "what you said in round 1",
+  "giraffes",
+  "",
+]
+
+fn random_remark(edit rng: random.Rng, record: Contest) -> Text {
+  if rng.chance(0.3) and rng.choice(record.book) is some(ruling) {
+    title = ruling.excuse.subject.title
+    return rng.choice(["remember the {title} ruling", "{title}?", ruling.excuse.words()])
+      else panic("there are choices")
+  }
+
+  rng.choice(remarks) else panic("there are choices")
+}
+
+fn text_of(line: Line) -> Text {
+  match line {
+    :gap => ""
+    :narration(text) | :cook(_, text) | :dishwasher(text) | :figures(text) => text
+  }
+}
+
+// Calls `check` after each reply, and returns the last reply.
+fn argue_all_night(edit evening: Game, seed: Int, check: fn(Contest, [Line])) -> List<Line> {
+  var rng = random.new(seed)
+  for _ in 0..60 {
+    reply = evening.respond(random_remark(edit rng, evening.record))
+    check(evening.record, reply)
+    if evening.is_over { return reply }
+  }
+
+  evening.walk_out()
+}
+
+test "whatever is quoted from a round was said aloud in that round" {
+  seed = each(0..25)
+  var evening = Game(seed), spoken = List<(Int, Text)>(), quotes = 0
+  _ = argue_all_night(edit evening, seed, (record, reply) => {
+    for line in reply {
+      text = text_of(line)
+      for speaker in [" I said: \"", " she said: \""] {
+        (before, some(after)) = text.cut_text(speaker) else continue
+        round = before.words().last()?.to_int() else panic("a quotation names its round")
+        words = after.cut('"').0
+        expect spoken.any(earlier => earlier.0 == round and earlier.1.contains(words))
+        quotes += 1
+      }
+
+      if line is :cook(_, _) and not text.contains(" I said: ") {
+        spoken.push((record.round(), text))
+      }
+    }
+  })
+
+  expect quotes > 0 or evening.record.book.size < 2
+}
+
+fn cracks_between(a: Point, b: Point) -> Int {
+  var cracks = 0
+  for board in -5..20 {
+    if (a.x < board * 100) != (b.x < board * 100) { cracks += 1 }
+  }
+
+  cracks
+}
+
+// Recounts a handful from the strands' coordinates and the wording of the rulings.
+fn model_count(record: Contest, round: Int, side: Side) -> Count {
+  var total = Count {}
+  for noodle in record.spills[round - 1].handful(side) {
+    var length = 0, cracks = 0
+    for leg in noodle.strand.legs() {
+      exact = F64((leg.to.x - leg.from.x).pow(2) + (leg.to.y - leg.from.y).pow(2)).sqrt()
+      length += exact.round().to_int() else panic("a length is finite")
+      cracks += cracks_between(leg.from, leg.to)
+    }
+
+    if side == :cook and record.squinted.has(round) and noodle.strand.nearly_crosses() {
+      cracks += 1
+    }
+
+    for ruling in record.book {
+      :governs(rounds) = ruling.standing else continue
+      if not rounds.has(round) or not noodle.subjects.has(ruling.excuse.subject) { continue }
+      decree = ruling.excuse.decree.lower_ascii()
+      if decree.contains("n't count") { length = 0 }
+      cracks = if decree.contains("double") { 2 * cracks } else { 0 }
+    }
+
+    total = Count { length: total.length + length, crossings: total.crossings + cracks }
+  }
+
+  total
+}
+
+test "every chalked count matches a plain recount of the floor" {
+  seed = each(0..15)
+  var evening = Game(seed)
+  _ = argue_all_night(edit evening, seed, (record, reply) => {
+    expect not reply.is_empty()
+    for round in 1..=record.round() {
+      for side in Side.all {
+        expect record.chalked(round, side) == model_count(record, round, side)
+      }
+    }
+  })
+}
+
+// The table that the dishwasher reads out, without the column that repeats the chalkboard.
+fn tally_in(reply: [Line]) -> List<Text> {
+  start = reply.find_where(line => text_of(line).contains("Chalked to")) else return []
+  reply[start..]
+    .filter(line => line is :figures(_))
+    .map(line => copy text_of(line).first_bytes(44).trim())
+}
+
+test "the strands fall the same and the tally reads the same, whatever is said" {
+  seed = each(0..15)
+  var argued = Game(seed), silent = Game(seed)
+  argued_close = argue_all_night(edit argued, seed, (_, _) => {})
+  for at, landed in argued.record.spills {
+    while silent.record.round() == at { _ = silent.respond("spill {landed.player.size}") }
+  }
+
+  expect silent.record.spills == argued.record.spills
+  expect tally_in(silent.walk_out()) == tally_in(argued_close)
+  expect tally_in(argued_close).size == argued.record.round() + 2
+}
+
+test "any line gets an answer that's safe to print" (typed: Text, has_spilled: Bool) {
+  var evening = Game(12)
+  if has_spilled { _ = evening.respond("spill 6") }
+  for line in ["lovely {typed}", "lovely", typed] {
+    if evening.is_over { return }
+    rows = evening.respond(line).flat_map(said => said.rows())
+    expect not rows.is_empty() and rows.all(row => row.chars.all(c => not c.is_unsafe_to_print()))
+  }
+}

@@ -1,0 +1,36 @@
+#!/bin/sh
+# Plays the built program, $PROGRAM. It runs in an empty folder.
+set -e
+
+# Looks for a phrase in the file out, wherever its lines were wrapped.
+expect_text() {
+  tr -s '\n ' '  ' < out | grep -qF -- "$1" || { echo "expected '$1' in:"; cat out; exit 1; }
+}
+
+# The evening in README.md.
+printf 'spill\nspill\nspill\nremember the cat?\n' | "$PROGRAM" --seed 12 > out
+expect_text 'In round 2 she said: "Anything touching the cat counts double. He is staff."'
+expect_text 'If she eats her words, round 2 must be rescored against her.'
+expect_text 'Round 3 goes to you.'
+expect_text 'Rounds as they really fell: you 1, Chef 2.'
+
+# A whole night of the largest handfuls, with every report, fits an 80-column screen.
+for round in 1 2 3 4 5 6 7 8 9 10 11 12 13 14 15 16 17 18 19 20; do
+  printf 'spill 60\nhelp\nlook at mine\nlist mine\nstrands\nrecount\nI object\nhonor it\nrulings\n'
+done > script
+"$PROGRAM" < script > out
+expect_text 'Round 9 of 9'
+expect_text 'All night'
+awk 'length > 80 { print "too wide: " $0; bad = 1 } END { exit bad }' out
+
+# No input at all, bytes that aren't text, and a compliment of a megabyte that she quotes back.
+"$PROGRAM" < /dev/null > out
+expect_text 'no strands and no cracks'
+{
+  printf 'spill\n\377\376\000\n'
+  awk 'BEGIN { for (i = 0; i < 150000; i++) printf "lovely "; print "" }'
+  printf 'lovely'
+} > script
+"$PROGRAM" --seed 1 < script > out
+expect_text 'In round 1 you said "lovely lovely'
+expect_text 'Closing time'
