@@ -15,11 +15,11 @@ pub fn Ruling.governs(self, round: Int) -> Bool {
 
 pub fn Ruling.is_eaten(self) -> Bool { @standing is :eaten(_) }
 
-spec fn keeps_spills(was: [Spill], now: [Spill]) -> Bool {
+pub spec fn keeps_spills(was: [Spill], now: [Spill]) -> Bool {
   was.size <= now.size and every at in 0..was.size { now[at] == was[at] }
 }
 
-spec fn keeps_words(was: [Ruling], now: [Ruling]) -> Bool {
+pub spec fn keeps_words(was: [Ruling], now: [Ruling]) -> Bool {
   was.size <= now.size and every at in 0..was.size {
     now[at].excuse == was[at].excuse
       and now[at].made_in == was[at].made_in

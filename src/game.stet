@@ -32,6 +32,9 @@ pub type Game {
   voice: Voice,
   pending: List<Line> = [],
 }
+  // Nothing that's said moves a strand, or rewrites a ruling.
+  claim every method { contest.keeps_spills(old @record.spills, @record.spills) }
+  claim every method { contest.keeps_words(old @record.book, @record.book) }
 
 pub fn Game.new(seed: Int) -> Game {
   Game { seed, whims: random.stream(seed, -1), voice: Voice(random.stream(seed, 0)) }

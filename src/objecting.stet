@@ -17,7 +17,7 @@ fn Game.hear_objection(edit self, subject: Subject?) {
     return
   }
 
-  @record = without
+  @record.waive(at)
   @argument.has_given_way = true
   @say(:sustained)
   @narrate(

@@ -8,7 +8,7 @@ fn Game.squint_if_it_helps(edit self) {
   round = @record.round()
   if score.closer(@record.chalked(round, :cook), squinted.chalked(round, :cook)) != :cook { return }
 
-  @record = squinted
+  @record.squint()
   near_misses = @record.on_floor().cook.count(noodle => noodle.strand.nearly_crosses())
   @narrate("""
     She squints at {near_misses.with_noun("tip", "tips")} of hers lying a hair short of a crack, and
