@@ -56,7 +56,7 @@ pub fn Contest.ruling_on(self, subject: Subject) -> Size? {
 }
 
 pub fn Contest.invent(edit self, take excuse: Excuse) {
-  require @book.all(ruling => ruling.excuse.subject != excuse.subject)
+  proved require @book.all(ruling => ruling.excuse.subject != excuse.subject)
 
   @book.push(Ruling { excuse, made_in: @round(), standing: :governs([@round()]) })
 }

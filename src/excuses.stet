@@ -68,6 +68,11 @@ pub fn worth(noodle: Noodle, as_it_lies: Count, rulings: [Excuse]) -> Count {
   // A strand that no ruling names is counted as it lies.
   claim if rulings.all(ruling => not noodle.subjects.has(ruling.subject)) { result == as_it_lies }
 
+  // One that's ruled out is worth nothing, and no other ruling touches its length.
+  spec is_void =
+    rulings.any(ruling => ruling.effect == :void and noodle.subjects.has(ruling.subject))
+  claim if is_void { result == Count {} } else { result.length == as_it_lies.length }
+
   if rulings.any(ruling => ruling.does(:void, noodle)) { return Count {} }
   if rulings.any(ruling => ruling.does(:no_cracks, noodle)) {
     return Count { length: as_it_lies.length }

@@ -29,6 +29,10 @@ fn helps(record: Contest, excuse: Excuse) -> Bool {
 // Returns a move that helps her in this round, if there's one that she hasn't `tried`. An old
 // ruling is only worth reviving if it wins.
 pub fn find_move(record: Contest, mood: Mood, tried: [Size], edit rng: random.Rng) -> Move? {
+  claim if result is some(:invent(excuse)) {
+    record.book.all(ruling => ruling.excuse.subject != excuse.subject)
+  }
+
   inventions = excuses.repertoire.filter(excuse => {
     record.ruling_on(excuse.subject) is none and helps(record, excuse)
   })
