@@ -5,6 +5,10 @@
   too would hardly move the estimate, and so could never wreck her score.
 - Does an old ruling apply to later spills by itself? Here it doesn't. It governs the round that it
   was made in, and any later round in which somebody brings it up.
+- What can a recount change, if the strands are really counted? Here she openly counts her own near
+  misses (tips within 5 mm of a crack) as hits when that helps her, and a recount takes them back.
+- Is "how fast she snaps back" a delay or a counterattack? Here it's both. The delay, of up to two
+  seconds, is only acted out at a terminal.
 
 ## Rules that must always hold
 1. Every score comes from strands that were really dropped, counted where they lay.
@@ -15,3 +19,21 @@
 5. No argument changes the dishwasher's tally.
 6. A round goes to whoever is closer to pi.
 7. Whatever I type, I get an answer, and the evening ends with the tally.
+
+## Other rules
+- A handful is 24 strands, a pinch 10 and a fistful 48, or any number from 1 to 60. She spills half
+  as many, rounded up.
+- A handful with no cracks has no estimate, and loses to any that has one. A tie goes to nobody.
+- Spilling again ends a round's argument. The end of input closes up, as `good night` does.
+- She only makes a ruling that helps her, but it may not help enough. She revives her old ones too.
+- Where rulings overlap on a strand, "doesn't count" beats "no cracks", which beats "double". Two
+  doublings make four.
+- A quote that helps her is applied just the same. One that's misquoted, or covers no strand on the
+  floor, is corrected or mocked and isn't applied. Asking about a ruling never applies it.
+- After honoring a ruling that hurts, she makes no more rulings in that round.
+- Only a ruling that she made or revived in this round can be objected to. If she lifts it, it can
+  still be quoted later. Objecting again after a refusal, or demanding a second recount, upsets her.
+- Two compliments make her fond, and it takes one more each time. A reused word of praise, a third
+  compliment in one round or an insult turns her icy. An apology or a fresh compliment thaws her.
+- Unless she's icy, she usually gives away an old ruling that would hurt. The first such chance of
+  the evening always shows, with a hint.
