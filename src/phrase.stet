@@ -1,7 +1,11 @@
 // A typed line, reduced to lower-case words so that it can be searched.
 import unicode
 
-pub type Phrase { pub readonly words: List<Text>, has_question_mark: Bool }
+pub type Phrase {
+  pub readonly words: List<Text>,
+  pub readonly has_question_mark: Bool,
+  pauses: Set<Int> = Set(),  // These are the places of the words that follow punctuation.
+}
 
 // Apostrophes are dropped, so "don't" and "dont" are one word. Other punctuation ends a word.
 pub fn Phrase.new(line: Str) -> Phrase {
@@ -9,12 +13,20 @@ pub fn Phrase.new(line: Str) -> Phrase {
   for c in unicode.lower(line).chars {
     if unicode.is_letter(c) or c.is_digit() {
       spaced.push_char(c)
+    } else if c is ',' | '.' | ';' | ':' | '!' | '?' | '—' {
+      spaced.push(',')
     } else if c is not '\'' | '’' {
       spaced.push(' ')
     }
   }
 
-  Phrase { words: spaced.words().map(word => copy word), has_question_mark: line.has('?') }
+  var words = List<Text>(), pauses = Set<Int>()
+  for stretch in spaced.split(',') {
+    pauses.add(words.size)
+    for word in stretch.words() { words.push(word) }
+  }
+
+  Phrase { words, has_question_mark: line.has('?'), pauses }
 }
 
 // A vocabulary is a list of terms with commas between them. A term may have several words, and a
@@ -42,6 +54,36 @@ pub fn Phrase.find(self, vocabulary: Str) -> Size? {
 }
 
 pub fn Phrase.says(self, vocabulary: Str) -> Bool { @find(vocabulary) is not none }
+
+// "Don't, forget it" doesn't say "dont forget". But a term that's a whole sentence may have a
+// comma.
+fn Phrase.has_unbroken_at(self, at: Size, term: [Str]) -> Bool {
+  @has_at(at, term) and (term.size > 4 or every i in 1..term.size { not @pauses.has(at + i) })
+}
+
+// Splits the phrase at its pauses and conjunctions, and gives the meanings of each clause's terms.
+// The glossary has vocabularies and what they mean. The longest term wins, and then the first.
+pub fn Phrase.clauses<T: Copy>(self, glossary: [(Text, T)], unknown: T) -> List<List<T>> {
+  vocabularies = glossary.map(entry => terms(entry.0))
+  var clauses = List<List<T>>(), at = 0
+  while at < @words.size {
+    var meaning = copy unknown, size = 0
+    for entry, vocabulary in vocabularies {
+      for term in vocabulary {
+        if term.size > size and @has_unbroken_at(at, term) {
+          meaning = glossary[entry].1
+          size = term.size
+        }
+      }
+    }
+
+    if @pauses.has(at) or @words[at] is "and" | "but" | "so" | "because" { clauses.push([]) }
+    clauses[clauses.size - 1].push(meaning)
+    at += max(size, 1)
+  }
+
+  clauses
+}
 
 const fillers = """
   ok, okay, alright, well, so, please, now, then, just, chef, ottavia, i, ill, im, lets, let, me,
@@ -95,3 +137,10 @@ expect Phrase("ok, I give up").is_only("quit, give up")
 expect not Phrase("quit cheating").is_only("quit, give up")
 expect not Phrase("ok").is_only("quit")
 expect Phrase("spill 12 of them").number() == 12
+
+test "a phrase splits into clauses, and the longest term that has no pause in it wins" {
+  glossary: List<(Text, Int)> = [("dont, forget", 1), ("dont forget", 2), ("cat*, forget", 3)]
+  expect Phrase("Don't forget the cats!").clauses(glossary, 0) == [[2, 0, 3]]
+  expect Phrase("...don't, forget it and go").clauses(glossary, 0) == [[1], [1, 0], [0, 0]]
+  expect Phrase("?!").clauses(glossary, 0) == []
+}
