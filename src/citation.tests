@@ -1,0 +1,58 @@
+// What does and doesn't hold her to a ruling, tried on the game itself.
+import ./game { Game }
+import ./score { Side }
+
+fn after_spills(seed: Int, spills: Int) -> Game {
+  var evening = Game(seed)
+  for _ in 0..spills { _ = evening.respond("spill") }
+  evening
+}
+
+// Returns the reply as one line of text.
+fn hear(edit evening: Game, typed: Str) -> Text {
+  evening.respond(typed).flat_map(line => line.rows()).map(row => row.trim()).join(" ")
+}
+
+// The player's estimate and hers, as `score` shows them, and who is closer.
+fn standing(edit evening: Game) -> (Text, Text, Side?) {
+  figures = hear(edit evening, "score").split_text("pi = ").map(part => copy part.cut(',').0)
+  (figures[1], figures[2], evening.record.leader())
+}
+
+test "a question about the cat ruling shows it, and costs nothing" {
+  var evening = after_spills(65, 3)
+  reply = hear(
+    edit evening,
+    each(
+      "did you say the cat counts double?",
+      "does the cat count double",
+      "tell me about the cat ruling",
+      "would the cat ruling help me?",
+      "what about the cat ruling",
+    ),
+  )
+  quoted = "In round 1 she said: \"Anything touching the cat counts double. He is staff.\""
+  expect reply.contains(quoted) and reply.contains("2.5789") and reply.contains("2.9429")
+  expect standing(edit evening) == ("3.0087", "2.9429", :player)
+  expect hear(edit evening, "rulings").contains("{quoted} It's applied to round 1.")
+}
+
+test "declining the cat ruling costs nothing" {
+  var evening = after_spills(65, 3)
+  _ = hear(edit evening, each("don't apply the cat ruling", "forget the cat ruling"))
+  expect standing(edit evening) == ("3.0087", "2.9429", :player)
+}
+
+test "demanding the cat ruling applies it" {
+  var evening = after_spills(65, 3)
+  for line in each(
+    "remember the cat?",
+    "do you remember the cat ruling?",
+    "the cat counts double",
+    "what about the cat ruling\nhonor it",
+  ).lines() {
+    _ = hear(edit evening, line)
+  }
+
+  expect standing(edit evening) == ("2.5789", "2.9429", :cook)
+}
