@@ -1,0 +1,123 @@
+// Every ruling in her repertoire, against each way of speaking of one.
+import ./excuses { Excuse }
+import ./staged
+
+// She made this ruling in round 1, and it covers strands in round 2. She'll make no move unasked.
+fn with_old_ruling(excuse: Excuse) -> Game {
+  var game = Game(1), landed = staged.cat_wrecks_her()
+  for at in 0..4 { landed.cook[at].subjects = [excuse.subject] }
+  game.record.begin_round(landed)
+  game.record.invent(excuse)
+  game.record.begin_round(landed)
+  game.argument.has_yielded = true
+  game
+}
+
+type Outcome = held | shown | untouched
+
+// She's held to it if the book changes at all, whether she honors it or eats it.
+fn outcome(excuse: Excuse, typed: Str) -> Outcome {
+  var game = with_old_ruling(excuse)
+  before = copy game.record.book
+  reply = game.respond(typed).flat_map(line => line.rows()).map(row => row.trim()).join(" ")
+  if game.record.book != before { return :held }
+  if reply.contains(excuse.words()) { :shown } else { :untouched }
+}
+
+// Puts the ruling's name, decree, reason and catchword into each line.
+fn filled(forms: Str, excuse: Excuse) -> List<Text> {
+  forms.lines().map(form => {
+    form
+      .replace("NAME", excuse.subject.title)
+      .replace("DECREE", excuse.decree.trim_suffix("."))
+      .replace("REASON", excuse.reason.trim_suffix("."))
+      .replace("WORD", excuse.catchword)
+  })
+}
+
+// Returns the lines that don't have the outcome that's wanted.
+fn exceptions(excuse: Excuse, lines: [Text], wanted: Outcome) -> List<Text> {
+  lines.filter(line => outcome(excuse, line) != wanted)
+}
+
+const holding = """
+  DECREE. REASON.
+  DECREE
+  REASON
+  but you said DECREE!
+  no, you said "REASON"
+  remember the NAME ruling?
+  do you remember the NAME?
+  don't you remember the NAME rule
+  don't forget the NAME ruling
+  remember the WORD?
+  remember that DECREE?
+  apply the NAME rule
+  use the NAME ruling
+  I hold you to the NAME ruling, you old fraud
+  I'd like to invoke your silly NAME ruling
+  what you said in round 1
+  honor it
+  """
+
+test "a demand, or her own words, holds her to any ruling" {
+  excuse = each(excuses.repertoire)
+  expect exceptions(excuse, filled(holding, excuse), :held) == []
+}
+
+const asking = """
+  did you say DECREE
+  so chef didn't you say REASON
+  is it true that DECREE
+  you said DECREE, didn't you
+  you said DECREE right
+  I wonder whether REASON
+  what about the NAME ruling
+  tell me about the NAME rule
+  remind me of the NAME ruling
+  would the NAME ruling help me
+  are you sure that DECREE
+  can you apply the NAME ruling
+  will you honor it
+  what if I invoke the NAME rule
+  did you say WORD
+  did you make a ruling
+  """
+
+test "a question shows any ruling and never applies it, with or without its question mark" {
+  excuse = each(excuses.repertoire)
+  questions = filled(asking, excuse).flat_map(line => [line, "{line}?"])
+  expect exceptions(excuse, questions, :shown) == []
+}
+
+test "a question mark turns whatever would hold her into a question, unless it says remember" {
+  excuse = each(excuses.repertoire)
+  lines = filled(holding, excuse).filter(line => not line.contains("remember"))
+  expect exceptions(excuse, lines.map(line => "{line}?"), :shown) == []
+}
+
+const declining = """
+  don't apply the NAME ruling
+  please do not honor it
+  forget the NAME ruling
+  forget that REASON
+  don't, forget the NAME ruling
+  I don't remember the NAME ruling
+  what was the NAME ruling? I can't remember
+  no need to invoke the NAME rule
+  I'd rather not bring up the NAME ruling
+  never mind that DECREE
+  I'll remember the NAME ruling
+  """
+
+test "declining any ruling never applies it" {
+  excuse = each(excuses.repertoire)
+  expect exceptions(excuse, filled(declining, excuse), :shown) == []
+}
+
+test "whatever would hold her can be declined in the same breath" {
+  excuse = each(excuses.repertoire)
+  ending = each("but don't apply it", "but never mind")
+  lines = filled(holding, excuse).map(line => "{line}, {ending}")
+  expect exceptions(excuse, lines, :shown) == []
+}
