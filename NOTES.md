@@ -1,15 +1,5 @@
 # Notes
 
-## Open questions about the spec
-- What does "counts double" double? Here it's the cracks that a strand crosses. Doubling its length
-  too would hardly move the estimate, and so could never wreck her score.
-- Does an old ruling apply to later spills by itself? Here it doesn't. It governs the round that it
-  was made in, and any later round in which somebody brings it up.
-- What can a recount change, if the strands are really counted? Here she openly counts her own near
-  misses (tips within 5 mm of a crack) as hits when that helps her, and a recount takes them back.
-- Is "how fast she snaps back" a delay or a counterattack? Here it's both. The delay, of up to two
-  seconds, is only acted out at a terminal.
-
 ## Rules that must always hold
 1. Every score comes from strands that were really dropped, counted where they lay.
 2. A ruling treats my strands and hers alike, and only touches the ones that it names.
@@ -19,8 +9,16 @@
 5. No argument changes the dishwasher's tally.
 6. A round goes to whoever is closer to pi.
 7. Whatever I type, I get an answer, and the evening ends with the tally.
+8. Asking about a ruling or declining it never applies it, and never makes her eat it.
 
 ## Other rules
+- "Counts double" doubles the cracks that a strand crosses, and not its length.
+- A ruling governs the round that it was made in, and any later round in which somebody brings it
+  up. It never applies to a later spill by itself.
+- She openly counts her own near misses (tips within 5 mm of a crack) as hits when that helps her,
+  and a recount takes them back.
+- How fast she snaps back is both a delay and a counterattack. The delay, of up to two seconds, is
+  only acted out at a terminal.
 - A handful is 24 strands, a pinch 10 and a fistful 48, or any number from 1 to 60. She spills half
   as many, rounded up.
 - A handful with no cracks has no estimate, and loses to any that has one. A tie goes to nobody.
@@ -29,7 +27,10 @@
 - Where rulings overlap on a strand, "doesn't count" beats "no cracks", which beats "double". Two
   doublings make four.
 - A quote that helps her is applied just the same. One that's misquoted, or covers no strand on the
-  floor, is corrected or mocked and isn't applied. Asking about a ruling never applies it.
+  floor, is corrected or mocked and isn't applied.
+- A line that declines a ruling is answered as a question about it is.
+- A question about a ruling isn't taken for an objection, unless it says "object". Nor does its "are
+  you sure" demand a recount.
 - After honoring a ruling that hurts, she makes no more rulings in that round.
 - Only a ruling that she made or revived in this round can be objected to. If she lifts it, it can
   still be quoted later. Objecting again after a refusal, or demanding a second recount, upsets her.

@@ -1,8 +1,10 @@
 // Works out what the player means by a line.
 import ./chatter
+import ./citation
 import ./excuses { Excuse }
 import ./phrase { Phrase }
 import ./score { Side }
+import ./senses
 import ./spill { Subject }
 
 // How the player points to a ruling.
@@ -96,21 +98,9 @@ fn read_courtesy(phrase: Phrase) -> Intent? {
   if phrase.is_negated_at(at) { :insult } else { :flatter(phrase.words[at]) }
 }
 
-table names(subject: Subject) -> Str {
-  :bent   => "bent, bend*, crooked, curved, curly, kink*"
-  :broken => "broke*, short, shorter, snapped, fragment*, stub*"
-  :lonely => "lone*, alone, solitary, isolated, stray*"
-  :idle   => "idle*, lazy, cross nothing, crosses nothing, crossing nothing"
-  :greedy => "show off*, showoff*, greedy, three cracks, 3 cracks, triple*"
-  :cat    => "cat, cats, kitty, kitten, feline"
-  :puddle => "puddle*, wet, water"
-  :flour  => "flour*"
-  :drain  => "drain*"
-  :clogs  => "clog*, shoe*, foot, feet"
-}
-
 fn subject_of(phrase: Phrase) -> Subject? {
-  named = Subject.all.filter_map(subject => phrase.find(names(subject)).map(at => (at, subject)))
+  named =
+    Subject.all.filter_map(subject => phrase.find(senses.names(subject)).map(at => (at, subject)))
   named.min_by(pair => pair.0).map(pair => pair.1)
 }
 
@@ -177,9 +167,10 @@ fn is_objection(phrase: Phrase) -> Bool {
 
 const recounting = """
   recount*, re count, miscount*, remeasure, measure, ruler, count again, count them again,
-  count it again, count that again, count those again, check again, double check, check the count, near miss*,
-  squint*, counted wrong, verify, are you sure
+  count it again, count that again, count those again, check again, check the count, near miss*,
+  squint*, counted wrong
   """
+const doubting = "double check, verify, are you sure"
 
 const inquiring =
   "what was, what is, whats, what did, what have, what if, what would, how many, why"
@@ -242,6 +233,10 @@ fn read_remark(phrase: Phrase) -> Intent? {
   read_courtesy(phrase) else read_question(phrase)
 }
 
+fn asking_about(subject: Subject?) -> Intent {
+  if subject is some(named) { :ask_about(named) } else { :ask_rulings }
+}
+
 // `said` has the rulings that she has made so far.
 pub fn understand(line: Str, said: [Excuse] = []) -> Intent {
   phrase = Phrase(line)
@@ -256,8 +251,13 @@ pub fn understand(line: Str, said: [Excuse] = []) -> Intent {
     return :recount
   }
 
+  // A question about a ruling only asks, even if it has a word of doubt or protest.
+  cited = citation.find(phrase, said)
+  if cited is some(:asks(subject)) and not phrase.says("object*") { return asking_about(subject) }
+  if phrase.says(doubting) { return :recount }
   if is_objection(phrase) { return :object(subject_of(phrase)) }
   if phrase.says("rulings, excuses, precedents, history, rulebook") { return :ask_rulings }
+  if cited is some(:asks(subject) | :declines(subject)) { return asking_about(subject) }
 
   // Asking what she said is safe, where bringing it up may backfire.
   if phrase.find(inquiring) == 0 {

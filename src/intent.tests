@@ -31,8 +31,7 @@ test "praise and abuse" {
 }
 
 test "ways to bring up a ruling" {
-  expect understand(each("remember the cat?", "what about the cat ruling", "apply the cat rule"))
-    == :quote(:subject(:cat), none)
+  expect understand(each("remember the cat?", "apply the cat rule")) == :quote(:subject(:cat), none)
   expect understand("But you said the cat counts double!") == :quote(:subject(:cat), true)
   expect understand("bent ones don't count") == :quote(:subject(:bent), false)
   expect understand("what you said in round 2") == :quote(:round(2), none)
@@ -68,6 +67,8 @@ expect understand(each("I demand a recount", "count them", "double-check that"))
 
 test "ways to ask" {
   expect understand(each("cat", "how many touch the cat?", "what was the cat ruling?"))
+    == :ask_about(:cat)
+  expect understand(each("what about the cat ruling", "does the cat still count double?"))
     == :ask_about(:cat)
   expect understand(each("tell me about the strands", "how many cracks did I cross"))
     == :ask_strands

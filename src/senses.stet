@@ -1,0 +1,140 @@
+// The part that each word of a line can play in talk of a ruling.
+import ./excuses { Effect, Excuse }
+import ./phrase { Phrase }
+import ./spill { Subject }
+
+pub type Sense =
+  | subject(Subject)
+  | her_words(Subject, Effect)  // This is the whole decree or the whole reason of a ruling.
+  | catchword(Subject)
+  | effect(Effect)
+  | counting
+  | ruling
+  | attribution
+  | demand
+  | query
+  | auxiliary  // This only asks if it opens its clause.
+  | refusal
+  | negation
+  | interjection
+  | plain
+  | unknown
+
+pub type Clause = List<Sense>
+
+pub table names(subject: Subject) -> Str {
+  :bent   => "bent, bend*, crooked, curved, curly, kink*"
+  :broken => "broke*, short, shorter, snapped, fragment*, stub*"
+  :lonely => "lone*, alone, solitary, isolated, stray*"
+  :idle   => "idle*, lazy, cross nothing, crosses nothing, crossing nothing"
+  :greedy => "show off*, showoff*, greedy, three cracks, 3 cracks, triple*"
+  :cat    => "cat, cats, kitty, kitten, feline"
+  :puddle => "puddle*, wet, water"
+  :flour  => "flour*"
+  :drain  => "drain*"
+  :clogs  => "clog*, shoe*, foot, feet"
+}
+
+table wordings(effect: Effect) -> Str {
+  :double    => "double*, twice"
+  :void      => "dont count, doesnt count, didnt count, not count, do not count, does not count"
+  :no_cracks => "no cracks"
+}
+
+const attributions = """
+  you said, you say, youd said, youve said, you just said, you also said, you had said,
+  you have said, you did say, you yourself said, no you said, she said, you ruled, you told,
+  you claimed, you declared, according to you
+  """
+const demands = """
+  remember, recall, remind you, reminding you, honor, honour, invoke, invoking, cite, citing, quote,
+  quoting, apply, applies, applying, enforce, bring up, bring it up, bringing up, hold you,
+  hold her, holding you, what you said, what you ruled, what she said, eat your words, dont forget,
+  do not forget, never forget, dont you remember, if you remember, if you recall
+  """
+
+const queries = """
+  what, whats, which, how, hows, why, when, where, wheres, who, whos, tell me, remind me, show me,
+  explain*, describe, ask, asking, question, wonder*, curious, to know, look at, think about
+  """
+
+const auxiliaries =
+  "do, does, did, is, are, was, were, has, have, had, can, could, will, would, shall, should, may"
+
+// A ruling that's only supposed, or put off, isn't wanted now either.
+const refusals = """
+  forget, forgot*, ignore, skip, cancel, waive, decline, refuse, scrap, disregard, never mind,
+  nevermind, leave it, let it go, let it slide, just kidding, not sure, if, whether, unless,
+  suppose, imagine, maybe, perhaps, might, i may, i could, was going to, later, next round,
+  next time, ill remember, i will remember
+  """
+const negations = """
+  no, not, never, nope, nah, dont, doesnt, didnt, isnt, arent, wasnt, havent, cant, cannot, couldnt,
+  wont, wouldnt, shouldnt, mustnt, neednt, hardly, barely, without, stop
+  """
+
+const interjections = """
+  and, but, so, because, ok, okay, alright, well, please, now, then, just, chef, ottavia, oh, ah,
+  aha, ha, hey, hm*, um, yes, wait, look, listen, sorry, actually, anyway, also, i mean, excuse me,
+  hold on, hang on, come on, your honor, your honour, not fair, no fair, dont deny, cant deny,
+  dont lie
+  """
+const plain_words = """
+  i, id, ill, im, am, me, we, us, you, your, yours, yourself, she, her, hers, he, hes, him, his, it,
+  its, they, theyre, them, their, the, a, an, what a, what an, this, that, thats, these, those,
+  there, here, one, ones, all, any, anything, every, everything, something, thing, strand*, noodle*,
+  spaghetti, pasta, piece*, handful, floor, touch*, lying, lie, lies, land*, in, on, at, by, to, of,
+  for, from, with, over, near, about, as, get, gets, got, be, must, made, says, said, own, old,
+  first, last, time, earlier, before, ago, back, again, already, still, too, even, surely, clearly,
+  really, think, believe, let, lets, like to, happen to, going, applied, double check, the count,
+  count them, round, round 0*, round 1*, round 2*, round 3*, round 4*, round 5*, round 6*, round 7*,
+  round 8*, round 9*
+  """
+
+// The longest term wins, so "dont count" is no negation and "dont forget" is no refusal.
+const common_senses: List<(Text, Sense)> = [
+  ("count, counts, counted, worth, crack, cracks", :counting),
+  ("ruling, rule, ruled, excuse, decree, precedent, your word*, own words", :ruling),
+  (attributions, :attribution),
+  (demands, :demand),
+  (queries, :query),
+  (auxiliaries, :auxiliary),
+  (refusals, :refusal),
+  (negations, :negation),
+  (interjections, :interjection),
+  (plain_words, :plain),
+]
+
+// The ways to say one of her sentences back to her, as a vocabulary.
+fn echoes(sentence: Str) -> Text {
+  contracted = sentence.replace(" is ", "s ").replace(" are ", "re ").replace(" have ", "ve ")
+  turned = sentence.replace("I ", "you ").replace(" my ", " your ").replace("'ve ", " have ")
+  [Phrase(sentence), Phrase(contracted), Phrase(turned)].map(echo => echo.words.join(" ")).join(",")
+}
+
+// `said` has the rulings that she has made so far.
+pub fn clauses(phrase: Phrase, said: [Excuse]) -> List<Clause> {
+  var glossary = List<(Text, Sense)>()
+  for excuse in said {
+    her_words = Sense.her_words(excuse.subject, excuse.effect)
+    glossary.push(("{echoes(excuse.decree)}, {echoes(excuse.reason)}", her_words))
+  }
+
+  for effect in Effect.all { glossary.push((wordings(effect), :effect(effect))) }
+  glossary.extend(common_senses)
+  for subject in Subject.all { glossary.push((names(subject), :subject(subject))) }
+
+  // A catchword may bring more of its reason along, as in "remember maritime law".
+  for excuse in said.filter(excuse => phrase.says(excuse.catchword)) {
+    glossary.push((Phrase(excuse.reason).words.join(","), :catchword(excuse.subject)))
+  }
+
+  phrase.clauses(glossary, Sense.unknown)
+}
+
+pub fn Sense.named(self) -> Subject? {
+  match self {
+    :subject(subject) | :her_words(subject, _) => subject
+    else => none
+  }
+}
