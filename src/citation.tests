@@ -56,3 +56,16 @@ test "demanding the cat ruling applies it" {
 
   expect standing(edit evening) == ("2.5789", "2.9429", :cook)
 }
+
+test "mentioning soup in passing doesn't apply the puddle ruling" {
+  var evening = after_spills(7, 3)
+  reply = hear(edit evening, each("I had soup for lunch", "can I have some soup?"))
+  expect not reply.contains("That is soup now")
+  expect standing(edit evening) == ("4.0352", "3.5150", :cook)
+}
+
+test "stating her reason, or demanding the soup, applies the puddle ruling" {
+  var evening = after_spills(7, 3)
+  _ = hear(edit evening, each("That is soup now", "remember the soup?"))
+  expect standing(edit evening) == ("4.1327", "3.5150", :cook)
+}
