@@ -121,3 +121,49 @@ test "whatever would hold her can be declined in the same breath" {
   lines = filled(holding, excuse).map(line => "{line}, {ending}")
   expect exceptions(excuse, lines, :shown) == []
 }
+
+const passing = """
+  WORD
+  I had WORD for lunch
+  can I have some WORD?
+  I saw the WORD earlier
+  that reminds me of my WORD
+  I remember my WORD
+  you said you had WORD for lunch
+  I had WORD for lunch, remember?
+  I had lunch earlier
+  I had lunch, remember?
+  I liked what you said
+  you said hello
+  excuse me
+  yes, your honor
+  I'll apply for a job
+  """
+
+test "a passing remark is small talk, whatever word of a ruling or a demand it has" {
+  excuse = each(excuses.repertoire)
+  expect exceptions(excuse, filled(passing, excuse), :untouched) == []
+}
+
+const mentioning = """
+  the NAME ruling
+  what a lovely NAME ruling
+  I saw the NAME earlier
+  I washed my NAME twice
+  a double espresso and a NAME
+  it's an honor to meet the NAME
+  as a rule I avoid the NAME
+  remember to buy a NAME
+  I'd hate to apply the NAME ruling
+  """
+
+test "naming a ruling or its subject isn't demanding it" {
+  excuse = each(excuses.repertoire)
+  expect filled(mentioning, excuse).filter(line => outcome(excuse, line) == :held) == []
+}
+
+test "no one word of a ruling holds her to it, alone or in a remark" {
+  excuse = each(excuses.repertoire)
+  remark = each("%", "I saw % on television", "the %, please", "my aunt said % twice")
+  for word in excuse.words().words() { expect outcome(excuse, remark.replace("%", word)) != :held }
+}
