@@ -9,7 +9,8 @@
 5. No argument changes the dishwasher's tally.
 6. A round goes to whoever is closer to pi.
 7. Whatever I type, I get an answer, and the evening ends with the tally.
-8. Asking about a ruling or declining it never applies it, and never makes her eat it.
+8. Asking about a ruling, declining it or mentioning one of its words in passing never applies it,
+   and never makes her eat it.
 
 ## Other rules
 - "Counts double" doubles the cracks that a strand crosses, and not its length.
@@ -30,7 +31,7 @@
   floor, is corrected or mocked and isn't applied.
 - A line that declines a ruling is answered as a question about it is.
 - A question about a ruling isn't taken for an objection, unless it says "object". Nor does its "are
-  you sure" demand a recount.
+  you sure" demand a recount. The same goes for a demand, and for a line that ends in her own words.
 - After honoring a ruling that hurts, she makes no more rulings in that round.
 - Only a ruling that she made or revived in this round can be objected to. If she lifts it, it can
   still be quoted later. Objecting again after a refusal, or demanding a second recount, upsets her.

@@ -1,10 +1,18 @@
-// Works out whether a line only asks about a ruling, or declines it.
+// Works out whether a line holds the cook to a ruling. That can't be taken back, so a line only
+// holds her if it has a shape that's known here. README.md gives the rule.
 import ./excuses { Excuse }
 import ./phrase { Phrase }
 import ./senses { Clause, Sense }
 import ./spill { Subject }
 
-pub type Citation = asks(Subject?) | declines(Subject?)
+// How the player points to a ruling.
+pub type Reference = subject(Subject) | round(Int) | vague
+
+pub type Request = show(Subject?) | hold(Reference)
+
+// A word of protest doesn't make an objection of a question, a demand or a line that ends in her
+// own words, as in "that's not fair, you said the cat counts double".
+pub data Citation { request: Request, outranks_protest: Bool }
 
 fn has_subject(words: [Sense]) -> Bool { words.any(word => word.named() is not none) }
 
@@ -44,19 +52,66 @@ fn is_declined(clauses: [Clause]) -> Bool {
   clauses.any(clause => clause.has(:refusal)) or clauses[first..].any(clause => is_negated(clause))
 }
 
+// Among words that aren't understood, a bare "twice" may be about anything.
+fn has_clear_effect(clause: Clause) -> Bool {
+  has_her_words(clause)
+    or clause.any(word => word is :effect(:void | :no_cracks))
+    or (has_effect(clause) and clause.has(:counting))
+}
+
+fn holds_her(clause: Clause) -> Bool {
+  if has_her_words(clause) or (has_subject(clause) and clause.has(:attribution)) { return true }
+
+  first_unknown = clause.find(:unknown)
+    else return has_demand(clause)
+      or (clause.has(:wish) and clause.has(:ruling))
+      or (has_subject(clause) and has_effect(clause))
+
+  // "Apply your silly cat rule" is a demand, but "I'd hate to apply the cat rule" isn't.
+  has_demand(clause[..first_unknown])
+    and clause.any(word => word.pointed_to() is not none)
+    and (clause.has(:ruling) or clause.has(:counting) or has_clear_effect(clause))
+}
+
+fn first_pointed_to(clauses: [Clause]) -> Subject? {
+  clauses.flat_map(clause => clause).filter_map(word => word.pointed_to()).first()
+}
+
+// `holding` has the clauses that hold her.
+fn reference_in(phrase: Phrase, clauses: [Clause], holding: [Clause]) -> Reference? {
+  to_the_point = clauses.filter(clause => is_understood(clause) or speaks_of_ruling(clause))
+  if (first_pointed_to(holding) else first_pointed_to(to_the_point)) is some(subject) {
+    return :subject(subject)
+  }
+
+  // In "I had lunch, remember?" and "I fed the cat, remember that" there's no ruling to remember.
+  is_tag = holding.all(clause => clause.size == 1) and not is_understood(clauses[0])
+  if is_tag or first_pointed_to(clauses) is not none { return none }
+  if phrase.number() is some(round) { :round(round) } else { :vague }
+}
+
+// Returns none if the phrase has nothing to do with a ruling, or only mentions one in passing.
 // `said` has the rulings that she has made so far.
 pub fn find(phrase: Phrase, said: [Excuse]) -> Citation? {
   clauses = senses.clauses(phrase, said)
   words = clauses.flat_map(clause => clause)
   if not speaks_of_ruling(words) { return none }
 
-  subject = words.filter_map(word => word.named()).first()
-  if not phrase.says("remember") {
-    if is_question(phrase, clauses) { return :asks(subject) }
+  showing = Request.show(words.filter_map(word => word.named()).first())
+  is_asked = is_question(phrase, clauses)
+  outranks_protest = is_asked or has_demand(words) or words.last() is some(:her_words(_, _))
 
-    // These may be questions too, or else protests, as in "that rule isn't right".
-    if words.has(:query) or phrase.words.last() == "right" { return :declines(subject) }
+  // "I wonder whether..." and "..., right" ask too, though they may be part of a protest.
+  is_unsure = is_asked or words.has(:query) or phrase.words.last() == "right"
+  if (is_unsure and not phrase.says("remember")) or is_declined(clauses) {
+    return Citation { request: showing, outranks_protest }
   }
 
-  if is_declined(clauses) { :declines(subject) } else { none }
+  holding = clauses.filter(clause => holds_her(clause))
+  if holding.is_empty() {
+    return if is_asked { Citation { request: showing, outranks_protest } } else { none }
+  }
+
+  reference = try reference_in(phrase, clauses, holding)
+  Citation { request: :hold(reference), outranks_protest }
 }

@@ -8,7 +8,7 @@ pub table Effect | meaning: Str {
   no_cracks      | "their length counts, but not their cracks"
 }
 
-// `catchword` is a word from the reason that's enough to bring the ruling up again.
+// `catchword` is a word from the reason that's enough to name the ruling in a demand.
 pub data Excuse { subject: Subject, effect: Effect, decree: Text, reason: Text, catchword: Text }
 
 // She says this when she invents the ruling, and it's all that anyone ever quotes.

@@ -3,9 +3,10 @@ part arguing, asking, courtesy, objecting, quoting, recounting
 
 import random
 import ./chatter
+import ./citation { Reference }
 import ./closing
 import ./contest { Contest, Ruling, Standing }
-import ./intent { Reference }
+import ./intent
 import ./mood { Mood, Stir }
 import ./picture
 import ./scheming

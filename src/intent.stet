@@ -1,14 +1,11 @@
 // Works out what the player means by a line.
 import ./chatter
-import ./citation
+import ./citation { Reference }
 import ./excuses { Excuse }
 import ./phrase { Phrase }
 import ./score { Side }
 import ./senses
 import ./spill { Subject }
-
-// How the player points to a ruling.
-pub type Reference = subject(Subject) | round(Int) | vague
 
 pub type Intent =
   | silence
@@ -104,38 +101,11 @@ fn subject_of(phrase: Phrase) -> Subject? {
   named.min_by(pair => pair.0).map(pair => pair.1)
 }
 
-const recalling = """
-  you said, you say, youd said, you ruled, you told, you claimed, you declared, remember, recall,
-  remind*, earlier, quote, your words, own words, honor, honour, invoke, cite, apply, applies,
-  bring up, hold you, hold her, precedent, last time
-  """
-const ruling_nouns = "ruling, rule, excuse"
 const doubling = "double*, twice"
 const discounting = "dont count, doesnt count, not count, didnt count, no cracks"
 
 fn says_double(phrase: Phrase) -> Bool? {
   if phrase.says(doubling) { true } else if phrase.says(discounting) { false } else { none }
-}
-
-fn read_quote(phrase: Phrase, said: [Excuse]) -> Intent? {
-  is_recalling = phrase.says(recalling) or phrase.says(ruling_nouns)
-  effect = says_double(phrase)
-  if subject_of(phrase) is some(subject) and (is_recalling or effect is not none) {
-    return :quote(:subject(subject), effect)
-  }
-
-  // "Your soup is divine" is a compliment, even once the puddle has been ruled to be soup.
-  if said.first_where(excuse => phrase.says(excuse.catchword)) is some(excuse)
-      and (is_recalling or read_courtesy(phrase) is none) {
-    return :quote(:subject(excuse.subject), effect)
-  }
-
-  if not is_recalling { return none }
-  if phrase.number() is some(round) {
-    :quote(:round(round), effect)
-  } else {
-    :quote(:vague, effect)
-  }
 }
 
 const objecting = """
@@ -149,9 +119,6 @@ const objecting = """
   """
 
 fn is_objection(phrase: Phrase) -> Bool {
-  // "That's not fair, you said the cat counts double" is a quote.
-  if phrase.says(recalling) and not phrase.says("object*") { return false }
-
   is_denial = phrase.find(doubling) is some(at) and phrase.is_negated_at(at)
   is_about_nothing_named = subject_of(phrase) is none and phrase.says("doesnt count, dont count")
   is_insisting = subject_of(phrase) is not none
@@ -189,6 +156,7 @@ fn side_of(phrase: Phrase) -> Side {
 
 fn read_question(phrase: Phrase) -> Intent? {
   if subject_of(phrase) is some(subject) { return :ask_about(subject) }
+  if phrase.says("ruling, rule") { return :ask_rulings }
   if phrase.says("list, each strand, every strand, one by one") {
     return :ask_list(side_of(phrase))
   }
@@ -233,10 +201,6 @@ fn read_remark(phrase: Phrase) -> Intent? {
   read_courtesy(phrase) else read_question(phrase)
 }
 
-fn asking_about(subject: Subject?) -> Intent {
-  if subject is some(named) { :ask_about(named) } else { :ask_rulings }
-}
-
 // `said` has the rulings that she has made so far.
 pub fn understand(line: Str, said: [Excuse] = []) -> Intent {
   phrase = Phrase(line)
@@ -251,21 +215,25 @@ pub fn understand(line: Str, said: [Excuse] = []) -> Intent {
     return :recount
   }
 
-  // A question about a ruling only asks, even if it has a word of doubt or protest.
   cited = citation.find(phrase, said)
-  if cited is some(:asks(subject)) and not phrase.says("object*") { return asking_about(subject) }
-  if phrase.says(doubting) { return :recount }
-  if is_objection(phrase) { return :object(subject_of(phrase)) }
-  if phrase.says("rulings, excuses, precedents, history, rulebook") { return :ask_rulings }
-  if cited is some(:asks(subject) | :declines(subject)) { return asking_about(subject) }
-
-  // Asking what she said is safe, where bringing it up may backfire.
-  if phrase.find(inquiring) == 0 {
-    if subject_of(phrase) is some(subject) { return :ask_about(subject) }
-    if phrase.says("you say, you said, rule, ruled, ruling") { return :ask_rulings }
+  if phrase.says("object*") or cited?.outranks_protest != true {
+    if phrase.says(doubting) { return :recount }
+    if is_objection(phrase) { return :object(subject_of(phrase)) }
   }
 
-  if read_quote(phrase, said) is some(quote) { return quote }
+  if phrase.says("rulings, excuses, precedents, history, rulebook") { return :ask_rulings }
+
+  match cited?.request {
+    some(:hold(reference)) => return :quote(reference, says_double(phrase))
+    some(:show(some(subject))) => return :ask_about(subject)
+    some(:show(none)) => return :ask_rulings
+    none => {}
+  }
+
+  if phrase.find(inquiring) == 0 and subject_of(phrase) is some(subject) {
+    return :ask_about(subject)
+  }
+
   read_remark(phrase)
     else chatter.topic_of(phrase).map(topic => Intent.chat(topic))
     else :baffling(chatter.striking_word(phrase))

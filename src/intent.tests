@@ -47,9 +47,20 @@ test "her own words, or any part of them, always bring up that ruling" {
     and subject == excuse.subject
 }
 
+test "her reason may be contracted, or turned to face her" {
+  (line, subject, effect) = each(
+    ("that's soup now", Subject.puddle, excuses.Effect.void),
+    ("you said you don't pay loafers", Subject.idle, excuses.Effect.void),
+    ("remember maritime law", Subject.puddle, excuses.Effect.no_cracks),
+  )
+  excuse = excuses.find(subject, effect) else panic("no such excuse")
+  expect understand(line, [excuse]) is :quote(reference, _) and reference == :subject(subject)
+}
+
 test "a catchword only counts once she has said it, and not in a compliment" {
   soup = excuses.find(:puddle, :void) else panic("no such excuse")
-  expect understand("soup") is not :quote(_, _)
+  expect understand(each("soup", "remember the soup?")) is not :quote(_, _)
+  expect understand("remember the soup?", [soup]) is :quote(:subject(:puddle), _)
   expect understand("your soup is divine", [soup]) == :flatter("divine")
 }
 

@@ -65,6 +65,15 @@ test "a demand, or her own words, holds her to any ruling" {
   expect exceptions(excuse, filled(holding, excuse), :held) == []
 }
 
+test "her words hold her if they follow a protest, but not if they're what is protested" {
+  excuse = each(excuses.repertoire)
+  expect exceptions(excuse, filled("come on, DECREE\nyou cheat, REASON", excuse), :held) == []
+
+  // These are objections, and there's no objecting to an old ruling.
+  protests = filled("DECREE, that's nonsense\nI object to DECREE\nno way, REASON, come on", excuse)
+  expect exceptions(excuse, protests, :untouched) == []
+}
+
 const asking = """
   did you say DECREE
   so chef didn't you say REASON

@@ -12,6 +12,7 @@ pub type Sense =
   | ruling
   | attribution
   | demand
+  | wish  // This only demands something that's called a ruling.
   | query
   | auxiliary  // This only asks if it opens its clause.
   | refusal
@@ -48,9 +49,13 @@ const attributions = """
   """
 const demands = """
   remember, recall, remind you, reminding you, honor, honour, invoke, invoking, cite, citing, quote,
-  quoting, apply, applies, applying, enforce, bring up, bring it up, bringing up, hold you,
+  quoting, apply, it applies, applying, enforce, bring up, bring it up, bringing up, hold you,
   hold her, holding you, what you said, what you ruled, what she said, eat your words, dont forget,
   do not forget, never forget, dont you remember, if you remember, if you recall
+  """
+const wishes = """
+  use, using, want, need, demand, insist, follow, obey, stick to, stand by, bring back, stands,
+  applies
   """
 
 const queries = """
@@ -97,6 +102,7 @@ const common_senses: List<(Text, Sense)> = [
   ("ruling, rule, ruled, excuse, decree, precedent, your word*, own words", :ruling),
   (attributions, :attribution),
   (demands, :demand),
+  (wishes, :wish),
   (queries, :query),
   (auxiliaries, :auxiliary),
   (refusals, :refusal),
@@ -137,4 +143,8 @@ pub fn Sense.named(self) -> Subject? {
     :subject(subject) | :her_words(subject, _) => subject
     else => none
   }
+}
+
+pub fn Sense.pointed_to(self) -> Subject? {
+  if self is :catchword(subject) { subject } else { @named() }
 }
