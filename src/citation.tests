@@ -69,3 +69,24 @@ test "stating her reason, or demanding the soup, applies the puddle ruling" {
   _ = hear(edit evening, each("That is soup now", "remember the soup?"))
   expect standing(edit evening) == ("4.1327", "3.5150", :cook)
 }
+
+test "that bent ones get no cracks isn't that they don't count" {
+  var evening = after_spills(42, 2)
+  expect hear(edit evening, "you said bent ones don't count")
+    .contains("In round 1 I said: \"Bent ones get no cracks. They swerved on purpose.\"")
+  expect standing(edit evening) == ("3.9786", "3.6538", :cook)
+}
+
+test "she honors the bent ruling when it's quoted rightly" {
+  var evening = after_spills(42, 2)
+  _ = hear(edit evening, "you said bent ones get no cracks")
+  expect standing(edit evening) == ("4.8075", "5.3145", :player)
+}
+
+test "triple, half and no cracks aren't double" {
+  var evening = after_spills(12, 3)
+  effect = each("counts triple", "counts half", "gets no cracks")
+  expect hear(edit evening, "you said the cat {effect}")
+    .contains("In round 2 I said: \"Anything touching the cat counts double. He is staff.\"")
+  expect standing(edit evening) == ("3.7614", "2.8322", :cook)
+}
