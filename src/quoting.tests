@@ -1,5 +1,5 @@
 // Every ruling in her repertoire, against each way of speaking of one.
-import ./excuses { Excuse }
+import ./excuses { Effect, Excuse }
 import ./staged
 
 // She made this ruling in round 1, and it covers strands in round 2. She'll make no move unasked.
@@ -13,7 +13,7 @@ fn with_old_ruling(excuse: Excuse) -> Game {
   game
 }
 
-type Outcome = held | shown | untouched
+type Outcome = held | corrected | shown | untouched
 
 // She's held to it if the book changes at all, whether she honors it or eats it.
 fn outcome(excuse: Excuse, typed: Str) -> Outcome {
@@ -21,6 +21,7 @@ fn outcome(excuse: Excuse, typed: Str) -> Outcome {
   before = copy game.record.book
   reply = game.respond(typed).flat_map(line => line.rows()).map(row => row.trim()).join(" ")
   if game.record.book != before { return :held }
+  if reply.contains("In round 1 I said: \"{excuse.words()}\"") { return :corrected }
   if reply.contains(excuse.words()) { :shown } else { :untouched }
 }
 
@@ -175,4 +176,50 @@ test "no one word of a ruling holds her to it, alone or in a remark" {
   excuse = each(excuses.repertoire)
   remark = each("%", "I saw % on television", "the %, please", "my aunt said % twice")
   for word in excuse.words().words() { expect outcome(excuse, remark.replace("%", word)) != :held }
+}
+
+// What a player might say that a ruling does, and which effect that is, if it's any.
+const accounts: List<(Text, Effect?)> = [
+  ("counts double", some(:double)),
+  ("counts twice", some(:double)),
+  ("doesn't count", some(:void)),
+  ("counts for nothing", some(:void)),
+  ("gets no cracks", some(:no_cracks)),
+  ("doesn't get any cracks", some(:no_cracks)),
+  ("counts", none),
+  ("counts triple", none),
+  ("is tripled", none),
+  ("counts half", none),
+  ("counts 5 times", none),
+  ("counts backwards", none),
+  ("gets two cracks", none),
+  ("counts more than double", none),
+  ("doesn't count double", none),
+  ("counts double and gets no cracks", none),
+]
+
+const describing = """
+  you said the NAME one ACCOUNT
+  remember that the NAME one ACCOUNT?
+  apply the NAME ruling: it ACCOUNT
+  remember the WORD? It ACCOUNT
+  in round 1 you said it ACCOUNT
+  you said it ACCOUNT. REASON
+  """
+
+test "a demand that says what the ruling does is honored if it's right, and else corrected" {
+  excuse = each(excuses.repertoire)
+  for (account, effect) in accounts {
+    lines = filled(describing.replace("ACCOUNT", account), excuse)
+    expect exceptions(excuse, lines, if effect == excuse.effect { :held } else { :corrected }) == []
+  }
+}
+
+test "the words of a ruling that she might have made on the same subject are corrected" {
+  excuse = each(excuses.repertoire)
+  for other in excuses.repertoire {
+    if other.subject != excuse.subject or other == excuse { continue }
+    lines = filled("DECREE\nDECREE. REASON\nyou said REASON\nyou said the NAME is a WORD", other)
+    expect exceptions(excuse, lines, :corrected) == []
+  }
 }
