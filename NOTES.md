@@ -11,6 +11,8 @@
 7. Whatever I type, I get an answer, and the evening ends with the tally.
 8. Asking about a ruling, declining it or mentioning one of its words in passing never applies it,
    and never makes her eat it.
+9. A misquoted ruling is never applied, and her own words stated back to her always bring that
+   ruling up.
 
 ## Other rules
 - "Counts double" doubles the cracks that a strand crosses, and not its length.
@@ -29,6 +31,7 @@
   doublings make four.
 - A quote that helps her is applied just the same. One that's misquoted, or covers no strand on the
   floor, is corrected or mocked and isn't applied.
+- If she can't make out what a demand says that a ruling does, she corrects it as a misquote.
 - A line that declines a ruling is answered as a question about it is.
 - A question about a ruling isn't taken for an objection, unless it says "object". Nor does its "are
   you sure" demand a recount. The same goes for a demand, and for a line that ends in her own words.

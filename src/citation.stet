@@ -1,6 +1,6 @@
 // Works out whether a line holds the cook to a ruling. That can't be taken back, so a line only
 // holds her if it has a shape that's known here. README.md gives the rule.
-import ./excuses { Excuse }
+import ./excuses { Effect, Excuse }
 import ./phrase { Phrase }
 import ./senses { Clause, Sense }
 import ./spill { Subject }
@@ -8,7 +8,10 @@ import ./spill { Subject }
 // How the player points to a ruling.
 pub type Reference = subject(Subject) | round(Int) | vague
 
-pub type Request = show(Subject?) | hold(Reference)
+// What the player says that the ruling does. No ruling fits an account that's garbled.
+pub type Account = unsaid | does(Effect) | garbled
+
+pub type Request = show(Subject?) | hold(Reference, Account)
 
 // A word of protest doesn't make an objection of a question, a demand or a line that ends in her
 // own words, as in "that's not fair, you said the cat counts double".
@@ -59,6 +62,9 @@ fn has_clear_effect(clause: Clause) -> Bool {
     or (has_effect(clause) and clause.has(:counting))
 }
 
+// Whether it says that strands count, or get cracks, but in none of the three ways.
+fn has_other_effect(words: [Sense]) -> Bool { words.has(:counting) and not has_effect(words) }
+
 fn holds_her(clause: Clause) -> Bool {
   if has_her_words(clause) or (has_subject(clause) and clause.has(:attribution)) { return true }
 
@@ -66,11 +72,14 @@ fn holds_her(clause: Clause) -> Bool {
     else return has_demand(clause)
       or (clause.has(:wish) and clause.has(:ruling))
       or (has_subject(clause) and has_effect(clause))
+      or (has_subject(clause) and clause.has(:counting) and clause.has(:falsehood))
 
   // "Apply your silly cat rule" is a demand, but "I'd hate to apply the cat rule" isn't.
-  has_demand(clause[..first_unknown])
-    and clause.any(word => word.pointed_to() is not none)
-    and (clause.has(:ruling) or clause.has(:counting) or has_clear_effect(clause))
+  opening = clause[..first_unknown]
+  if not has_demand(opening) { return false }
+  if has_clear_effect(opening) or has_other_effect(clause) { return true }
+  clause.any(word => word.pointed_to() is not none)
+    and (clause.has(:ruling) or has_clear_effect(clause))
 }
 
 fn first_pointed_to(clauses: [Clause]) -> Subject? {
@@ -87,7 +96,30 @@ fn reference_in(phrase: Phrase, clauses: [Clause], holding: [Clause]) -> Referen
   // In "I had lunch, remember?" and "I fed the cat, remember that" there's no ruling to remember.
   is_tag = holding.all(clause => clause.size == 1) and not is_understood(clauses[0])
   if is_tag or first_pointed_to(clauses) is not none { return none }
-  if phrase.number() is some(round) { :round(round) } else { :vague }
+  if phrase.says("round") and phrase.number() is some(round) { :round(round) } else { :vague }
+}
+
+// Whether it mixes up two rulings, negates one, or has her say something that isn't understood.
+fn is_garbled(clause: Clause) -> Bool {
+  subjects = clause.filter_map(word => word.pointed_to())
+  subjects.any(subject => subject != subjects[0])
+    or clause.has(:negation)
+    or (clause.has(:attribution) and not is_understood(clause) and not has_clear_effect(clause))
+}
+
+fn account_of(reference: Reference, words: [Sense], holding: [Clause]) -> Account {
+  if words.has(:falsehood) or has_other_effect(words) or holding.any(clause => is_garbled(clause)) {
+    return :garbled
+  }
+
+  effects = words.filter_map(word => match word {
+    :effect(effect) => some(effect)
+    :her_words(subject, effect) if reference == :subject(subject) => some(effect)
+    else => none
+  })
+
+  effect = effects.first() else return :unsaid
+  if effects.all(other => other == effect) { :does(effect) } else { :garbled }
 }
 
 // Returns none if the phrase has nothing to do with a ruling, or only mentions one in passing.
@@ -113,5 +145,5 @@ pub fn find(phrase: Phrase, said: [Excuse]) -> Citation? {
   }
 
   reference = try reference_in(phrase, clauses, holding)
-  Citation { request: :hold(reference), outranks_protest }
+  Citation { request: :hold(reference, account_of(reference, words, holding)), outranks_protest }
 }

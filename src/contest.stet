@@ -27,6 +27,10 @@ pub spec fn keeps_words(was: [Ruling], now: [Ruling]) -> Bool {
   }
 }
 
+pub spec fn keeps_others(was: [Ruling], now: [Ruling], at: Size) -> Bool {
+  was.size == now.size and every other in 0..was.size { other == at or now[other] == was[other] }
+}
+
 pub type Contest {
   pub readonly spills: List<Spill>,
   pub readonly book: List<Ruling>,
@@ -65,6 +69,7 @@ pub fn Contest.invent(edit self, take excuse: Excuse) {
 pub fn Contest.honor(edit self, at: Size) {
   require at < @book.size and not @book[at].is_eaten()
   claim @book[at].governs(@round())
+  claim keeps_others(old @book, @book, at)
 
   round = @round()
   if edit @book[at].standing is :governs(rounds) { _ = rounds.push_unique(round) }
@@ -74,6 +79,7 @@ pub fn Contest.honor(edit self, at: Size) {
 pub fn Contest.eat(edit self, at: Size) {
   require at < @book.size
   claim @book[at].is_eaten()
+  claim keeps_others(old @book, @book, at)
 
   @book[at].standing = :eaten(@round())
 }

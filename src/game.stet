@@ -3,7 +3,7 @@ part arguing, asking, courtesy, objecting, quoting, recounting
 
 import random
 import ./chatter
-import ./citation { Reference }
+import ./citation { Account, Reference }
 import ./closing
 import ./contest { Contest, Ruling, Standing }
 import ./intent
@@ -71,7 +71,7 @@ pub fn Game.respond(edit self, typed: Str) -> List<Line> {
     :spill(strands) => @reach_for_box(strands)
     :ask_score => @show_score()
     :ask_rulings => @show_book()
-    :quote(reference, says_double) => @hear_quote(reference, says_double)
+    :quote(reference, account) => @hear_quote(reference, account)
     :object(subject) => @hear_objection(subject)
     :recount => @hear_recount()
     :ask_about(subject) => @tell_about(subject)

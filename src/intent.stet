@@ -1,6 +1,6 @@
 // Works out what the player means by a line.
 import ./chatter
-import ./citation { Reference }
+import ./citation { Account, Reference }
 import ./excuses { Excuse }
 import ./phrase { Phrase }
 import ./score { Side }
@@ -22,7 +22,7 @@ pub type Intent =
   | ask_method
   | recount
   | object(Subject?)
-  | quote(Reference, says_double: Bool?)  // The Bool is none if they don't say what it does.
+  | quote(Reference, Account)
   | flatter(praise: Text)
   | insult
   | apologize
@@ -102,11 +102,6 @@ fn subject_of(phrase: Phrase) -> Subject? {
 }
 
 const doubling = "double*, twice"
-const discounting = "dont count, doesnt count, not count, didnt count, no cracks"
-
-fn says_double(phrase: Phrase) -> Bool? {
-  if phrase.says(doubling) { true } else if phrase.says(discounting) { false } else { none }
-}
 
 const objecting = """
   object*, protest, unfair, not fair, no fair, cheat*, nonsense, ridiculous, absurd, outrage*,
@@ -224,7 +219,7 @@ pub fn understand(line: Str, said: [Excuse] = []) -> Intent {
   if phrase.says("rulings, excuses, precedents, history, rulebook") { return :ask_rulings }
 
   match cited?.request {
-    some(:hold(reference)) => return :quote(reference, says_double(phrase))
+    some(:hold(reference, account)) => return :quote(reference, account)
     some(:show(some(subject))) => return :ask_about(subject)
     some(:show(none)) => return :ask_rulings
     none => {}

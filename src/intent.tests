@@ -31,20 +31,18 @@ test "praise and abuse" {
 }
 
 test "ways to bring up a ruling" {
-  expect understand(each("remember the cat?", "apply the cat rule")) == :quote(:subject(:cat), none)
-  expect understand("But you said the cat counts double!") == :quote(:subject(:cat), true)
-  expect understand("bent ones don't count") == :quote(:subject(:bent), false)
-  expect understand("what you said in round 2") == :quote(:round(2), none)
-  expect understand("remember your ruling") == :quote(:vague, none)
+  expect understand(each("remember the cat?", "apply the cat rule"))
+    == :quote(:subject(:cat), :unsaid)
+  expect understand("But you said the cat counts double!") == :quote(:subject(:cat), :does(:double))
+  expect understand("bent ones don't count") == :quote(:subject(:bent), :does(:void))
+  expect understand("what you said in round 2") == :quote(:round(2), :unsaid)
+  expect understand("remember your ruling") == :quote(:vague, :unsaid)
 }
 
 test "her own words, or any part of them, always bring up that ruling" {
   excuse = each(excuses.repertoire)
-  is_double = excuse.effect == :double
-  expect understand(each(excuse.words(), excuse.decree), [excuse])
-    == :quote(:subject(excuse.subject), is_double)
-  expect understand(excuse.reason, [excuse]) is :quote(:subject(subject), _)
-    and subject == excuse.subject
+  expect understand(each(excuse.words(), excuse.decree, excuse.reason), [excuse])
+    == :quote(:subject(excuse.subject), :does(excuse.effect))
 }
 
 test "her reason may be contracted, or turned to face her" {
@@ -70,7 +68,8 @@ test "ways to object" {
   expect understand(each("I object to the cat ruling", "the cat doesn't count double"))
     == :object(:cat)
   expect understand(each("bent ones count", "bent ones should count")) == :object(:bent)
-  expect understand("not fair, you said the cat counts double") == :quote(:subject(:cat), true)
+  expect understand("not fair, you said the cat counts double")
+    == :quote(:subject(:cat), :does(:double))
 }
 
 expect understand("that one doesn't count, it rolled") == :object(none)

@@ -1,14 +1,22 @@
 // Holding her to what she said.
 part of game
 
-fn Game.hear_quote(edit self, reference: Reference, says_double: Bool?) {
+fn Game.hear_quote(edit self, reference: Reference, account: Account) {
+  // No ruling is honored or eaten on a wrong account of what it does.
+  claim every at in 0..(old @record.book).size {
+    if account is :garbled
+        or (account is :does(effect) and effect != (old @record.book)[at].excuse.effect) {
+      @record.book[at] == (old @record.book)[at]
+    }
+  }
+
   at = @look_up(reference) else return
   ruling = @record.book[at]
   if ruling.standing is :eaten(round) {
     return @say(:already_eaten, "{quotation(ruling, "I")} In round {round} I took it back.")
   }
 
-  if says_double is some(claimed) and claimed != (ruling.excuse.effect == :double) {
+  if account != :unsaid and account != :does(ruling.excuse.effect) {
     @say(:misquoted, quotation(ruling, "I"))
     return @stir(:vindicated)
   }
@@ -52,6 +60,7 @@ fn Game.hold_her_to(edit self, at: Size) {
 
   // She honors it or eats her words. There's no third way out.
   claim @record.book[at].governs(@record.round()) or @record.book[at].is_eaten()
+  claim contest.keeps_others(old @record.book, @record.book, at)
 
   if not scheming.would_wreck(@record, at) {
     lead_before = @record.lead()

@@ -8,6 +8,7 @@ pub type Sense =
   | her_words(Subject, Effect)  // This is the whole decree or the whole reason of a ruling.
   | catchword(Subject)
   | effect(Effect)
+  | falsehood  // This is part of no ruling that she has made.
   | counting
   | ruling
   | attribution
@@ -37,10 +38,24 @@ pub table names(subject: Subject) -> Str {
 }
 
 table wordings(effect: Effect) -> Str {
-  :double    => "double*, twice"
-  :void      => "dont count, doesnt count, didnt count, not count, do not count, does not count"
-  :no_cracks => "no cracks"
+  :double    => "double*, doubling, twice, two times, 2 times, times two, 2x, x2"
+  :void      => """
+    dont count, doesnt count, didnt count, not count*, do not count, does not count, did not count,
+    wont count, never count*, arent counted, isnt counted, count* for nothing, worth nothing,
+    are left out, are thrown out, are ruled out, are excluded, are ignored
+    """
+  :no_cracks => """
+    no crack, no cracks, zero cracks, without cracks, dont get cracks, dont get any cracks,
+    doesnt get cracks, doesnt get any cracks, cracks dont count, cracks do not count
+    """
 }
+
+// "Void" and the like are here because they may be said of the ruling, and not of the strands.
+const other_effects = """
+  triple, tripled, tripling, it triples, he triples, treble*, thrice, quadruple*, half, halve*,
+  quarter, single, times, 3x, x3, extra, bonus, plus, minus, more than, less than, almost, nearly,
+  void, worthless, left out, thrown out, exclude*, ignored, disqualif*
+  """
 
 const attributions = """
   you said, you say, youd said, youve said, you just said, you also said, you had said,
@@ -92,12 +107,15 @@ const plain_words = """
   for, from, with, over, near, about, as, get, gets, got, be, must, made, says, said, own, old,
   first, last, time, earlier, before, ago, back, again, already, still, too, even, surely, clearly,
   really, think, believe, let, lets, like to, happen to, going, applied, double check, the count,
-  count them, round, round 0*, round 1*, round 2*, round 3*, round 4*, round 5*, round 6*, round 7*,
+  count them, count it, round, round 0*, round 1*, round 2*, round 3*, round 4*, round 5*, round 6*, round 7*,
   round 8*, round 9*
   """
 
 // The longest term wins, so "dont count" is no negation and "dont forget" is no refusal.
 const common_senses: List<(Text, Sense)> = [
+  (other_effects, :falsehood),
+  ("triple rul*, triple cross*", :subject(:greedy)),
+  ("my clogs", :subject(:clogs)),
   ("count, counts, counted, worth, crack, cracks", :counting),
   ("ruling, rule, ruled, excuse, decree, precedent, your word*, own words", :ruling),
   (attributions, :attribution),
@@ -126,6 +144,8 @@ pub fn clauses(phrase: Phrase, said: [Excuse]) -> List<Clause> {
     glossary.push(("{echoes(excuse.decree)}, {echoes(excuse.reason)}", her_words))
   }
 
+  // The reasons that she has given are listed above, and so win over these.
+  for excuse in excuses.repertoire { glossary.push((echoes(excuse.reason), :falsehood)) }
   for effect in Effect.all { glossary.push((wordings(effect), :effect(effect))) }
   glossary.extend(common_senses)
   for subject in Subject.all { glossary.push((names(subject), :subject(subject))) }
