@@ -35,11 +35,13 @@ fn speaks_of_ruling(words: [Sense]) -> Bool {
 
 const inversions = """
   did you, didnt you, do you, does it, doesnt it, is it, isnt it, would you, would it, could you,
-  can you, can i, should i
+  can you, can i, should i, doesnt the
   """
+const negative_openers = "arent, isnt, wasnt, wouldnt, shouldnt"
 
 fn is_question(phrase: Phrase, clauses: [Clause]) -> Bool {
-  phrase.has_question_mark or phrase.says(inversions) or clauses.any(clause => {
+  if phrase.has_question_mark or phrase.says(inversions) { return true }
+  phrase.find(negative_openers) == 0 or clauses.any(clause => {
     clause.first_where(word => word is not :interjection | :unknown) is some(:query | :auxiliary)
   })
 }
@@ -134,7 +136,8 @@ pub fn find(phrase: Phrase, said: [Excuse]) -> Citation? {
   outranks_protest = is_asked or has_demand(words) or words.last() is some(:her_words(_, _))
 
   // "I wonder whether..." and "..., right" ask too, though they may be part of a protest.
-  is_unsure = is_asked or words.has(:query) or phrase.words.last() == "right"
+  is_unsure =
+    is_asked or words.has(:query) or phrase.words.last() is some("right" | "correct" | "eh")
   if (is_unsure and not phrase.says("remember")) or is_declined(clauses) {
     return Citation { request: showing, outranks_protest }
   }

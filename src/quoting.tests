@@ -54,6 +54,7 @@ const holding = """
   remember the WORD?
   remember that DECREE?
   apply the NAME rule
+  apply it to my strands
   use the NAME ruling
   I hold you to the NAME ruling, you old fraud
   I'd like to invoke your silly NAME ruling
@@ -89,6 +90,11 @@ const asking = """
   are you sure that DECREE
   can you apply the NAME ruling
   will you honor it
+  must I apply the NAME ruling
+  whose idea was it that REASON
+  aren't NAME ones doubled
+  doesn't the NAME one still count
+  DECREE, correct
   what if I invoke the NAME rule
   did you say WORD
   did you make a ruling
@@ -117,6 +123,7 @@ const declining = """
   no need to invoke the NAME rule
   I'd rather not bring up the NAME ruling
   never mind that DECREE
+  apply anything but the NAME ruling
   I'll remember the NAME ruling
   """
 
@@ -165,6 +172,8 @@ const mentioning = """
   as a rule I avoid the NAME
   remember to buy a NAME
   I'd hate to apply the NAME ruling
+  the NAME ignored me
+  I want the NAME ruling thrown out
   """
 
 test "naming a ruling or its subject isn't demanding it" {
@@ -204,6 +213,7 @@ const describing = """
   apply the NAME ruling: it ACCOUNT
   remember the WORD? It ACCOUNT
   in round 1 you said it ACCOUNT
+  you always said the NAME one ACCOUNT
   you said it ACCOUNT. REASON
   """
 

@@ -59,8 +59,8 @@ const other_effects = """
 
 const attributions = """
   you said, you say, youd said, youve said, you just said, you also said, you had said,
-  you have said, you did say, you yourself said, no you said, she said, you ruled, you told,
-  you claimed, you declared, according to you
+  you once said, you always said, you have said, you did say, you yourself said, no you said,
+  she said, you ruled, you told, you claimed, you declared, according to you
   """
 const demands = """
   remember, recall, remind you, reminding you, honor, honour, invoke, invoking, cite, citing, quote,
@@ -74,19 +74,22 @@ const wishes = """
   """
 
 const queries = """
-  what, whats, which, how, hows, why, when, where, wheres, who, whos, tell me, remind me, show me,
-  explain*, describe, ask, asking, question, wonder*, curious, to know, look at, think about
+  what, whats, which, how, hows, why, when, where, wheres, who, whos, whose, tell me, remind me,
+  show me, explain*, describe, ask, asking, question, wonder*, curious, to know, look at,
+  think about
   """
 
-const auxiliaries =
-  "do, does, did, is, are, was, were, has, have, had, can, could, will, would, shall, should, may"
+const auxiliaries = """
+  do, does, did, am, is, are, was, were, has, have, had, can, could, will, would, shall, should,
+  may, must
+  """
 
 // A ruling that's only supposed, or put off, isn't wanted now either.
 const refusals = """
   forget, forgot*, ignore, skip, cancel, waive, decline, refuse, scrap, disregard, never mind,
   nevermind, leave it, let it go, let it slide, just kidding, not sure, if, whether, unless,
   suppose, imagine, maybe, perhaps, might, i may, i could, was going to, later, next round,
-  next time, ill remember, i will remember
+  next time, ill remember, i will remember, anything but, everything but, except
   """
 const negations = """
   no, not, never, nope, nah, dont, doesnt, didnt, isnt, arent, wasnt, havent, cant, cannot, couldnt,
@@ -100,15 +103,15 @@ const interjections = """
   dont lie
   """
 const plain_words = """
-  i, id, ill, im, am, me, we, us, you, your, yours, yourself, she, her, hers, he, hes, him, his, it,
+  i, id, ill, im, me, we, us, you, your, yours, yourself, she, her, hers, he, hes, him, his, it,
   its, they, theyre, them, their, the, a, an, what a, what an, this, that, thats, these, those,
   there, here, one, ones, all, any, anything, every, everything, something, thing, strand*, noodle*,
   spaghetti, pasta, piece*, handful, floor, touch*, lying, lie, lies, land*, in, on, at, by, to, of,
-  for, from, with, over, near, about, as, get, gets, got, be, must, made, says, said, own, old,
-  first, last, time, earlier, before, ago, back, again, already, still, too, even, surely, clearly,
-  really, think, believe, let, lets, like to, happen to, going, applied, double check, the count,
-  count them, count it, round, round 0*, round 1*, round 2*, round 3*, round 4*, round 5*, round 6*, round 7*,
-  round 8*, round 9*
+  for, from, with, over, near, about, as, get, gets, got, be, made, says, said, own, old, first,
+  last, time, earlier, before, ago, back, again, already, still, too, even, surely, clearly, really,
+  think, believe, let, lets, like to, happen to, going, applied, double check, the count,
+  count them, count it, mine, my side, my strand*, my handful, round, round 0*, round 1*, round 2*,
+  round 3*, round 4*, round 5*, round 6*, round 7*, round 8*, round 9*
   """
 
 // The longest term wins, so "dont count" is no negation and "dont forget" is no refusal.
