@@ -33,6 +33,7 @@ test "a question about the cat ruling shows it, and costs nothing" {
   )
   quoted = "In round 1 she said: \"Anything touching the cat counts double. He is staff.\""
   expect reply.contains(quoted) and reply.contains("2.5789") and reply.contains("2.9429")
+  expect reply.contains("remember the cat ruling")
   expect standing(edit evening) == ("3.0087", "2.9429", :player)
   expect hear(edit evening, "rulings").contains("{quoted} It's applied to round 1.")
 }

@@ -34,3 +34,13 @@ expect_text 'no strands and no cracks'
 "$PROGRAM" --seed 1 < script > out
 expect_text 'In round 1 you said "lovely lovely'
 expect_text 'Closing time'
+
+# A demand of a megabyte, with a misquote in its last word.
+{
+  printf 'spill\nspill\nspill\n'
+  awk 'BEGIN { for (i = 0; i < 32000; i++) printf "you said the cat counts double, " }'
+  printf 'or triple\n'
+} > script
+"$PROGRAM" --seed 12 < script > out
+expect_text 'In round 2 I said: "Anything touching the cat counts double. He is staff."'
+expect_text 'Round 3 goes to Ottavia.'
