@@ -63,6 +63,22 @@ fn Excuse.does(self, effect: Effect, noodle: Noodle) -> Bool {
   @effect == effect and noodle.subjects.has(@subject)
 }
 
+// How many of the rulings name this strand, and have this effect.
+spec fn times_ruled(noodle: Noodle, effect: Effect, rulings: [Excuse]) -> Int {
+  rulings.count(ruling => ruling.effect == effect and noodle.subjects.has(ruling.subject))
+}
+
+// How many times the strand's length is to be counted.
+spec fn length_weight(noodle: Noodle, rulings: [Excuse]) -> Int {
+  if times_ruled(noodle, :void, rulings) > 0 { 0 } else { 1 }
+}
+
+// How many times each of its cracks is to be counted.
+spec fn crack_weight(noodle: Noodle, rulings: [Excuse]) -> Int {
+  if times_ruled(noodle, :void, rulings) + times_ruled(noodle, :no_cracks, rulings) > 0 { return 0 }
+  1 << times_ruled(noodle, :double, rulings)
+}
+
 // What one strand is worth under these rulings. Their order doesn't matter.
 pub fn worth(noodle: Noodle, as_it_lies: Count, rulings: [Excuse]) -> Count {
   // A strand that no ruling names is counted as it lies.
@@ -73,23 +89,47 @@ pub fn worth(noodle: Noodle, as_it_lies: Count, rulings: [Excuse]) -> Count {
     rulings.any(ruling => ruling.effect == :void and noodle.subjects.has(ruling.subject))
   claim if is_void { result == Count {} } else { result.length == as_it_lies.length }
 
+  // "No cracks" beats "double", and each doubling doubles the cracks again.
+  claim result.crossings == as_it_lies.crossings * crack_weight(noodle, rulings)
+
   if rulings.any(ruling => ruling.does(:void, noodle)) { return Count {} }
   if rulings.any(ruling => ruling.does(:no_cracks, noodle)) {
     return Count { length: as_it_lies.length }
   }
 
   var crossings = as_it_lies.crossings
-  for ruling in rulings {
+  for at, ruling in rulings {
+    invariant crossings == as_it_lies.crossings * (1 << times_ruled(noodle, :double, rulings[..at]))
+
     if ruling.does(:double, noodle) { crossings *= 2 }
   }
 
   Count { length: as_it_lies.length, crossings }
 }
 
+pub spec fn length_due(handful: [Noodle], rulings: [Excuse]) -> Int {
+  handful.sum(noodle => noodle.strand.length() * length_weight(noodle, rulings))
+}
+
+spec fn cracks_seen(noodle: Noodle, is_by_eye: Bool) -> Int {
+  noodle.strand.crossings() + if is_by_eye and noodle.strand.nearly_crosses() { 1 } else { 0 }
+}
+
+pub spec fn cracks_due(handful: [Noodle], rulings: [Excuse], is_by_eye: Bool) -> Int {
+  handful.sum(noodle => cracks_seen(noodle, is_by_eye) * crack_weight(noodle, rulings))
+}
+
 // This isn't told whose handful it is. By eye, a near miss passes for one more crack.
 pub fn count_under(handful: [Noodle], rulings: [Excuse], is_by_eye: Bool = false) -> Count {
+  // Every strand is counted once, for just what the rulings make it worth.
+  claim result.length == length_due(handful, rulings)
+  claim result.crossings == cracks_due(handful, rulings, is_by_eye)
+
   var total = Count {}
-  for noodle in handful {
+  for at, noodle in handful {
+    invariant total.length == length_due(handful[..at], rulings)
+    invariant total.crossings == cracks_due(handful[..at], rulings, is_by_eye)
+
     extra = if is_by_eye and noodle.strand.nearly_crosses() { 1 } else { 0 }
     seen = Count { length: noodle.strand.length(), crossings: noodle.strand.crossings() + extra }
     total = total.plus(worth(noodle, seen, rulings))

@@ -27,6 +27,11 @@ pub type Strand = straight(Leg) | bent(Point, Point, Point)
 fn Point.board(self) -> Int { @x.floor_div(board_width) }
 
 pub fn Leg.length(self) -> Size {
+  // It's within half a millimeter of the distance between the ends.
+  spec squared = (@to.x - @from.x) * (@to.x - @from.x) + (@to.y - @from.y) * (@to.y - @from.y)
+  claim 4 * squared < (2 * result + 1) * (2 * result + 1)
+  claim result == 0 or (2 * result - 1) * (2 * result - 1) <= 4 * squared
+
   across = @to.x - @from.x
   along = @to.y - @from.y
 
@@ -34,7 +39,20 @@ pub fn Leg.length(self) -> Size {
   ((4 * (across * across + along * along)).isqrt() + 1) / 2
 }
 
-pub fn Leg.crossings(self) -> Size { (@to.board() - @from.board()).abs() }
+// Walks across a millimeter at a time. There's a crack just before every hundredth.
+spec fn cracks_walked(left: Int, right: Int) -> Int {
+  claim if left <= right { result == right.floor_div(100) - left.floor_div(100) }
+  decreases max(right - left, 0)
+
+  if right <= left { return 0 }
+  cracks_walked(left, right - 1) + if right % 100 == 0 { 1 } else { 0 }
+}
+
+pub fn Leg.crossings(self) -> Size {
+  claim result == cracks_walked(min(@from.x, @to.x), max(@from.x, @to.x))
+
+  (@to.board() - @from.board()).abs()
+}
 
 pub fn Strand.legs(self) -> List<Leg> {
   match self {
