@@ -110,6 +110,15 @@ pub fn Contest.in_force(self, round: Int) -> List<Excuse> {
     if ruling.governs(round) { result.has(ruling.excuse) }
   }
 
+  // It has nothing else, and nothing twice, which would double a strand again.
+  claim every excuse in result {
+    any ruling in @book { ruling.excuse == excuse and ruling.governs(round) }
+  }
+
+  claim every a in 0..result.size {
+    every b in 0..a { result[a].subject != result[b].subject }
+  }
+
   @book.filter(ruling => ruling.governs(round)).map(ruling => ruling.excuse)
 }
 
@@ -120,10 +129,22 @@ fn Contest.count_under(self, round: Int, side: Side, rulings: [Excuse]) -> Count
 
 // The count on the chalkboard, with the round's rulings applied.
 pub fn Contest.chalked(self, round: Int, side: Side) -> Count {
+  // Each side's own strands are added up under the same rulings. Only hers are ever called by eye.
+  spec landed = @spills[round - 1]
+  spec handful = if side == :player { landed.player } else { landed.cook }
+  spec is_by_eye = side == :cook and @squinted.has(round)
+  claim result.length == excuses.length_due(handful, @in_force(round))
+  claim result.crossings == excuses.cracks_due(handful, @in_force(round), is_by_eye)
+
   @count_under(round, side, @in_force(round))
 }
 
 pub fn Contest.winner(self, round: Int) -> Side? {
+  spec yours = @chalked(round, :player).estimate()
+  spec hers = @chalked(round, :cook).estimate()
+  claim (result is some(:player)) == score.is_closer(yours, hers)
+  claim (result is some(:cook)) == score.is_closer(hers, yours)
+
   score.closer(@chalked(round, :player), @chalked(round, :cook))
 }
 
@@ -159,6 +180,8 @@ pub fn Contest.made_in(self, round: Int) -> List<Size> {
 }
 
 pub fn Contest.rounds_won(self, side: Side) -> Size {
+  claim result == range_list(1, @round() + 1).count(round => @winner(round) == side)
+
   var won = 0
   for round in 1..=@round() {
     if @winner(round) == side { won += 1 }

@@ -45,7 +45,7 @@ pub fn Count.estimate(self) -> Size? {
 pub fn Count.miss(self) -> Size? { @estimate().map(estimate => (estimate - pi).abs()) }
 
 // Any estimate beats having none.
-spec fn is_closer(a: Size?, b: Size?) -> Bool {
+pub spec fn is_closer(a: Size?, b: Size?) -> Bool {
   match (a, b) {
     (some(x), some(y)) => (x - 31_416) * (x - 31_416) < (y - 31_416) * (y - 31_416)
     (some(_), none) => true
