@@ -27,6 +27,15 @@ pub spec fn keeps_words(was: [Ruling], now: [Ruling]) -> Bool {
   }
 }
 
+// The rounds before this one are governed as they were, but for words that have been eaten.
+pub spec fn keeps_rounds_before(round: Int, was: [Ruling], now: [Ruling]) -> Bool {
+  every at, ruling in now {
+    ruling.is_eaten() or every earlier in 1..round {
+      ruling.governs(earlier) == (at < was.size and was[at].governs(earlier))
+    }
+  }
+}
+
 pub spec fn keeps_others(was: [Ruling], now: [Ruling], at: Size) -> Bool {
   was.size == now.size and every other in 0..was.size { other == at or now[other] == was[other] }
 }
@@ -40,6 +49,14 @@ pub type Contest {
   claim every method { keeps_spills(old @spills, @spills) }
   // No ruling is forgotten, reworded or redated, and one that's eaten stays eaten.
   claim every method { keeps_words(old @book, @book) }
+  // A finished round gains no ruling, and only loses one that she eats.
+  claim every method { keeps_rounds_before((old @spills).size, old @book, @book) }
+  // No ruling reaches back before it was made, or ahead to a spill that's yet to come.
+  claim every ruling in @book {
+    ruling.made_in <= @spills.size and every round: Int {
+      if ruling.governs(round) { ruling.made_in <= round <= @spills.size }
+    }
+  }
   // She never rules on a subject twice, so "the cat ruling" means one thing.
   claim every a in 0..@book.size {
     every b in 0..a { @book[a].excuse.subject != @book[b].excuse.subject }
@@ -52,7 +69,12 @@ pub fn Contest.round(self) -> Size { @spills.size }
 
 pub fn Contest.on_floor(self) -> read Spill { @spills[@round() - 1] }
 
-pub fn Contest.begin_round(edit self, take landed: Spill) { @spills.push(landed) }
+pub fn Contest.begin_round(edit self, take landed: Spill) {
+  // No ruling applies to a new spill by itself.
+  claim @book.all(ruling => not ruling.governs(@round()))
+
+  @spills.push(landed)
+}
 
 // Returns the ruling's place in the book.
 pub fn Contest.ruling_on(self, subject: Subject) -> Size? {
@@ -61,6 +83,9 @@ pub fn Contest.ruling_on(self, subject: Subject) -> Size? {
 
 pub fn Contest.invent(edit self, take excuse: Excuse) {
   proved require @book.all(ruling => ruling.excuse.subject != excuse.subject)
+  claim @book
+    == old @book
+      + [Ruling { excuse: old excuse, made_in: @round(), standing: :governs([@round()]) }]
 
   @book.push(Ruling { excuse, made_in: @round(), standing: :governs([@round()]) })
 }
@@ -88,6 +113,8 @@ pub fn Contest.eat(edit self, at: Size) {
 pub fn Contest.waive(edit self, at: Size) {
   require at < @book.size
   claim not @book[at].governs(@round())
+  claim @book[at].is_eaten() == (old @book)[at].is_eaten()
+  claim keeps_others(old @book, @book, at)
 
   round = @round()
   if edit @book[at].standing is :governs(rounds) { rounds.retain(other => other != round) }

@@ -36,6 +36,10 @@ pub type Game {
   // Nothing that's said moves a strand, or rewrites a ruling.
   claim every method { contest.keeps_spills(old @record.spills, @record.spills) }
   claim every method { contest.keeps_words(old @record.book, @record.book) }
+  // Nothing that's said changes a finished round's rulings, unless it makes her eat one.
+  claim every method {
+    contest.keeps_rounds_before((old @record.spills).size, old @record.book, @record.book)
+  }
 
 pub fn Game.new(seed: Int) -> Game {
   Game { seed, whims: random.stream(seed, -1), voice: Voice(random.stream(seed, 0)) }
