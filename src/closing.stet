@@ -14,6 +14,20 @@ fn row(cells: [Text]) -> Line {
   :figures(cells.map(cell => cell.pad_end(11)).join("").trim_end())
 }
 
+fn round_row(round: Int, entry: Entry, chalked_to: Side?) -> Line {
+  row([
+    "{round}",
+    entry.player.figure(),
+    entry.cook.figure(),
+    name(entry.winner()),
+    name(chalked_to),
+  ])
+}
+
+fn night_row(night: Entry) -> Line {
+  row(["All night", night.player.figure(), night.cook.figure(), name(night.winner())])
+}
+
 // Having no estimate is the worst miss of all.
 fn badness(count: Count) -> Int { count.miss() else Int.max_value() }
 
@@ -56,6 +70,11 @@ fn parting_shot(night: Entry) -> Text {
 }
 
 pub fn reveal_tally(record: Contest) -> List<Line> {
+  // What he reads out is the tally of the spills. Only the last column is the chalkboard's.
+  spec fallen = tally.by_round(record.spills)
+  claim every at, entry in fallen { result.has(round_row(at + 1, entry, record.winner(at + 1))) }
+  claim fallen.is_empty() or result.has(night_row(tally.all_night(fallen)))
+
   entries = tally.by_round(record.spills)
   if entries.is_empty() {
     return [:dishwasher("My tally says no strands and no cracks. Best night I've had.")]
@@ -69,18 +88,10 @@ pub fn reveal_tally(record: Contest) -> List<Line> {
     :gap,
     row(["Round", "You", "Ottavia", "Closer", "Chalked to"]),
   ]
-  for at, entry in entries {
-    lines.push(row([
-      "{at + 1}",
-      entry.player.figure(),
-      entry.cook.figure(),
-      name(entry.winner()),
-      name(record.winner(at + 1)),
-    ]))
-  }
+  for at, entry in entries { lines.push(round_row(at + 1, entry, record.winner(at + 1))) }
 
   night = tally.all_night(entries)
-  lines.push(row(["All night", night.player.figure(), night.cook.figure(), name(night.winner())]))
+  lines.push(night_row(night))
   lines.push(:gap)
 
   yours = entries.count(entry => entry.winner() == :player)

@@ -12,6 +12,7 @@ import ./picture
 import ./scheming
 import ./score { Count, Side }
 import ./spill { Subject }
+import ./tally
 import ./transcript { Line }
 import ./voice { Cue, Voice }
 
@@ -33,6 +34,11 @@ pub type Game {
   voice: Voice,
   pending: List<Line> = [],
 }
+  // How the strands fall depends only on the seed, the round and the size of the handful.
+  claim every at, landed in @record.spills {
+    landed == spill.for_round(@seed, at + 1, landed.player.size)
+  }
+  claim every method { @seed == old @seed }
   // Nothing that's said moves a strand, or rewrites a ruling.
   claim every method { contest.keeps_spills(old @record.spills, @record.spills) }
   claim every method { contest.keeps_words(old @record.book, @record.book) }
@@ -40,6 +46,16 @@ pub type Game {
   claim every method {
     contest.keeps_rounds_before((old @record.spills).size, old @record.book, @record.book)
   }
+
+// Two evenings with the same seed and the same sizes of handful have the same tally.
+pub proof fn no_argument_changes_the_tally(argued: Game, silent: Game) {
+  require argued.seed == silent.seed and argued.record.round() == silent.record.round()
+  require every at, landed in argued.record.spills {
+    landed.player.size == silent.record.spills[at].player.size
+  }
+
+  claim tally.by_round(argued.record.spills) == tally.by_round(silent.record.spills)
+}
 
 pub fn Game.new(seed: Int) -> Game {
   Game { seed, whims: random.stream(seed, -1), voice: Voice(random.stream(seed, 0)) }
@@ -151,9 +167,7 @@ fn Game.reach_for_box(edit self, strands: Int) {
 
   @settle_round()
 
-  // Each round has random numbers of its own, so nothing that's said changes how strands fall.
-  var rng = random.stream(@seed, @record.round() + 1)
-  @record.begin_round(spill.tip_out(edit rng, strands))
+  @record.begin_round(spill.for_round(@seed, @record.round() + 1, strands))
   @argument = Argument { began_icy: @mood == :icy }
   @narrate("--- Round {@record.round()} of {rounds_until_closing} ---")
   if @record.round() == rounds_until_closing {

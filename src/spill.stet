@@ -36,8 +36,17 @@ pub fn covered(noodles: [Noodle], subject: Subject) -> List<Noodle> {
   noodles.filter(noodle => noodle.subjects.has(subject))
 }
 
+pub spec fn is_as_they_lie(counted: score.Count, noodles: [Noodle]) -> Bool {
+  counted.length == noodles.sum(noodle => noodle.strand.length())
+    and counted.crossings == noodles.sum(noodle => noodle.strand.crossings())
+}
+
 // Counts the strands as they lie, with no rulings.
-pub fn count(noodles: [Noodle]) -> score.Count { score.count(noodles.map(noodle => noodle.strand)) }
+pub fn count(noodles: [Noodle]) -> score.Count {
+  claim is_as_they_lie(result, noodles)
+
+  score.count(noodles.map(noodle => noodle.strand))
+}
 
 // Positive if the point is on one side of the leg's line, and negative if it's on the other.
 fn side_of(leg: Leg, point: Point) -> Int {
@@ -92,6 +101,9 @@ fn applies(subject: Subject, at: Size, handful: [Strand], patches: [Patch]) -> B
 }
 
 pub fn survey(handful: [Strand], patches: [Patch]) -> List<Noodle> {
+  // No strand is added, lost or moved.
+  claim result.map(noodle => noodle.strand) == handful
+
   var noodles = List<Noodle>()
   for at, strand in handful {
     subjects = Subject.all.filter(subject => applies(subject, at, handful, patches))
@@ -123,4 +135,12 @@ pub fn tip_out(edit rng: random.Rng, size: Size) -> Spill {
   player = survey(floor.drop_handful(edit rng, size), patches)
   cook = survey(floor.drop_handful(edit rng, her_share(size)), patches)
   Spill { patches, player, cook }
+}
+
+// Each round has random numbers of its own, so nothing that's said changes how strands fall.
+pub fn for_round(seed: Int, round: Int, size: Size) -> Spill {
+  claim result.player.size == size and result.cook.size == (size + 1) / 2
+
+  var rng = random.stream(seed, round)
+  tip_out(edit rng, size)
 }
