@@ -15,6 +15,15 @@ pub fn Ruling.governs(self, round: Int) -> Bool {
 
 pub fn Ruling.is_eaten(self) -> Bool { @standing is :eaten(_) }
 
+pub spec fn Ruling.is_dormant_in(self, round: Int) -> Bool {
+  @standing is :governs(rounds) and not rounds.has(round)
+}
+
+// They're in order, and none comes twice.
+spec fn are_places_in(book: [Ruling], places: [Size]) -> Bool {
+  places.all(at => at < book.size) and every i in 1..places.size { places[i - 1] < places[i] }
+}
+
 pub spec fn keeps_spills(was: [Spill], now: [Spill]) -> Bool {
   was.size <= now.size and every at in 0..was.size { now[at] == was[at] }
 }
@@ -189,6 +198,9 @@ pub fn Contest.leader_with(self, excuse: Excuse) -> Side? {
 
 // The places in the book of the rulings that could be brought up in this round.
 pub fn Contest.dormant(self) -> List<Size> {
+  claim are_places_in(@book, result)
+  claim every at, ruling in @book { result.has(at) == ruling.is_dormant_in(@round()) }
+
   var places = List<Size>()
   for at, ruling in @book {
     if not ruling.is_eaten() and not ruling.governs(@round()) { places.push(at) }
@@ -198,6 +210,9 @@ pub fn Contest.dormant(self) -> List<Size> {
 }
 
 pub fn Contest.made_in(self, round: Int) -> List<Size> {
+  claim are_places_in(@book, result)
+  claim every at, ruling in @book { result.has(at) == (ruling.made_in == round) }
+
   var places = List<Size>()
   for at, ruling in @book {
     if ruling.made_in == round { places.push(at) }

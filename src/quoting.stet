@@ -1,7 +1,46 @@
 // Holding her to what she said.
 part of game
 
+// Whether this is the one ruling that the reference means.
+spec fn Game.points_to(self, reference: Reference, at: Int) -> Bool {
+  book = @record.book
+  0 <= at < book.size and match (reference, @argument.last_asked_about) {
+    (:subject(subject), _) => book[at].excuse.subject == subject
+    (:round(round), _) => every other, ruling in book { (ruling.made_in == round) == (other == at) }
+    (:vague, some(asked)) => at == asked
+    (:vague, none) => every other, ruling in book {
+      ruling.is_dormant_in(@record.round()) == (other == at)
+    }
+  }
+}
+
+spec fn covers_a_strand(record: Contest, subject: Subject) -> Bool {
+  record.spills.last() is some(landed)
+    and (landed.player.any(noodle => noodle.subjects.has(subject))
+      or landed.cook.any(noodle => noodle.subjects.has(subject)))
+}
+
+// A quote holds her to the ruling that it means, unless it has the effect wrong, or the ruling is
+// eaten, applied already or beside the point.
+spec fn Game.is_held_by(self, reference: Reference, account: Account, at: Int) -> Bool {
+  if not @points_to(reference, at) { return false }
+  ruling = @record.book[at]
+  (account is :unsaid or (account is :does(effect) and effect == ruling.excuse.effect))
+    and ruling.is_dormant_in(@record.round())
+    and covers_a_strand(@record, ruling.excuse.subject)
+}
+
 fn Game.hear_quote(edit self, reference: Reference, account: Account) {
+  // A valid quote gets its ruling honored or eaten, and no other ruling is touched.
+  claim @record.book.size == (old @record.book).size
+  claim every at, was in old @record.book {
+    if (old self).is_held_by(reference, account, at) {
+      @record.book[at].governs(@record.round()) or @record.book[at].is_eaten()
+    } else {
+      @record.book[at] == was
+    }
+  }
+
   // No ruling is honored or eaten on a wrong account of what it does.
   claim every at in 0..(old @record.book).size {
     if account is :garbled
@@ -34,6 +73,9 @@ fn Game.hear_quote(edit self, reference: Reference, account: Account) {
 
 // Returns the ruling's place in the book. If there isn't just one that fits, she says so.
 fn Game.look_up(edit self, reference: Reference) -> Size? {
+  claim every at in 0..@record.book.size { (result == at) == (old self).points_to(reference, at) }
+  claim @record == old @record
+
   if reference is :subject(subject) {
     found = @record.ruling_on(subject)
     if found is none { @say(:never_said, subject.title) }
@@ -44,6 +86,8 @@ fn Game.look_up(edit self, reference: Reference) -> Size? {
 
   places = if reference is :round(round) { @record.made_in(round) } else { @record.dormant() }
   if places is [only] { return only }
+  prove places.is_empty()
+    or (places[0] < places[1] and places.has(places[0]) and places.has(places[1]))
 
   if @record.book.is_empty() {
     @say(:no_rulings)
