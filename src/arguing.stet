@@ -14,9 +14,57 @@ data Argument {
   has_fidgeted: Bool = false,
 }
 
+fn Game.is_she_behind(self) -> Bool { @record.round() > 0 and @record.leader() == :player }
+
+// Whether she has put this ruling on the floor herself, since the game was as it was `earlier`.
+spec fn Game.has_played(self, at: Int, earlier: Game) -> Bool {
+  @record.book.get(at) is some(ruling)
+    and ruling.governs(@record.round())
+    and @argument.her_rulings.any(place => place == at)
+    and (earlier.record.round() < @record.round()
+      or earlier.argument.her_rulings.all(place => place != at))
+}
+
+// Since then she hasn't eaten this ruling, and nobody else has put it on the floor.
+spec fn Game.is_unforced(self, at: Int, earlier: Game) -> Bool {
+  (some(was), some(now)) = (earlier.record.book.get(at), @record.book.get(at)) else return false
+  is_newly_applied = now.governs(@record.round()) and not was.governs(@record.round())
+  now.is_eaten() == was.is_eaten() and (not is_newly_applied or @has_played(at, earlier))
+}
+
+// Her moves are only forgotten when a new round begins.
+spec fn Game.remembers_her_moves(self, earlier: Game) -> Bool {
+  earlier.record.round() < @record.round()
+    or earlier.argument.her_rulings.all(at => @argument.her_rulings.has(at))
+}
+
+// It's still the same round, and no ruling has changed but those that she has played.
+spec fn Game.has_only_her_moves(self, earlier: Game) -> Bool {
+  @record.spills == earlier.record.spills
+    and @remembers_her_moves(earlier)
+    and every at, was in earlier.record.book {
+      @record.book.get(at) == was or @has_played(at, earlier)
+    }
+}
+
+fn Game.take_her_turn(edit self) {
+  claim @has_only_her_moves(old self)
+  claim (old self).is_she_behind() or @record == old @record
+
+  while @snap_back(is_last_chance: false) {
+    invariant @has_only_her_moves(old self)
+    invariant (old self).is_she_behind() or @record == old @record
+  }
+
+  @betray_weakness()
+}
+
 // If she's behind and her mood allows it, she makes a ruling. Returns whether she did.
 fn Game.snap_back(edit self, is_last_chance: Bool) -> Bool {
-  if @record.round() == 0 or @record.leader() != :player { return false }
+  claim @has_only_her_moves(old self)
+  claim if result { (old self).is_she_behind() } else { @record == old @record }
+
+  if not @is_she_behind() { return false }
   if @argument.has_yielded or @argument.her_rulings.size >= @mood.rulings_per_round { return false }
   if @mood.bides_her_time() and not is_last_chance { return false }
 

@@ -46,7 +46,7 @@ fn Game.hear_apology(edit self) {
 }
 
 fn Game.hear_boast(edit self) {
-  if @record.round() == 0 or @record.leader() != :player { return @say(:idle_boast) }
+  if not @is_she_behind() { return @say(:idle_boast) }
 
   @say(:taunted)
   @stir(:caught_out)

@@ -6,7 +6,7 @@ import ./chatter
 import ./citation { Account, Reference }
 import ./closing
 import ./contest { Contest, Ruling, Standing }
-import ./intent
+import ./intent { Intent }
 import ./mood { Mood, Stir }
 import ./picture
 import ./scheming
@@ -84,8 +84,59 @@ pub fn Game.open(edit self) -> List<Line> {
   replace(edit @pending, [])
 }
 
+fn Game.meaning_of(self, typed: Str) -> Intent {
+  intent.understand(typed, @record.book.map(ruling => ruling.excuse))
+}
+
+// These claims start from how the line is read, which is only tested.
 pub fn Game.respond(edit self, typed: Str) -> List<Line> {
-  match intent.understand(typed, @record.book.map(ruling => ruling.excuse)) {
+  spec meant = (old self).meaning_of(typed)
+
+  // A valid quote leaves its ruling honored or eaten. Nothing else makes her eat one, and nothing
+  // else applies one but her own move.
+  claim every at in 0..(old @record.book).size {
+    if meant is :quote(reference, account) and (old self).is_held_by(reference, account, at) {
+      @record.book[at].governs((old @record).round()) or @record.book[at].is_eaten()
+    } else {
+      @is_unforced(at, old self)
+    }
+  }
+
+  // A misquote does nothing to a ruling, though she may go on to revive it herself.
+  claim every at, was in old @record.book {
+    if meant is :quote(_, account) and misquotes(account, was) {
+      @record.book[at] == was or @has_played(at, old self)
+    }
+  }
+
+  // Nor does a question or a remark. Unless she's behind, it leaves every score as it was.
+  claim if meant.is_only_talk() {
+    every at, was in old @record.book { @record.book[at] == was or @has_played(at, old self) }
+  }
+
+  spec round = (old @record).round()
+  spec was_behind = round > 0 and (old @record).winner(round) == :player
+  claim if meant.is_only_talk() and not was_behind { @record == old @record }
+
+  @answer(@meaning_of(typed), typed)
+  if not @is_over { @take_her_turn() }
+  replace(edit @pending, [])
+}
+
+fn Game.answer(edit self, meant: Intent, typed: Str) {
+  claim @remembers_her_moves(old self)
+  claim if meant.is_only_talk() { @record == old @record }
+  claim if meant is not :spill(_) {
+    @record.spills == old @record.spills and @argument.her_rulings == old @argument.her_rulings
+  }
+
+  claim if meant is :quote(reference, account) {
+    @has_settled_quote(reference, account, old self)
+  } else {
+    every at in 0..(old @record.book).size { @is_unforced(at, old self) }
+  }
+
+  match meant {
     :help => @show_help()
     :leave => @close()
     :spill(strands) => @reach_for_box(strands)
@@ -109,13 +160,6 @@ pub fn Game.respond(edit self, typed: Str) -> List<Line> {
     :chat(topic) => @speak(@voice.pick(chatter.replies(topic)))
     :baffling(word) => @hear_nonsense(word)
   }
-
-  if not @is_over {
-    while @snap_back(is_last_chance: false) {}
-    @betray_weakness()
-  }
-
-  replace(edit @pending, [])
 }
 
 // Ends the evening when there's no more input.
@@ -160,6 +204,9 @@ fn Game.show_help(edit self) {
 }
 
 fn Game.reach_for_box(edit self, strands: Int) {
+  claim @remembers_her_moves(old self)
+  claim every at in 0..(old @record.book).size { @is_unforced(at, old self) }
+
   if not (1 <= strands <= largest_handful) { return @say(:odd_handful, "{largest_handful}") }
 
   if @snap_back(is_last_chance: true) { return }

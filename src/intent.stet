@@ -31,6 +31,11 @@ pub type Intent =
   | chat(chatter.Topic)
   | baffling(word: Text?)
 
+// Any intent that's added counts as talk, until it's listed here.
+pub spec fn Intent.is_only_talk(self) -> Bool {
+  self is not :spill(_) | :recount | :object(_) | :quote(_, _)
+}
+
 const usual_handful = 24
 
 const leaving = """

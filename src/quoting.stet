@@ -30,23 +30,32 @@ spec fn Game.is_held_by(self, reference: Reference, account: Account, at: Int) -
     and covers_a_strand(@record, ruling.excuse.subject)
 }
 
-fn Game.hear_quote(edit self, reference: Reference, account: Account) {
-  // A valid quote gets its ruling honored or eaten, and no other ruling is touched.
-  claim @record.book.size == (old @record.book).size
-  claim every at, was in old @record.book {
-    if (old self).is_held_by(reference, account, at) {
+spec fn misquotes(account: Account, ruling: Ruling) -> Bool {
+  account is :garbled or (account is :does(effect) and effect != ruling.excuse.effect)
+}
+
+// A valid quote has got its ruling honored or eaten, and no other ruling has been touched.
+spec fn Game.has_settled_quote(
+  self,
+  reference: Reference,
+  account: Account,
+  earlier: Game,
+) -> Bool {
+  @record.book.size == earlier.record.book.size and every at, was in earlier.record.book {
+    if earlier.is_held_by(reference, account, at) {
       @record.book[at].governs(@record.round()) or @record.book[at].is_eaten()
     } else {
       @record.book[at] == was
     }
   }
+}
+
+fn Game.hear_quote(edit self, reference: Reference, account: Account) {
+  claim @has_settled_quote(reference, account, old self)
 
   // No ruling is honored or eaten on a wrong account of what it does.
   claim every at in 0..(old @record.book).size {
-    if account is :garbled
-        or (account is :does(effect) and effect != (old @record.book)[at].excuse.effect) {
-      @record.book[at] == (old @record.book)[at]
-    }
+    if misquotes(account, (old @record.book)[at]) { @record.book[at] == (old @record.book)[at] }
   }
 
   at = @look_up(reference) else return

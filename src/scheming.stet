@@ -33,6 +33,10 @@ pub fn find_move(record: Contest, mood: Mood, tried: [Size], edit rng: random.Rn
     record.book.all(ruling => ruling.excuse.subject != excuse.subject)
   }
 
+  claim if result is some(:revive(at)) {
+    not tried.has(at) and record.leader_with(record.book[at].excuse) == :cook
+  }
+
   inventions = excuses.repertoire.filter(excuse => {
     record.ruling_on(excuse.subject) is none and helps(record, excuse)
   })
