@@ -48,6 +48,8 @@ spec fn Game.has_only_her_moves(self, earlier: Game) -> Bool {
 }
 
 fn Game.take_her_turn(edit self) {
+  claim @argument.her_rulings.size >= (old @argument.her_rulings).size
+  claim @pending.size >= (old @pending).size
   claim @has_only_her_moves(old self)
   claim (old self).is_she_behind() or @record == old @record
 
@@ -62,7 +64,11 @@ fn Game.take_her_turn(edit self) {
 // If she's behind and her mood allows it, she makes a ruling. Returns whether she did.
 fn Game.snap_back(edit self, is_last_chance: Bool) -> Bool {
   claim @has_only_her_moves(old self)
-  claim if result { (old self).is_she_behind() } else { @record == old @record }
+  claim if result {
+    (old self).is_she_behind() and not @pending.is_empty()
+  } else {
+    @record == old @record
+  }
 
   if not @is_she_behind() { return false }
   if @argument.has_yielded or @argument.her_rulings.size >= @mood.rulings_per_round { return false }

@@ -39,6 +39,9 @@ pub type Game {
     landed == spill.for_round(@seed, at + 1, landed.player.size)
   }
   claim every method { @seed == old @seed }
+  claim @record.spills.size <= rounds_until_closing
+  // She makes two rulings in a round at most, so she can't hold up the next spill for good.
+  claim @argument.her_rulings.size <= 2
   // Nothing that's said moves a strand, or rewrites a ruling.
   claim every method { contest.keeps_spills(old @record.spills, @record.spills) }
   claim every method { contest.keeps_words(old @record.book, @record.book) }
@@ -84,6 +87,8 @@ pub fn Game.open(edit self) -> List<Line> {
   replace(edit @pending, [])
 }
 
+spec fn includes(lines: [Line], passage: [Line]) -> Bool { passage.all(line => lines.has(line)) }
+
 fn Game.meaning_of(self, typed: Str) -> Intent {
   intent.understand(typed, @record.book.map(ruling => ruling.excuse))
 }
@@ -118,15 +123,32 @@ pub fn Game.respond(edit self, typed: Str) -> List<Line> {
   spec was_behind = round > 0 and (old @record).winner(round) == :player
   claim if meant.is_only_talk() and not was_behind { @record == old @record }
 
+  // Strands fall when they're asked for, and only then.
+  claim if meant is :spill(strands) {
+    @has_spilled_as_asked(strands, old self)
+  } else {
+    @record.spills == old @record.spills
+  }
+
+  // Every line gets an answer, and the one that ends the evening gets the tally.
+  claim not result.is_empty()
+  claim if meant is :leave { @is_over }
+  claim if @is_over and not old @is_over { includes(result, closing.reveal_tally(@record)) }
+
   @answer(@meaning_of(typed), typed)
   if not @is_over { @take_her_turn() }
   replace(edit @pending, [])
 }
 
 fn Game.answer(edit self, meant: Intent, typed: Str) {
+  claim not @pending.is_empty()
+  claim if meant is :leave { @is_over }
+  claim if @is_over and not old @is_over { includes(@pending, closing.reveal_tally(@record)) }
   claim @remembers_her_moves(old self)
   claim if meant.is_only_talk() { @record == old @record }
-  claim if meant is not :spill(_) {
+  claim if meant is :spill(strands) {
+    @has_spilled_as_asked(strands, old self)
+  } else {
     @record.spills == old @record.spills and @argument.her_rulings == old @argument.her_rulings
   }
 
@@ -164,6 +186,8 @@ fn Game.answer(edit self, meant: Intent, typed: Str) {
 
 // Ends the evening when there's no more input.
 pub fn Game.walk_out(edit self) -> List<Line> {
+  claim @is_over and @record == old @record and includes(result, closing.reveal_tally(@record))
+
   @close()
   replace(edit @pending, [])
 }
@@ -203,7 +227,25 @@ fn Game.show_help(edit self) {
   }
 }
 
+// The handful that falls is the one that was asked for. It's only held up if it's too large or too
+// small, if it's closing time, or if she gets one more ruling in first.
+spec fn Game.has_spilled_as_asked(self, strands: Int, earlier: Game) -> Bool {
+  round = earlier.record.round()
+  if @record.round() != round {
+    return @record.round() == round + 1
+      and @record.spills[round].player.size == strands
+      and 1 <= strands <= 60
+  }
+
+  not (1 <= strands <= 60)
+    or (round == 9 and @is_over)
+    or @argument.her_rulings.size > earlier.argument.her_rulings.size
+}
+
 fn Game.reach_for_box(edit self, strands: Int) {
+  claim not @pending.is_empty()
+  claim @has_spilled_as_asked(strands, old self)
+  claim if @is_over and not old @is_over { includes(@pending, closing.reveal_tally(@record)) }
   claim @remembers_her_moves(old self)
   claim every at in 0..(old @record.book).size { @is_unforced(at, old self) }
 
@@ -286,6 +328,8 @@ fn Game.show_score(edit self) {
 }
 
 fn Game.close(edit self) {
+  claim @is_over and not @pending.is_empty() and includes(@pending, closing.reveal_tally(@record))
+
   @settle_round()
   @narrate("--- Closing time ---")
   lead = @record.lead()
