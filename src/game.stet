@@ -42,6 +42,9 @@ pub type Game {
   claim @record.spills.size <= rounds_until_closing
   // She makes two rulings in a round at most, so she can't hold up the next spill for good.
   claim @argument.her_rulings.size <= 2
+  // The rulings that the argument refers to are in the book.
+  claim @argument.her_rulings.all(at => at < @record.book.size)
+  claim if @argument.last_asked_about is some(at) { at < @record.book.size }
   // Nothing that's said moves a strand, or rewrites a ruling.
   claim every method { contest.keeps_spills(old @record.spills, @record.spills) }
   claim every method { contest.keeps_words(old @record.book, @record.book) }
@@ -131,6 +134,7 @@ pub fn Game.respond(edit self, typed: Str) -> List<Line> {
   }
 
   // Every line gets an answer, and the one that ends the evening gets the tally.
+  claim terminates
   claim not result.is_empty()
   claim if meant is :leave { @is_over }
   claim if @is_over and not old @is_over { includes(result, closing.reveal_tally(@record)) }
