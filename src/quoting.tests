@@ -233,3 +233,58 @@ test "the words of a ruling that she might have made on the same subject are cor
     expect exceptions(excuse, lines, :corrected) == []
   }
 }
+
+// She ruled on every subject in round 1, and each covers a strand in round 2. Between them, the
+// editions 0, 1 and 2 have her whole repertoire.
+fn with_full_book(edition: Size) -> Game {
+  var game = Game(1), landed = staged.cat_wrecks_her()
+  for at, subject in Subject.all { landed.cook[at].subjects = [subject] }
+  game.record.begin_round(landed)
+  for subject in Subject.all {
+    choices = excuses.repertoire.filter(excuse => excuse.subject == subject)
+    game.record.invent(choices[edition % choices.size])
+  }
+
+  game.record.begin_round(landed)
+  game.argument.has_yielded = true
+  game
+}
+
+// The subjects of the rulings that the line holds her to.
+fn subjects_held(game: Game, typed: Str) -> List<Subject> {
+  var after = copy game
+  _ = after.respond(typed)
+  after.record.book
+    .filter(ruling => not game.record.book.has(ruling))
+    .map(ruling => ruling.excuse.subject)
+}
+
+test "among ten rulings, a demand or her own words holds her to just the one that's meant" {
+  game = with_full_book(each(0..3))
+  for ruling in game.record.book {
+    // A line that names no ruling could mean any of them.
+    naming = filled(holding, ruling.excuse).filter(line => not holding.lines().has(line))
+    expect naming.filter(line => subjects_held(game, line) != [ruling.excuse.subject]) == []
+  }
+
+  for line in ["honor it", "what you said in round 1"] { expect subjects_held(game, line) == [] }
+}
+
+test "among ten rulings, no question, refusal or remark holds her to any" {
+  game = with_full_book(each(0..3))
+  forms = each(asking, declining, passing, mentioning)
+  lines = game.record.book.flat_map(ruling => filled(forms, ruling.excuse))
+  expect lines.filter(line => subjects_held(game, line) != []) == []
+}
+
+test "a line that demands two rulings holds her to the first" {
+  game = with_full_book(each(0..3))
+  form = each("remember the NAME ruling", "DECREE", "REASON")
+  for first in game.record.book {
+    lines = game.record.book.map(second => {
+      "{filled(form, first.excuse)[0]}. And {filled(form, second.excuse)[0]}"
+    })
+
+    expect lines.filter(line => subjects_held(game, line) != [first.excuse.subject]) == []
+  }
+}
