@@ -134,6 +134,77 @@ test "every chalked count matches a plain recount of the floor" {
   })
 }
 
+fn model_winner(record: Contest, round: Int) -> Side? {
+  score.closer(model_count(record, round, :player), model_count(record, round, :cook))
+}
+
+// The two rows of the chalkboard for the round on the floor, with single spaces.
+fn model_rows(record: Contest) -> List<Text> {
+  Side.all.map(side => {
+    count = model_count(record, record.round(), side)
+    cracks = count.crossings.with_noun("crack", "cracks")
+    mark = if model_winner(record, record.round()) == side { " << closer" } else { "" }
+    "{side.title} {(F64(count.length) / 10.0).to_fixed(1)} cm {cracks} {count.verdict()}{mark}"
+  })
+}
+
+fn last_rows_in(reply: [Line]) -> List<Text> {
+  rows = reply.filter(line => line is :figures(text) and text.contains(" pi "))
+  rows.last_items(2).map(line => text_of(line).words().list().join(" "))
+}
+
+test "the counts and the rounds that are announced match a plain recount" {
+  seed = each(0..15)
+  var evening = Game(seed), announced = 0, shown = 0
+  _ = argue_all_night(edit evening, seed, (record, reply) => {
+    is_supposed = reply.any(line => text_of(line).starts_with("If you held her to it"))
+    if not is_supposed and not last_rows_in(reply).is_empty() {
+      expect last_rows_in(reply) == model_rows(record)
+      shown += 1
+    }
+
+    if record.round() > announced + 1 {
+      announced += 1
+      winners = List.filled_by(announced, at => model_winner(record, at + 1))
+      outcome = match winners[announced - 1] {
+        some(:player) => "goes to you"
+        some(:cook) => "goes to Ottavia"
+        none => "is a tie"
+      }
+
+      won = Side.all.map(side => winners.count(winner => winner == side))
+      expect text_of(reply[0])
+        == "Round {announced} {outcome}. The chalkboard says: you {won[0]}, Ottavia {won[1]}."
+    }
+  })
+
+  expect announced > 0 and shown > announced
+}
+
+test "asking about any ruling changes nothing, and shows just what honoring it would do" {
+  var previews = 0
+  for seed in 0..8 {
+    var evening = Game(seed), rng = random.new(seed)
+    while not evening.is_over {
+      before = copy evening.record
+      for at, ruling in before.book {
+        reply = evening.respond("what about the {ruling.excuse.subject.title} ruling")
+        expect evening.record == before
+        if ruling.is_eaten() or ruling.governs(before.round()) { continue }
+
+        var honored = copy before
+        honored.honor(at)
+        expect last_rows_in(reply) == model_rows(honored)
+        previews += 1
+      }
+
+      _ = evening.respond(random_remark(edit rng, evening.record))
+    }
+  }
+
+  expect previews > 100
+}
+
 // The table that the dishwasher reads out, without the column that repeats the chalkboard.
 fn tally_in(reply: [Line]) -> List<Text> {
   start = reply.find_where(line => text_of(line).contains("Chalked to")) else return []

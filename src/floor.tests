@@ -36,3 +36,12 @@ test "a near miss stops within 5 mm of a crack that it hasn't crossed" {
   expect not Strand.straight(each(leg(50, 0, 94, 0), leg(50, 0, 101, 0), leg(105, 0, 150, 0)))
     .nearly_crosses()
 }
+
+test "either tip of a bent strand can be a near miss, but its elbow can't" {
+  near = Point { x: 97, y: 0 }
+  clear = Point { x: 50, y: 50 }
+  also_clear = Point { x: 60, y: 100 }
+  expect Strand.bent(near, clear, also_clear).nearly_crosses()
+  expect Strand.bent(also_clear, clear, near).nearly_crosses()
+  expect not Strand.bent(clear, near, also_clear).nearly_crosses()
+}

@@ -36,6 +36,23 @@ test "the chalkboard shows both counts, and who is closer" {
   ]
 }
 
+test "at closing time she knows whether she has won, lost or drawn" {
+  (her_cracks, words) = each((16, "I win"), (12, "The chalk is defective"), (15, "Level."))
+  var game = Game(1)
+  game.record.begin_round(staged.laid(staged.handful(15), staged.handful(her_cracks)))
+  expect game.hear("good night").cut_text("Closing time").1?.contains(words) == true
+}
+
+test "a handful is listed strand by strand, as it lies" {
+  var game = Game(1)
+  game.record.begin_round(
+    staged.laid(staged.handful(11, on_cat: 1)[..2], staged.two_near_misses().cook[9..])
+  )
+  game.argument.has_yielded = true
+  expect game.hear("list mine") == "Your strands: 1  25.0 cm  1 crack   cat 2  25.0 cm  2 cracks"
+  expect game.hear("list hers").ends_with("yours): 1  25.0 cm  1 crack   near miss")
+}
+
 test "two compliments win her over, and a third in the same round gives the game away" {
   var game = Game(1)
   _ = game.hear("you are a genius")
@@ -55,6 +72,12 @@ test "she quotes a compliment back when it's used again, and an apology thaws he
   expect game.mood == :icy
   _ = game.hear("sorry")
   expect game.mood == :smug
+}
+
+test "she dates a compliment rightly if it came before the first spill" {
+  var game = Game(1)
+  _ = game.hear("lovely apron")
+  expect game.hear("lovely").contains("Before we began you said \"lovely apron\".")
 }
 
 // Puts a staged floor in front of her, and returns what she makes of it.
@@ -87,6 +110,12 @@ test "when she's behind, and only then, she invents a ruling that really helps h
 fn gap(record: Contest) -> Int {
   misses = Side.all.map(side => record.chalked(1, side).miss() else 1_000_000_000)
   misses[1] - misses[0]
+}
+
+test "a new ruling says whose strands it covers, and what it does to them" {
+  var game = Game(1)
+  expect game.face(staged.cat_saves_her())
+    .contains("That's 0 of yours and 3 of hers: their cracks count twice.")
 }
 
 test "she stays icy for a whole round, and winning it is revenge enough" {
@@ -278,6 +307,12 @@ test "asking about an old ruling shows what it would do, without doing it" {
 test "asked why, she gives the reason that she gave" {
   var game = after_cat_ruling()
   expect game.hear("why?").contains("He is staff.")
+}
+
+test "asked why after a later ruling, she gives the reason for that one" {
+  var game = after_cat_ruling()
+  _ = game.face(staged.laid(staged.handful(15), staged.handful(13, bent: 3)))
+  expect game.hear("why?").contains(game.record.book[1].excuse.reason)
 }
 
 test "she turns a baffling remark back to pasta in every mood, and nothing else changes" {
