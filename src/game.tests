@@ -63,6 +63,36 @@ test "two compliments win her over, and a third in the same round gives the game
   expect game.mood == :icy
 }
 
+test "it takes three compliments to win her over a second time" {
+  var game = Game(1), moods = List<Mood>()
+  for praise in ["genius", "lovely", "superb", "divine", "splendid"] {
+    game.record.begin_round(staged.cat_wrecks_her())
+    game.mood = :smug
+    _ = game.hear(praise)
+    moods.push(game.mood)
+  }
+
+  expect moods == [:smug, :fond, :smug, :smug, :fond]
+}
+
+test "a fresh compliment thaws her, but an insult has wiped out the ones before it" {
+  var game = Game(1)
+  for (line, mood) in [
+    ("genius", Mood.smug),
+    ("idiot", :icy),
+    ("sorry", :smug),
+    ("lovely", :smug),
+    ("idiot", :icy),
+  ] {
+    _ = game.hear(line)
+    expect game.mood == mood
+  }
+
+  game.record.begin_round(staged.cat_wrecks_her())
+  _ = game.hear("superb")
+  expect game.mood == :smug
+}
+
 test "she quotes a compliment back when it's used again, and an apology thaws her" {
   var game = Game(1)
   game.record.begin_round(staged.cat_wrecks_her())
@@ -230,6 +260,38 @@ test "she gives away the ruling that would hurt" {
   expect not game.hear("score").contains("the cat")
 }
 
+test "the first giveaway comes with a hint in any mood, and icy she gives no other" {
+  var game = cornered(each(Mood.all))
+  expect game.hear("score").ends_with("the cat. (You could try: \"remember the cat ruling?\")")
+  _ = game.face(staged.cat_wrecks_her())
+  game.mood = :rattled
+  expect game.hear("score").ends_with("between you and the cat.")
+  _ = game.face(staged.cat_wrecks_her())
+  game.mood = :icy
+  expect not game.hear("score").contains("the cat")
+}
+
+test "after honoring a ruling that hurts, she makes no other, though one would save her" {
+  var game = after_cat_ruling()
+  _ = game.face(staged.laid(staged.handful(15), staged.handful(16, on_cat: 2, bent: 2)))
+  _ = game.hear("remember the cat?")
+  expect game.record.leader() == :player
+  expect game.record.leader_with(staged.excuse(:bent, :no_cracks)) == :cook
+  expect game.hear("spill").starts_with("Round 2 goes to you.")
+}
+
+test "smug, she lifts the ruling that's named if she doesn't need it, and icy she doesn't" {
+  var game = Game(1)
+  game.record.begin_round(staged.cat_saves_her())
+  game.record.invent(staged.excuse(:bent, :void))
+  game.record.invent(staged.excuse(:cat, :double))
+  game.argument.her_rulings = [0, 1]
+  mood = each(Mood.smug, Mood.icy)
+  game.mood = mood
+  _ = game.hear("I object to the bent ruling")
+  expect game.record.book.map(ruling => ruling.governs(1)) == [mood == :icy, true]
+}
+
 test "smug or icy, she overrules an objection to the ruling that she needs" {
   var game = after_cat_ruling()
   game.mood = each(Mood.smug, Mood.icy)
@@ -275,6 +337,13 @@ test "a recount takes back her near misses" {
   expect game.hear("recount").contains("Ottavia 6 with 1, 4 with 2: 14 in all")
   expect game.record.chalked(1, :cook).crossings == 14 and game.record.leader() == :player
   expect game.mood == :rattled
+}
+
+test "a second recount upsets her" {
+  var game = Game(1)
+  _ = game.face(staged.cat_wrecks_her())
+  expect game.hear("recount").contains("with a ruler") and game.mood == :smug
+  expect not game.hear("recount").contains("with a ruler") and game.mood == :rattled
 }
 
 test "icy, she refuses a recount" {
