@@ -45,6 +45,10 @@ pub spec fn keeps_rounds_before(round: Int, was: [Ruling], now: [Ruling]) -> Boo
   }
 }
 
+pub spec fn keeps_squints_before(round: Int, was: [Int], now: [Int]) -> Bool {
+  every earlier in 1..round { now.has(earlier) == was.has(earlier) }
+}
+
 pub spec fn keeps_others(was: [Ruling], now: [Ruling], at: Size) -> Bool {
   was.size == now.size and every other in 0..was.size { other == at or now[other] == was[other] }
 }
@@ -60,6 +64,10 @@ pub type Contest {
   claim every method { keeps_words(old @book, @book) }
   // A finished round gains no ruling, and only loses one that she eats.
   claim every method { keeps_rounds_before((old @spills).size, old @book, @book) }
+  // A finished round's near misses stay as they were called.
+  claim every method {
+    keeps_squints_before((old @spills).size, old @squinted, @squinted)
+  }
   // No ruling reaches back before it was made, or ahead to a spill that's yet to come.
   claim every ruling in @book {
     ruling.made_in <= @spills.size and every round: Int {

@@ -48,9 +48,14 @@ pub type Game {
   // Nothing that's said moves a strand, or rewrites a ruling.
   claim every method { contest.keeps_spills(old @record.spills, @record.spills) }
   claim every method { contest.keeps_words(old @record.book, @record.book) }
-  // Nothing that's said changes a finished round's rulings, unless it makes her eat one.
+  // Nothing that's said changes a finished round, unless it makes her eat one of its rulings.
   claim every method {
     contest.keeps_rounds_before((old @record.spills).size, old @record.book, @record.book)
+      and contest.keeps_squints_before(
+        (old @record.spills).size,
+        old @record.squinted,
+        @record.squinted,
+      )
   }
 
 // Two evenings with the same seed and the same sizes of handful have the same tally.
