@@ -139,6 +139,8 @@ fn Game.recall(edit self, at: Size) {
 }
 
 fn Game.show_book(edit self) {
+  claim not @pending.is_empty()
+
   if @record.book.is_empty() { return @say(:no_rulings) }
   for at in 0..@record.book.size { @recall(at) }
 }

@@ -2,6 +2,8 @@
 part of game
 
 fn Game.tell_about(edit self, subject: Subject) {
+  claim not @pending.is_empty()
+
   if @record.round() == 0 { return @speak(voice.opinion(subject)) }
 
   for side in Side.all {
@@ -31,6 +33,8 @@ fn describe_strands(found: [spill.Noodle], subject: Subject) -> Text {
 }
 
 fn Game.show_overview(edit self) {
+  claim not @pending.is_empty()
+
   if @record.round() == 0 { return @say(:nothing_spilled) }
 
   @show("{"Strands that...".pad_end(24)}Yours   Hers")
@@ -54,6 +58,8 @@ fn Game.show_overview(edit self) {
 
 // Lists a handful strand by strand, so that the chalkboard can be checked by hand.
 fn Game.list_strands(edit self, side: Side) {
+  claim not @pending.is_empty()
+
   if @record.round() == 0 { return @say(:nothing_spilled) }
 
   @narrate(if side == :cook { "Her strands (\"list mine\" for yours):" } else { "Your strands:" })
@@ -68,6 +74,8 @@ fn Game.list_strands(edit self, side: Side) {
 }
 
 fn Game.show_floor(edit self, side: Side) {
+  claim not @pending.is_empty()
+
   if @record.round() == 0 { return @say(:nothing_spilled) }
 
   @narrate(

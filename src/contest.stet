@@ -87,6 +87,8 @@ pub fn Contest.round(self) -> Size { @spills.size }
 pub fn Contest.on_floor(self) -> read Spill { @spills[@round() - 1] }
 
 pub fn Contest.begin_round(edit self, take landed: Spill) {
+  claim @spills == old @spills + [old landed]
+
   // No ruling applies to a new spill by itself.
   claim @book.all(ruling => not ruling.governs(@round()))
 

@@ -7,6 +7,8 @@ const compliments_per_round = 2
 data Compliment { praise: Text, words: Text, round: Int }
 
 fn Game.hear_compliment(edit self, praise: Str, typed: Str) {
+  claim not @pending.is_empty()
+
   round = @record.round()
   if @compliments.first_where(earlier => earlier.praise == praise) is some(earlier) {
     when = if earlier.round == 0 { "Before we began" } else { "In round {earlier.round}" }

@@ -34,12 +34,13 @@ pub type Game {
   voice: Voice,
   pending: List<Line> = [],
 }
-  // How the strands fall depends only on the seed, the round and the size of the handful.
-  claim every at, landed in @record.spills {
-    landed == spill.for_round(@seed, at + 1, landed.player.size)
-  }
+  // Nothing that's said changes how the strands fall.
   claim every method { @seed == old @seed }
-  claim @record.spills.size <= rounds_until_closing
+  claim every method {
+    if (old self).has_fallen_by_seed() { @has_fallen_by_seed() }
+  }
+  // There's no tenth round.
+  claim @record.spills.size <= 9
   // She makes two rulings in a round at most, so she can't hold up the next spill for good.
   claim @argument.her_rulings.size <= 2
   // The rulings that the argument refers to are in the book.
@@ -58,8 +59,12 @@ pub type Game {
       )
   }
 
+// This is so of a new game, and every method keeps it so. Only a test lays out a floor by hand.
+pub spec fn Game.has_fallen_by_seed(self) -> Bool { spill.fell_by_seed(@seed, @record.spills) }
+
 // Two evenings with the same seed and the same sizes of handful have the same tally.
 pub proof fn no_argument_changes_the_tally(argued: Game, silent: Game) {
+  require argued.has_fallen_by_seed() and silent.has_fallen_by_seed()
   require argued.seed == silent.seed and argued.record.round() == silent.record.round()
   require every at, landed in argued.record.spills {
     landed.player.size == silent.record.spills[at].player.size
@@ -69,6 +74,8 @@ pub proof fn no_argument_changes_the_tally(argued: Game, silent: Game) {
 }
 
 pub fn Game.new(seed: Int) -> Game {
+  claim result.seed == seed and result.has_fallen_by_seed()
+
   Game { seed, whims: random.stream(seed, -1), voice: Voice(random.stream(seed, 0)) }
 }
 
@@ -217,6 +224,8 @@ fn Game.stir(edit self, stir: Stir) {
 }
 
 fn Game.show_help(edit self) {
+  claim not @pending.is_empty()
+
   @narrate("Talk to her in short phrases. For instance:")
   for (example, meaning) in [
     ("spill", "start the next round (or: a pinch, a fistful, spill 30)"),
@@ -266,6 +275,7 @@ fn Game.reach_for_box(edit self, strands: Int) {
   @settle_round()
 
   @record.begin_round(spill.for_round(@seed, @record.round() + 1, strands))
+  proof spill.one_more_fell_by_seed(@seed, (old @record).spills, @record.spills)
   @argument = Argument { began_icy: @mood == :icy }
   @narrate("--- Round {@record.round()} of {rounds_until_closing} ---")
   if @record.round() == rounds_until_closing {
@@ -286,6 +296,8 @@ fn Game.reach_for_box(edit self, strands: Int) {
 }
 
 fn Game.settle_round(edit self) {
+  claim @record == old @record
+
   if @record.round() == 0 { return }
 
   outcome = match @record.leader() {
@@ -325,6 +337,8 @@ fn Game.show_counts(edit self) {
 }
 
 fn Game.show_score(edit self) {
+  claim not @pending.is_empty()
+
   if @record.round() == 0 {
     return @narrate("The chalkboard is blank. Nobody has spilled yet.")
   }

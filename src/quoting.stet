@@ -51,6 +51,7 @@ spec fn Game.has_settled_quote(
 }
 
 fn Game.hear_quote(edit self, reference: Reference, account: Account) {
+  claim not @pending.is_empty()
   claim @has_settled_quote(reference, account, old self)
 
   // No ruling is honored or eaten on a wrong account of what it does.
@@ -84,6 +85,7 @@ fn Game.hear_quote(edit self, reference: Reference, account: Account) {
 fn Game.look_up(edit self, reference: Reference) -> Size? {
   claim every at in 0..@record.book.size { (result == at) == (old self).points_to(reference, at) }
   claim @record == old @record
+  claim result is not none or not @pending.is_empty()
 
   if reference is :subject(subject) {
     found = @record.ruling_on(subject)
@@ -114,6 +116,7 @@ fn Game.hold_her_to(edit self, at: Size) {
   // She honors it or eats her words. There's no third way out.
   claim @record.book[at].governs(@record.round()) or @record.book[at].is_eaten()
   claim contest.keeps_others(old @record.book, @record.book, at)
+  claim not @pending.is_empty()
 
   if not scheming.would_wreck(@record, at) {
     lead_before = @record.lead()

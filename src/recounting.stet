@@ -17,6 +17,8 @@ fn Game.squint_if_it_helps(edit self) {
 }
 
 fn Game.hear_recount(edit self) {
+  claim not @pending.is_empty()
+
   // Unless she's icy, a round's first recount leaves no near miss counted.
   claim if @record.round() > 0 and old @mood != :icy and not old @argument.has_recounted {
     not @record.squinted.has(@record.round())

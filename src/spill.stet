@@ -144,3 +144,17 @@ pub fn for_round(seed: Int, round: Int, size: Size) -> Spill {
   var rng = random.stream(seed, round)
   tip_out(edit rng, size)
 }
+
+// Each spill depends only on the seed, the round and the size of the handful.
+pub spec fn fell_by_seed(seed: Int, spills: [Spill]) -> Bool {
+  opaque
+  every at, landed in spills { landed == for_round(seed, at + 1, landed.player.size) }
+}
+
+pub proof fn one_more_fell_by_seed(seed: Int, was: [Spill], now: [Spill]) {
+  require now.size == was.size + 1 and every at, landed in was { now[at] == landed }
+  claim if fell_by_seed(seed, was)
+      and now[was.size] == for_round(seed, now.size, now[was.size].player.size) {
+    fell_by_seed(seed, now)
+  }
+}
