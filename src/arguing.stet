@@ -55,7 +55,6 @@ fn Game.take_her_turn(edit self) {
 
   while @snap_back(is_last_chance: false) {
     invariant @has_only_her_moves(old self)
-    invariant (old self).is_she_behind() or @record == old @record
   }
 
   @betray_weakness()

@@ -331,6 +331,8 @@ fn count_row(side: Side, count: Count, leader: Side?) -> Text {
 }
 
 fn Game.show_counts(edit self) {
+  claim @pending.size == (old @pending).size + 2
+
   for side in Side.all {
     @show(count_row(side, @record.chalked(@record.round(), side), @record.leader()))
   }
