@@ -27,6 +27,7 @@
 - A handful with no cracks has no estimate, and loses to any that has one. A tie goes to nobody.
 - Spilling again ends a round's argument. The end of input closes up, as `good night` does.
 - She only makes a ruling that helps her, but it may not help enough. She revives her old ones too.
+  That's her own move. It can follow any line that leaves her behind, even one about that ruling.
 - Where rulings overlap on a strand, "doesn't count" beats "no cracks", which beats "double". Two
   doublings make four.
 - A quote that helps her is applied just the same. One that's misquoted, or covers no strand on the
@@ -40,5 +41,6 @@
   still be quoted later. Objecting again after a refusal, or demanding a second recount, upsets her.
 - Two compliments make her fond, and it takes one more each time. A reused word of praise, a third
   compliment in one round or an insult turns her icy. An apology or a fresh compliment thaws her.
+  An insult also wipes out the compliments that were adding up.
 - Unless she's icy, she usually gives away an old ruling that would hurt. The first such chance of
-  the evening always shows, with a hint.
+  the evening shows even if she's icy, with a hint.

@@ -57,23 +57,60 @@ Nobody can always tell what a phrase means. She goes by lists of English words, 
 - A line holds her to one ruling at most, the first that it demands.
 
 ## What's proved
-- An estimate is Buffon's formula, correctly rounded to four places, and of two counts the one whose
-  estimate is closer to 3.1416 wins.
+Each item says where its proof stops. The proofs cover calls that return, and not ones that crash.
+
+**The scores**
+- A straight stretch of spaghetti is measured to the nearest millimeter, and crosses just the cracks
+  that lie between its ends. Adding the halves of a bent strand, spotting a near miss and telling
+  which subjects cover a strand are only tested.
+- A chalked count adds up that cook's own strands, each once, under the same rulings as the other's.
+  Only her near misses can be counted as hits.
+- Rulings leave alone a strand that they don't name. One that's ruled out is worth nothing. Any other
+  keeps its length, and either gets no cracks or has them doubled once for each doubling.
+- The rulings in force in a round are just those that govern it, each once. An eaten one is in force
+  in no round, and none applies to a new spill by itself.
+- An estimate is Buffon's formula, correctly rounded to four places. A round's winner is the one
+  whose chalked estimate is closer to 3.1416, and the rounds won are counted from that. Printing
+  them is only tested.
+- Unless she's icy, a round's first recount takes back her near misses. That demanding one gets it
+  done is only tested.
+
+**The past**
 - Nothing that's said moves a strand that has fallen.
-- No ruling on record is ever lost, reworded or redated, and she never rules on a subject twice.
-- Once she's held to a ruling, it either governs this round or is eaten. An eaten ruling stays
-  eaten, and is in force in no round.
-- Once a quote has been read as giving the wrong effect, it gets that ruling neither honored nor
-  eaten. Reading it is only tested.
-- Rulings leave alone a strand that they don't name, and a strand that's ruled out is worth nothing.
+- No ruling on record is ever lost, reworded or redated, an eaten one stays eaten, and she never
+  rules on a subject twice. That she speaks and quotes the words on record is only tested.
+- A finished round keeps its rulings and its near misses, unless she eats one of those rulings.
+
+**What a line does.** These start from how the line was read, and reading it is only tested.
+- A valid quote leaves its ruling honored in this round, or eaten. A quote is valid if it points to
+  just one ruling and doesn't get its effect wrong, and that ruling covers a strand on the floor and
+  isn't eaten or applied already.
+- No other line makes her eat an old ruling, or applies one except by her own move, which she may
+  make after answering it.
+- Apart from that move, a misquote leaves its ruling just as it was, and a question or a passing
+  remark leaves them all so. If she isn't behind, a question or a remark changes no score at all.
+- Strands fall only when you ask, and you get as many as you asked for, from 1 to 60. Only closing
+  time or one more ruling of hers holds up such a spill. There's no tenth round.
+- No line hangs the game, and each gets at least one line in reply. Leaving or the end of input
+  ends the evening, and the reply that ends it has the dishwasher's tally.
+
+**The dishwasher's tally**
+- It counts every strand as it lies, by round and for the whole night.
+- No argument changes it: two evenings with the same seed and sizes of handful have the same tally.
+- He reads out a row made from it for each round, and one for the night. How a row is laid out, and
+  his remarks, are only tested.
 
 ## What's only tested
-- That strands fall fairly, and that their lengths, their cracks and what they touch are measured
-  rightly.
-- That each chalked count adds those up under the round's rulings, for both cooks alike. Random
-  evenings are compared with a plain recount.
-- That every quotation on the screen was really said in the round that it names.
-- That the dishwasher's tally is the same whatever was said.
+Besides what's named above:
+- That strands fall fairly.
+- That the counts, winners and previews on the screen match a plain recount, and that every
+  quotation was really said in the round that it names. These are tried on random evenings.
 - Which lines hold her to a ruling. Each of her 26 rulings is tried against lists of demands,
-  questions, refusals, passing remarks and misquotes.
-- How other phrases are understood, her moods and choices, and that any line gets an answer.
+  questions, refusals and passing remarks, both alone and among nine others, and alone against
+  misquotes.
+- How other phrases are understood, and her moods and choices, objections included.
+- That no line crashes the game, and that replies are printed, and are safe to print.
+
+## What's checked at run time
+Indexes and arithmetic, and that an eaten ruling is never honored, are checked wherever the compiler
+hasn't proved them safe. A failed check would end the program.
