@@ -410,3 +410,10 @@ test "with several rulings to choose from, \"it\" is the one that was last asked
   _ = game.hear("honor it")
   expect game.record.leader() == :player
 }
+
+test "taunting her, or asking about closing time, doesn't end the evening" {
+  var game = Game(12)
+  _ = game.hear("spill")
+  _ = game.hear(each("give up?", "just give up, chef", "oh stop", "closing time?"))
+  expect not game.is_over
+}
