@@ -151,6 +151,9 @@ pub fn Game.respond(edit self, typed: Str) -> List<Line> {
   claim if meant is :leave { @is_over }
   claim if @is_over and not old @is_over { includes(result, closing.reveal_tally(@record)) }
 
+  // It only ends for a player who leaves, or who is done with the last round.
+  claim if @is_over and not old @is_over { meant is :leave or (meant is :spill(_) and round == 9) }
+
   @answer(@meaning_of(typed), typed)
   if not @is_over { @take_her_turn() }
   replace(edit @pending, [])
@@ -160,6 +163,10 @@ fn Game.answer(edit self, meant: Intent, typed: Str) {
   claim not @pending.is_empty()
   claim if meant is :leave { @is_over }
   claim if @is_over and not old @is_over { includes(@pending, closing.reveal_tally(@record)) }
+  claim if @is_over and not old @is_over {
+    meant is :leave or (meant is :spill(_) and (old @record).round() == 9)
+  }
+
   claim @remembers_her_moves(old self)
   claim if meant.is_only_talk() { @record == old @record }
   claim if meant is :spill(strands) {
@@ -264,6 +271,7 @@ fn Game.reach_for_box(edit self, strands: Int) {
   claim not @pending.is_empty()
   claim @has_spilled_as_asked(strands, old self)
   claim if @is_over and not old @is_over { includes(@pending, closing.reveal_tally(@record)) }
+  claim if @is_over and not old @is_over { (old @record).round() == 9 }
   claim @remembers_her_moves(old self)
   claim every at in 0..(old @record.book).size { @is_unforced(at, old self) }
 

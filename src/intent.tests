@@ -17,6 +17,20 @@ test "ways to leave" {
   expect understand("quit stalling") != :leave
 }
 
+test "every way to leave works as a statement, and none as a question" {
+  words = each(leaving.split(',').map(term => copy term.trim()))
+  form = each("%", "ok, %", "%, chef")
+  expect understand(form.replace("%", words)) == :leave
+  expect understand("{form.replace("%", words)}?") != :leave
+}
+
+test "telling her to stop or to give up isn't leaving, but doing so yourself is" {
+  verb = each("stop", "give up")
+  expect understand(each("%!", "oh %", "just %, chef", "please %").replace("%", verb)) != :leave
+  expect understand(each("I %", "ok, I'll %", "let's %", "I want to %").replace("%", verb))
+    == :leave
+}
+
 expect understand("  ") == :silence
 expect understand("?") == :help
 expect understand("who's winning?") == :ask_score
