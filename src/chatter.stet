@@ -6,6 +6,7 @@ pub type Topic =
   | agreement
   | thanks
   | laughter
+  | quitting
   | petting
   | tampering
   | bribery
@@ -26,6 +27,7 @@ table vocabulary(topic: Topic) -> Str {
   :agreement  => "yes, yeah, yep, ok, okay, fine, sure, alright, agreed, fair enough, whatever, good point, you win, concede, youre right, i see, hm*, ugh, damn, oh no, too bad, good grief, nice try"
   :thanks     => "thank*, grazie, cheers"
   :laughter   => "ha, hah*, lol, heh*, funny"
+  :quitting   => "stop, give up, quit, surrender"
   :petting    => "pet, stroke, scratch, feed, pick up, shoo, meow, archimedes"
   :tampering  => "kick, nudge, move the, move my, move a, move your, push, sweep, blow, steal"
   :bribery    => "bribe*, money, pay, dollar*, euro*, bet, wager, stock*, tax*, bitcoin"
@@ -60,6 +62,10 @@ pub table replies(topic: Topic) -> Str {
   :laughter   => """
     Laugh. They laughed at the man who invented rigatoni.
     There is nothing funny about a floor covered in spaghetti.
+    """
+  :quitting   => """
+    I stop when the box is empty. If you want to run away, say "good night".
+    Nobody in this kitchen gives up on spaghetti. Cowards say "good night".
     """
   :petting    => """
     Leave him be. He is part of the apparatus.

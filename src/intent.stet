@@ -38,9 +38,11 @@ pub spec fn Intent.is_only_talk(self) -> Bool {
 
 const usual_handful = 24
 
+// A bare "stop" or "give up" may be aimed at her.
 const leaving = """
-  quit, q, exit, bye, goodbye, goodnight, good night, leave, leaving, go home, going home, give up,
-  closing time, close up, call it a night, stop, end, end game
+  quit, q, exit, bye, goodbye, goodnight, good night, leave, leaving, go home, going home,
+  closing time, close up, call it a night, end, end game, i give up, ill give up, lets give up,
+  to give up, i stop, ill stop, lets stop, to stop
   """
 const helping = """
   help, h, commands, instructions, hint, how do i play, what can i say, what do i do, what now,
@@ -208,7 +210,10 @@ pub fn understand(line: Str, said: [Excuse] = []) -> Intent {
     return if line.has('?') { :help } else { :silence }
   }
 
-  if phrase.is_only(leaving) { return :leave }
+  if phrase.is_only(leaving) {
+    return if phrase.is_question() { :chat(:quitting) } else { :leave }
+  }
+
   if phrase.is_only(helping) { return :help }
   if handful_asked_for(phrase) is some(strands) { return :spill(strands) }
   if phrase.says(recounting) or phrase.is_only("count", "them, it, those, cracks") {
