@@ -417,3 +417,18 @@ test "taunting her, or asking about closing time, doesn't end the evening" {
   _ = game.hear(each("give up?", "just give up, chef", "oh stop", "closing time?"))
   expect not game.is_over
 }
+
+test "a remark about spilling doesn't end the round" {
+  var game = Game(12)
+  _ = game.hear("spill")
+  _ = game.hear(
+    each(
+      "I tip my hat to you",
+      "I spill better than you",
+      "spill the beans about the cat ruling",
+      "spill 1 was rigged",
+      "my handful?",
+    )
+  )
+  expect game.record.round() == 1
+}
