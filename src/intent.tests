@@ -12,6 +12,27 @@ test "mentioning a spill doesn't end the argument" {
     is not :spill(_)
 }
 
+fn orders() -> List<Text> { spilling.split(',').map(term => copy term.trim()) }
+
+test "every order to spill works, until it's only the start of a remark" {
+  order = each(orders() + ["I spill", "I'll spill", "I tip", "tip out", "next round"])
+  expect understand(order) is :spill(_)
+  ending = each("better than you", "was rigged", "the beans", "I'll remember the cat ruling")
+  expect understand("{order} {ending}") is not :spill(_)
+}
+
+test "a question only spills if it asks leave to" {
+  order = each(orders())
+  expect understand("{order}?") is not :spill(_)
+  expect understand(each("can I %?", "shall we %?").replace("%", order)) is :spill(_)
+}
+
+test "naming the handful on the floor doesn't ask for another" {
+  noun = each("handful", "spill", "throw", "toss")
+  expect understand("{each("my", "the", "your")} {noun}") is not :spill(_)
+  expect understand("spill {each("my", "the")} handful") is :spill(_)
+}
+
 test "ways to leave" {
   expect understand(each("quit", "Good night, chef.", "I give up")) == :leave
   expect understand("quit stalling") != :leave
