@@ -7,6 +7,7 @@ pub type Topic =
   | thanks
   | laughter
   | quitting
+  | spilling
   | petting
   | tampering
   | bribery
@@ -28,6 +29,7 @@ table vocabulary(topic: Topic) -> Str {
   :thanks     => "thank*, grazie, cheers"
   :laughter   => "ha, hah*, lol, heh*, funny"
   :quitting   => "stop, give up, quit, surrender"
+  :spilling   => "spill*, tip out, my turn, next round, ready, done"
   :petting    => "pet, stroke, scratch, feed, pick up, shoo, meow, archimedes"
   :tampering  => "kick, nudge, move the, move my, move a, move your, push, sweep, blow, steal"
   :bribery    => "bribe*, money, pay, dollar*, euro*, bet, wager, stock*, tax*, bitcoin"
@@ -66,6 +68,10 @@ pub table replies(topic: Topic) -> Str {
   :quitting   => """
     I stop when the box is empty. If you want to run away, say "good night".
     Nobody in this kitchen gives up on spaghetti. Cowards say "good night".
+    """
+  :spilling   => """
+    That is talk, and talk crosses no cracks. When you mean it, say "spill", or "spill 30".
+    I hear a lot about spilling, and no spaghetti. Just say "spill", and how many if you care.
     """
   :petting    => """
     Leave him be. He is part of the apparatus.

@@ -51,20 +51,21 @@ const helping = """
 
 const spilling = """
   spill, tip, drop, throw, toss, pour, dump, scatter, next, again, another, go, continue, move on,
-  my turn, your turn, handful, pinch, fistful, start, begin, play, ready, done
+  my turn, your turn, handful, pinch, fistful, start, begin, play, ready, done, spill it, tip it
   """
 const spilling_extras = """
   out, some, more, of, them, my, mine, spaghetti, pasta, noodle*, strand*, round, one, on, floor,
   big, large, huge, small, little, tiny, few, lot, can, shall, we, onto, ahead, id, like, would,
-  for, time, its
+  for, time, its, this, in, with, piece*, usual, normal, gently, carefully, slowly, quickly
+  """
+const spilled = """
+  my handful, the handful, my spill, the spill, my throw, the throw, my toss, the toss, a tip
   """
 
-// Spilling ends the argument for good, so a remark that only mentions a spill isn't taken for one.
+// Spilling ends the argument for good, so a line is only taken for an order if all of it is one.
 fn handful_asked_for(phrase: Phrase) -> Int? {
-  is_order = phrase.find("spill, i spill, ill spill, tip out, i tip, next round") == 0
-    and not phrase.is_question()
-    and not phrase.is_negated()
-  if not is_order and not phrase.is_only(spilling, spilling_extras) { return none }
+  if not phrase.is_only(spilling, spilling_extras) or phrase.is_only(spilled) { return none }
+  if phrase.is_question() and not phrase.says("can, shall") { return none }
 
   if phrase.number() is some(strands) and not phrase.says("round") { return strands }
   if phrase.says("pinch, small, little, tiny, few") { return 10 }
