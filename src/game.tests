@@ -432,3 +432,16 @@ test "a remark about spilling doesn't end the round" {
   )
   expect game.record.round() == 1
 }
+
+test "the handful is the size that was asked for, however that's put" {
+  (typed, strands) = each(("spill 30 this round", 30), ("spill twelve", 12), ("spill one", 1))
+  var game = Game(12)
+  _ = game.hear(typed)
+  expect game.record.spills.map(landed => landed.player.size) == [strands]
+}
+
+test "a number that isn't a whole handful spills nothing" {
+  var game = Game(12)
+  _ = game.hear(each("spill 1,000", "spill 2.5"))
+  expect game.record.round() == 0
+}
