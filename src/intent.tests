@@ -33,6 +33,48 @@ test "naming the handful on the floor doesn't ask for another" {
   expect understand("spill {each("my", "the")} handful") is :spill(_)
 }
 
+fn in_words(number: Int) -> Text {
+  small = """
+    zero one two three four five six seven eight nine ten eleven twelve thirteen fourteen fifteen
+    sixteen seventeen eighteen nineteen
+    """.words()
+    .list()
+  if number < 20 { return small[number] }
+  tens = ["twenty", "thirty", "forty", "fifty", "sixty"][number / 10 - 2]
+  if number % 10 == 0 { tens } else { "{tens}-{small[number % 10]}" }
+}
+
+test "any number is read as the size of the handful, in digits or in words" {
+  strands = each(0..70)
+  for number in ["{strands}", in_words(strands)] {
+    for form in [
+      "spill %",
+      "spill % this round",
+      "next round, %",
+      "next round % strands",
+      "for round 2 I'll spill %",
+      "throw % noodles in round two",
+      "a handful of %",
+    ] {
+      expect understand(form.replace("%", number)) == :spill(strands)
+    }
+  }
+}
+
+test "a line with two sizes, or a size that isn't in strands, isn't an order" {
+  form = each("spill 2.%", "spill 1,00%", "spill 30, %", "spill % dozen", "spill % handfuls")
+  expect understand(form.replace("%", "{each(2..10)}")) is not :spill(_)
+}
+
+test "one more handful isn't one strand" {
+  expect understand(
+    each("spill one more", "another one", "next one", "one handful", "1 more spill")
+  ) == :spill(24)
+  expect understand("spill a big one") == :spill(48)
+  expect understand("spill one more strand") == :spill(1)
+  expect understand("spill a dozen") == :spill(12)
+}
+
 test "ways to leave" {
   expect understand(each("quit", "Good night, chef.", "I give up")) == :leave
   expect understand("quit stalling") != :leave
