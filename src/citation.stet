@@ -98,7 +98,8 @@ fn reference_in(phrase: Phrase, clauses: [Clause], holding: [Clause]) -> Referen
   // In "I had lunch, remember?" and "I fed the cat, remember that" there's no ruling to remember.
   is_tag = holding.all(clause => clause.size == 1) and not is_understood(clauses[0])
   if is_tag or first_pointed_to(clauses) is not none { return none }
-  if phrase.says("round") and phrase.number() is some(round) { :round(round) } else { :vague }
+  round = phrase.numbers().first_where(number => phrase.words[..number.at].last() == "round")
+  if round is some(named) { :round(named.value) } else { :vague }
 }
 
 // Whether it mixes up two rulings, negates one, or has her say something that isn't understood.

@@ -2,7 +2,7 @@
 import ./chatter
 import ./citation { Account, Reference }
 import ./excuses { Excuse }
-import ./phrase { Phrase }
+import ./phrase { Number, Phrase, number_words }
 import ./score { Side }
 import ./senses
 import ./spill { Subject }
@@ -54,23 +54,40 @@ const spilling = """
   my turn, your turn, handful, pinch, fistful, start, begin, play, ready, done, spill it, tip it
   """
 const spilling_extras = """
-  out, some, more, of, them, my, mine, spaghetti, pasta, noodle*, strand*, round, one, on, floor,
-  big, large, huge, small, little, tiny, few, lot, can, shall, we, onto, ahead, id, like, would,
-  for, time, its, this, in, with, piece*, usual, normal, gently, carefully, slowly, quickly
+  out, some, more, of, them, my, mine, spaghetti, pasta, noodle*, strand*, round, on, floor, few,
+  lot, can, shall, we, onto, ahead, id, like, would, for, time, its, this, in, with, piece*, usual,
+  normal, gently, carefully, slowly, quickly
   """
+const small = "small, little, tiny"
+const large = "big, large, huge"
 const spilled = """
   my handful, the handful, my spill, the spill, my throw, the throw, my toss, the toss, a tip
   """
 
+// The numbers in "round 2", "one more" and "a big one" don't count strands.
+fn counts_strands(phrase: Phrase, number: Number) -> Bool {
+  Number { value, at } = number
+  if phrase.precedes(at, "strand*, noodle*, more strand*, more noodle*") { return true }
+  if value < 10 and phrase.follows(at, "round") { return false }
+
+  is_one_handful = phrase.follows(at, "another, next, this, {small}, {large}")
+    or phrase.precedes(at, "more, handful, pinch, fistful, round, {small}, {large}")
+  value != 1 or not is_one_handful
+}
+
 // Spilling ends the argument for good, so a line is only taken for an order if all of it is one.
 fn handful_asked_for(phrase: Phrase) -> Int? {
-  if not phrase.is_only(spilling, spilling_extras) or phrase.is_only(spilled) { return none }
+  is_order = phrase.is_only(spilling, "{spilling_extras}, {small}, {large}, {number_words}")
+  if not is_order or phrase.is_only(spilled) { return none }
   if phrase.is_question() and not phrase.says("can, shall") { return none }
 
-  if phrase.number() is some(strands) and not phrase.says("round") { return strands }
-  if phrase.says("pinch, small, little, tiny, few") { return 10 }
-  if phrase.says("fistful, big, large, huge, lot") { return 48 }
-  usual_handful
+  match phrase.numbers().filter(number => counts_strands(phrase, number)) {
+    [strands] => strands.value
+    [] if phrase.says("pinch, few, {small}") => 10
+    [] if phrase.says("fistful, lot, {large}") => 48
+    [] => usual_handful
+    else => none
+  }
 }
 
 const praising = """

@@ -112,7 +112,8 @@ test "ways to bring up a ruling" {
     == :quote(:subject(:cat), :unsaid)
   expect understand("But you said the cat counts double!") == :quote(:subject(:cat), :does(:double))
   expect understand("bent ones don't count") == :quote(:subject(:bent), :does(:void))
-  expect understand("what you said in round 2") == :quote(:round(2), :unsaid)
+  expect understand(each("what you said in round 2", "apply the one from round 2"))
+    == :quote(:round(2), :unsaid)
   expect understand("remember your ruling") == :quote(:vague, :unsaid)
 }
 

@@ -107,10 +107,48 @@ pub fn Phrase.is_only(self, vocabulary: Str, extras: Str = fillers) -> Bool {
 
 fn is_number(word: Str) -> Bool { word.bytes.all(byte => byte.is_digit()) }
 
-// The first number in the phrase. One that's too long for an Int is the largest Int.
-pub fn Phrase.number(self) -> Int? {
-  digits = try @words.first_where(word => is_number(word))
-  digits.to_int() else Int.max_value()
+const below_twenty = """
+  zero, one, two, three, four, five, six, seven, eight, nine, ten, eleven, twelve, thirteen,
+  fourteen, fifteen, sixteen, seventeen, eighteen, nineteen
+  """
+const tens = "twenty, thirty, forty, fifty, sixty, seventy, eighty, ninety"
+
+pub const number_words: Text = "{below_twenty}, {tens}, dozen"
+
+// Digits that are too long for an Int are the largest Int.
+fn value_of(word: Str) -> Int? {
+  if is_number(word) { return word.to_int() else Int.max_value() }
+  if word == "dozen" { return 12 }
+  if terms(tens).find_where(term => term[0] == word) is some(at) { return 20 + 10 * at }
+  terms(below_twenty).find_where(term => term[0] == word)
+}
+
+// `at` is the place of its first word.
+pub data Number { value: Int, at: Size }
+
+// The numbers in the phrase, whether they're in digits or in words.
+pub fn Phrase.numbers(self) -> List<Number> {
+  var numbers = List<Number>()
+  for at, word in @words {
+    value = value_of(word) else continue
+    if 1 <= value <= 9 and @follows(at, tens) {
+      numbers[numbers.size - 1].value += value
+    } else {
+      numbers.push(Number { value, at })
+    }
+  }
+
+  numbers
+}
+
+// Whether the word before this one is in the vocabulary, with no pause between them.
+pub fn Phrase.follows(self, at: Size, vocabulary: Str) -> Bool {
+  at > 0 and not @pauses.has(at) and terms(vocabulary).any(term => @has_at(at - 1, term))
+}
+
+// Whether one of the vocabulary's terms comes just after this word.
+pub fn Phrase.precedes(self, at: Size, vocabulary: Str) -> Bool {
+  terms(vocabulary).any(term => @has_at(at + 1, term))
 }
 
 pub fn Phrase.is_question(self) -> Bool {
@@ -136,7 +174,9 @@ expect not Phrase("scatter them").says("cat")
 expect Phrase("ok, I give up").is_only("quit, give up")
 expect not Phrase("quit cheating").is_only("quit, give up")
 expect not Phrase("ok").is_only("quit")
-expect Phrase("spill 12 of them").number() == 12
+
+expect Phrase("12, twenty-one or twenty, one").numbers().map(number => number.value)
+  == [12, 21, 20, 1]
 
 test "a phrase splits into clauses, and the longest term that has no pause in it wins" {
   glossary: List<(Text, Int)> = [("dont, forget", 1), ("dont forget", 2), ("cat*, forget", 3)]
