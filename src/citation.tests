@@ -91,3 +91,23 @@ test "triple, half and no cracks aren't double" {
     .contains("In round 2 I said: \"Anything touching the cat counts double. He is staff.\"")
   expect standing(edit evening) == ("3.7614", "2.8322", :cook)
 }
+
+test "promising to remember her new ruling doesn't apply an old one" {
+  var evening = after_spills(7, 2)
+  reply = hear(edit evening, each("remember you said that", "I'll hold you to that"))
+  expect reply.contains("In round 2 I said: \"No cracks for anything touching the cat.")
+  expect standing(edit evening) == ("3.8371", "3.1513", :cook)
+}
+
+test "a demand for the first round's ruling doesn't apply the second's" {
+  var evening = after_spills(12, 3)
+  _ = hear(edit evening, "what you said in the first round")
+  expect standing(edit evening) == ("3.7614", "2.8322", :cook)
+}
+
+test "after asking about the drain, \"it\" isn't the cat ruling" {
+  var evening = after_spills(12, 3)
+  _ = hear(edit evening, "what about the drain ruling")
+  expect hear(edit evening, "apply it").contains("no drain ruling")
+  expect standing(edit evening) == ("3.7614", "2.8322", :cook)
+}
