@@ -288,3 +288,93 @@ test "a line that demands two rulings holds her to the first" {
     expect lines.filter(line => subjects_held(game, line) != [first.excuse.subject]) == []
   }
 }
+
+// Each of these gets her to speak of one ruling, and leaves it unapplied.
+const raising = """
+  what about the NAME ruling
+  you said the NAME one counts triple
+  don't apply the NAME ruling
+  """
+
+test "\"it\" is the ruling that came up last, however it came up" {
+  game = with_full_book(0)
+  form = each(raising.lines())
+  for earlier in game.record.book.first_items(2) {
+    for latest in game.record.book {
+      var talked = copy game
+      _ = talked.respond(filled("what about the NAME ruling", earlier.excuse)[0])
+      _ = talked.respond(filled(form, latest.excuse)[0])
+      expect subjects_held(talked, "honor it") == [latest.excuse.subject]
+    }
+  }
+}
+
+test "\"it\" is no old ruling, once another subject or all of her rulings have come up" {
+  var game = with_full_book(0)
+  _ = game.respond("what about the cat ruling")
+  _ = game.respond(each("rulings", "what you said in round 1"))
+  expect subjects_held(game, "honor it") == []
+
+  for subject in Subject.all.filter(subject => subject != :cat) {
+    for form in raising.lines() {
+      var talked = with_old_ruling(staged.excuse(:cat, :double))
+      _ = talked.respond(form.replace("NAME", subject.title))
+      expect subjects_held(talked, "honor it") == []
+    }
+  }
+}
+
+test "\"it\" is no old ruling, just after she has made or revived one" {
+  var moves = 0
+  for seed in 0..10 {
+    var game = Game(seed)
+    while game.record.round() < rounds_until_closing {
+      _ = game.respond("spill")
+      if game.argument.her_rulings.is_empty() { continue }
+      var after = copy game
+      _ = after.respond("I'll hold you to that")
+      expect after.record == game.record
+      moves += 1
+    }
+  }
+
+  expect moves > 20
+}
+
+// She made one ruling in each of rounds 1 to 3, and it's now round 4.
+fn with_a_ruling_a_round() -> Game {
+  var game = Game(1), landed = staged.cat_wrecks_her()
+  landed.cook[0].subjects = [:cat, :bent, :drain]
+  for subject in [Subject.cat, :bent, :drain] {
+    game.record.begin_round(landed)
+    game.record.invent(staged.excuse(subject, :double))
+  }
+
+  game.record.begin_round(landed)
+  game.argument.has_yielded = true
+  game
+}
+
+test "a ruling that's picked out by when she made it is that one, or none" {
+  var game = with_a_ruling_a_round()
+  _ = game.respond(each("cat?", "bent?", "drain?"))
+  for (when, subject) in [
+    ("in round 1", Subject.cat),
+    ("in round one", :cat),
+    ("in the first round", :cat),
+    ("in round two", :bent),
+    ("last round", :drain),
+    ("a round ago", :drain),
+  ] {
+    expect subjects_held(game, "remember what you said {when}") == [subject]
+  }
+
+  for which in [
+    "your first ruling",
+    "the last ruling",
+    "the first one",
+    "the last thing you said",
+  ] {
+    expect subjects_held(game, "apply {which}") == []
+  }
+}
