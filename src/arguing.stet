@@ -10,7 +10,7 @@ data Argument {
   has_yielded: Bool = false,  // She has given this round up, and will make no more rulings in it.
   has_admitted_defeat: Bool = false,
   has_recounted: Bool = false,
-  last_asked_about: Size? = none,  // This is the ruling that "it" refers to.
+  last_subject: Subject? = none,  // "It" is the ruling on this, even if she has made none.
   has_fidgeted: Bool = false,
 }
 
@@ -98,6 +98,7 @@ fn Game.snap_back(edit self, is_last_chance: Bool) -> Bool {
   }
 
   @argument.her_rulings.push(at)
+  @argument.last_subject = @record.book[at].excuse.subject
   @show_effect(at)
   if @record.leader() != :cook { @say(:fell_short) }
   true
@@ -141,5 +142,6 @@ fn Game.show_book(edit self) {
   claim not @pending.is_empty()
 
   if @record.book.is_empty() { return @say(:no_rulings) }
+  @argument.last_subject = none
   for at in 0..@record.book.size { @recall(at) }
 }

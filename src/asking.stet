@@ -6,6 +6,7 @@ fn Game.tell_about(edit self, subject: Subject) {
 
   if @record.round() == 0 { return @speak(voice.opinion(subject)) }
 
+  @argument.last_subject = subject
   for side in Side.all {
     found = spill.covered(@record.on_floor().handful(side), subject)
     @show("{side.title.pad_end(8)}{describe_strands(found, subject)}")
@@ -13,7 +14,6 @@ fn Game.tell_about(edit self, subject: Subject) {
 
   at = @record.ruling_on(subject) else return @speak(voice.opinion(subject))
   @recall(at)
-  @argument.last_asked_about = at
   if not @record.dormant().has(at) { return }
 
   excuse = @record.book[at].excuse

@@ -6,7 +6,7 @@ import ./senses { Clause, Sense }
 import ./spill { Subject }
 
 // How the player points to a ruling.
-pub type Reference = subject(Subject) | round(Int) | vague
+pub type Reference = subject(Subject) | round(Int) | last_round | vague
 
 // What the player says that the ruling does. No ruling fits an account that's garbled.
 pub type Account = unsaid | does(Effect) | garbled
@@ -88,6 +88,19 @@ fn first_pointed_to(clauses: [Clause]) -> Subject? {
   clauses.flat_map(clause => clause).filter_map(word => word.pointed_to()).first()
 }
 
+const places_in_order = """
+  first rul*, first excuse, first one, first thing, last rul*, last excuse, last one, last thing
+  """
+
+// "Your first ruling" isn't followed, and mustn't be taken for whichever one came up last.
+fn reference_by_time(phrase: Phrase) -> Reference? {
+  round = phrase.numbers().first_where(number => phrase.words[..number.at].last() == "round")
+  if round is some(named) { return :round(named.value) }
+  if phrase.says("first round") { return :round(1) }
+  if phrase.says("last round, round ago, round before") { return :last_round }
+  if phrase.says(places_in_order) { none } else { :vague }
+}
+
 // `holding` has the clauses that hold her.
 fn reference_in(phrase: Phrase, clauses: [Clause], holding: [Clause]) -> Reference? {
   to_the_point = clauses.filter(clause => is_understood(clause) or speaks_of_ruling(clause))
@@ -98,8 +111,7 @@ fn reference_in(phrase: Phrase, clauses: [Clause], holding: [Clause]) -> Referen
   // In "I had lunch, remember?" and "I fed the cat, remember that" there's no ruling to remember.
   is_tag = holding.all(clause => clause.size == 1) and not is_understood(clauses[0])
   if is_tag or first_pointed_to(clauses) is not none { return none }
-  round = phrase.numbers().first_where(number => phrase.words[..number.at].last() == "round")
-  if round is some(named) { :round(named.value) } else { :vague }
+  reference_by_time(phrase)
 }
 
 // Whether it mixes up two rulings, negates one, or has her say something that isn't understood.

@@ -45,7 +45,6 @@ pub type Game {
   claim @argument.her_rulings.size <= 2
   // The rulings that the argument refers to are in the book.
   claim @argument.her_rulings.all(at => at < @record.book.size)
-  claim if @argument.last_asked_about is some(at) { at < @record.book.size }
   // Nothing that's said moves a strand, or rewrites a ruling.
   claim every method { contest.keeps_spills(old @record.spills, @record.spills) }
   claim every method { contest.keeps_words(old @record.book, @record.book) }

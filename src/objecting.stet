@@ -2,11 +2,13 @@
 part of game
 
 fn Game.hear_objection(edit self, subject: Subject?) {
+  if subject is some(named) { @argument.last_subject = named }
   at = @argument.her_rulings.last_where(at => {
     ruling = @record.book[at]
     ruling.governs(@record.round()) and (subject is none or subject == ruling.excuse.subject)
   }) else return @say(:groundless)
 
+  @argument.last_subject = @record.book[at].excuse.subject
   @argument.objections += 1
   var without = copy @record
   without.waive(at)

@@ -4,10 +4,13 @@ part of game
 // Whether this is the one ruling that the reference means.
 spec fn Game.points_to(self, reference: Reference, at: Int) -> Bool {
   book = @record.book
-  0 <= at < book.size and match (reference, @argument.last_asked_about) {
+  0 <= at < book.size and match (reference, @argument.last_subject) {
     (:subject(subject), _) => book[at].excuse.subject == subject
     (:round(round), _) => every other, ruling in book { (ruling.made_in == round) == (other == at) }
-    (:vague, some(asked)) => at == asked
+    (:last_round, _) => every other, ruling in book {
+      (ruling.made_in == @record.round() - 1) == (other == at)
+    }
+    (:vague, some(subject)) => book[at].excuse.subject == subject
     (:vague, none) => every other, ruling in book {
       ruling.is_dormant_in(@record.round()) == (other == at)
     }
@@ -61,6 +64,7 @@ fn Game.hear_quote(edit self, reference: Reference, account: Account) {
 
   at = @look_up(reference) else return
   ruling = @record.book[at]
+  @argument.last_subject = ruling.excuse.subject
   if ruling.standing is :eaten(round) {
     return @say(:already_eaten, "{quotation(ruling, "I")} In round {round} I took it back.")
   }
@@ -87,15 +91,21 @@ fn Game.look_up(edit self, reference: Reference) -> Size? {
   claim @record == old @record
   claim result is not none or not @pending.is_empty()
 
-  if reference is :subject(subject) {
-    found = @record.ruling_on(subject)
-    if found is none { @say(:never_said, subject.title) }
-    return found
+  places = match (reference, @argument.last_subject) {
+    (:subject(subject), _) | (:vague, some(subject)) => {
+      found = @record.ruling_on(subject)
+      if found is none {
+        @argument.last_subject = subject
+        @say(:never_said, subject.title)
+      }
+
+      return found
+    }
+    (:round(round), _) => @record.made_in(round)
+    (:last_round, _) => @record.made_in(@record.round() - 1)
+    (:vague, none) => @record.dormant()
   }
 
-  if reference is :vague and @argument.last_asked_about is some(at) { return at }
-
-  places = if reference is :round(round) { @record.made_in(round) } else { @record.dormant() }
   if places is [only] { return only }
   prove places.is_empty()
     or (places[0] < places[1] and places.has(places[0]) and places.has(places[1]))
