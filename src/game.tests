@@ -445,3 +445,16 @@ test "a number that isn't a whole handful spills nothing" {
   _ = game.hear(each("spill 1,000", "spill 2.5"))
   expect game.record.round() == 0
 }
+
+test "a kind word after a denial of something else doesn't turn her icy" {
+  var game = Game(1)
+  _ = game.hear(
+    each(
+      "I didn't mean it, sorry",
+      "no, sorry",
+      "don't worry, you're brilliant",
+      "aren't you clever",
+    )
+  )
+  expect game.mood == :smug
+}
