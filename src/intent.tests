@@ -1,3 +1,7 @@
+fn words_of(vocabulary: Str) -> List<Text> {
+  vocabulary.split(',').map(term => term.trim().replace("*", ""))
+}
+
 test "ways to spill" {
   expect understand(each("spill", "Next!", "ok, my turn", "I tip out a handful", "go again"))
     == :spill(24)
@@ -12,17 +16,15 @@ test "mentioning a spill doesn't end the argument" {
     is not :spill(_)
 }
 
-fn orders() -> List<Text> { spilling.split(',').map(term => copy term.trim()) }
-
 test "every order to spill works, until it's only the start of a remark" {
-  order = each(orders() + ["I spill", "I'll spill", "I tip", "tip out", "next round"])
+  order = each(words_of(spilling) + ["I spill", "I'll spill", "I tip", "tip out", "next round"])
   expect understand(order) is :spill(_)
   ending = each("better than you", "was rigged", "the beans", "I'll remember the cat ruling")
   expect understand("{order} {ending}") is not :spill(_)
 }
 
 test "a question only spills if it asks leave to" {
-  order = each(orders())
+  order = each(words_of(spilling))
   expect understand("{order}?") is not :spill(_)
   expect understand(each("can I %?", "shall we %?").replace("%", order)) is :spill(_)
 }
@@ -81,7 +83,7 @@ test "ways to leave" {
 }
 
 test "every way to leave works as a statement, and none as a question" {
-  words = each(leaving.split(',').map(term => copy term.trim()))
+  words = each(words_of(leaving))
   form = each("%", "ok, %", "%, chef")
   expect understand(form.replace("%", words)) == :leave
   expect understand("{form.replace("%", words)}?") != :leave
@@ -105,6 +107,17 @@ test "praise and abuse" {
   expect understand(each("your sauce is bland", "you're not very good", "you're no genius"))
     == :insult
   expect understand("I'm sorry I called you stupid") == :apologize
+}
+
+test "a negation only turns a courtesy around if it denies it" {
+  opening = each("no,", "don't worry,", "I can't.", "I didn't mean it,", "aren't you", "isn't that")
+  for word in words_of("{praising}, {insulting}, {apologizing}") {
+    expect understand("{opening} {word}") == understand(word)
+  }
+
+  for word in words_of("{praising}, {apologizing}") {
+    expect understand("{opening} well, not {word}") == :insult
+  }
 }
 
 test "ways to bring up a ruling" {
