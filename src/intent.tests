@@ -109,6 +109,11 @@ test "praise and abuse" {
   expect understand("I'm sorry I called you stupid") == :apologize
 }
 
+test "every word of praise is a compliment, and not an order" {
+  form = each("%", "oh, %!", "%, chef")
+  for word in words_of(praising) { expect understand(form.replace("%", word)) is :flatter(_) }
+}
+
 test "a negation only turns a courtesy around if it denies it" {
   opening = each("no,", "don't worry,", "I can't.", "I didn't mean it,", "aren't you", "isn't that")
   for word in words_of("{praising}, {insulting}, {apologizing}") {
