@@ -60,8 +60,9 @@ const spilling_extras = """
   """
 const small = "small, little, tiny"
 const large = "big, large, huge"
-const spilled = """
-  my handful, the handful, my spill, the spill, my throw, the throw, my toss, the toss, a tip
+const not_orders = """
+  my handful, the handful, my spill, the spill, my throw, the throw, my toss, the toss, a tip,
+  well done
   """
 
 // The numbers in "round 2", "one more" and "a big one" don't count strands.
@@ -78,7 +79,7 @@ fn counts_strands(phrase: Phrase, number: Number) -> Bool {
 // Spilling ends the argument for good, so a line is only taken for an order if all of it is one.
 fn handful_asked_for(phrase: Phrase) -> Int? {
   is_order = phrase.is_only(spilling, "{spilling_extras}, {small}, {large}, {number_words}")
-  if not is_order or phrase.is_only(spilled) { return none }
+  if not is_order or phrase.is_only(not_orders) { return none }
   if phrase.is_question() and not phrase.says("can, shall") { return none }
 
   match phrase.numbers().filter(number => counts_strands(phrase, number)) {
