@@ -162,10 +162,16 @@ const negations = "not, dont, doesnt, isnt, arent, cant, cannot, wont, shouldnt,
 
 pub fn Phrase.is_negated(self) -> Bool { @says(negations) or @says("no, never") }
 
-// Whether a negation comes in the three words before this one.
+// These have a negation, but deny nothing that follows.
+const exclamations = "arent you, isnt that, isnt it, isnt she, cant believe, cant help"
+
+// Whether a negation comes in the three words before this one, and since the last pause.
 pub fn Phrase.is_negated_at(self, at: Size) -> Bool {
-  before = @words[..at].last_items(3)
-  Phrase { words: before, has_question_mark: false }.says(negations) or before.last() == "no"
+  var start = at
+  while start > max(at - 3, 0) and not @pauses.has(start) { start -= 1 }
+
+  before = Phrase { words: @words[start..at], has_question_mark: false }
+  (before.says(negations) and not before.says(exclamations)) or @follows(at, "no")
 }
 
 expect Phrase("  Don’t  TOUCH the cat's-tail!").words == ["dont", "touch", "the", "cats", "tail"]
