@@ -111,3 +111,27 @@ test "after asking about the drain, \"it\" isn't the cat ruling" {
   expect hear(edit evening, "apply it").contains("no drain ruling")
   expect standing(edit evening) == ("3.7614", "2.8322", :cook)
 }
+
+test "quoting her and asking for a fresh count applies the ruling" {
+  var evening = after_spills(12, 3)
+  _ = hear(
+    edit evening,
+    each(
+      "remember the cat ruling? count them again",
+      "Anything touching the cat counts double, so recount",
+    ),
+  )
+  expect standing(edit evening) == ("3.0976", "2.3173", :player)
+}
+
+test "a question about a ruling, or declining a recount, gets no recount" {
+  var evening = after_spills(12, 3)
+  typed = each("does the cat ruling cover near misses?", "I don't want a recount")
+  expect not hear(edit evening, typed).contains("with a ruler")
+}
+
+test "saying that you don't object lifts no ruling" {
+  var evening = after_spills(7, 2)
+  _ = hear(edit evening, each("no objection", "I don't object"))
+  expect standing(edit evening) == ("3.8371", "3.1513", :cook)
+}
