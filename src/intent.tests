@@ -171,6 +171,23 @@ test "ways to object" {
 expect understand("that one doesn't count, it rolled") == :object(none)
 expect understand(each("I demand a recount", "count them", "double-check that")) == :recount
 
+test "a recount or an objection that's declined isn't made" {
+  form =
+    each("no %", "don't %", "I won't %", "no need to %", "I don't want to %", "I'd rather not %")
+  for word in words_of("{recounting}, {doubting}, object, objection, protest, disagree, appeal") {
+    expect understand(form.replace("%", word)) is not :recount | :object(_)
+  }
+}
+
+test "a recount or an objection is still made after a denial of something else" {
+  opening = each("no,", "that can't be.", "I don't believe it,")
+  for word in words_of(recounting) { expect understand("{opening} {word}") == :recount }
+  expect understand("{opening} I object") == :object(none)
+  expect understand("no objection, but I want a recount") == :recount
+  expect understand("no objection, remember the cat") == :quote(:subject(:cat), :unsaid)
+  expect understand(each("don't cheat", "don't be ridiculous")) == :object(none)
+}
+
 test "ways to ask" {
   expect understand(each("cat", "how many touch the cat?", "what was the cat ruling?"))
     == :ask_about(:cat)

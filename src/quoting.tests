@@ -378,3 +378,16 @@ test "a ruling that's picked out by when she made it is that one, or none" {
     expect subjects_held(game, "apply {which}") == []
   }
 }
+
+test "a word for a recount changes neither a demand nor a question" {
+  excuse = each(excuses.repertoire)
+  for ending in [
+    "recount", "count again", "count those again", "get the ruler", "check the count",
+  ] {
+    demands = filled("remember the NAME ruling? %\nDECREE, so %\n%. REASON", excuse)
+    expect exceptions(excuse, demands.map(line => line.replace("%", ending)), :held) == []
+  }
+
+  questions = "does the NAME ruling cover near misses\nwould a recount change the NAME ruling?"
+  expect exceptions(excuse, filled(questions, excuse), :shown) == []
+}
