@@ -25,7 +25,7 @@ pub type Topic =
 
 table vocabulary(topic: Topic) -> Str {
   :hello      => "hello, hi, hey, ciao, howdy, good evening, good morning, good luck, buona*"
-  :agreement  => "yes, yeah, yep, ok, okay, fine, sure, alright, agreed, fair enough, whatever, good point, you win, concede, youre right, i see, hm*, ugh, damn, oh no, too bad, good grief, nice try"
+  :agreement  => "yes, yeah, yep, ok, okay, fine, sure, alright, agreed, fair enough, whatever, good point, you win, concede, youre right, i see, hm*, ugh, damn, oh no, too bad, good grief, nice try, no objection*, no need, not wrong"
   :thanks     => "thank*, grazie, cheers"
   :laughter   => "ha, hah*, lol, heh*, funny"
   :quitting   => "stop, give up, quit, surrender"

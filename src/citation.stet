@@ -15,7 +15,7 @@ pub type Request = show(Subject?) | hold(Reference, Account)
 
 // A word of protest doesn't make an objection of a question, a demand or a line that ends in her
 // own words, as in "that's not fair, you said the cat counts double".
-pub data Citation { request: Request, outranks_protest: Bool }
+pub data Citation { request: Request, is_asked: Bool, outranks_protest: Bool }
 
 fn has_subject(words: [Sense]) -> Bool { words.any(word => word.named() is not none) }
 
@@ -152,14 +152,18 @@ pub fn find(phrase: Phrase, said: [Excuse]) -> Citation? {
   is_unsure =
     is_asked or words.has(:query) or phrase.words.last() is some("right" | "correct" | "eh")
   if (is_unsure and not phrase.says("remember")) or is_declined(clauses) {
-    return Citation { request: showing, outranks_protest }
+    return Citation { request: showing, is_asked, outranks_protest }
   }
 
   holding = clauses.filter(clause => holds_her(clause))
   if holding.is_empty() {
-    return if is_asked { Citation { request: showing, outranks_protest } } else { none }
+    return if is_asked { Citation { request: showing, is_asked, outranks_protest } } else { none }
   }
 
   reference = try reference_in(phrase, clauses, holding)
-  Citation { request: :hold(reference, account_of(reference, words, holding)), outranks_protest }
+  Citation {
+    request: :hold(reference, account_of(reference, words, holding)),
+    is_asked,
+    outranks_protest,
+  }
 }

@@ -1,6 +1,6 @@
 // Works out what the player means by a line.
 import ./chatter
-import ./citation { Account, Reference }
+import ./citation { Account, Citation, Reference }
 import ./excuses { Excuse }
 import ./phrase { Number, Phrase, number_words }
 import ./score { Side }
@@ -129,26 +129,33 @@ fn subject_of(phrase: Phrase) -> Subject? {
 
 const doubling = "double*, twice"
 
+// A negation takes these back, but not the others: "don't cheat" is a protest.
+const dissenting = "object*, protest, disagree, appeal"
 const objecting = """
-  object*, protest, unfair, not fair, no fair, cheat*, nonsense, ridiculous, absurd, outrage*,
-  rubbish, bullshit, baloney, illegal, not allowed, not a rule, no such rule, made that up,
-  made it up, making that up, making it up, making this up, just made, cant do, cant just,
-  disagree, refuse, appeal, liar, lying through, no way, come on, since when, says who, wrong,
-  do count, does count, should count, still count*, counts too, count too, take that back,
-  take it back, withdraw, overrule, challenge, drop it, stupid rule, silly, makes no sense,
-  made up, making up, making things up, be serious, kidding, not right, dont think, dont agree
+  unfair, not fair, no fair, cheat*, nonsense, ridiculous, absurd, outrage*, rubbish, bullshit,
+  baloney, illegal, not allowed, not a rule, no such rule, made that up, made it up, making that up,
+  making it up, making this up, just made, cant do, cant just, refuse, liar, lying through, no way,
+  come on, since when, says who, do count, does count, should count, still count*, counts too,
+  count too, take that back, take it back, withdraw, overrule, challenge, drop it, stupid rule,
+  silly, makes no sense, made up, making up, making things up, be serious, kidding, not right,
+  dont think, dont agree
   """
 
 fn is_objection(phrase: Phrase) -> Bool {
-  is_denial = phrase.find(doubling) is some(at) and phrase.is_negated_at(at)
+  is_denial = phrase.find(doubling) is some(at)
+    and phrase.is_negated_at(at)
+    and not phrase.precedes(at, "check")
   is_about_nothing_named = subject_of(phrase) is none and phrase.says("doesnt count, dont count")
   is_insisting = subject_of(phrase) is not none
     and phrase.words.last() == "count"
     and not phrase.is_negated()
     and not phrase.is_question()
+
+  // "Don't count again" and "check the count" have these words, but are about a recount.
+  finds_fault = is_about_nothing_named or is_insisting or phrase.affirms("wrong")
   is_denial
-    or is_about_nothing_named
-    or is_insisting
+    or (finds_fault and not phrase.says(recounting))
+    or phrase.affirms(dissenting)
     or phrase.says(objecting)
     or phrase.is_only("no, nope, never")
 }
@@ -159,6 +166,16 @@ const recounting = """
   squint*, counted wrong
   """
 const doubting = "double check, verify, are you sure"
+
+// A line that holds her to a ruling, or asks about one, doesn't get a recount as well.
+fn is_recount(phrase: Phrase, cited: Citation?) -> Bool {
+  if cited is some(talk) {
+    is_quote = talk.request is :hold(_, _) and (talk.outranks_protest or not is_objection(phrase))
+    if is_quote or talk.is_asked { return false }
+  }
+
+  phrase.affirms(recounting) or phrase.is_only("count", "them, it, those, cracks")
+}
 
 const inquiring =
   "what was, what is, whats, what did, what have, what if, what would, how many, why"
@@ -235,13 +252,11 @@ pub fn understand(line: Str, said: [Excuse] = []) -> Intent {
 
   if phrase.is_only(helping) { return :help }
   if handful_asked_for(phrase) is some(strands) { return :spill(strands) }
-  if phrase.says(recounting) or phrase.is_only("count", "them, it, those, cracks") {
-    return :recount
-  }
 
   cited = citation.find(phrase, said)
-  if phrase.says("object*") or cited?.outranks_protest != true {
-    if phrase.says(doubting) { return :recount }
+  if is_recount(phrase, cited) { return :recount }
+  if phrase.affirms("object*") or cited?.outranks_protest != true {
+    if phrase.affirms(doubting) { return :recount }
     if is_objection(phrase) { return :object(subject_of(phrase)) }
   }
 

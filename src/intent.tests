@@ -188,6 +188,11 @@ test "a recount or an objection is still made after a denial of something else" 
   expect understand(each("don't cheat", "don't be ridiculous")) == :object(none)
 }
 
+test "a ruling that's protested or declined doesn't stop a recount" {
+  opening = each("the cat counts double, that's nonsense", "forget what you said about the cat")
+  expect understand("{opening}, I want a recount") == :recount
+}
+
 test "ways to ask" {
   expect understand(each("cat", "how many touch the cat?", "what was the cat ruling?"))
     == :ask_about(:cat)

@@ -158,12 +158,16 @@ pub fn Phrase.is_question(self) -> Bool {
       and @find("what*, which, how*, why, where*, who, whos, whose, tell me") == 0)
 }
 
-const negations = "not, dont, doesnt, isnt, arent, cant, cannot, wont, shouldnt, didnt, hardly"
+const negations = """
+  not, dont, doesnt, isnt, arent, cant, cannot, wont, shouldnt, didnt, hardly, no need
+  """
 
 pub fn Phrase.is_negated(self) -> Bool { @says(negations) or @says("no, never") }
 
 // These have a negation, but deny nothing that follows.
-const exclamations = "arent you, isnt that, isnt it, isnt she, cant believe, cant help"
+const exclamations = """
+  arent you, isnt that, isnt it, isnt she, cant believe, cant help, why not, why dont
+  """
 
 // Whether a negation comes in the three words before this one, and since the last pause.
 pub fn Phrase.is_negated_at(self, at: Size) -> Bool {
@@ -172,6 +176,14 @@ pub fn Phrase.is_negated_at(self, at: Size) -> Bool {
 
   before = Phrase { words: @words[start..at], has_question_mark: false }
   (before.says(negations) and not before.says(exclamations)) or @follows(at, "no")
+}
+
+// Whether it has one of the vocabulary's terms somewhere that isn't negated.
+pub fn Phrase.affirms(self, vocabulary: Str) -> Bool {
+  wanted = terms(vocabulary)
+  any at in 0..@words.size {
+    wanted.any(term => @has_at(at, term)) and not @is_negated_at(at)
+  }
 }
 
 expect Phrase("  Don’t  TOUCH the cat's-tail!").words == ["dont", "touch", "the", "cats", "tail"]
