@@ -135,3 +135,13 @@ test "saying that you don't object lifts no ruling" {
   _ = hear(edit evening, each("no objection", "I don't object"))
   expect standing(edit evening) == ("3.8371", "3.1513", :cook)
 }
+
+test "if eating her words would take a round from the player, that's said" {
+  var evening = after_spills(136, 3)
+  for line in ["remember the cat", "spill", "idiot"] { _ = hear(edit evening, line) }
+  expect evening.record.winner(3) == :player
+  reply = hear(edit evening, "remember the cat")
+  expect evening.record.winner(3) == :cook
+  expect reply.contains("round 3 must be rescored in her favor")
+    and not reply.contains("only pride")
+}
