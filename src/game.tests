@@ -458,3 +458,41 @@ test "a kind word after a denial of something else doesn't turn her icy" {
   )
   expect game.mood == :smug
 }
+
+// The rounds that a reply says must be rescored in this way.
+fn rounds_rescored(reply: Str, how: Str) -> List<Int> {
+  (before, some(_)) = reply.cut_text(" must be rescored {how}") else return []
+  before.split_text("round").last()?.words().filter_map(word => word.trim_suffix(",").to_int())
+    else []
+}
+
+test "the price of eating her words names just the rounds that it would turn, each way" {
+  floors = [
+    staged.cat_saves_her(),
+    staged.cat_wrecks_her(),
+    staged.laid(staged.handful(15), staged.handful(12, on_cat: 3)),  // The ruling makes a tie.
+    staged.laid(staged.handful(12), staged.handful(16)),
+  ]
+  var game = Game(1)
+  game.record.begin_round(floors[each(0..4)])
+  game.record.invent(staged.excuse(:cat, :double))
+  for landed in [floors[each(0..4)], floors[each(0..4)]] {
+    game.record.begin_round(landed)
+    game.record.honor(0)
+  }
+
+  game.record.begin_round(staged.cat_wrecks_her())
+  var eaten = copy game.record
+  eaten.eat(0)
+  order = [some(Side.player), none, some(Side.cook)]
+  her_gains = [1, 2, 3].map(round => {
+    (order.find(eaten.winner(round)) else 0) - (order.find(game.record.winner(round)) else 0)
+  })
+
+  reply = game.hear("remember the cat")
+  expect rounds_rescored(reply, "against her")
+    == [1, 2, 3].filter(round => her_gains[round - 1] < 0)
+  expect rounds_rescored(reply, "in her favor")
+    == [1, 2, 3].filter(round => her_gains[round - 1] > 0)
+  expect reply.contains("only pride") == (her_gains == [0, 0, 0])
+}
