@@ -157,10 +157,19 @@ fn Game.hold_her_to(edit self, at: Size) {
 fn Game.describe(edit self, dilemma: scheming.Dilemma, at: Size) {
   excuse = @record.book[at].excuse
   outcome = if @record.leader_with(excuse) is none { "a tie" } else { "yours" }
-  price = if dilemma.rounds_at_stake.is_empty() {
+  var changes = List<Text>()
+  if not dilemma.rounds_at_stake.is_empty() {
+    changes.push("{rounds_text(dilemma.rounds_at_stake)} must be rescored against her")
+  }
+
+  if not dilemma.rounds_regained.is_empty() {
+    changes.push("{rounds_text(dilemma.rounds_regained)} must be rescored in her favor")
+  }
+
+  price = if changes.is_empty() {
     "it costs her no round, only pride"
   } else {
-    "{rounds_text(dilemma.rounds_at_stake)} must be rescored against her"
+    changes.join(", and ")
   }
 
   @narrate("""

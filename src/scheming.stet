@@ -68,20 +68,33 @@ pub fn would_wreck(record: Contest, at: Size) -> Bool {
   value_to_her(record.leader_with(record.book[at].excuse)) < value_to_her(record.leader())
 }
 
-// Her lead on the chalkboard after each way out, and the rounds that eating her words would cost.
-pub data Dilemma { lead_if_honored: Int, lead_if_eaten: Int, rounds_at_stake: List<Int> }
+// Her lead on the chalkboard after each way out, and the rounds that eating her words would turn.
+// She regains a round if the ruling went against her there.
+pub data Dilemma {
+  lead_if_honored: Int,
+  lead_if_eaten: Int,
+  rounds_at_stake: List<Int>,
+  rounds_regained: List<Int>,
+}
 
 pub fn weigh(record: Contest, at: Size) -> Dilemma {
-  var honored = copy record, eaten = copy record, rounds_at_stake = List<Int>()
+  var honored = copy record, eaten = copy record
   honored.honor(at)
   eaten.eat(at)
+
+  var rounds_at_stake = List<Int>(), rounds_regained = List<Int>()
   for round in 1..=record.round() {
-    if value_to_her(eaten.winner(round)) < value_to_her(record.winner(round)) {
-      rounds_at_stake.push(round)
-    }
+    gain = value_to_her(eaten.winner(round)) - value_to_her(record.winner(round))
+    if gain < 0 { rounds_at_stake.push(round) }
+    if gain > 0 { rounds_regained.push(round) }
   }
 
-  Dilemma { lead_if_honored: honored.lead(), lead_if_eaten: eaten.lead(), rounds_at_stake }
+  Dilemma {
+    lead_if_honored: honored.lead(),
+    lead_if_eaten: eaten.lead(),
+    rounds_at_stake,
+    rounds_regained,
+  }
 }
 
 pub type Choice = honor | eat
