@@ -496,3 +496,11 @@ test "the price of eating her words names just the rounds that it would turn, ea
     == [1, 2, 3].filter(round => her_gains[round - 1] > 0)
   expect reply.contains("only pride") == (her_gains == [0, 0, 0])
 }
+
+test "the first objection that she refuses doesn't upset her, though she granted one before it" {
+  var game = Game(9)
+  for line in ["spill", "recount"] { _ = game.hear(line) }
+  expect game.hear("I object").contains("lifted from this round")
+  expect not game.hear("I object").contains("lifted from this round")
+  expect game.mood == :rattled
+}
