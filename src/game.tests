@@ -504,3 +504,24 @@ test "the first objection that she refuses doesn't upset her, though she granted
   expect not game.hear("I object").contains("lifted from this round")
   expect game.mood == :rattled
 }
+
+test "an objection upsets her just when she refuses it, and has refused one in this round" {
+  var game = Game(1)
+  game.record.begin_round(staged.laid(staged.handful(15), staged.handful(13, on_cat: 3)))
+  for subject in [Subject.cat, :bent] { game.record.invent(staged.excuse(subject, :double)) }
+  game.argument.her_rulings = [0, 1]
+  game.argument.has_yielded = true
+
+  var has_refused = false
+  for _ in 0..3 {
+    if game.record.in_force(1).is_empty() { return }
+    was = each(Mood.all)
+    game.mood = was
+    if game.hear("I object").contains("lifted from this round") {
+      expect game.mood == if was == :fond { :smug } else { was }
+    } else {
+      expect game.mood == if has_refused { mood.after(was, :nagged) } else { was }
+      has_refused = true
+    }
+  }
+}
