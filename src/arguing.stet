@@ -5,7 +5,7 @@ part of game
 data Argument {
   began_icy: Bool = false,
   her_rulings: List<Size> = [],  // These are places in the book.
-  objections: Int = 0,
+  has_overruled: Bool = false,
   has_given_way: Bool = false,
   has_yielded: Bool = false,  // She has given this round up, and will make no more rulings in it.
   has_admitted_defeat: Bool = false,

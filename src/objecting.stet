@@ -9,13 +9,13 @@ fn Game.hear_objection(edit self, subject: Subject?) {
   }) else return @say(:groundless)
 
   @argument.last_subject = @record.book[at].excuse.subject
-  @argument.objections += 1
   var without = copy @record
   without.waive(at)
   is_free = without.leader() == :cook
   if not scheming.gives_way(@mood, is_free, @argument.has_given_way) {
     @say(:overruled)
-    if @argument.objections > 1 { @stir(:nagged) }
+    if @argument.has_overruled { @stir(:nagged) }
+    @argument.has_overruled = true
     return
   }
 
