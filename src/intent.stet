@@ -72,7 +72,9 @@ fn counts_strands(phrase: Phrase, number: Number) -> Bool {
   if value < 10 and phrase.follows(at, "round") { return false }
 
   is_one_handful = phrase.follows(at, "another, next, this, {small}, {large}")
-    or phrase.precedes(at, "more, handful, pinch, fistful, round, {small}, {large}")
+    or phrase.precedes(at, "handful, pinch, fistful, round, {small}, {large}")
+    or phrase.precedes(at, "more handful, more spill, more round, more time, more go")
+    or (phrase.words[at] == "one" and phrase.precedes(at, "more"))
   value != 1 or not is_one_handful
 }
 

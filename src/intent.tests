@@ -73,7 +73,7 @@ test "one more handful isn't one strand" {
     each("spill one more", "another one", "next one", "one handful", "1 more spill")
   ) == :spill(24)
   expect understand("spill a big one") == :spill(48)
-  expect understand("spill one more strand") == :spill(1)
+  expect understand(each("spill one more strand", "spill 1 more")) == :spill(1)
   expect understand("spill a dozen") == :spill(12)
 }
 
