@@ -1,5 +1,21 @@
 # Notes
 
+## Open questions
+1. Should I keep a round that I won by holding her to a ruling, if she eats it later? Today rule 4
+   gives the round back to her, and the game says so. She could give up only the rounds that it won
+   her.
+2. Should "remember" outweigh a question that's plainly about a ruling? Today `do you remember what
+   the cat ruling was?` applies it, which sits badly with rule 8. "What" or "why" could make it ask.
+3. Should her reason hold her inside a remark about something else? Today `my uncle thinks he is
+   staff at the hospital` applies the cat ruling, by rule 9. It could have to be a clause by itself.
+4. Should a demand with nothing to point at apply the only old ruling? Today `remember me?`,
+   `I remember` and `you said it, chef` do, if no other has come up. They could only show it.
+5. Should a demand with words that she doesn't know only show the ruling? Today `you said strands
+   away from the cat count double` and `remember the cat ruling? Actually, drop that` apply it,
+   despite rules 8 and 9. Being stricter would also turn away some real demands.
+6. Do both handfuls share the floor? Today a strand is a loner if it touches none of its own
+   handful, even if it lies across one of the other's.
+
 ## Rules that must always hold
 1. Every score comes from strands that were really dropped, counted where they lay.
 2. A ruling treats my strands and hers alike, and only touches the ones that it names.
@@ -19,7 +35,9 @@
 - A ruling governs the round that it was made in, and any later round in which somebody brings it
   up. It never applies to a later spill by itself.
 - She openly counts her own near misses (tips within 5 mm of a crack) as hits when that helps her,
-  and a recount takes them back.
+  and a recount takes them back. A strand gains one crack at most in this way.
+- A line that mentions a recount, the ruler, squinting or a near miss gets a recount, even as a
+  question. One that declines it (`I don't want a recount`) doesn't, and `no objection` isn't one.
 - How fast she snaps back is both a delay and a counterattack. The delay, of up to two seconds, is
   only acted out at a terminal.
 - A handful is 24 strands, a pinch 10 and a fistful 48, or any number from 1 to 60. She spills half
@@ -41,6 +59,7 @@
   still be quoted later. Objecting again after a refusal, or demanding a second recount, upsets her.
 - Two compliments make her fond, and it takes one more each time. A reused word of praise, a third
   compliment in one round or an insult turns her icy. An apology or a fresh compliment thaws her.
-  An insult also wipes out the compliments that were adding up.
+  An insult also wipes out the compliments that were adding up. She takes any word of abuse as meant
+  for her, even in `I'm terrible at this`.
 - Unless she's icy, she usually gives away an old ruling that would hurt. The first such chance of
   the evening shows even if she's icy, with a hint.

@@ -29,12 +29,22 @@ wrist`, `sorry` or `good night`. `help` lists more. Her mood matters:
 | icy | never wins, and nor does a recount | is eaten, unless honoring is cheaper | one ruling, as you reach for the box |
 | fond | wins once, and she lets the round go | is honored | one half-hearted ruling |
 
+## Spilling and leaving
+Neither can be taken back, so the whole line has to be the order. If she isn't sure, nothing happens.
+- `spill`, `next`, `a pinch`, `spill 30` and `spill twelve` start the next round. A remark about
+  spilling doesn't, nor does a line with two sizes, or a question that lacks "can" or "shall".
+- `good night`, `quit` and `I give up` end the evening. A question doesn't, and nor does a bare
+  `stop` or `give up`, which may be aimed at her.
+
 ## Holding her to a ruling
 You can't take it back, so you hold her to a ruling only by **demanding it** (`remember the cat?`,
 `you said the cat counts double`, `apply the cat rule`, `honor it`, `what you said in round 2`), or
 by **stating her decree or her reason** back to her (`the cat counts double`, `That is soup now`).
 One word of her reason counts only within a demand (`remember the soup?`).
 
+- **"It" is the ruling that came up last** in this round, whether you raised its subject or she made
+  it. If none has, or she has since listed them all, it's the only one left to apply, if there's
+  just one.
 - **A question only asks,** with or without its question mark, unless it has the word "remember".
   `what about the cat ruling` shows the ruling, and how to hold her to it. If the question names no
   subject, it shows her rulings.
@@ -54,7 +64,8 @@ Nobody can always tell what a phrase means. She goes by lists of English words, 
   Her whole reason holds her even in the middle of a remark about something else.
 - The one word of her reason is its most striking one, such as "soup" or "staff".
 - Her words with a protest after them (`bent ones don't count, that's nonsense`) are an objection.
-- A line holds her to one ruling at most, the first that it demands.
+- A line holds her to one ruling at most, the first that it demands. A line that holds her, or asks
+  about a ruling, doesn't get a recount as well.
 
 ## What's proved
 Each item says where its proof stops. The proofs cover calls that return, and not ones that crash.
@@ -92,7 +103,8 @@ Each item says where its proof stops. The proofs cover calls that return, and no
 - Strands fall only when you ask, and you get as many as you asked for, from 1 to 60. Only closing
   time or one more ruling of hers holds up such a spill. There's no tenth round.
 - No line hangs the game, and each gets at least one line in reply. Leaving or the end of input
-  ends the evening, and the reply that ends it has the dishwasher's tally.
+  ends the evening, and the reply that ends it has the dishwasher's tally. Nothing else ends it but
+  asking to spill after the ninth round.
 
 **The dishwasher's tally**
 - It counts every strand as it lies, by round and for the whole night.
@@ -105,9 +117,10 @@ Besides what's named above:
 - That strands fall fairly.
 - That the counts, winners and previews on the screen match a plain recount, and that every
   quotation was really said in the round that it names. These are tried on random evenings.
+- That she's said to lose or regain just the rounds that eating her words would turn.
 - Which lines hold her to a ruling. Each of her 26 rulings is tried against lists of demands,
   questions, refusals and passing remarks, both alone and among nine others, and alone against
-  misquotes.
+  misquotes. Keeping track of which ruling "it" means is only tested too.
 - How other phrases are understood, and her moods and choices, objections included.
 - That no line crashes the game, and that replies are printed, and are safe to print.
 
