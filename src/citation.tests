@@ -145,3 +145,22 @@ test "if eating her words would take a round from the player, that's said" {
   expect reply.contains("round 3 must be rescored in her favor")
     and not reply.contains("only pride")
 }
+
+// The player has held her to this ruling in one round, and now does so in the next.
+fn quote_in_two_rounds(edit evening: Game, name: Str) -> Text {
+  for line in ["remember the {name}", "spill"] { _ = hear(edit evening, line) }
+  hear(edit evening, "remember the {name}")
+}
+
+test "eating her words doesn't take back the round that they won the player" {
+  var evening = after_spills(8, 2)
+  reply = quote_in_two_rounds(edit evening, "puddle ruling")
+  expect evening.record.winner(2) == :player
+  expect reply.contains("If she eats her words, round 1 must be rescored against her.")
+  expect reply.contains(
+    "The ruling is struck from every round but round 2. The chalkboard says: you 2, Ottavia 1."
+  )
+  expect standing(edit evening) == ("3.1817", "3.1765", :cook)
+  expect hear(edit evening, each("rulings", "what about the puddle?"))
+    .ends_with("She ate those words in round 3. They still stand in round 2.")
+}
