@@ -53,6 +53,12 @@ pub spec fn keeps_others(was: [Ruling], now: [Ruling], at: Size) -> Bool {
   was.size == now.size and every other in 0..was.size { other == at or now[other] == was[other] }
 }
 
+// A result is better for her if the player's round stops being so, or if a tie becomes hers.
+spec fn is_no_better_for_her(was: Side?, now: Side?) -> Bool {
+  (was is not some(:player) or now is some(:player))
+    and (now is not some(:cook) or was is some(:cook))
+}
+
 pub type Contest {
   pub readonly spills: List<Spill>,
   pub readonly book: List<Ruling>,
@@ -64,6 +70,12 @@ pub type Contest {
   claim every method { keeps_words(old @book, @book) }
   // A finished round gains no ruling, and only loses one that she eats.
   claim every method { keeps_rounds_before((old @spills).size, old @book, @book) }
+  // A finished round's result never gets better for her.
+  claim every method {
+    every round in 1..(old @spills).size {
+      is_no_better_for_her((old self).winner(round), @winner(round))
+    }
+  }
   // A finished round's near misses stay as they were called.
   claim every method {
     keeps_squints_before((old @spills).size, old @squinted, @squinted)

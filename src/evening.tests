@@ -235,3 +235,32 @@ test "any line gets an answer that's safe to print" (typed: Text, has_spilled: B
     expect not rows.is_empty() and rows.all(row => row.chars.all(c => not c.is_unsafe_to_print()))
   }
 }
+
+// The results of a round, from the worst for her to the best.
+fn rank(winner: Side?) -> Size {
+  [some(Side.player), none, some(Side.cook)].find(winner) else panic("that's every result")
+}
+
+test "however often she's quoted, eating her words improves no round for her" {
+  var eatings = 0
+  for seed in 0..40 {
+    var evening = Game(seed)
+    while evening.record.round() < game.rounds_until_closing {
+      _ = evening.respond(if seed % 2 == 0 { "spill" } else { "spill 2" })
+      for at in evening.record.dormant() {
+        before = copy evening.record
+        excuse = before.book[at].excuse
+        if rank(before.leader_with(excuse)) >= rank(before.leader()) { continue }
+        _ = evening.respond("remember the {excuse.subject.title} ruling")
+        if not evening.record.book[at].is_eaten() { continue }
+
+        eatings += 1
+        for round in 1..=before.round() {
+          expect rank(model_winner(evening.record, round)) <= rank(model_winner(before, round))
+        }
+      }
+    }
+  }
+
+  expect eatings > 20
+}
