@@ -1,9 +1,6 @@
 # Notes
 
 ## Open questions
-1. Should I keep a round that I won by holding her to a ruling, if she eats it later? Today rule 4
-   gives the round back to her, and the game says so. She could give up only the rounds that it won
-   her.
 2. Should "remember" outweigh a question that's plainly about a ruling? Today `do you remember what
    the cat ruling was?` applies it, which sits badly with rule 8. "What" or "why" could make it ask.
 3. Should her reason hold her inside a remark about something else? Today `my uncle thinks he is
@@ -20,8 +17,9 @@
 1. Every score comes from strands that were really dropped, counted where they lay.
 2. A ruling treats my strands and hers alike, and only touches the ones that it names.
 3. She never misquotes the past, and never forgets a ruling.
-4. If I hold her to a ruling, she either honors it or eats her words, and words that she has eaten
-   count in no round at all.
+4. If I hold her to a ruling, she either honors it or eats her words, and eating them never makes any
+   round's result better for her. Words that she has eaten count only in the rounds where striking
+   them would have helped her, and are never applied again.
 5. No argument changes the dishwasher's tally.
 6. A round goes to whoever is closer to pi.
 7. Whatever I type, I get an answer, and the evening ends with the tally.
@@ -54,6 +52,13 @@
 - A line that declines a ruling is answered as a question about it is.
 - A question about a ruling isn't taken for an objection, unless it says "object". Nor does its "are
   you sure" demand a recount. The same goes for a demand, and for a line that ends in her own words.
+- Striking a ruling helps her if my round would become a tie or hers, or a tie hers. Each finished
+  round is judged once, as it's chalked when she eats. Where the ruling stands, it stands for both
+  handfuls, for the rest of the evening.
+- The price that's announced for eating her words is the real one, and it's what she weighs when
+  she's icy.
+- `strands` is about the floor in this round, so it only says "ruling eaten". `rulings`, or asking
+  about the subject, names the rounds where the words still stand.
 - After honoring a ruling that hurts, she makes no more rulings in that round.
 - Only a ruling that she made or revived in this round can be objected to. If she lifts it, it can
   still be quoted later. Objecting again after a refusal, or demanding a second recount, upsets her.

@@ -9,8 +9,9 @@ her old excuses back at her when they hurt.
 
 There are nine rounds, and each goes to whoever lands closer to pi. When Ottavia is behind, she
 invents a ruling. Bring it up in a later round, when it would wreck her, and she has to honor it
-there or eat her words and give back whatever they won her. At closing time, the dishwasher reads
-out what really happened.
+there or eat her words and give back whatever they won her. She never gains by that: eaten words
+still stand in any round that would go better for her without them. At closing time, the dishwasher
+reads out what really happened.
 
 With seed 12, type `spill` three times, and then `remember the cat?`:
 
@@ -78,8 +79,8 @@ Each item says where its proof stops. The proofs cover calls that return, and no
   Only her near misses can be counted as hits.
 - Rulings leave alone a strand that they don't name. One that's ruled out is worth nothing. Any other
   keeps its length, and either gets no cracks or has them doubled once for each doubling.
-- The rulings in force in a round are just those that govern it, each once. An eaten one is in force
-  in no round, and none applies to a new spill by itself.
+- The rulings in force in a round are just those that govern it, each once. None applies to a new
+  spill by itself.
 - An estimate is Buffon's formula, correctly rounded to four places. A round's winner is the one
   whose chalked estimate is closer to 3.1416, and the rounds won are counted from that. Printing
   them is only tested.
@@ -88,14 +89,17 @@ Each item says where its proof stops. The proofs cover calls that return, and no
 
 **The past**
 - Nothing that's said moves a strand that has fallen.
-- No ruling on record is ever lost, reworded or redated, an eaten one stays eaten, and she never
-  rules on a subject twice. That she speaks and quotes the words on record is only tested.
-- A finished round keeps its rulings and its near misses, unless she eats one of those rulings.
+- No ruling on record is ever lost, reworded or redated, and she never rules on a subject twice.
+  That she speaks and quotes the words on record is only tested.
+- A finished round keeps its rulings and its near misses, unless she eats one of those rulings. Its
+  result never gets better for her.
+- An eaten ruling stands in just the finished rounds that would have gone better for her without it,
+  when she ate it. It stays eaten, and never gains or loses a round after that.
 
 **What a line does.** These start from how the line was read, and reading it is only tested.
 - A valid quote leaves its ruling honored in this round, or eaten. A quote is valid if it points to
   just one ruling and doesn't get its effect wrong, and that ruling covers a strand on the floor and
-  isn't eaten or applied already.
+  isn't eaten or applied already. If she eats it, no round's result gets better for her.
 - No other line makes her eat an old ruling, or applies one except by her own move, which she may
   make after answering it.
 - Apart from that move, a misquote leaves its ruling just as it was, and a question or a passing
@@ -117,7 +121,8 @@ Besides what's named above:
 - That strands fall fairly.
 - That the counts, winners and previews on the screen match a plain recount, and that every
   quotation was really said in the round that it names. These are tried on random evenings.
-- That she's said to lose or regain just the rounds that eating her words would turn.
+- That the price of eating her words names just the rounds that it would turn, and that the rounds
+  where they still stand are named.
 - Which lines hold her to a ruling. Each of her 26 rulings is tried against lists of demands,
   questions, refusals and passing remarks, both alone and among nine others, and alone against
   misquotes. Keeping track of which ruling "it" means is only tested too.
@@ -125,5 +130,5 @@ Besides what's named above:
 - That no line crashes the game, and that replies are printed, and are safe to print.
 
 ## What's checked at run time
-Indexes and arithmetic, and that an eaten ruling is never honored, are checked wherever the compiler
-hasn't proved them safe. A failed check would end the program.
+Indexes and arithmetic, and that an eaten ruling is never honored or eaten again, are checked
+wherever the compiler hasn't proved them safe. A failed check would end the program.

@@ -120,7 +120,10 @@ fn Game.show_effect(edit self, at: Size) {
 
 fn standing_text(standing: Standing) -> Text {
   match standing {
-    :eaten(round) => "She ate those words in round {round}."
+    :eaten(round, []) => "She ate those words in round {round}."
+    :eaten(round, stands_in) => {
+      "She ate those words in round {round}. They still stand in {rounds_text(stands_in)}."
+    }
     :governs(rounds) => "It's applied to {rounds_text(rounds)}."
   }
 }

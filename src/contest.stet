@@ -4,16 +4,21 @@ import ./excuses { Excuse }
 import ./score { Count, Side }
 import ./spill { Spill, Subject }
 
-// Rounds are numbered from 1.
-pub type Standing = governs(rounds: List<Int>) | eaten(round: Int)
+// Rounds are numbered from 1. Eaten words still stand where striking them would have helped her.
+pub type Standing = governs(rounds: List<Int>) | eaten(round: Int, stands_in: List<Int>)
 
 pub data Ruling { excuse: Excuse, made_in: Int, standing: Standing }
 
-pub fn Ruling.governs(self, round: Int) -> Bool {
-  @standing is :governs(rounds) and rounds.has(round)
+// The rounds in which it counts.
+pub fn Ruling.rounds(self) -> [Int] {
+  match @standing {
+    :governs(rounds) | :eaten(_, rounds) => rounds
+  }
 }
 
-pub fn Ruling.is_eaten(self) -> Bool { @standing is :eaten(_) }
+pub fn Ruling.governs(self, round: Int) -> Bool { @rounds().has(round) }
+
+pub fn Ruling.is_eaten(self) -> Bool { @standing is :eaten(_, _) }
 
 pub spec fn Ruling.is_dormant_in(self, round: Int) -> Bool {
   @standing is :governs(rounds) and not rounds.has(round)
@@ -32,7 +37,7 @@ pub spec fn keeps_words(was: [Ruling], now: [Ruling]) -> Bool {
   was.size <= now.size and every at in 0..was.size {
     now[at].excuse == was[at].excuse
       and now[at].made_in == was[at].made_in
-      and (now[at].standing is :eaten(_) or was[at].standing is not :eaten(_))
+      and (now[at].standing == was[at].standing or not was[at].is_eaten())
   }
 }
 
@@ -53,8 +58,14 @@ pub spec fn keeps_others(was: [Ruling], now: [Ruling], at: Size) -> Bool {
   was.size == now.size and every other in 0..was.size { other == at or now[other] == was[other] }
 }
 
+pub table value_to_her(winner: Side?) -> Int {
+  some(:cook)   => 1
+  none          => 0
+  some(:player) => -1
+}
+
 // A result is better for her if the player's round stops being so, or if a tie becomes hers.
-spec fn is_no_better_for_her(was: Side?, now: Side?) -> Bool {
+pub spec fn is_no_better_for_her(was: Side?, now: Side?) -> Bool {
   (was is not some(:player) or now is some(:player))
     and (now is not some(:cook) or was is some(:cook))
 }
@@ -66,7 +77,7 @@ pub type Contest {
 }
   // No strand is ever moved or swept up.
   claim every method { keeps_spills(old @spills, @spills) }
-  // No ruling is forgotten, reworded or redated, and one that's eaten stays eaten.
+  // No ruling is forgotten, reworded or redated, and one that's eaten never changes again.
   claim every method { keeps_words(old @book, @book) }
   // A finished round gains no ruling, and only loses one that she eats.
   claim every method { keeps_rounds_before((old @spills).size, old @book, @book) }
@@ -84,6 +95,12 @@ pub type Contest {
   claim every ruling in @book {
     ruling.made_in <= @spills.size and every round: Int {
       if ruling.governs(round) { ruling.made_in <= round <= @spills.size }
+    }
+  }
+  // Eaten words only stand in rounds that were finished when she ate them.
+  claim every ruling in @book {
+    if ruling.standing is :eaten(eaten_in, stands_in) {
+      eaten_in <= @spills.size and stands_in.all(round => round < eaten_in)
     }
   }
   // She never rules on a subject twice, so "the cat ruling" means one thing.
@@ -131,13 +148,52 @@ pub fn Contest.honor(edit self, at: Size) {
   if edit @book[at].standing is :governs(rounds) { _ = rounds.push_unique(round) }
 }
 
-// Withdraws a ruling from every round.
-pub fn Contest.eat(edit self, at: Size) {
+// The record as it would be if this ruling counted in no round.
+fn Contest.without(self, at: Size) -> Contest {
   require at < @book.size
+  claim result.spills == @spills and result.squinted == @squinted
+  claim keeps_others(@book, result.book, at) and result.book[at].rounds().is_empty()
+
+  var book = copy @book
+  book[at].standing = :governs([])
+  Contest { ..self, book }
+}
+
+// Withdraws a ruling for good. It's struck from every round, but for the finished ones whose result
+// would then be better for her.
+pub fn Contest.eat(edit self, at: Size) {
+  require at < @book.size and not @book[at].is_eaten()
   claim @book[at].is_eaten()
   claim keeps_others(old @book, @book, at)
+  claim not @book[at].governs(@round())
+  claim if @round() > 0 and not (old @book)[at].governs(@round()) {
+    @leader() == (old self).leader()
+  }
 
-  @book[at].standing = :eaten(@round())
+  claim every round in 1..@round() {
+    @book[at].governs(round)
+      != is_no_better_for_her((old self).winner(round), (old self).without(at).winner(round))
+  }
+
+  struck = @without(at)
+  prove every round in 1..=@round() {
+    @book[at].governs(round) or struck.winner(round) == @winner(round)
+  } by {
+    same_rulings_same_winner(self, struck, round)
+  }
+
+  stands_in = @book[at].rounds().filter(round => {
+    round < @round() and value_to_her(struck.winner(round)) > value_to_her(@winner(round))
+  })
+
+  @book[at].standing = :eaten(@round(), stands_in)
+  prove every round in 1..=@round() {
+    @winner(round)
+      == if @book[at].governs(round) { (old self).winner(round) } else { struck.winner(round) }
+  } by {
+    same_rulings_same_winner(self, old self, round)
+    same_rulings_same_winner(self, struck, round)
+  }
 }
 
 // Lifts a ruling from the round that's on the floor. She still said it, so it can be brought up.
@@ -159,9 +215,11 @@ pub fn Contest.measure(edit self) {
 }
 
 pub fn Contest.in_force(self, round: Int) -> List<Excuse> {
-  // Words that she has eaten count in no round.
+  // Words that she has eaten only count where they still stand.
   claim every ruling in @book {
-    if ruling.is_eaten() { not result.has(ruling.excuse) }
+    if ruling.standing is :eaten(_, stands_in) and not stands_in.has(round) {
+      not result.has(ruling.excuse)
+    }
   }
 
   claim every ruling in @book {
@@ -204,6 +262,33 @@ pub fn Contest.winner(self, round: Int) -> Side? {
   claim (result is some(:cook)) == score.is_closer(hers, yours)
 
   score.closer(@chalked(round, :player), @chalked(round, :cook))
+}
+
+spec fn rule_alike(a: [Ruling], b: [Ruling], round: Int) -> Bool {
+  a.size == b.size and every at, ruling in a {
+    ruling.excuse == b[at].excuse and ruling.governs(round) == b[at].governs(round)
+  }
+}
+
+proof fn same_rulings_in_force(a: [Ruling], b: [Ruling], round: Int) {
+  require rule_alike(a, b, round)
+  claim a.filter(ruling => ruling.governs(round)).map(ruling => ruling.excuse)
+    == b.filter(ruling => ruling.governs(round)).map(ruling => ruling.excuse)
+
+  if a.size > 0 {
+    same_rulings_in_force(a[..a.size - 1], b[..b.size - 1], round)
+  }
+}
+
+// A round's result doesn't depend on what the rulings do in other rounds.
+proof fn same_rulings_same_winner(a: Contest, b: Contest, round: Int) {
+  require 1 <= round <= a.round() and a.spills == b.spills and a.squinted == b.squinted
+  claim if rule_alike(a.book, b.book, round) { a.winner(round) == b.winner(round) }
+
+  if rule_alike(a.book, b.book, round) {
+    same_rulings_in_force(a.book, b.book, round)
+    prove a.in_force(round) == b.in_force(round)
+  }
 }
 
 // Who is winning the round that's on the floor.

@@ -108,7 +108,11 @@ fn model_count(record: Contest, round: Int, side: Side) -> Count {
     }
 
     for ruling in record.book {
-      :governs(rounds) = ruling.standing else continue
+      rounds = match ruling.standing {
+        :governs(applied_to) => applied_to
+        :eaten(_, stands_in) => stands_in
+      }
+
       if not rounds.has(round) or not noodle.subjects.has(ruling.excuse.subject) { continue }
       decree = ruling.excuse.decree.lower_ascii()
       if decree.contains("n't count") { length = 0 }

@@ -459,42 +459,91 @@ test "a kind word after a denial of something else doesn't turn her icy" {
   expect game.mood == :smug
 }
 
-// The rounds that a reply says must be rescored in this way.
-fn rounds_rescored(reply: Str, how: Str) -> List<Int> {
-  (before, some(_)) = reply.cut_text(" must be rescored {how}") else return []
-  before.split_text("round").last()?.words().filter_map(word => word.trim_suffix(",").to_int())
-    else []
+// A floor for each result under the cat ruling, and each result without it.
+fn cat_floors() -> List<(spill.Spill, Side?, Side?)> {
+  fair = staged.handful(15)
+  [
+    (staged.laid(fair, staged.handful(16)), :cook, :cook),
+    (staged.laid(fair, staged.handful(15, on_cat: 1)), :cook, none),
+    (staged.cat_saves_her(), :cook, :player),
+    (staged.laid(staged.handful(12, on_cat: 3), fair), none, :cook),
+    (staged.laid(fair, fair), none, none),
+    (staged.laid(fair, staged.handful(12, on_cat: 3)), none, :player),
+    (staged.cat_wrecks_her(), :player, :cook),
+    (staged.laid(fair, staged.handful(15, on_cat: 4)), :player, none),
+    (staged.laid(fair, staged.handful(12, on_cat: 1)), :player, :player),
+  ]
 }
 
-test "the price of eating her words names just the rounds that it would turn, each way" {
-  floors = [
-    staged.cat_saves_her(),
-    staged.cat_wrecks_her(),
-    staged.laid(staged.handful(15), staged.handful(12, on_cat: 3)),  // The ruling makes a tie.
-    staged.laid(staged.handful(12), staged.handful(16)),
-  ]
-  var game = Game(1)
-  game.record.begin_round(floors[each(0..4)])
-  game.record.invent(staged.excuse(:cat, :double))
-  for landed in [floors[each(0..4)], floors[each(0..4)]] {
+test "eaten words stand just where striking them would help her, and the price is the real one" {
+  floors = cat_floors()
+  past = [floors[each(0..9)], floors[each(0..9)], floors[each(0..9)]]
+  var game = Game(1), at_stake = List<Int>(), stands_in = List<Int>()
+  for at, (landed, ruled, unruled) in past {
     game.record.begin_round(landed)
-    game.record.honor(0)
+    if at == 0 { game.record.invent(staged.excuse(:cat, :double)) } else { game.record.honor(0) }
+    if ruled == unruled { continue }
+    if ruled == :player or unruled == :cook {
+      stands_in.push(at + 1)
+    } else {
+      at_stake.push(at + 1)
+    }
   }
 
   game.record.begin_round(staged.cat_wrecks_her())
-  var eaten = copy game.record
+  var eaten = copy game.record, honored = copy game.record
   eaten.eat(0)
-  order = [some(Side.player), none, some(Side.cook)]
-  her_gains = [1, 2, 3].map(round => {
-    (order.find(eaten.winner(round)) else 0) - (order.find(game.record.winner(round)) else 0)
-  })
+  honored.honor(0)
+  expect eaten.book[0].standing == :eaten(4, stands_in)
+  for at, (_, ruled, unruled) in past {
+    expect eaten.winner(at + 1) == if at_stake.has(at + 1) { unruled } else { ruled }
+  }
 
+  game.mood = :icy
   reply = game.hear("remember the cat")
-  expect rounds_rescored(reply, "against her")
-    == [1, 2, 3].filter(round => her_gains[round - 1] < 0)
-  expect rounds_rescored(reply, "in her favor")
-    == [1, 2, 3].filter(round => her_gains[round - 1] > 0)
-  expect reply.contains("only pride") == (her_gains == [0, 0, 0])
+  price = if at_stake.is_empty() {
+    "it costs her no round, only pride"
+  } else {
+    "{rounds_text(at_stake)} must be rescored against her"
+  }
+
+  expect reply.contains("If she eats her words, {price}.")
+  expect game.record == if eaten.lead() >= honored.lead() { eaten } else { honored }
+}
+
+test "each round where eaten words stand is named, and she can't revive them" {
+  var game = after_cat_ruling()
+  for _ in 0..2 {
+    _ = game.face(staged.cat_wrecks_her())
+    game.mood = :smug
+    _ = game.hear("remember the cat")
+  }
+
+  _ = game.face(staged.cat_wrecks_her())
+  game.mood = :icy
+  expect game.hear("remember the cat").contains("struck from every round but rounds 2, 3.")
+  _ = game.face(staged.cat_saves_her())
+  expect game.record.leader() == :player
+  expect game.hear("rulings").ends_with("in round 4. They still stand in rounds 2, 3.")
+}
+
+test "a round is judged as it's chalked when she eats, with whatever else still stands there" {
+  // Either ruling is enough to lose her round 1.
+  var record = Contest.new()
+  record.begin_round(staged.laid(staged.handful(15), staged.handful(16, on_cat: 2, bent: 2)))
+  for subject in [Subject.cat, :bent] { record.invent(staged.excuse(subject, :double)) }
+
+  // Either would win her round 2, but she loses it with both, or with neither.
+  record.begin_round(staged.laid(staged.handful(15), staged.handful(13, on_cat: 3, bent: 3)))
+  for at in 0..2 { record.honor(at) }
+
+  record.begin_round(staged.cat_wrecks_her())
+  first = each(0..2)
+  record.eat(first)
+  record.eat(1 - first)
+  expect record.book[first].standing == :eaten(3, [2])
+  expect record.book[1 - first].standing == :eaten(3, [1, 2])
+  expect record.rounds_won(:player) == 2
 }
 
 test "the first objection that she refuses doesn't upset her, though she granted one before it" {

@@ -65,7 +65,7 @@ fn Game.hear_quote(edit self, reference: Reference, account: Account) {
   at = @look_up(reference) else return
   ruling = @record.book[at]
   @argument.last_subject = ruling.excuse.subject
-  if ruling.standing is :eaten(round) {
+  if ruling.standing is :eaten(round, _) {
     return @say(:already_eaten, "{quotation(ruling, "I")} In round {round} I took it back.")
   }
 
@@ -122,11 +122,19 @@ fn Game.look_up(edit self, reference: Reference) -> Size? {
 
 fn Game.hold_her_to(edit self, at: Size) {
   require at < @record.book.size and not @record.book[at].is_eaten()
+  proved require not @record.book[at].governs(@record.round())
 
   // She honors it or eats her words. There's no third way out.
   claim @record.book[at].governs(@record.round()) or @record.book[at].is_eaten()
   claim contest.keeps_others(old @record.book, @record.book, at)
   claim not @pending.is_empty()
+
+  // Eating them makes no round's result better for her, even the one on the floor.
+  claim if @record.book[at].is_eaten() {
+    every round in 1..=@record.round() {
+      contest.is_no_better_for_her((old @record).winner(round), @record.winner(round))
+    }
+  }
 
   if not scheming.would_wreck(@record, at) {
     lead_before = @record.lead()
@@ -148,7 +156,9 @@ fn Game.hold_her_to(edit self, at: Size) {
     :eat => {
       @record.eat(at)
       @say(:eating)
-      @narrate("The ruling is struck from every round. {@chalkboard()}")
+      stands_in = @record.book[at].rounds()
+      exception = if stands_in.is_empty() { "" } else { " but {rounds_text(stands_in)}" }
+      @narrate("The ruling is struck from every round{exception}. {@chalkboard()}")
       @stir(:ate_words)
     }
   }
@@ -157,19 +167,10 @@ fn Game.hold_her_to(edit self, at: Size) {
 fn Game.describe(edit self, dilemma: scheming.Dilemma, at: Size) {
   excuse = @record.book[at].excuse
   outcome = if @record.leader_with(excuse) is none { "a tie" } else { "yours" }
-  var changes = List<Text>()
-  if not dilemma.rounds_at_stake.is_empty() {
-    changes.push("{rounds_text(dilemma.rounds_at_stake)} must be rescored against her")
-  }
-
-  if not dilemma.rounds_regained.is_empty() {
-    changes.push("{rounds_text(dilemma.rounds_regained)} must be rescored in her favor")
-  }
-
-  price = if changes.is_empty() {
+  price = if dilemma.rounds_at_stake.is_empty() {
     "it costs her no round, only pride"
   } else {
-    changes.join(", and ")
+    "{rounds_text(dilemma.rounds_at_stake)} must be rescored against her"
   }
 
   @narrate("""

@@ -1,6 +1,6 @@
 // How the cook looks for a way out. She tries each ruling against the real floor before she speaks.
 import random
-import ./contest { Contest }
+import ./contest { Contest, value_to_her }
 import ./excuses { Excuse }
 import ./mood { Mood }
 import ./score { Count, Side }
@@ -57,44 +57,25 @@ pub fn find_move(record: Contest, mood: Mood, tried: [Size], edit rng: random.Rn
   :invent(inventions[chosen])
 }
 
-table value_to_her(winner: Side?) -> Int {
-  some(:cook)   => 1
-  none          => 0
-  some(:player) => -1
-}
-
 // Whether applying this ruling would make this round's result worse for her.
 pub fn would_wreck(record: Contest, at: Size) -> Bool {
   value_to_her(record.leader_with(record.book[at].excuse)) < value_to_her(record.leader())
 }
 
 // Her lead on the chalkboard after each way out, and the rounds that eating her words would turn.
-// She regains a round if the ruling went against her there.
-pub data Dilemma {
-  lead_if_honored: Int,
-  lead_if_eaten: Int,
-  rounds_at_stake: List<Int>,
-  rounds_regained: List<Int>,
-}
+pub data Dilemma { lead_if_honored: Int, lead_if_eaten: Int, rounds_at_stake: List<Int> }
 
 pub fn weigh(record: Contest, at: Size) -> Dilemma {
   var honored = copy record, eaten = copy record
   honored.honor(at)
   eaten.eat(at)
 
-  var rounds_at_stake = List<Int>(), rounds_regained = List<Int>()
+  var rounds_at_stake = List<Int>()
   for round in 1..=record.round() {
-    gain = value_to_her(eaten.winner(round)) - value_to_her(record.winner(round))
-    if gain < 0 { rounds_at_stake.push(round) }
-    if gain > 0 { rounds_regained.push(round) }
+    if eaten.winner(round) != record.winner(round) { rounds_at_stake.push(round) }
   }
 
-  Dilemma {
-    lead_if_honored: honored.lead(),
-    lead_if_eaten: eaten.lead(),
-    rounds_at_stake,
-    rounds_regained,
-  }
+  Dilemma { lead_if_honored: honored.lead(), lead_if_eaten: eaten.lead(), rounds_at_stake }
 }
 
 pub type Choice = honor | eat
