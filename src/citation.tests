@@ -194,3 +194,15 @@ test "eaten words that never helped the player are struck from every round" {
   listed = hear(edit evening, "rulings")
   expect listed.contains("She ate those words in round 3.") and not listed.contains("still stand")
 }
+
+test "a remark that points to no ruling applies none, and shows how to hold her to one" {
+  var evening = after_spills(12, 3)
+  typed = each("what an honor", "remember me?", "I remember", "you said it, chef", "honor it")
+  reply = hear(edit evening, typed)
+  expect standing(edit evening) == ("3.7614", "2.8322", :cook)
+  expect reply.contains("In round 2 she said: \"Anything touching the cat counts double.")
+  expect reply.contains("\"remember the cat ruling\"")
+
+  for line in ["what about the cat?", "honor it"] { _ = hear(edit evening, line) }
+  expect standing(edit evening) == ("3.0976", "2.3173", :player)
+}
