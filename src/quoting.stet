@@ -62,6 +62,16 @@ fn Game.hear_quote(edit self, reference: Reference, account: Account) {
     if misquotes(account, (old @record.book)[at]) { @record.book[at] == (old @record.book)[at] }
   }
 
+  // No ruling is touched unless the player pointed to it, or it has come up in this round.
+  claim every at, was in old @record.book {
+    @record.book[at] == was or match reference {
+      :subject(subject) => subject == was.excuse.subject
+      :round(round) => round == was.made_in
+      :last_round => was.made_in == @record.round() - 1
+      :vague => old @argument.last_subject == was.excuse.subject
+    }
+  }
+
   at = @look_up(reference) else return
   ruling = @record.book[at]
   @argument.last_subject = ruling.excuse.subject

@@ -341,6 +341,45 @@ test "\"it\" is no old ruling, just after she has made or revived one" {
   expect moves > 20
 }
 
+const pointing_nowhere = """
+  what an honor
+  remember me?
+  I remember
+  you said it, chef
+  honor it
+  apply it to my strands
+  use your ruling
+  I'll hold you to that
+  eat your words
+  you said it counts double
+  """
+
+test "\"it\" is no ruling that hasn't come up in this round, however few are left" {
+  var sizes = Set<Int>()
+  for seed in 0..6 {
+    var game = Game(seed)
+    while game.record.round() < 6 {
+      // Whatever came up in the last round is forgotten.
+      for ruling in copy game.record.book { _ = game.respond("{ruling.excuse.subject.title}?") }
+      _ = game.respond("spill")
+      sizes.add(game.record.dormant().size)
+      for talk in ["score", "strands", "rulings", "honor it"] {
+        _ = game.respond(talk)
+        expect pointing_nowhere.lines().filter(line => subjects_held(game, line) != []) == []
+      }
+    }
+  }
+
+  expect [0, 1, 2].all(size => sizes.has(size))
+}
+
+test "\"it\" isn't her only ruling, once she has listed it" {
+  excuse = each(excuses.repertoire)
+  var game = with_old_ruling(excuse)
+  for line in filled("what about the NAME ruling\nrulings", excuse) { _ = game.respond(line) }
+  expect pointing_nowhere.lines().filter(line => subjects_held(game, line) != []) == []
+}
+
 // She made one ruling in each of rounds 1 to 3, and it's now round 4.
 fn with_a_ruling_a_round() -> Game {
   var game = Game(1), landed = staged.cat_wrecks_her()
@@ -374,6 +413,8 @@ test "a ruling that's picked out by when she made it is that one, or none" {
     "the last ruling",
     "the first one",
     "the last thing you said",
+    "what you said the round before last",
+    "the ruling from the round before the last",
   ] {
     expect subjects_held(game, "apply {which}") == []
   }
