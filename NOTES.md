@@ -5,8 +5,6 @@
    the cat ruling was?` applies it, which sits badly with rule 8. "What" or "why" could make it ask.
 3. Should her reason hold her inside a remark about something else? Today `my uncle thinks he is
    staff at the hospital` applies the cat ruling, by rule 9. It could have to be a clause by itself.
-4. Should a demand with nothing to point at apply the only old ruling? Today `remember me?`,
-   `I remember` and `you said it, chef` do, if no other has come up. They could only show it.
 5. Should a demand with words that she doesn't know only show the ruling? Today `you said strands
    away from the cat count double` and `remember the cat ruling? Actually, drop that` apply it,
    despite rules 8 and 9. Being stricter would also turn away some real demands.
@@ -27,6 +25,7 @@
    and never makes her eat it.
 9. A misquoted ruling is never applied, and her own words stated back to her always bring that
    ruling up.
+10. A demand never applies a ruling that I didn't point to and that hasn't come up in this round.
 
 ## Other rules
 - "Counts double" doubles the cracks that a strand crosses, and not its length.
@@ -49,6 +48,7 @@
 - A quote that helps her is applied just the same. One that's misquoted, or covers no strand on the
   floor, is corrected or mocked and isn't applied.
 - If she can't make out what a demand says that a ruling does, she corrects it as a misquote.
+- A ruling hasn't come up just because she gave it away, or a hint or a list named it.
 - A line that declines a ruling is answered as a question about it is.
 - A question about a ruling isn't taken for an objection, unless it says "object". Nor does its "are
   you sure" demand a recount. The same goes for a demand, and for a line that ends in her own words.

@@ -44,8 +44,9 @@ by **stating her decree or her reason** back to her (`the cat counts double`, `T
 One word of her reason counts only within a demand (`remember the soup?`).
 
 - **"It" is the ruling that came up last** in this round, whether you raised its subject or she made
-  it. If none has, or she has since listed them all, it's the only one left to apply, if there's
-  just one.
+  it. If none has, or she has since listed them all, a demand that names no subject, no round and
+  none of her words (`honor it`, `remember me?`) applies nothing, even if just one ruling is left.
+  She shows her rulings, and how to hold her to one.
 - **A question only asks,** with or without its question mark, unless it has the word "remember".
   `what about the cat ruling` shows the ruling, and how to hold her to it. If the question names no
   subject, it shows her rulings.
@@ -104,6 +105,9 @@ Each item says where its proof stops. The proofs cover calls that return, and no
   make after answering it.
 - Apart from that move, a misquote leaves its ruling just as it was, and a question or a passing
   remark leaves them all so. If she isn't behind, a question or a remark changes no score at all.
+- A quote only touches the ruling whose subject or round it names. If it names neither, it only
+  touches the one that's noted as having come up last, and none if there's no such note. Keeping
+  that note is only tested.
 - Strands fall only when you ask, and you get as many as you asked for, from 1 to 60. Only closing
   time or one more ruling of hers holds up such a spill. There's no tenth round.
 - No line hangs the game, and each gets at least one line in reply. Leaving or the end of input

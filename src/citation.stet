@@ -97,6 +97,7 @@ fn reference_by_time(phrase: Phrase) -> Reference? {
   round = phrase.numbers().first_where(number => phrase.words[..number.at].last() == "round")
   if round is some(named) { return :round(named.value) }
   if phrase.says("first round") { return :round(1) }
+  if phrase.says("round before last, round before the last") { return none }
   if phrase.says("last round, round ago, round before") { return :last_round }
   if phrase.says(places_in_order) { none } else { :vague }
 }

@@ -11,9 +11,7 @@ spec fn Game.points_to(self, reference: Reference, at: Int) -> Bool {
       (ruling.made_in == @record.round() - 1) == (other == at)
     }
     (:vague, some(subject)) => book[at].excuse.subject == subject
-    (:vague, none) => every other, ruling in book {
-      ruling.is_dormant_in(@record.round()) == (other == at)
-    }
+    (:vague, none) => false
   }
 }
 
@@ -113,21 +111,33 @@ fn Game.look_up(edit self, reference: Reference) -> Size? {
     }
     (:round(round), _) => @record.made_in(round)
     (:last_round, _) => @record.made_in(@record.round() - 1)
-    (:vague, none) => @record.dormant()
+    (:vague, none) => {
+      @ask_which_ruling()
+      @suggest_demand()
+      return none
+    }
   }
 
   if places is [only] { return only }
   prove places.is_empty()
     or (places[0] < places[1] and places.has(places[0]) and places.has(places[1]))
 
-  if @record.book.is_empty() {
-    @say(:no_rulings)
-  } else {
-    @say(:which_ruling)
-    @show_book()
-  }
-
+  @ask_which_ruling()
   none
+}
+
+fn Game.ask_which_ruling(edit self) {
+  if not @record.book.is_empty() { @say(:which_ruling) }
+  @show_book()
+}
+
+// The example is a ruling that could be applied now, or else one that could be in a later round.
+fn Game.suggest_demand(edit self) {
+  at = @record.dormant().first()
+    else @record.book.find_where(ruling => not ruling.is_eaten())
+    else return
+  title = @record.book[at].excuse.subject.title
+  @narrate("(To hold her to one, name it, as in \"remember the {title} ruling\".)")
 }
 
 fn Game.hold_her_to(edit self, at: Size) {

@@ -2,13 +2,15 @@
 import ./excuses { Effect, Excuse }
 import ./staged
 
-// She made this ruling in round 1, and it covers strands in round 2. She'll make no move unasked.
+// She made this ruling in round 1, and it covers strands in round 2, where it has just come up.
+// She'll make no move unasked.
 fn with_old_ruling(excuse: Excuse) -> Game {
   var game = Game(1), landed = staged.cat_wrecks_her()
   for at in 0..4 { landed.cook[at].subjects = [excuse.subject] }
   game.record.begin_round(landed)
   game.record.invent(excuse)
   game.record.begin_round(landed)
+  game.argument.last_subject = excuse.subject
   game.argument.has_yielded = true
   game
 }
