@@ -206,3 +206,35 @@ test "a remark that points to no ruling applies none, and shows how to hold her 
   for line in ["what about the cat?", "honor it"] { _ = hear(edit evening, line) }
   expect standing(edit evening) == ("3.0976", "2.3173", :player)
 }
+
+test "objecting in her own words holds her to them" {
+  var evening = after_spills(12, 3)
+  _ = hear(
+    edit evening,
+    each(
+      "I object, you said the cat counts double",
+      "Objection! Anything touching the cat counts double. He is staff.",
+    ),
+  )
+  expect standing(edit evening) == ("3.0976", "2.3173", :player)
+}
+
+test "an objection that misquotes her is corrected" {
+  var evening = after_spills(12, 3)
+  expect hear(edit evening, "I object, you said the cat counts triple")
+    .contains("In round 2 I said: \"Anything touching the cat counts double. He is staff.\"")
+  expect standing(edit evening) == ("3.7614", "2.8322", :cook)
+}
+
+test "an objection to an old ruling is an objection to nothing" {
+  var evening = after_spills(12, 3), plain = after_spills(12, 3)
+  expect hear(edit evening, "I object to the cat ruling") == hear(edit plain, "I object")
+  expect standing(edit evening) == ("3.7614", "2.8322", :cook)
+}
+
+test "an objection that quotes the ruling that she has just made is still an objection" {
+  var evening = after_spills(12, 2), plain = after_spills(12, 2)
+  expect hear(edit evening, "I object, you said the cat counts double")
+    == hear(edit plain, "I object")
+  expect standing(edit evening) == ("2.5380", "2.9716", :cook)
+}
