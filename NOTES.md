@@ -51,7 +51,10 @@
 - A ruling hasn't come up just because she gave it away, or a hint or a list named it.
 - A line that declines a ruling is answered as a question about it is.
 - A question about a ruling isn't taken for an objection, unless it says "object". Nor does its "are
-  you sure" demand a recount. The same goes for a demand, and for a line that ends in her own words.
+  you sure" demand a recount. The same goes for a demand, and for a line that ends in her own words,
+  but those can still hold her after an opening `I object` or `Objection`.
+- After such an opening, a quote of a ruling that she never made is told so, and a demand that
+  points to no ruling (`I object, you said it`) is just an objection.
 - Striking a ruling helps her if my round would become a tie or hers, or a tie hers. Each finished
   round is judged once, as it's chalked when she eats. Where the ruling stands, it stands for both
   handfuls, for the rest of the evening.

@@ -52,6 +52,10 @@ One word of her reason counts only within a demand (`remember the soup?`).
   subject, it shows her rulings.
 - **A line that declines a ruling applies nothing:** `don't apply the cat ruling`, `forget the cat
   ruling`, `I don't remember the cat ruling`. The "don't" of `bent ones don't count` declines nothing.
+- **You can open with `I object` or `Objection`.** If the rest by itself demands or states a ruling,
+  it's answered just as that rest would be, misquotes included. It's still an objection if she has
+  made or revived that ruling in this round, or if the quote is what you object *to*, as in
+  `I object to applying the cat ruling`.
 - **If you say what the ruling does, it has to be right.** Doubling, not counting and getting no
   cracks are three different things, and triple or half is none of them. Otherwise she corrects you
   with her true words.

@@ -84,6 +84,11 @@ fn holds_her(clause: Clause) -> Bool {
     and (clause.has(:ruling) or has_clear_effect(clause))
 }
 
+// Whether its first clause demands or states a ruling.
+pub fn opens_with_quote(phrase: Phrase, said: [Excuse]) -> Bool {
+  senses.clauses(phrase, said).first() is some(clause) and holds_her(clause)
+}
+
 fn first_pointed_to(clauses: [Clause]) -> Subject? {
   clauses.flat_map(clause => clause).filter_map(word => word.pointed_to()).first()
 }

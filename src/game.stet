@@ -104,7 +104,11 @@ pub fn Game.open(edit self) -> List<Line> {
 spec fn includes(lines: [Line], passage: [Line]) -> Bool { passage.all(line => lines.has(line)) }
 
 fn Game.meaning_of(self, typed: Str) -> Intent {
-  intent.understand(typed, @record.book.map(ruling => ruling.excuse))
+  said = @record.book.map(ruling => ruling.excuse)
+  match intent.quote_after_objection(typed, said) {
+    some((reference, account)) if @outranks_objection(reference) => :quote(reference, account)
+    else => intent.understand(typed, said)
+  }
 }
 
 // These claims start from how the line is read, which is only tested.

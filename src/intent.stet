@@ -1,4 +1,5 @@
 // Works out what the player means by a line.
+import unicode
 import ./chatter
 import ./citation { Account, Citation, Reference }
 import ./excuses { Excuse }
@@ -278,4 +279,35 @@ pub fn understand(line: Str, said: [Excuse] = []) -> Intent {
   read_remark(phrase)
     else chatter.topic_of(phrase).map(topic => Intent.chat(topic))
     else :baffling(chatter.striking_word(phrase))
+}
+
+// The rest of a line that opens with "I object" or "Objection", once or more.
+fn after_objection(line: Str) -> Text? {
+  words = Phrase(line).words
+  lowered = unicode.lower(line)
+  var rest: Str = lowered, at = 0
+  while at < words.size {
+    at += match words[at..] {
+      ["i", "object", ..] => 2
+      ["objection", ..] => 1
+      else => break
+    }
+
+    rest = try rest.cut_text(words[at - 1]).1
+  }
+
+  if at == 0 { none } else { rest }
+}
+
+const end_marks = ascii_set("!?")
+
+// Returns the quote that follows an opening objection, as in "I object, you said the cat counts
+// double". In "I object to applying the cat ruling", what follows is only what's objected to.
+pub fn quote_after_objection(line: Str, said: [Excuse]) -> (Reference, Account)? {
+  rest = try after_objection(line)
+  if rest.words().first() == "to" and citation.opens_with_quote(Phrase(rest), said) { return none }
+
+  // The question mark of "Objection?!" doesn't make a question of the rest.
+  :quote(reference, account) = understand(rest[rest.skip(0, end_marks)..], said) else return none
+  (reference, account)
 }

@@ -1,6 +1,19 @@
 // Objections. Only a ruling that she has made or revived in this round is open to one.
 part of game
 
+// An objection that goes on to a quote stays an objection if the quote points to no ruling, or to
+// one that she has made or revived in this round.
+fn Game.outranks_objection(self, reference: Reference) -> Bool {
+  hers = @argument.her_rulings.map(at => @record.book[at])
+  match (reference, @argument.last_subject) {
+    (:subject(subject), _) | (:vague, some(subject)) =>
+      hers.all(ruling => ruling.excuse.subject != subject)
+    (:round(round), _) => hers.all(ruling => ruling.made_in != round)
+    (:last_round, _) => hers.all(ruling => ruling.made_in != @record.round() - 1)
+    (:vague, none) => false
+  }
+}
+
 fn Game.hear_objection(edit self, subject: Subject?) {
   if subject is some(named) { @argument.last_subject = named }
   at = @argument.her_rulings.last_where(at => {

@@ -462,7 +462,7 @@ test "an objection can lead to a quote however it's punctuated, and whatever bec
   opening = each("i object", " OBJECTION:", "I object —", "Objection?!", "Objection! I object.")
   for rest in [
     "the cat counts double",
-    "to quote you, he is staff",
+    "he is staff",
     "what you said in round 1",
     "what you said last round",
     "remember the bent ruling",
@@ -475,17 +475,18 @@ test "an objection can lead to a quote however it's punctuated, and whatever bec
 test "an objection that asks about a ruling, declines it or is aimed at it never applies it" {
   excuse = each(excuses.repertoire)
   rests = filled("{asking}\n{declining}\n{mentioning}\nDECREE, that's nonsense", excuse)
-  aimed = filled("DECREE\napplying the NAME ruling\nwhat you said in round 1", excuse)
+  aimed =
+    filled("DECREE\nDECREE. REASON\napplying the NAME ruling\nwhat you said in round 1", excuse)
   lines = rests.map(rest => "I object, {rest}") + aimed.map(target => "I object to {target}")
   game = with_old_ruling(excuse)
-  for line in lines {
-    meant = game.meaning_of(line)
-    expect if line.contains("are you sure") { meant is :recount } else { meant is :object(_) }
-  }
+
+  // "Are you sure" gets a recount, and "I want it thrown out" is a misquote, as it is by itself.
+  expect lines.map(line => game.meaning_of(line)).filter(meant => meant is not :object(_))
+    == [:recount, :quote(:subject(excuse.subject), :garbled)]
 }
 
 test "an objection to something else can go on to a quote" {
-  typed = each("I object to that, %", "I object to this because %")
+  typed = each("I object to that, %", "I object to this because %", "I object. To quote you, %")
   expect subjects_held(with_a_ruling_a_round(), typed.replace("%", "the cat counts double"))
     == [:cat]
 }

@@ -44,3 +44,12 @@ expect_text 'Closing time'
 "$PROGRAM" --seed 12 < script > out
 expect_text 'In round 2 I said: "Anything touching the cat counts double. He is staff."'
 expect_text 'Round 3 goes to Ottavia.'
+
+# A megabyte of objections that ends in her own words.
+{
+  printf 'spill\nspill\nspill\n'
+  awk 'BEGIN { for (i = 0; i < 50000; i++) printf "Objection! I object, " }'
+  printf 'he is staff\n'
+} > script
+"$PROGRAM" --seed 12 < script > out
+expect_text 'Round 3 goes to you.'
