@@ -1,15 +1,9 @@
 # Notes
 
 ## Open questions
-2. Should "remember" outweigh a question that's plainly about a ruling? Today `do you remember what
-   the cat ruling was?` applies it, which sits badly with rule 8. "What" or "why" could make it ask.
-3. Should her reason hold her inside a remark about something else? Today `my uncle thinks he is
-   staff at the hospital` applies the cat ruling, by rule 9. It could have to be a clause by itself.
-5. Should a demand with words that she doesn't know only show the ruling? Today `you said strands
-   away from the cat count double` and `remember the cat ruling? Actually, drop that` apply it,
-   despite rules 8 and 9. Being stricter would also turn away some real demands.
-6. Do both handfuls share the floor? Today a strand is a loner if it touches none of its own
-   handful, even if it lies across one of the other's.
+1. Should a quote hold her if it's what I object *to*? Today `I object to applying the cat ruling`
+   and `I object to bent ones don't count` stay objections, by rule 8, though the words after
+   `I object` would hold her by themselves.
 
 ## Rules that must always hold
 1. Every score comes from strands that were really dropped, counted where they lay.
@@ -27,8 +21,12 @@
    ruling up.
 10. A demand never applies a ruling that I didn't point to and that hasn't come up in this round.
 
+Rules 8 and 9 hold within the limits that README.md gives under "Holding her to a ruling".
+
 ## Other rules
 - "Counts double" doubles the cracks that a strand crosses, and not its length.
+- A loner is judged within its own handful. It touches none of those strands, though it may lie
+  across one of the other's.
 - A ruling governs the round that it was made in, and any later round in which somebody brings it
   up. It never applies to a later spill by itself.
 - She openly counts her own near misses (tips within 5 mm of a crack) as hits when that helps her,

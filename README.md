@@ -67,7 +67,12 @@ Nobody can always tell what a phrase means. She goes by lists of English words, 
   does a "not" once the ruling has come up, even if you meant it about something else. "Remember"
   only outweighs the question.
 - She takes sarcasm at face value, and can miss a refusal or a wrong effect that's in unusual words.
-  Her whole reason holds her even in the middle of a remark about something else.
+- "Remember" outweighs even a question that's plainly about a ruling, so `do you remember what the
+  cat ruling was?` applies it.
+- Her whole reason holds her even inside a remark about something else, so `my uncle thinks he is
+  staff at the hospital` applies the cat ruling.
+- A demand may hold her despite words that she doesn't know, so `you said strands away from the cat
+  count double` and `remember the cat ruling? Actually, drop that` both apply it.
 - The one word of her reason is its most striking one, such as "soup" or "staff".
 - Her words with a protest after them (`bent ones don't count, that's nonsense`) are an objection.
 - A line holds her to one ruling at most, the first that it demands. A line that holds her, or asks
@@ -133,7 +138,7 @@ Besides what's named above:
   where they still stand are named.
 - Which lines hold her to a ruling. Each of her 26 rulings is tried against lists of demands,
   questions, refusals and passing remarks, both alone and among nine others, and alone against
-  misquotes. Keeping track of which ruling "it" means is only tested too.
+  misquotes and after `I object`. Keeping track of which ruling "it" means is only tested too.
 - How other phrases are understood, and her moods and choices, objections included.
 - That no line crashes the game, and that replies are printed, and are safe to print.
 

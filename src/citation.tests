@@ -238,3 +238,15 @@ test "an objection that quotes the ruling that she has just made is still an obj
     == hear(edit plain, "I object")
   expect standing(edit evening) == ("2.5380", "2.9716", :cook)
 }
+
+test "the examples of README.md's limits do hold her" {
+  var evening = after_spills(12, 3)
+  typed = each(
+    "do you remember what the cat ruling was?",
+    "my uncle thinks he is staff at the hospital",
+    "you said strands away from the cat count double",
+    "remember the cat ruling? Actually, drop that",
+  )
+  _ = hear(edit evening, typed)
+  expect standing(edit evening) == ("3.0976", "2.3173", :player)
+}
