@@ -1,17 +1,15 @@
 # Notes
 
 ## Open questions
-1. Should a quote hold her if it's what I object *to*? Today `I object to applying the cat ruling`
-   and `I object to bent ones don't count` stay objections, by rule 8, though the words after
-   `I object` would hold her by themselves.
+None.
 
 ## Rules that must always hold
 1. Every score comes from strands that were really dropped, counted where they lay.
-2. A ruling treats my strands and hers alike, and only touches the ones that it names.
-3. She never misquotes the past, and never forgets a ruling.
-4. If I hold her to a ruling, she either honors it or eats her words, and eating them never makes any
-   round's result better for her. Words that she has eaten count only in the rounds where striking
-   them would have helped her, and are never applied again.
+2. A ruling, hers or mine, treats my strands and hers alike, and only touches the ones that it names.
+3. She never misquotes the past, and never forgets a ruling, hers or mine.
+4. If I hold her to a ruling of hers, she either honors it or eats her words, and eating them never
+   makes any round's result better for her. Eaten words count only in the rounds where striking them
+   would have helped whoever ate them, and are never applied again.
 5. No argument changes the dishwasher's tally.
 6. A round goes to whoever is closer to pi.
 7. Whatever I type, I get an answer, and the evening ends with the tally.
@@ -20,6 +18,11 @@
 9. A misquoted ruling is never applied, and her own words stated back to her always bring that
    ruling up.
 10. A demand never applies a ruling that I didn't point to and that hasn't come up in this round.
+11. Once she holds me to a ruling, no strand falls and no score changes until it's honored or eaten.
+12. A finished round's result changes only when one of us eats their words, and never in the eater's
+    favor.
+13. I make two rulings an evening at most, and no subject is ever ruled on twice. Only I can eat my
+    words, and only when she's holding me to them.
 
 Rules 8 and 9 hold within the limits that README.md gives under "Holding her to a ruling".
 
@@ -53,9 +56,9 @@ Rules 8 and 9 hold within the limits that README.md gives under "Holding her to 
   but those can still hold her after an opening `I object` or `Objection`.
 - After such an opening, a quote of a ruling that she never made is told so, and a demand that
   points to no ruling (`I object, you said it`) is just an objection.
-- Striking a ruling helps her if my round would become a tie or hers, or a tie hers. Each finished
-  round is judged once, as it's chalked when she eats. Where the ruling stands, it stands for both
-  handfuls, for the rest of the evening.
+- A result improves for either of us if a loss becomes a tie or a win, or a tie a win. When words are
+  eaten, each finished round is judged once, as it's chalked then. Where the ruling stands, it stands
+  for both handfuls, for the rest of the evening.
 - The price that's announced for eating her words is the real one, and it's what she weighs when
   she's icy.
 - `strands` is about the floor in this round, so it only says "ruling eaten". `rulings`, or asking
@@ -67,5 +70,13 @@ Rules 8 and 9 hold within the limits that README.md gives under "Holding her to 
   compliment in one round or an insult turns her icy. An apology or a fresh compliment thaws her.
   An insult also wipes out the compliments that were adding up. She takes any word of abuse as meant
   for her, even in `I'm terrible at this`.
-- Unless she's icy, she usually gives away an old ruling that would hurt. The first such chance of
-  the evening shows even if she's icy, with a hint.
+- Unless she's icy, she usually gives away an old ruling that would hurt her, even one of mine. The
+  first such chance of the evening shows even if she's icy, with a hint.
+- A ruling that I make, or that she refuses, raises its subject, so "it" is then the ruling on that.
+  So does one that she holds me to. A line that only shows me the form raises nothing.
+- Quoting my own ruling applies it even if that hurts me, or if I say that she said it, and leaves
+  her mood alone. Misquoting it restores her confidence, as misquoting hers does.
+- She holds me to a ruling even if it only gets her a tie, or if she has no move of her own left.
+- If she holds me to a ruling as I reach for the box, I have to spill again after I've answered.
+- When she isn't holding me to anything, the answers are ordinary remarks: `honor it` is a demand,
+  and `I take it back` is an objection.
