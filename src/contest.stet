@@ -4,10 +4,13 @@ import ./excuses { Excuse }
 import ./score { Count, Side }
 import ./spill { Spill, Subject }
 
-// Rounds are numbered from 1. Eaten words still stand where striking them would have helped her.
+// Rounds are numbered from 1. Eaten words still stand where striking them would have helped their
+// author.
 pub type Standing = governs(rounds: List<Int>) | eaten(round: Int, stands_in: List<Int>)
 
 pub data Ruling { excuse: Excuse, made_in: Int, standing: Standing }
+
+pub fn Ruling.is_hers(self) -> Bool { @excuse.author == :cook }
 
 // The rounds in which it counts.
 pub fn Ruling.rounds(self) -> [Int] {
@@ -58,10 +61,13 @@ pub spec fn keeps_others(was: [Ruling], now: [Ruling], at: Size) -> Bool {
   was.size == now.size and every other in 0..was.size { other == at or now[other] == was[other] }
 }
 
-pub table value_to_her(winner: Side?) -> Int {
-  some(:cook)   => 1
-  none          => 0
-  some(:player) => -1
+fn value_to(side: Side, winner: Side?) -> Int {
+  if winner is none { 0 } else if winner == side { 1 } else { -1 }
+}
+
+// Whether a round's result has got better for this side. A tie is between winning and losing.
+pub fn improves_for(side: Side, was: Side?, now: Side?) -> Bool {
+  value_to(side, now) > value_to(side, was)
 }
 
 // A result is better for her if the player's round stops being so, or if a tie becomes hers.
@@ -160,7 +166,7 @@ fn Contest.without(self, at: Size) -> Contest {
 }
 
 // Withdraws a ruling for good. It's struck from every round, but for the finished ones whose result
-// would then be better for her.
+// would then be better for its author.
 pub fn Contest.eat(edit self, at: Size) {
   require at < @book.size and not @book[at].is_eaten()
   claim @book[at].is_eaten()
@@ -182,8 +188,9 @@ pub fn Contest.eat(edit self, at: Size) {
     same_rulings_same_winner(self, struck, round)
   }
 
+  eater = @book[at].excuse.author
   stands_in = @book[at].rounds().filter(round => {
-    round < @round() and value_to_her(struck.winner(round)) > value_to_her(@winner(round))
+    round < @round() and improves_for(eater, @winner(round), struck.winner(round))
   })
 
   @book[at].standing = :eaten(@round(), stands_in)
@@ -301,6 +308,11 @@ pub fn Contest.count_with(self, excuse: Excuse, side: Side) -> Count {
 
 pub fn Contest.leader_with(self, excuse: Excuse) -> Side? {
   score.closer(@count_with(excuse, :player), @count_with(excuse, :cook))
+}
+
+// Whether one more ruling would improve this round's result for this side.
+pub fn Contest.would_improve(self, excuse: Excuse, side: Side) -> Bool {
+  improves_for(side, @leader(), @leader_with(excuse))
 }
 
 // The places in the book of the rulings that could be brought up in this round.

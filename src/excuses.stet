@@ -1,5 +1,5 @@
-// Every ruling that the cook is capable of, and what each does to a count.
-import ./score { Count }
+// Every ruling that the cook or the player is capable of, and what each does to a count.
+import ./score { Count, Side }
 import ./spill { Noodle, Subject }
 
 pub table Effect | meaning: Str {
@@ -8,14 +8,52 @@ pub table Effect | meaning: Str {
   no_cracks      | "their length counts, but not their cracks"
 }
 
-// `catchword` is a word from the reason that's enough to name the ruling in a demand.
-pub data Excuse { subject: Subject, effect: Effect, decree: Text, reason: Text, catchword: Text }
+// `catchword` is a word from the reason that's enough to name the ruling in a demand. The player
+// gives no reasons, so both are empty in the player's rulings.
+pub data Excuse {
+  author: Side,
+  subject: Subject,
+  effect: Effect,
+  decree: Text,
+  reason: Text,
+  catchword: Text,
+}
 
-// She says this when she invents the ruling, and it's all that anyone ever quotes.
-pub fn Excuse.words(self) -> Text { "{@decree} {@reason}" }
+// This is said when the ruling is made, and it's all that anyone ever quotes.
+pub fn Excuse.words(self) -> Text {
+  if @reason.is_empty() { @decree } else { "{@decree} {@reason}" }
+}
+
+table strands_named(subject: Subject) -> Str {
+  :bent   => "Bent ones"
+  :broken => "Broken ones"
+  :lonely => "Loners"
+  :idle   => "Idlers"
+  :greedy => "Show-offs"
+  :cat    => "Anything touching the cat"
+  :puddle => "Anything in the puddle"
+  :flour  => "Anything in the flour"
+  :drain  => "Anything over the drain"
+  :clogs  => "Anything touching the clogs"
+}
+
+table predicate(effect: Effect, is_singular: Bool) -> Str {
+  :void      | false => "don't count"
+  :void      | true  => "doesn't count"
+  :double    | false => "count double"
+  :double    | true  => "counts double"
+  :no_cracks | false => "get no cracks"
+  :no_cracks | true  => "gets no cracks"
+}
+
+// The player's ruling goes on record in one sentence, however it was typed.
+pub fn by_player(subject: Subject, effect: Effect) -> Excuse {
+  decree = "{strands_named(subject)} {predicate(effect, subject.is_a_place())}."
+  Excuse { author: :player, subject, effect, decree, reason: "", catchword: "" }
+}
 
 fn entry(subject: Subject, effect: Effect, decree: Str, reason: Str, catchword: Str) -> Excuse {
-  Excuse { subject, effect, decree, reason, catchword }
+  Excuse { author: :cook, subject, effect, decree, reason, catchword }
 }
 
 pub const repertoire: List<Excuse> = [

@@ -41,3 +41,15 @@ test "each excuse says what it does, and has a catchword of its own" {
       == [excuse]
   }
 }
+
+test "each of the player's thirty rulings says what it does, in one sentence" {
+  excuse = by_player(each(Subject.all), each(Effect.all))
+  words = excuse.words().lower_ascii()
+  expect words.contains("n't count") == (excuse.effect == :void)
+  expect words.contains("double") == (excuse.effect == :double)
+  expect words.contains("no cracks") == (excuse.effect == :no_cracks)
+  expect words.contains(excuse.subject.title) and words.find('.') == words.size - 1
+}
+
+expect by_player(:bent, :void).words() == "Bent ones don't count."
+expect by_player(:cat, :double).words() == "Anything touching the cat counts double."

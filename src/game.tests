@@ -1,3 +1,4 @@
+import ./excuses
 import ./staged
 
 fn text_of(lines: [Line]) -> Text {
@@ -509,6 +510,19 @@ test "eaten words stand just where striking them would help her, and the price i
 
   expect reply.contains("If she eats her words, {price}.")
   expect game.record == if eaten.lead() >= honored.lead() { eaten } else { honored }
+}
+
+test "the player's eaten words stand just where striking them would help the player" {
+  (landed, ruled, unruled) = each(cat_floors())
+  var record = Contest.new()
+  record.begin_round(landed)
+  record.invent(excuses.by_player(:cat, :double))
+  record.begin_round(staged.cat_saves_her())
+  record.eat(0)
+
+  would_help = ruled != unruled and (ruled == :cook or unruled == :player)
+  expect record.book[0].governs(1) == would_help
+  expect record.winner(1) == if would_help { ruled } else { unruled }
 }
 
 test "each round where eaten words stand is named, and she can't revive them" {

@@ -1,6 +1,6 @@
 // How the cook looks for a way out. She tries each ruling against the real floor before she speaks.
 import random
-import ./contest { Contest, value_to_her }
+import ./contest { Contest }
 import ./excuses { Excuse }
 import ./mood { Mood }
 import ./score { Count, Side }
@@ -59,7 +59,7 @@ pub fn find_move(record: Contest, mood: Mood, tried: [Size], edit rng: random.Rn
 
 // Whether applying this ruling would make this round's result worse for her.
 pub fn would_wreck(record: Contest, at: Size) -> Bool {
-  value_to_her(record.leader_with(record.book[at].excuse)) < value_to_her(record.leader())
+  record.would_improve(record.book[at].excuse, :player)
 }
 
 // Her lead on the chalkboard after each way out, and the rounds that eating her words would turn.

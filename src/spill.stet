@@ -17,6 +17,9 @@ pub table Subject | title: Str | one: Str                | many: Str {
   clogs           | "clog"     | "is touching her clogs" | "are touching her clogs"
 }
 
+// Whether it's about where a strand lies, and not about the strand itself.
+pub fn Subject.is_a_place(self) -> Bool { self is :cat | :puddle | :flour | :drain | :clogs }
+
 // Something on the floor that a strand can touch. To a first approximation, the cat is round.
 pub data Patch { subject: Subject, center: Point, radius: u8 }
 
