@@ -104,8 +104,9 @@ fn Game.snap_back(edit self, is_last_chance: Bool) -> Bool {
   true
 }
 
-// Every mention of an old ruling's words goes through here.
-fn quotation(ruling: Ruling, speaker: Str) -> Text {
+// Every mention of an old ruling's words goes through here. `cook` is the pronoun for her.
+fn quotation(ruling: Ruling, cook: Str) -> Text {
+  speaker = if ruling.is_hers() { cook } else { "you" }
   "In round {ruling.made_in} {speaker} said: \"{ruling.excuse.words()}\""
 }
 
@@ -118,11 +119,12 @@ fn Game.show_effect(edit self, at: Size) {
   @show_counts()
 }
 
-fn standing_text(standing: Standing) -> Text {
-  match standing {
-    :eaten(round, []) => "She ate those words in round {round}."
+fn standing_text(ruling: Ruling) -> Text {
+  eater = if ruling.is_hers() { "She" } else { "You" }
+  match ruling.standing {
+    :eaten(round, []) => "{eater} ate those words in round {round}."
     :eaten(round, stands_in) => {
-      "She ate those words in round {round}. They still stand in {rounds_text(stands_in)}."
+      "{eater} ate those words in round {round}. They still stand in {rounds_text(stands_in)}."
     }
     :governs(rounds) => "It's applied to {rounds_text(rounds)}."
   }
@@ -138,7 +140,7 @@ fn rounds_text(rounds: [Int]) -> Text {
 
 fn Game.recall(edit self, at: Size) {
   ruling = @record.book[at]
-  @narrate("{quotation(ruling, "she")} {standing_text(ruling.standing)}")
+  @narrate("{quotation(ruling, "she")} {standing_text(ruling)}")
 }
 
 fn Game.show_book(edit self) {

@@ -107,6 +107,13 @@ fn reference_by_time(phrase: Phrase) -> Reference? {
   if phrase.says(places_in_order) { none } else { :vague }
 }
 
+// A round only picks out her rulings, so "what I said in round 1" mustn't get one of those.
+fn dates_own_ruling(phrase: Phrase, reference: Reference, said: [Excuse]) -> Bool {
+  reference is :round(_) | :last_round
+    and said.any(excuse => excuse.author == :player)
+    and phrase.says("i said, i ruled, i made, my rul*, my own, my words")
+}
+
 // `holding` has the clauses that hold her.
 fn reference_in(phrase: Phrase, clauses: [Clause], holding: [Clause]) -> Reference? {
   to_the_point = clauses.filter(clause => is_understood(clause) or speaks_of_ruling(clause))
@@ -144,7 +151,7 @@ fn account_of(reference: Reference, words: [Sense], holding: [Clause]) -> Accoun
 }
 
 // Returns none if the phrase has nothing to do with a ruling, or only mentions one in passing.
-// `said` has the rulings that she has made so far.
+// `said` has the rulings that have been made so far.
 pub fn find(phrase: Phrase, said: [Excuse]) -> Citation? {
   clauses = senses.clauses(phrase, said)
   words = clauses.flat_map(clause => clause)
@@ -167,6 +174,10 @@ pub fn find(phrase: Phrase, said: [Excuse]) -> Citation? {
   }
 
   reference = try reference_in(phrase, clauses, holding)
+  if dates_own_ruling(phrase, reference, said) {
+    return Citation { request: showing, is_asked, outranks_protest }
+  }
+
   Citation {
     request: :hold(reference, account_of(reference, words, holding)),
     is_asked,

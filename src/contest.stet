@@ -12,6 +12,10 @@ pub data Ruling { excuse: Excuse, made_in: Int, standing: Standing }
 
 pub fn Ruling.is_hers(self) -> Bool { @excuse.author == :cook }
 
+pub spec fn Ruling.is_hers_from(self, round: Int) -> Bool {
+  @excuse.author == :cook and @made_in == round
+}
+
 // The rounds in which it counts.
 pub fn Ruling.rounds(self) -> [Int] {
   match @standing {
@@ -328,13 +332,14 @@ pub fn Contest.dormant(self) -> List<Size> {
   places
 }
 
+// The places of the rulings that she made in this round.
 pub fn Contest.made_in(self, round: Int) -> List<Size> {
   claim are_places_in(@book, result)
-  claim every at, ruling in @book { result.has(at) == (ruling.made_in == round) }
+  claim every at, ruling in @book { result.has(at) == ruling.is_hers_from(round) }
 
   var places = List<Size>()
   for at, ruling in @book {
-    if ruling.made_in == round { places.push(at) }
+    if ruling.is_hers() and ruling.made_in == round { places.push(at) }
   }
 
   places

@@ -5,7 +5,7 @@ import random
 import ./chatter
 import ./citation { Account, Reference }
 import ./closing
-import ./contest { Contest, Ruling, Standing }
+import ./contest { Contest, Ruling }
 import ./intent { Intent }
 import ./mood { Mood, Stir }
 import ./picture

@@ -588,3 +588,43 @@ test "an objection upsets her just when she refuses it, and has refused one in t
     }
   }
 }
+
+// The player's cat ruling won round 1.
+fn after_players_cat_ruling() -> Game {
+  var game = Game(1)
+  game.record.begin_round(staged.cat_wrecks_her())
+  game.record.invent(excuses.by_player(:cat, :double))
+  game
+}
+
+const players_cat_ruling = "In round 1 you said: \"Anything touching the cat counts double.\""
+
+test "she can't eat the player's ruling in any mood, and it's listed as the player's" {
+  var game = after_players_cat_ruling()
+  _ = game.face(staged.cat_wrecks_her())
+  mood = each(Mood.all)
+  game.mood = mood
+  expect game.hear("remember the cat").contains(players_cat_ruling)
+  expect game.record.leader() == :player and game.mood == mood
+  expect game.hear(each("rulings", "cat?"))
+    .ends_with("{players_cat_ruling} It's applied to rounds 1, 2.")
+}
+
+test "she may answer a quote of the player's ruling with one of her own" {
+  var game = after_players_cat_ruling()
+  _ = game.face(staged.laid(staged.handful(15), staged.handful(16, on_cat: 2, bent: 2)))
+  _ = game.hear("remember the cat")
+  expect game.record.in_force(2).map(excuse => excuse.author) == [:player, :cook]
+}
+
+test "the player's ruling isn't applied if it covers no strand, or once it's eaten" {
+  var game = after_players_cat_ruling()
+  _ = game.face(staged.laid(staged.handful(12), staged.handful(16)))
+  expect game.hear("remember the cat").contains("is touching the cat")
+  expect game.record.in_force(2) == []
+
+  _ = game.face(staged.cat_wrecks_her())
+  game.record.eat(0)
+  expect game.hear("remember the cat").contains("{players_cat_ruling} In round 3 you took it back.")
+  expect game.hear("rulings") == "{players_cat_ruling} You ate those words in round 3."
+}

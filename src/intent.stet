@@ -242,7 +242,7 @@ fn read_remark(phrase: Phrase) -> Intent? {
   read_courtesy(phrase) else read_question(phrase)
 }
 
-// `said` has the rulings that she has made so far.
+// `said` has the rulings that have been made so far.
 pub fn understand(line: Str, said: [Excuse] = []) -> Intent {
   phrase = Phrase(line)
   if phrase.words.is_empty() {

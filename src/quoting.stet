@@ -1,4 +1,4 @@
-// Holding her to what she said.
+// Holding her to an old ruling, hers or the player's.
 part of game
 
 // Whether this is the one ruling that the reference means.
@@ -6,9 +6,11 @@ spec fn Game.points_to(self, reference: Reference, at: Int) -> Bool {
   book = @record.book
   0 <= at < book.size and match (reference, @argument.last_subject) {
     (:subject(subject), _) => book[at].excuse.subject == subject
-    (:round(round), _) => every other, ruling in book { (ruling.made_in == round) == (other == at) }
+    (:round(round), _) => every other, ruling in book {
+      ruling.is_hers_from(round) == (other == at)
+    }
     (:last_round, _) => every other, ruling in book {
-      (ruling.made_in == @record.round() - 1) == (other == at)
+      ruling.is_hers_from(@record.round() - 1) == (other == at)
     }
     (:vague, some(subject)) => book[at].excuse.subject == subject
     (:vague, none) => false
@@ -35,7 +37,7 @@ spec fn misquotes(account: Account, ruling: Ruling) -> Bool {
   account is :garbled or (account is :does(effect) and effect != ruling.excuse.effect)
 }
 
-// A valid quote has got its ruling honored or eaten, and no other ruling has been touched.
+// A valid quote has got its ruling honored, or eaten if it's hers, and no other has been touched.
 spec fn Game.has_settled_quote(
   self,
   reference: Reference,
@@ -44,7 +46,7 @@ spec fn Game.has_settled_quote(
 ) -> Bool {
   @record.book.size == earlier.record.book.size and every at, was in earlier.record.book {
     if earlier.is_held_by(reference, account, at) {
-      @record.book[at].governs(@record.round()) or @record.book[at].is_eaten()
+      @record.book[at].governs(@record.round()) or (was.is_hers() and @record.book[at].is_eaten())
     } else {
       @record.book[at] == was
     }
@@ -64,8 +66,8 @@ fn Game.hear_quote(edit self, reference: Reference, account: Account) {
   claim every at, was in old @record.book {
     @record.book[at] == was or match reference {
       :subject(subject) => subject == was.excuse.subject
-      :round(round) => round == was.made_in
-      :last_round => was.made_in == @record.round() - 1
+      :round(round) => was.is_hers_from(round)
+      :last_round => was.is_hers_from(@record.round() - 1)
       :vague => old @argument.last_subject == was.excuse.subject
     }
   }
@@ -74,11 +76,12 @@ fn Game.hear_quote(edit self, reference: Reference, account: Account) {
   ruling = @record.book[at]
   @argument.last_subject = ruling.excuse.subject
   if ruling.standing is :eaten(round, _) {
-    return @say(:already_eaten, "{quotation(ruling, "I")} In round {round} I took it back.")
+    (cue, eater) = if ruling.is_hers() { (Cue.already_eaten, "I") } else { (:yours_eaten, "you") }
+    return @say(cue, "{quotation(ruling, "I")} In round {round} {eater} took it back.")
   }
 
   if account != :unsaid and account != :does(ruling.excuse.effect) {
-    @say(:misquoted, quotation(ruling, "I"))
+    @say(if ruling.is_hers() { :misquoted } else { :yours_misquoted }, quotation(ruling, "I"))
     return @stir(:vindicated)
   }
 
@@ -87,10 +90,14 @@ fn Game.hear_quote(edit self, reference: Reference, account: Account) {
   @narrate("You clear your throat. {quotation(ruling, "she")}")
   subject = ruling.excuse.subject
   if Side.all.all(side => spill.covered(@record.on_floor().handful(side), subject).is_empty()) {
-    return @say(:beside_the_point, subject.one)
+    return @say(if ruling.is_hers() { :beside_the_point } else { :yours_pointless }, subject.one)
   }
 
-  @hold_her_to(at)
+  if ruling.is_hers() { return @hold_her_to(at) }
+
+  @record.honor(at)
+  @say(:yours_applied)
+  @show_effect(at)
 }
 
 // Returns the ruling's place in the book. If there isn't just one that fits, she says so.
@@ -142,7 +149,7 @@ fn Game.suggest_demand(edit self) {
 
 fn Game.hold_her_to(edit self, at: Size) {
   require at < @record.book.size and not @record.book[at].is_eaten()
-  proved require not @record.book[at].governs(@record.round())
+  proved require @record.book[at].is_hers() and not @record.book[at].governs(@record.round())
 
   // She honors it or eats her words. There's no third way out.
   claim @record.book[at].governs(@record.round()) or @record.book[at].is_eaten()

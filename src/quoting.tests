@@ -2,7 +2,7 @@
 import ./excuses { Effect, Excuse }
 import ./staged
 
-// She made this ruling in round 1, and it covers strands in round 2, where it has just come up.
+// This ruling was made in round 1, and it covers strands in round 2, where it has just come up.
 // She'll make no move unasked.
 fn with_old_ruling(excuse: Excuse) -> Game {
   var game = Game(1), landed = staged.cat_wrecks_her()
@@ -21,9 +21,12 @@ type Outcome = held | corrected | shown | untouched
 fn outcome(excuse: Excuse, typed: Str) -> Outcome {
   var game = with_old_ruling(excuse)
   before = copy game.record.book
-  reply = game.respond(typed).flat_map(line => line.rows()).map(row => row.trim()).join(" ")
+  lines = game.respond(typed)
+  reply = lines.flat_map(line => line.rows()).map(row => row.trim()).join(" ")
   if game.record.book != before { return :held }
-  if reply.contains("In round 1 I said: \"{excuse.words()}\"") { return :corrected }
+  quoted =
+    "In round 1 {if excuse.author == :cook { "I" } else { "you" }} said: \"{excuse.words()}\""
+  if lines.any(line => line is :cook(_, words) and words.contains(quoted)) { return :corrected }
   if reply.contains(excuse.words()) { :shown } else { :untouched }
 }
 
@@ -506,4 +509,41 @@ test "an objection stays one if it quotes her ruling of this round, lifted or no
   quotes = filled(holding.replace("in round 1", when), ruling.excuse)
   expect quotes.filter(rest => game.meaning_of("I object, {rest}") is not :object(_)) == []
   expect subjects_held(game, "I object, you said the cat counts double") == [:cat]
+}
+
+// The player's rulings have no reason and no catchword, and aren't picked out by their round.
+fn filled_for_player(forms: Str, excuse: Excuse) -> List<Text> {
+  fitting =
+    forms.lines().filter(form => ["REASON", "WORD", "round"].all(gap => not form.contains(gap)))
+  filled(fitting.join("\n"), excuse)
+}
+
+test "any ruling of the player's is demanded, asked about and declined as hers are" {
+  excuse = excuses.by_player(each(Subject.all), each(Effect.all))
+  demands = filled_for_player("{holding}\nI said DECREE\nremember my NAME ruling", excuse)
+  expect exceptions(excuse, demands, :held) == []
+  expect exceptions(excuse, filled_for_player("{asking}\n{declining}", excuse), :shown) == []
+}
+
+test "a misquote of any ruling of the player's is corrected" {
+  excuse = excuses.by_player(each(Subject.all), each(Effect.all))
+  for (account, effect) in accounts {
+    typed = "remember that the {excuse.subject.title} one {account}?"
+    expect outcome(excuse, typed) == if effect == excuse.effect { :held } else { :corrected }
+  }
+}
+
+test "a round never picks out the player's ruling, and \"what I said\" never picks out hers" {
+  var game = Game(1), landed = staged.cat_wrecks_her()
+  landed.cook[0].subjects = [:cat, :bent]
+  game.record.begin_round(landed)
+  game.record.invent(excuses.by_player(:cat, :double))
+  hers = each(List<Subject>(), [:bent])
+  for subject in hers { game.record.invent(staged.excuse(subject, :double)) }
+  game.record.begin_round(landed)
+  game.argument.has_yielded = true
+
+  when = each("in round 1", "last round")
+  expect subjects_held(game, "remember what you said {when}") == hers
+  expect subjects_held(game, "remember what I said {when}") == []
 }

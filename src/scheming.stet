@@ -27,7 +27,7 @@ fn helps(record: Contest, excuse: Excuse) -> Bool {
 }
 
 // Returns a move that helps her in this round, if there's one that she hasn't `tried`. An old
-// ruling is only worth reviving if it wins.
+// ruling of hers is only worth reviving if it wins.
 pub fn find_move(record: Contest, mood: Mood, tried: [Size], edit rng: random.Rng) -> Move? {
   claim if result is some(:invent(excuse)) {
     record.book.all(ruling => ruling.excuse.subject != excuse.subject)
@@ -42,11 +42,13 @@ pub fn find_move(record: Contest, mood: Mood, tried: [Size], edit rng: random.Rn
   })
 
   precedents = record.dormant().filter(at => {
-    not tried.has(at) and record.leader_with(record.book[at].excuse) == :cook
+    ruling = record.book[at]
+    ruling.is_hers() and not tried.has(at) and record.leader_with(ruling.excuse) == :cook
   })
 
   // Early on she prefers to invent, which gives the player something to remember.
-  if inventions.is_empty() or (record.book.size >= 4 and rng.chance(0.4)) {
+  invented = record.book.count(ruling => ruling.is_hers())
+  if inventions.is_empty() or (invented >= 4 and rng.chance(0.4)) {
     if rng.choice(precedents) is some(at) { return :revive(at) }
   }
 

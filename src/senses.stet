@@ -141,7 +141,7 @@ fn echoes(sentence: Str) -> Text {
   [Phrase(sentence), Phrase(contracted), Phrase(turned)].map(echo => echo.words.join(" ")).join(",")
 }
 
-// `said` has the rulings that she has made so far.
+// `said` has the rulings that have been made so far.
 pub fn clauses(phrase: Phrase, said: [Excuse]) -> List<Clause> {
   var glossary = List<(Text, Sense)>()
   for excuse in said {

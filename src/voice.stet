@@ -24,6 +24,10 @@ pub type Cue =
   | harmless
   | honoring
   | eating
+  | yours_misquoted
+  | yours_eaten
+  | yours_pointless
+  | yours_applied
   | groundless
   | overruled
   | sustained
@@ -230,6 +234,22 @@ table script(cue: Cue, mood: Mood) -> Str {
   :eating            | _        => """
     I withdraw it. Even my words are delicious.
     That ruling was a seasonal special. It's off the menu.
+    """
+  :yours_misquoted   | _        => """
+    No. % If you must cheat, take notes.
+    You never said that. % I listen, even to you.
+    """
+  :yours_eaten       | _        => """
+    % I watched you swallow.
+    % There are no second helpings.
+    """
+  :yours_pointless   | _        => """
+    So you did. And not one strand here %.
+    Quoting yourself, at your age. Now find me a strand that %.
+    """
+  :yours_applied     | _        => """
+    I can't even eat it, it isn't mine. Apply it.
+    One ruling, and already you are a tradition. Go on, then.
     """
   :groundless        | :icy     => """
     To what? Object to a ruling I have put on this floor, or be quiet.
