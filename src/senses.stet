@@ -37,7 +37,7 @@ pub table names(subject: Subject) -> Str {
   :clogs  => "clog*, shoe*, foot, feet"
 }
 
-table wordings(effect: Effect) -> Str {
+pub table wordings(effect: Effect) -> Str {
   :double    => "double*, doubling, twice, two times, 2 times, times two, 2x, x2"
   :void      => """
     dont count, doesnt count, didnt count, not count*, do not count, does not count, did not count,
