@@ -119,6 +119,13 @@ fn Game.show_effect(edit self, at: Size) {
   @show_counts()
 }
 
+// What this round's estimates would be with one more ruling.
+fn Game.estimates_with(self, excuse: Excuse) -> Text {
+  hers = @record.count_with(excuse, :cook)
+  yours = @record.count_with(excuse, :player)
+  "her {hers.figure()} to your {yours.figure()}"
+}
+
 fn standing_text(ruling: Ruling) -> Text {
   eater = if ruling.is_hers() { "She" } else { "You" }
   match ruling.standing {

@@ -139,6 +139,11 @@ pub fn Contest.ruling_on(self, subject: Subject) -> Size? {
   @book.find_where(ruling => ruling.excuse.subject == subject)
 }
 
+// Eaten rulings count too.
+pub fn Contest.rulings_by(self, author: Side) -> Size {
+  @book.count(ruling => ruling.excuse.author == author)
+}
+
 pub fn Contest.invent(edit self, take excuse: Excuse) {
   proved require @book.all(ruling => ruling.excuse.subject != excuse.subject)
   claim @book

@@ -1,11 +1,12 @@
 // One evening in the kitchen. It takes typed lines and returns lines to print, and uses no ports.
-part arguing, asking, courtesy, objecting, quoting, recounting
+part arguing, asking, courtesy, decreeing, objecting, quoting, recounting
 
 import random
 import ./chatter
 import ./citation { Account, Reference }
 import ./closing
 import ./contest { Contest, Ruling }
+import ./excuses { Effect, Excuse }
 import ./intent { Intent }
 import ./mood { Mood, Stir }
 import ./picture
@@ -96,7 +97,8 @@ pub fn Game.open(edit self) -> List<Line> {
   @pending.push(:gap)
   @narrate("""
     Type "spill" to tip out a handful. Argue, and spill again when you're ready for the next round.
-    Remember what she says. Type "help" for ways to use it.
+    Remember what she says. Type "help" for ways to use it. You can make two rulings of your own, as
+    in "I rule that bent ones don't count", but she'll remember those.
     """)
   replace(edit @pending, [])
 }
@@ -191,6 +193,8 @@ fn Game.answer(edit self, meant: Intent, typed: Str) {
     :ask_score => @show_score()
     :ask_rulings => @show_book()
     :quote(reference, account) => @hear_quote(reference, account)
+    :rule(subject, effect) => @hear_ruling(subject, effect)
+    :malformed_ruling => @show_ruling_form()
     :object(subject) => @hear_objection(subject)
     :recount => @hear_recount()
     :ask_about(subject) => @tell_about(subject)
@@ -244,9 +248,10 @@ fn Game.show_help(edit self) {
     ("strands", "see what lies where (or: list hers, list mine)"),
     ("look", "draw her handful (or: look at mine)"),
     ("remember the cat?", "hold her to an old ruling, in this round"),
+    ("I rule that...", "make a ruling, twice an evening (\"I rule\" shows how)"),
     ("I object", "challenge the ruling that she has just made"),
     ("recount", "check her eyesight with a ruler"),
-    ("rulings", "go over everything that she has ruled"),
+    ("rulings", "go over everything that either of you has ruled"),
     ("score", "read the chalkboard"),
     ("how are you?", "find out what her mood is good for"),
     ("good night", "close up early"),

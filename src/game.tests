@@ -1,4 +1,3 @@
-import ./excuses
 import ./staged
 
 fn text_of(lines: [Line]) -> Text {

@@ -2,8 +2,9 @@
 import unicode
 import ./chatter
 import ./citation { Account, Citation, Reference }
-import ./excuses { Excuse }
+import ./excuses { Effect, Excuse }
 import ./phrase { Number, Phrase, number_words }
+import ./proposal
 import ./score { Side }
 import ./senses
 import ./spill { Subject }
@@ -24,6 +25,8 @@ pub type Intent =
   | recount
   | object(Subject?)
   | quote(Reference, Account)
+  | rule(Subject, Effect)
+  | malformed_ruling
   | flatter(praise: Text)
   | insult
   | apologize
@@ -34,7 +37,7 @@ pub type Intent =
 
 // Any intent that's added counts as talk, until it's listed here.
 pub spec fn Intent.is_only_talk(self) -> Bool {
-  self is not :spill(_) | :recount | :object(_) | :quote(_, _)
+  self is not :spill(_) | :recount | :object(_) | :quote(_, _) | :rule(_, _)
 }
 
 const usual_handful = 24
@@ -247,6 +250,11 @@ pub fn understand(line: Str, said: [Excuse] = []) -> Intent {
   phrase = Phrase(line)
   if phrase.words.is_empty() {
     return if line.has('?') { :help } else { :silence }
+  }
+
+  if proposal.is_attempted(phrase) {
+    (subject, effect) = proposal.parse(phrase) else return :malformed_ruling
+    return :rule(subject, effect)
   }
 
   if phrase.is_only(leaving) {

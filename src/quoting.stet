@@ -201,8 +201,7 @@ fn Game.describe(edit self, dilemma: scheming.Dilemma, at: Size) {
   }
 
   @narrate("""
-    She sees it. If she honors the ruling, this round is {outcome}: her
-    {@record.count_with(excuse, :cook).figure()} to your {@record.count_with(excuse, :player).figure()}.
+    She sees it. If she honors the ruling, this round is {outcome}: {@estimates_with(excuse)}.
     If she eats her words, {price}.
     """)
   @pending.push(:gap)

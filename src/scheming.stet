@@ -47,8 +47,7 @@ pub fn find_move(record: Contest, mood: Mood, tried: [Size], edit rng: random.Rn
   })
 
   // Early on she prefers to invent, which gives the player something to remember.
-  invented = record.book.count(ruling => ruling.is_hers())
-  if inventions.is_empty() or (invented >= 4 and rng.chance(0.4)) {
+  if inventions.is_empty() or (record.rulings_by(:cook) >= 4 and rng.chance(0.4)) {
     if rng.choice(precedents) is some(at) { return :revive(at) }
   }
 

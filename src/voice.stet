@@ -24,6 +24,11 @@ pub type Cue =
   | harmless
   | honoring
   | eating
+  | allowing
+  | had_enough
+  | ruled_on
+  | too_icy
+  | no_help
   | yours_misquoted
   | yours_eaten
   | yours_pointless
@@ -175,7 +180,7 @@ table script(cue: Cue, mood: Mood) -> Str {
     """
   :never_said        | _        => """
     There is no % ruling. I would know, I'd have been proud of it.
-    I have made no % ruling, and you don't get to. You haven't the hat.
+    I have made no % ruling. You are thinking of some lesser cook.
     """
   :which_ruling      | _        => """
     I have said many fine things. Name the one you mean.
@@ -234,6 +239,30 @@ table script(cue: Cue, mood: Mood) -> Str {
   :eating            | _        => """
     I withdraw it. Even my words are delicious.
     That ruling was a seasonal special. It's off the menu.
+    """
+  :allowing          | :rattled => """
+    You can't just make things UP! ...Oh. Fine. But I heard you!
+    Who taught you that? Don't answer. I'm keeping it, you know. Every word.
+    """
+  :allowing          | _        => """
+    Shameless. I'll allow it, and I will keep it somewhere warm.
+    Have your little law. They come home, you know, like cats.
+    """
+  :had_enough        | _        => """
+    You have had your two. Any more and you would need the hat.
+    No. You've had two, and a third is a career.
+    """
+  :ruled_on          | _        => """
+    That has been ruled on already. % Find a fresh subject.
+    Too late, it's already been done. % We don't cook a thing twice.
+    """
+  :too_icy           | _        => """
+    I hear no rulings at this temperature. Apologize.
+    No. Apologize first, legislate after.
+    """
+  :no_help           | _        => """
+    Refused. If you are going to cheat, have the decency to profit by it.
+    No. I won't have a ruling wasted in my kitchen.
     """
   :yours_misquoted   | _        => """
     No. % If you must cheat, take notes.

@@ -1,0 +1,50 @@
+// The player makes a ruling.
+part of game
+
+const rulings_per_evening = 2
+
+type Refusal = nothing_spilled | had_enough | ruled_on(at: Size) | icy | no_help
+
+// Returns the first reason that she has to refuse the player's ruling.
+fn Game.refusal_of(self, excuse: Excuse) -> Refusal? {
+  if @record.round() == 0 { return :nothing_spilled }
+  if @record.rulings_by(:player) >= rulings_per_evening { return :had_enough }
+  if @record.ruling_on(excuse.subject) is some(at) { return :ruled_on(at) }
+  if @mood == :icy { return :icy }
+  if @record.would_improve(excuse, :player) { none } else { :no_help }
+}
+
+fn Game.hear_ruling(edit self, subject: Subject, effect: Effect) {
+  @argument.last_subject = subject
+  excuse = excuses.by_player(subject, effect)
+  if @refusal_of(excuse) is some(refusal) { return @refuse(refusal, excuse) }
+
+  @record.invent(excuse)
+  @argument.has_yielded = true
+  left = if @record.rulings_by(:player) < rulings_per_evening { "one ruling" } else { "no rulings" }
+  @narrate("You rule: \"{excuse.words()}\" You have {left} left.")
+  @show_effect(@record.book.size - 1)
+  @say(:allowing)
+}
+
+fn Game.refuse(edit self, refusal: Refusal, excuse: Excuse) {
+  match refusal {
+    :nothing_spilled => @say(:nothing_spilled)
+    :had_enough => @say(:had_enough)
+    :ruled_on(at) => @say(:ruled_on, quotation(@record.book[at], "I"))
+    :icy => @say(:too_icy)
+    :no_help => {
+      @narrate("That would make it {@estimates_with(excuse)}, and wouldn't improve your result.")
+      @say(:no_help)
+    }
+  }
+}
+
+fn Game.show_ruling_form(edit self) {
+  @narrate("""
+    To make a ruling, give one subject and one effect, and nothing else: "I rule that bent ones
+    don't count", or "new rule: the cat counts double".
+    """)
+  @narrate("Subjects: {Subject.all.map(subject => subject.title).join(", ")}.")
+  @narrate("Effects: don't count, count double, get no cracks.")
+}

@@ -1,0 +1,116 @@
+import ./played { after, estimates, hear }
+import ./staged
+
+test "a ruling is read back and applied to both handfuls, and she lets it be" {
+  var game = after(12, "spill")
+  expect estimates(game) == "2.7820 to 3.1456"
+  words = "\"Anything touching the cat doesn't count.\""
+  expect hear(edit game, "I rule that the cat doesn't count")
+    .starts_with("You rule: {words} You have one ruling left.")
+  expect estimates(game) == "3.1141 to 3.2000" and game.mood == :smug
+  expect hear(edit game, "rulings") == "In round 1 you said: {words} It's applied to round 1."
+}
+
+test "refusals and malformed rulings use up nothing" {
+  var game = Game(12)
+  expect hear(edit game, "I rule that the cat doesn't count").contains("Spill")
+  _ = hear(edit game, "spill")
+  expect hear(edit game, "I rule that the cat counts double").contains("her 2.4617 to your 2.0738")
+  for typed in [
+    "I rule",
+    "I rule that the cat counts triple",
+    "I rule that the cat and the flour don't count",
+    "I rule that only her bent ones get no cracks",
+    "I rule that the cat doesn't count?",
+  ] {
+    expect hear(edit game, typed).starts_with("To make a ruling")
+  }
+
+  _ = hear(edit game, "idiot")
+  expect hear(edit game, "I rule that the drain gets no cracks").contains("Apologize")
+  expect game.record.book.is_empty()
+  _ = hear(edit game, "sorry")
+  expect hear(edit game, "I rule that the drain gets no cracks").contains("one ruling left")
+  expect estimates(game) == "2.8515 to 4.0443"
+}
+
+test "a ruling on her subject is refused with her words, and doesn't hold her to them" {
+  var game = after(12, "spill/spill/spill")
+  before = copy game.record
+  expect hear(edit game, "I rule that the cat counts double")
+    .contains("In round 2 I said: \"Anything touching the cat counts double. He is staff.\"")
+  _ = hear(edit game, "bent ones count double")
+  expect game.record == before and estimates(game) == "3.7614 to 2.8322"
+  _ = hear(edit game, "remember the cat ruling")
+  expect estimates(game) == "3.0976 to 2.3173"
+}
+
+test "any other line that opens as a ruling only shows the form" {
+  var game = after(12, "spill/spill/spill")
+  before = copy game
+  rest = each("remember the cat?", "he is staff", "spill", "recount", "I object", "idiot", "quit")
+  expect hear(edit game, "{each("I rule,", "new rule:")} {rest}").starts_with("To make a ruling")
+  expect game.record == before.record and game.argument == before.argument
+  expect game.mood == before.mood and not game.is_over
+}
+
+test "she gives the first reason that fits" {
+  var game = Game(1)
+  game.mood = :icy
+  cat = excuses.by_player(:cat, :double)
+  expect game.refusal_of(cat) == :nothing_spilled
+  game.record.begin_round(staged.cat_saves_her())
+  expect game.refusal_of(cat) == :icy
+
+  // An eaten ruling still uses up its subject, and one of the player's two.
+  game.record.invent(excuses.by_player(:cat, :void))
+  if each(false, true) { game.record.eat(0) }
+  expect hear(edit game, "new rule: the cat counts double")
+    .contains("In round 1 you said: \"Anything touching the cat doesn't count.\"")
+  game.record.invent(excuses.by_player(:bent, :void))
+  expect game.refusal_of(cat) == :had_enough
+}
+
+test "a ruling has to improve the result, and a tie is between winning and losing" {
+  // The player has 15 cracks, and 16 is best.
+  (her_cracks, on_cat, is_allowed) = each(
+    (16, 4, true),   // A loss becomes a win.
+    (15, 4, true),   // A tie becomes a win.
+    (16, 0, false),  // A loss stays one.
+    (15, 0, false),  // So does a tie.
+    (15, 1, false),  // A tie becomes a loss.
+    (12, 3, false),  // A win becomes a tie.
+    (18, 2, false),  // A win only gets wider.
+  )
+
+  var game = Game(1)
+  game.record.begin_round(staged.laid(staged.handful(15), staged.handful(her_cracks, on_cat)))
+  _ = hear(edit game, "new rule: the cat counts double")
+  expect (game.record.rulings_by(:player) == 1) == is_allowed
+}
+
+test "two rulings can turn a loss into a tie and then a win, and leave her mood alone" {
+  var game = Game(1)
+  game.record.begin_round(staged.laid(staged.handful(12, on_cat: 3), staged.handful(15, bent: 4)))
+  mood = each(Mood.smug, Mood.rattled, Mood.fond)
+  game.mood = mood
+  _ = hear(edit game, "new rule: the cat counts double")
+  expect game.record.leader() is none
+  expect hear(edit game, "new rule: bent ones count double").contains("no rulings left")
+  expect game.record.leader() == :player and game.mood == mood
+}
+
+test "she makes no ruling for the rest of the round, whatever comes over her" {
+  var game = after(12, "spill/I rule that the cat doesn't count/{each("I win", "idiot", "score")}")
+  expect hear(edit game, "spill").starts_with("Round 1 goes to you.")
+  expect game.record.in_force(1).size == 1
+}
+
+test "the opening and the help say that the player can rule" {
+  var game = Game(1)
+  expect played.as_text(game.open()).contains("I rule that")
+  expect hear(edit game, "help").contains("I rule that")
+  for _ in 0..3 {
+    expect not hear(edit game, "remember the cat ruling").contains("don't get to")
+  }
+}

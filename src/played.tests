@@ -1,0 +1,23 @@
+// Helpers for tests that play an evening by typing.
+import ./game { Game }
+import ./score { Side }
+import ./transcript { Line }
+
+pub fn as_text(lines: [Line]) -> Text {
+  lines.flat_map(line => line.rows()).map(row => row.trim()).join(" ")
+}
+
+// Returns the reply as one line of text.
+pub fn hear(edit evening: Game, typed: Str) -> Text { as_text(evening.respond(typed)) }
+
+// The lines of the script have slashes between them.
+pub fn after(seed: Int, script: Str) -> Game {
+  var evening = Game(seed)
+  for typed in script.split('/') { _ = evening.respond(typed) }
+  evening
+}
+
+// The player's estimate and hers, for the round on the floor.
+pub fn estimates(evening: Game) -> Text {
+  Side.all.map(side => evening.record.chalked(evening.record.round(), side).figure()).join(" to ")
+}
