@@ -4,7 +4,9 @@ part of game
 // This starts afresh with each round.
 data Argument {
   began_icy: Bool = false,
-  her_rulings: List<Size> = [],  // These are places in the book.
+  // These are places in the book. One that she holds the player to counts as one of hers.
+  her_rulings: List<Size> = [],
+  held_to: Size? = none,  // The player has yet to honor or eat this one.
   has_overruled: Bool = false,
   has_given_way: Bool = false,
   has_yielded: Bool = false,  // She has given this round up, and will make no more rulings in it.
@@ -15,6 +17,13 @@ data Argument {
 }
 
 fn Game.is_she_behind(self) -> Bool { @record.round() > 0 and @record.leader() == :player }
+
+fn Game.is_waiting(self) -> Bool { @argument.held_to is not none }
+
+// The places of the rulings that she has made or revived in this round.
+fn Game.her_own_moves(self) -> List<Size> {
+  @argument.her_rulings.filter(at => @record.book[at].is_hers())
+}
 
 // Whether she has put this ruling on the floor herself, since the game was as it was `earlier`.
 spec fn Game.has_played(self, at: Int, earlier: Game) -> Bool {
@@ -60,7 +69,8 @@ fn Game.take_her_turn(edit self) {
   @betray_weakness()
 }
 
-// If she's behind and her mood allows it, she makes a ruling. Returns whether she did.
+// If she's behind and her mood allows it, she makes a ruling or holds the player to one. Returns
+// whether she did.
 fn Game.snap_back(edit self, is_last_chance: Bool) -> Bool {
   claim @has_only_her_moves(old self)
   claim if result {
@@ -69,9 +79,15 @@ fn Game.snap_back(edit self, is_last_chance: Bool) -> Bool {
     @record == old @record
   }
 
-  if not @is_she_behind() { return false }
+  if @is_waiting() or not @is_she_behind() { return false }
   if @argument.has_yielded or @argument.her_rulings.size >= @mood.rulings_per_round { return false }
   if @mood.bides_her_time() and not is_last_chance { return false }
+
+  if scheming.find_hold(@record) is some(at) {
+    @interrupt(is_last_chance)
+    @hold_player_to(at)
+    return true
+  }
 
   move = scheming.find_move(@record, @mood, @argument.her_rulings, edit @whims) else {
     if not @argument.has_admitted_defeat { @say(:stumped) }
@@ -79,11 +95,7 @@ fn Game.snap_back(edit self, is_last_chance: Bool) -> Bool {
     return false
   }
 
-  if not @pending.is_empty() { @pending.push(:gap) }
-  if is_last_chance {
-    @narrate("As you reach for the box, a ladle comes down across your wrist.")
-  }
-
+  @interrupt(is_last_chance)
   at = match move {
     :invent(excuse) => {
       @record.invent(excuse)
@@ -102,6 +114,13 @@ fn Game.snap_back(edit self, is_last_chance: Bool) -> Bool {
   @show_effect(at)
   if @record.leader() != :cook { @say(:fell_short) }
   true
+}
+
+fn Game.interrupt(edit self, is_last_chance: Bool) {
+  if not @pending.is_empty() { @pending.push(:gap) }
+  if is_last_chance {
+    @narrate("As you reach for the box, a ladle comes down across your wrist.")
+  }
 }
 
 // Every mention of an old ruling's words goes through here. `cook` is the pronoun for her.

@@ -87,7 +87,7 @@ fn Game.show_floor(edit self, side: Side) {
 }
 
 fn Game.justify(edit self) {
-  at = @argument.her_rulings.last_where(at => @record.book[at].governs(@record.round()))
+  at = @her_own_moves().last_where(at => @record.book[at].governs(@record.round()))
     else return @say(:no_reason)
   @say(:justifying, @record.book[at].excuse.reason)
 }

@@ -1,5 +1,5 @@
 // One evening in the kitchen. It takes typed lines and returns lines to print, and uses no ports.
-part arguing, asking, courtesy, decreeing, objecting, quoting, recounting
+part answering, arguing, asking, courtesy, decreeing, objecting, quoting, recounting
 
 import random
 import ./chatter
@@ -106,6 +106,8 @@ pub fn Game.open(edit self) -> List<Line> {
 spec fn includes(lines: [Line], passage: [Line]) -> Bool { passage.all(line => lines.has(line)) }
 
 fn Game.meaning_of(self, typed: Str) -> Intent {
+  if @is_waiting() { return intent.understand_answer(typed) }
+
   said = @record.book.map(ruling => ruling.excuse)
   match intent.quote_after_objection(typed, said) {
     some((reference, account)) if @outranks_objection(reference) => :quote(reference, account)
@@ -188,13 +190,16 @@ fn Game.answer(edit self, meant: Intent, typed: Str) {
 
   match meant {
     :help => @show_help()
-    :leave => @close()
+    :leave => @leave()
     :spill(strands) => @reach_for_box(strands)
     :ask_score => @show_score()
     :ask_rulings => @show_book()
     :quote(reference, account) => @hear_quote(reference, account)
     :rule(subject, effect) => @hear_ruling(subject, effect)
     :malformed_ruling => @show_ruling_form()
+    :honor_own => @honor_own()
+    :eat_own => @eat_own()
+    :stall => @repeat_choice()
     :object(subject) => @hear_objection(subject)
     :recount => @hear_recount()
     :ask_about(subject) => @tell_about(subject)
@@ -218,8 +223,17 @@ fn Game.answer(edit self, meant: Intent, typed: Str) {
 pub fn Game.walk_out(edit self) -> List<Line> {
   claim @is_over and @record == old @record and includes(result, closing.reveal_tally(@record))
 
-  @close()
+  @leave()
   replace(edit @pending, [])
+}
+
+fn Game.leave(edit self) {
+  if @is_waiting() {
+    @honor_own()
+    @pending.push(:gap)
+  }
+
+  @close()
 }
 
 // The text's own line breaks don't matter.
@@ -249,6 +263,7 @@ fn Game.show_help(edit self) {
     ("look", "draw her handful (or: look at mine)"),
     ("remember the cat?", "hold her to an old ruling, in this round"),
     ("I rule that...", "make a ruling, twice an evening (\"I rule\" shows how)"),
+    ("I honor it", "answer when she holds you to one (or: I eat my words)"),
     ("I object", "challenge the ruling that she has just made"),
     ("recount", "check her eyesight with a ruler"),
     ("rulings", "go over everything that either of you has ruled"),

@@ -27,6 +27,9 @@ pub type Intent =
   | quote(Reference, Account)
   | rule(Subject, Effect)
   | malformed_ruling
+  | honor_own
+  | eat_own
+  | stall
   | flatter(praise: Text)
   | insult
   | apologize
@@ -37,7 +40,7 @@ pub type Intent =
 
 // Any intent that's added counts as talk, until it's listed here.
 pub spec fn Intent.is_only_talk(self) -> Bool {
-  self is not :spill(_) | :recount | :object(_) | :quote(_, _) | :rule(_, _)
+  self is not :spill(_) | :recount | :object(_) | :quote(_, _) | :rule(_, _) | :honor_own | :eat_own
 }
 
 const usual_handful = 24
@@ -287,6 +290,30 @@ pub fn understand(line: Str, said: [Excuse] = []) -> Intent {
   read_remark(phrase)
     else chatter.topic_of(phrase).map(topic => Intent.chat(topic))
     else :baffling(chatter.striking_word(phrase))
+}
+
+const reports = "score, rulings, strands, list, look, help"
+const report_extras = "at, mine, my, hers, her, yours, your, handful, floor, show, whats, what is"
+
+// What a line means while she's holding the player to a ruling.
+pub fn understand_answer(line: Str) -> Intent {
+  phrase = Phrase(line)
+  if not phrase.has_question_mark {
+    match phrase.words.join(" ") {
+      "i honor it" | "honor it" | "i honour it" | "honour it" | "it stands" => return :honor_own
+      "i eat my words" | "i take it back" => return :eat_own
+      else => {}
+    }
+  }
+
+  // A report has to be asked for by name, or "should I honor it?" would only list the rulings.
+  meant = understand(line)
+  is_report = meant is :ask_score | :ask_rulings | :ask_strands | :ask_list(_) | :look(_) | :help
+  if meant is :leave or (is_report and phrase.is_only(reports, report_extras)) {
+    meant
+  } else {
+    :stall
+  }
 }
 
 // The rest of a line that opens with "I object" or "Objection", once or more.

@@ -35,9 +35,13 @@ pub type Stir =
   | did_favor
   | caught_out
   | had_revenge  // She has been icy for a whole round, and won it.
+  | saw_honored  // She held the player to a ruling, and it was honored.
+  | saw_eaten
 
 pub table after(mood: Mood, stir: Stir) -> Mood {
   _             | :offended                                => :icy
+  _             | :saw_honored                             => :fond
+  _             | :saw_eaten                               => :smug
   :smug         | :nagged                                  => :rattled
   _             | :nagged                                  => :icy
   _             | :did_favor or :had_revenge               => :smug

@@ -4,7 +4,7 @@ part of game
 // An objection that goes on to a quote stays an objection if the quote points to no ruling, or to
 // one that she has made or revived in this round.
 fn Game.outranks_objection(self, reference: Reference) -> Bool {
-  hers = @argument.her_rulings.map(at => @record.book[at])
+  hers = @her_own_moves().map(at => @record.book[at])
   match (reference, @argument.last_subject) {
     (:subject(subject), _) | (:vague, some(subject)) =>
       hers.all(ruling => ruling.excuse.subject != subject)
@@ -16,7 +16,7 @@ fn Game.outranks_objection(self, reference: Reference) -> Bool {
 
 fn Game.hear_objection(edit self, subject: Subject?) {
   if subject is some(named) { @argument.last_subject = named }
-  at = @argument.her_rulings.last_where(at => {
+  at = @her_own_moves().last_where(at => {
     ruling = @record.book[at]
     ruling.governs(@record.round()) and (subject is none or subject == ruling.excuse.subject)
   }) else return @say(:groundless)

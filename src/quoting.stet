@@ -183,23 +183,28 @@ fn Game.hold_her_to(edit self, at: Size) {
     :eat => {
       @record.eat(at)
       @say(:eating)
-      stands_in = @record.book[at].rounds()
-      exception = if stands_in.is_empty() { "" } else { " but {rounds_text(stands_in)}" }
-      @narrate("The ruling is struck from every round{exception}. {@chalkboard()}")
+      @announce_strike(at)
       @stir(:ate_words)
     }
   }
 }
 
+fn Game.announce_strike(edit self, at: Size) {
+  stands_in = @record.book[at].rounds()
+  exception = if stands_in.is_empty() { "" } else { " but {rounds_text(stands_in)}" }
+  @narrate("The ruling is struck from every round{exception}. {@chalkboard()}")
+}
+
+// `eater` is "her" or "you".
+fn price_text(dilemma: scheming.Dilemma, eater: Str) -> Text {
+  if dilemma.rounds_at_stake.is_empty() { return "it costs {eater} no round, only pride" }
+  "{rounds_text(dilemma.rounds_at_stake)} must be rescored against {eater}"
+}
+
 fn Game.describe(edit self, dilemma: scheming.Dilemma, at: Size) {
   excuse = @record.book[at].excuse
   outcome = if @record.leader_with(excuse) is none { "a tie" } else { "yours" }
-  price = if dilemma.rounds_at_stake.is_empty() {
-    "it costs her no round, only pride"
-  } else {
-    "{rounds_text(dilemma.rounds_at_stake)} must be rescored against her"
-  }
-
+  price = price_text(dilemma, "her")
   @narrate("""
     She sees it. If she honors the ruling, this round is {outcome}: {@estimates_with(excuse)}.
     If she eats her words, {price}.

@@ -58,6 +58,13 @@ pub fn find_move(record: Contest, mood: Mood, tried: [Size], edit rng: random.Rn
   :invent(inventions[chosen])
 }
 
+// Returns the place of the player's oldest ruling that would improve her result in this round.
+pub fn find_hold(record: Contest) -> Size? {
+  record.dormant().first_where(at => {
+    not record.book[at].is_hers() and record.would_improve(record.book[at].excuse, :cook)
+  })
+}
+
 // Whether applying this ruling would make this round's result worse for her.
 pub fn would_wreck(record: Contest, at: Size) -> Bool {
   record.would_improve(record.book[at].excuse, :player)

@@ -33,6 +33,9 @@ pub type Cue =
   | yours_eaten
   | yours_pointless
   | yours_applied
+  | holding
+  | yours_honored
+  | yours_withdrawn
   | groundless
   | overruled
   | sustained
@@ -279,6 +282,26 @@ table script(cue: Cue, mood: Mood) -> Str {
   :yours_applied     | _        => """
     I can't even eat it, it isn't mine. Apply it.
     One ruling, and already you are a tradition. Go on, then.
+    """
+  :holding           | :rattled => """
+    Wait! Wait, I have it! % YOU did. With your mouth!
+    Aha! % Emil heard. The cat heard!
+    """
+  :holding           | :icy     => """
+    One moment. % Well?
+    I have been keeping this on ice. %
+    """
+  :holding           | _        => """
+    I wouldn't dream of making a ruling. I have yours. %
+    Somebody left this in my kitchen. % Shall I plate it?
+    """
+  :yours_honored     | _        => """
+    You stood by it, and it cost you. Idiot. Have an olive.
+    Wrong, and loyal to it. You could have been a cook.
+    """
+  :yours_withdrawn   | _        => """
+    Chew properly. Would you like some cheese on them?
+    The first thing you've eaten here that I didn't make, and look at your face.
     """
   :groundless        | :icy     => """
     To what? Object to a ruling I have put on this floor, or be quiet.
