@@ -1,9 +1,11 @@
 // Whole evenings of random argument, checked against the rules in NOTES.md.
 import random
 import ./contest { Contest }
+import ./excuses { Effect }
 import ./floor { Point }
 import ./game { Game }
 import ./score { Count, Side }
+import ./spill { Subject }
 import ./transcript { Line }
 
 const remarks: List<Text> = [
@@ -267,4 +269,145 @@ test "however often she's quoted, eating her words improves no round for her" {
   }
 
   expect eatings > 20
+}
+
+// This player also makes rulings, mostly ones that would help, and answers for them.
+fn ruling_remark(edit rng: random.Rng, record: Contest) -> Text {
+  if rng.chance(0.2) {
+    return if rng.chance(0.7) { "I honor it" } else { "I eat my words" }
+  }
+
+  if record.round() == 0 or rng.chance(0.7) { return random_remark(edit rng, record) }
+
+  every_ruling =
+    Subject.all.flat_map(subject => Effect.all.map(effect => excuses.by_player(subject, effect)))
+  tried = rng.sample(every_ruling, 6)
+  chosen = tried.first_where(excuse => record.leader_with(excuse) != :cook) else tried[0]
+  "I rule that {chosen.decree}"
+}
+
+// `was_held` says whether the screen had asked for an answer, and had yet to get one.
+data Exchange { before: Contest, was_held: Bool, typed: Text, reply: List<Line>, after: Contest }
+
+fn Exchange.says(self, words: Str) -> Bool { @reply.any(line => text_of(line).contains(words)) }
+
+const how_to_answer = "Say \"I honor it\" or \"I eat my words\""
+
+fn is_answer(typed: Str) -> Bool { typed is "I honor it" | "honor it" | "I eat my words" }
+
+fn rule_all_night(seed: Int) -> List<Exchange> {
+  var evening = Game(seed), rng = random.new(seed), exchanges = List<Exchange>(), is_held = false
+  while not evening.is_over {
+    before = copy evening.record
+    typed = if exchanges.size < 120 { ruling_remark(edit rng, before) } else { "good night" }
+    reply = evening.respond(typed)
+    exchange = Exchange { before, was_held: is_held, typed, reply, after: evening.record }
+    is_held = exchange.says(how_to_answer) or (is_held and not is_answer(typed))
+    exchanges.push(exchange)
+  }
+
+  exchanges
+}
+
+test "nothing changes while she waits, and a finished round only changes against an eater" {
+  var waits = 0, turned = Set<Side>()
+  for seed in 0..35 {
+    for exchange in rule_all_night(seed) {
+      Exchange { before, was_held, typed, after, .. } = exchange
+      if was_held and not is_answer(typed) and typed != "good night" {
+        expect after == before
+        waits += 1
+      }
+
+      eaten = after.book.filter(ruling => ruling.is_eaten() and not before.book.has(ruling))
+      eaters = eaten.map(ruling => ruling.excuse.author)
+      expect eaters.has(:player) == (was_held and typed == "I eat my words")
+      if after == before { continue }
+
+      for round in 1..before.round() {
+        her_gain = rank(model_winner(after, round)) - rank(model_winner(before, round))
+        if her_gain == 0 { continue }
+        expect eaters == [if her_gain > 0 { Side.player } else { Side.cook }]
+        turned.add(eaters[0])
+      }
+    }
+  }
+
+  expect waits > 50 and turned.size == 2
+}
+
+// The player's oldest ruling that's uneaten, isn't applied, and would improve her result.
+fn model_hold(record: Contest) -> Size? {
+  round = record.round()
+  for at, ruling in record.book {
+    if ruling.excuse.author == :cook or ruling.is_eaten() or ruling.governs(round) { continue }
+    var honored = copy record
+    honored.honor(at)
+    if rank(model_winner(honored, round)) > rank(model_winner(record, round)) { return at }
+  }
+
+  none
+}
+
+test "she holds the player to the oldest ruling that helps her, and the terms are the real ones" {
+  var holds = 0
+  for seed in 20..55 {
+    for exchange in rule_all_night(seed) {
+      if exchange.was_held or not exchange.says(how_to_answer) { continue }
+      record = exchange.after
+      at = model_hold(record) else panic("she held the player to nothing")
+      var honored = copy record, eaten = copy record
+      honored.honor(at)
+      eaten.eat(at)
+
+      figures = Side.all.map(side => model_count(honored, record.round(), side).figure())
+      lost = List
+        .filled_by(record.round(), place => place + 1)
+        .filter(round => model_winner(eaten, round) != model_winner(record, round))
+        .map(round => "{round}")
+      price = match lost {
+        [] => "it costs you no round"
+        [round] => "round {round} must"
+        else => "rounds {lost.join(", ")} must"
+      }
+
+      expect exchange.says(record.book[at].excuse.words())
+      expect exchange.says("her {figures[1]} to your {figures[0]}. If you eat your words, {price}")
+      holds += 1
+    }
+  }
+
+  expect holds > 20
+}
+
+test "the player's rulings are quoted as they were read back, recounted rightly, and never tallied" {
+  var quotes = 0
+  for seed in 55..70 {
+    var read_back = List<Text>()
+    exchanges = rule_all_night(seed)
+    for exchange in exchanges {
+      record = exchange.after
+      for text in exchange.reply.map(line => text_of(line)) {
+        if text.strip_prefix("You rule: \"") is some(rest) {
+          read_back.push("In round {record.round()} you said: \"{rest.cut('"').0}\"")
+          expect last_rows_in(exchange.reply) == model_rows(record)
+        } else if text.contains(" you said: ") {
+          expect read_back.any(quotation => text.contains(quotation))
+          quotes += 1
+        }
+      }
+
+      if exchange.typed == "rulings" { expect read_back.all(quotation => exchange.says(quotation)) }
+    }
+
+    last = exchanges[exchanges.size - 1]
+    var silent = Game(seed)
+    for at, landed in last.after.spills {
+      while silent.record.round() == at { _ = silent.respond("spill {landed.player.size}") }
+    }
+
+    expect read_back.size <= 2 and tally_in(silent.walk_out()) == tally_in(last.reply)
+  }
+
+  expect quotes > 50
 }

@@ -53,3 +53,15 @@ expect_text 'Round 3 goes to Ottavia.'
 } > script
 "$PROGRAM" --seed 12 < script > out
 expect_text 'Round 3 goes to you.'
+
+# A ruling of a megabyte, a megabyte that doesn't answer for it, and then the end of input.
+{
+  printf 'spill\nI rule\nI rule that '
+  awk 'BEGIN { for (i = 0; i < 250000; i++) printf "the " }'
+  printf 'cat does not count\nspill\n'
+  awk 'BEGIN { for (i = 0; i < 90000; i++) printf "I honor it, "; print "" }'
+} > script
+"$PROGRAM" --seed 12 < script > out
+expect_text "She's waiting. In round 1 you said: \"Anything touching the cat doesn't count.\""
+expect_text '2 2.8906 3.7640 You Ottavia'
+awk 'length > 80 { print "too wide: " $0; bad = 1 } END { exit bad }' out
