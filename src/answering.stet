@@ -2,6 +2,11 @@
 part of game
 
 fn Game.hold_player_to(edit self, at: Size) {
+  proved require at < @record.book.size and not @record.book[at].is_hers()
+  proved require @argument.her_rulings.size < 2
+  claim @argument.held_to == at and @argument.her_rulings == old @argument.her_rulings + [at]
+  claim not @pending.is_empty()
+
   @argument.her_rulings.push(at)
   @argument.held_to = at
   @say(:holding, quotation(@record.book[at], "I"))
@@ -9,6 +14,8 @@ fn Game.hold_player_to(edit self, at: Size) {
 }
 
 fn Game.offer_choice(edit self, at: Size) {
+  claim not @pending.is_empty()
+
   excuse = @record.book[at].excuse
   outcome = if @record.leader_with(excuse) is none { "a tie" } else { "hers" }
   price = price_text(scheming.weigh(@record, at), "you")
@@ -35,7 +42,25 @@ fn Game.release(edit self) -> Size {
   at
 }
 
+// Whether this ends her wait. Leaving does, by honoring the ruling.
+spec fn Game.is_answered_by(self, meant: Intent) -> Bool {
+  @is_waiting() and meant is :honor_own | :eat_own | :leave
+}
+
+// The ruling that she was waiting on has been eaten or else honored, and no other has been touched.
+spec fn Game.has_answered(self, is_eating: Bool, earlier: Game) -> Bool {
+  earlier.argument.held_to is some(at)
+    and @record.spills == earlier.record.spills
+    and @record.squinted == earlier.record.squinted
+    and contest.keeps_others(earlier.record.book, @record.book, at)
+    and @record.book.get(at) is some(ruling)
+    and ruling.is_eaten() == is_eating
+    and ruling.governs(@record.round()) != is_eating
+}
+
 fn Game.honor_own(edit self) {
+  claim @has_answered(false, old self) and not @is_waiting() and not @pending.is_empty()
+
   at = @release()
   @record.honor(at)
   @narrate("You honor your ruling.")
@@ -45,6 +70,8 @@ fn Game.honor_own(edit self) {
 }
 
 fn Game.eat_own(edit self) {
+  claim @has_answered(true, old self) and not @is_waiting() and not @pending.is_empty()
+
   at = @release()
   @record.eat(at)
   @narrate("You eat your words.")

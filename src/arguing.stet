@@ -25,16 +25,17 @@ fn Game.her_own_moves(self) -> List<Size> {
   @argument.her_rulings.filter(at => @record.book[at].is_hers())
 }
 
-// Whether she has put this ruling on the floor herself, since the game was as it was `earlier`.
+// Whether she has put this ruling of hers on the floor, since the game was as it was `earlier`.
 spec fn Game.has_played(self, at: Int, earlier: Game) -> Bool {
   @record.book.get(at) is some(ruling)
+    and ruling.is_hers()
     and ruling.governs(@record.round())
     and @argument.her_rulings.any(place => place == at)
     and (earlier.record.round() < @record.round()
       or earlier.argument.her_rulings.all(place => place != at))
 }
 
-// Since then she hasn't eaten this ruling, and nobody else has put it on the floor.
+// Since then this ruling hasn't been eaten, and nobody but her has put it on the floor.
 spec fn Game.is_unforced(self, at: Int, earlier: Game) -> Bool {
   (some(was), some(now)) = (earlier.record.book.get(at), @record.book.get(at)) else return false
   is_newly_applied = now.governs(@record.round()) and not was.governs(@record.round())
@@ -61,9 +62,13 @@ fn Game.take_her_turn(edit self) {
   claim @pending.size >= (old @pending).size
   claim @has_only_her_moves(old self)
   claim (old self).is_she_behind() or @record == old @record
+  claim if (old self).is_waiting() or old @argument.has_yielded {
+    @record == old @record and @argument.held_to == old @argument.held_to
+  }
 
   while @snap_back(is_last_chance: false) {
     invariant @has_only_her_moves(old self)
+    decreases 2 - @argument.her_rulings.size
   }
 
   @betray_weakness()
@@ -76,8 +81,16 @@ fn Game.snap_back(edit self, is_last_chance: Bool) -> Bool {
   claim if result {
     (old self).is_she_behind() and not @pending.is_empty()
   } else {
-    @record == old @record
+    @record == old @record and @argument.held_to == old @argument.held_to
   }
+
+  claim if (old self).is_waiting() or old @argument.has_yielded { not result }
+  claim if result {
+    @argument.her_rulings.size == (old @argument.her_rulings).size + 1
+  }
+
+  // She only makes or revives a ruling if there's none to hold the player to.
+  claim if result { @argument.held_to == scheming.find_hold(old @record) }
 
   if @is_waiting() or not @is_she_behind() { return false }
   if @argument.has_yielded or @argument.her_rulings.size >= @mood.rulings_per_round { return false }

@@ -71,13 +71,21 @@ fn value_to(side: Side, winner: Side?) -> Int {
 
 // Whether a round's result has got better for this side. A tie is between winning and losing.
 pub fn improves_for(side: Side, was: Side?, now: Side?) -> Bool {
+  claim result != is_no_better_for(side, was, now)
+
   value_to(side, now) > value_to(side, was)
 }
 
-// A result is better for her if the player's round stops being so, or if a tie becomes hers.
-pub spec fn is_no_better_for_her(was: Side?, now: Side?) -> Bool {
-  (was is not some(:player) or now is some(:player))
-    and (now is not some(:cook) or was is some(:cook))
+// This side has eaten no words in between.
+pub spec fn eats_nothing(side: Side, was: [Ruling], now: [Ruling]) -> Bool {
+  was.size <= now.size and every at in 0..was.size {
+    was[at].excuse.author != side or now[at].is_eaten() == was[at].is_eaten()
+  }
+}
+
+// A result is better for a side if the other's round stops being so, or if a tie becomes its own.
+pub spec fn is_no_better_for(side: Side, was: Side?, now: Side?) -> Bool {
+  (was != side.other() or now == side.other()) and (now != side or was == side)
 }
 
 pub type Contest {
@@ -89,12 +97,21 @@ pub type Contest {
   claim every method { keeps_spills(old @spills, @spills) }
   // No ruling is forgotten, reworded or redated, and one that's eaten never changes again.
   claim every method { keeps_words(old @book, @book) }
-  // A finished round gains no ruling, and only loses one that she eats.
+  // A finished round gains no ruling, and only loses one that's eaten.
   claim every method { keeps_rounds_before((old @spills).size, old @book, @book) }
-  // A finished round's result never gets better for her.
+  // A finished round's result only gets better for one side if the other eats its words.
   claim every method {
-    every round in 1..(old @spills).size {
-      is_no_better_for_her((old self).winner(round), @winner(round))
+    if eats_nothing(:player, old @book, @book) {
+      every round in 1..(old @spills).size {
+        is_no_better_for(:cook, (old self).winner(round), @winner(round))
+      }
+    }
+  }
+  claim every method {
+    if eats_nothing(:cook, old @book, @book) {
+      every round in 1..(old @spills).size {
+        is_no_better_for(:player, (old self).winner(round), @winner(round))
+      }
     }
   }
   // A finished round's near misses stay as they were called.
@@ -107,13 +124,13 @@ pub type Contest {
       if ruling.governs(round) { ruling.made_in <= round <= @spills.size }
     }
   }
-  // Eaten words only stand in rounds that were finished when she ate them.
+  // Eaten words only stand in rounds that were finished when they were eaten.
   claim every ruling in @book {
     if ruling.standing is :eaten(eaten_in, stands_in) {
       eaten_in <= @spills.size and stands_in.all(round => round < eaten_in)
     }
   }
-  // She never rules on a subject twice, so "the cat ruling" means one thing.
+  // No subject is ruled on twice, so "the cat ruling" means one thing.
   claim every a in 0..@book.size {
     every b in 0..a { @book[a].excuse.subject != @book[b].excuse.subject }
   }
@@ -185,9 +202,10 @@ pub fn Contest.eat(edit self, at: Size) {
     @leader() == (old self).leader()
   }
 
+  spec author = (old @book)[at].excuse.author
   claim every round in 1..@round() {
     @book[at].governs(round)
-      != is_no_better_for_her((old self).winner(round), (old self).without(at).winner(round))
+      != is_no_better_for(author, (old self).winner(round), (old self).without(at).winner(round))
   }
 
   struck = @without(at)

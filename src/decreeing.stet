@@ -14,7 +14,36 @@ fn Game.refusal_of(self, excuse: Excuse) -> Refusal? {
   if @record.would_improve(excuse, :player) { none } else { :no_help }
 }
 
+spec fn Game.allows(self, subject: Subject, effect: Effect) -> Bool {
+  @record.round() > 0
+    and @record.book.count(ruling => ruling.excuse.author == :player) < 2
+    and @record.book.all(ruling => ruling.excuse.subject != subject)
+    and @mood != :icy
+    and not contest.is_no_better_for(
+      :player,
+      @record.leader(),
+      @record.leader_with(excuses.by_player(subject, effect)),
+    )
+}
+
+// The player's ruling is at this place in the book, and applies to the round on the floor.
+spec fn Game.has_ruled(self, at: Int, subject: Subject, effect: Effect) -> Bool {
+  @record.book.get(at) is some(ruling)
+    and ruling.excuse.author == :player
+    and ruling.excuse.subject == subject
+    and ruling.excuse.effect == effect
+    and ruling.governs(@record.round())
+}
+
 fn Game.hear_ruling(edit self, subject: Subject, effect: Effect) {
+  claim not @pending.is_empty()
+  claim every at, was in old @record.book { @record.book[at] == was }
+  claim if (old self).allows(subject, effect) {
+    @has_ruled((old @record.book).size, subject, effect) and @argument.has_yielded
+  } else {
+    @record == old @record
+  }
+
   @argument.last_subject = subject
   excuse = excuses.by_player(subject, effect)
   if @refusal_of(excuse) is some(refusal) { return @refuse(refusal, excuse) }
@@ -41,6 +70,8 @@ fn Game.refuse(edit self, refusal: Refusal, excuse: Excuse) {
 }
 
 fn Game.show_ruling_form(edit self) {
+  claim not @pending.is_empty()
+
   @narrate("""
     To make a ruling, give one subject and one effect, and nothing else: "I rule that bent ones
     don't count", or "new rule: the cat counts double".

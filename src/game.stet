@@ -46,10 +46,16 @@ pub type Game {
   claim @argument.her_rulings.size <= 2
   // The rulings that the argument refers to are in the book.
   claim @argument.her_rulings.all(at => at < @record.book.size)
+  // She only waits for an answer about a ruling of the player's.
+  claim if @argument.held_to is some(at) {
+    at < @record.book.size and not @record.book[at].is_hers()
+  }
+  // The player makes two rulings at most, eaten or not.
+  claim @record.book.count(ruling => ruling.excuse.author == :player) <= 2
   // Nothing that's said moves a strand, or rewrites a ruling.
   claim every method { contest.keeps_spills(old @record.spills, @record.spills) }
   claim every method { contest.keeps_words(old @record.book, @record.book) }
-  // Nothing that's said changes a finished round, unless it makes her eat one of its rulings.
+  // Nothing that's said changes a finished round, unless it gets one of its rulings eaten.
   claim every method {
     contest.keeps_rounds_before((old @record.spills).size, old @record.book, @record.book)
       and contest.keeps_squints_before(
@@ -119,14 +125,28 @@ fn Game.meaning_of(self, typed: Str) -> Intent {
 pub fn Game.respond(edit self, typed: Str) -> List<Line> {
   spec meant = (old self).meaning_of(typed)
 
-  // A valid quote leaves its ruling honored or eaten. Nothing else makes her eat one, and nothing
-  // else applies one but her own move.
+  // A valid quote leaves its ruling honored, or eaten if it's hers. An answer does as it says to
+  // the ruling that she's waiting on. Nothing else gets one eaten, or applies one but her own move.
   claim every at in 0..(old @record.book).size {
     if meant is :quote(reference, account) and (old self).is_held_by(reference, account, at) {
-      @record.book[at].governs((old @record).round()) or @record.book[at].is_eaten()
+      @record.book[at].governs((old @record).round())
+        or (@record.book[at].is_hers() and @record.book[at].is_eaten())
+    } else if (old self).is_answered_by(meant) and old @argument.held_to == at {
+      @record.book[at].is_eaten() == (meant is :eat_own)
+        and @record.book[at].governs((old @record).round()) != (meant is :eat_own)
     } else {
       @is_unforced(at, old self)
     }
+  }
+
+  // Until the player answers, she goes on waiting, no strand falls and no score changes.
+  claim if (old self).is_waiting() and not (old self).is_answered_by(meant) {
+    @record == old @record and @argument.held_to == old @argument.held_to
+  }
+
+  // A ruling that she has no reason to refuse is made, and applied to this round.
+  claim if meant is :rule(subject, effect) and (old self).allows(subject, effect) {
+    @has_ruled((old @record.book).size, subject, effect)
   }
 
   // A misquote does nothing to a ruling, though she may go on to revive it herself.
@@ -137,13 +157,14 @@ pub fn Game.respond(edit self, typed: Str) -> List<Line> {
   }
 
   // Nor does a question or a remark. Unless she's behind, it leaves every score as it was.
-  claim if meant.is_only_talk() {
+  spec is_talk = meant.is_only_talk() and not (old self).is_answered_by(meant)
+  claim if is_talk {
     every at, was in old @record.book { @record.book[at] == was or @has_played(at, old self) }
   }
 
   spec round = (old @record).round()
   spec was_behind = round > 0 and (old @record).winner(round) == :player
-  claim if meant.is_only_talk() and not was_behind { @record == old @record }
+  claim if is_talk and not was_behind { @record == old @record }
 
   // Strands fall when they're asked for, and only then.
   claim if meant is :spill(strands) {
@@ -175,7 +196,14 @@ fn Game.answer(edit self, meant: Intent, typed: Str) {
   }
 
   claim @remembers_her_moves(old self)
-  claim if meant.is_only_talk() { @record == old @record }
+  claim if meant.is_only_talk() and not (old self).is_answered_by(meant) {
+    @record == old @record and @argument.held_to == old @argument.held_to
+  }
+
+  claim if meant is :rule(subject, effect) and (old self).allows(subject, effect) {
+    @has_ruled((old @record.book).size, subject, effect) and @argument.has_yielded
+  }
+
   claim if meant is :spill(strands) {
     @has_spilled_as_asked(strands, old self)
   } else {
@@ -184,6 +212,8 @@ fn Game.answer(edit self, meant: Intent, typed: Str) {
 
   claim if meant is :quote(reference, account) {
     @has_settled_quote(reference, account, old self)
+  } else if (old self).is_answered_by(meant) {
+    @has_answered(meant is :eat_own, old self)
   } else {
     every at in 0..(old @record.book).size { @is_unforced(at, old self) }
   }
@@ -221,13 +251,25 @@ fn Game.answer(edit self, meant: Intent, typed: Str) {
 
 // Ends the evening when there's no more input.
 pub fn Game.walk_out(edit self) -> List<Line> {
-  claim @is_over and @record == old @record and includes(result, closing.reveal_tally(@record))
+  claim @is_over and includes(result, closing.reveal_tally(@record))
+  claim if (old self).is_waiting() {
+    @has_answered(false, old self)
+  } else {
+    @record == old @record
+  }
 
   @leave()
   replace(edit @pending, [])
 }
 
 fn Game.leave(edit self) {
+  claim @is_over and not @pending.is_empty() and includes(@pending, closing.reveal_tally(@record))
+  claim if (old self).is_waiting() {
+    @has_answered(false, old self)
+  } else {
+    @record == old @record
+  }
+
   if @is_waiting() {
     @honor_own()
     @pending.push(:gap)

@@ -297,6 +297,8 @@ const report_extras = "at, mine, my, hers, her, yours, your, handful, floor, sho
 
 // What a line means while she's holding the player to a ruling.
 pub fn understand_answer(line: Str) -> Intent {
+  claim result is :honor_own | :eat_own or result.is_only_talk()
+
   phrase = Phrase(line)
   if not phrase.has_question_mark {
     match phrase.words.join(" ") {

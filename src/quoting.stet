@@ -159,7 +159,7 @@ fn Game.hold_her_to(edit self, at: Size) {
   // Eating them makes no round's result better for her, even the one on the floor.
   claim if @record.book[at].is_eaten() {
     every round in 1..=@record.round() {
-      contest.is_no_better_for_her((old @record).winner(round), @record.winner(round))
+      contest.is_no_better_for(:cook, (old @record).winner(round), @record.winner(round))
     }
   }
 

@@ -1,6 +1,6 @@
 // How the cook looks for a way out. She tries each ruling against the real floor before she speaks.
 import random
-import ./contest { Contest }
+import ./contest { Contest, Ruling }
 import ./excuses { Excuse }
 import ./mood { Mood }
 import ./score { Count, Side }
@@ -30,11 +30,13 @@ fn helps(record: Contest, excuse: Excuse) -> Bool {
 // ruling of hers is only worth reviving if it wins.
 pub fn find_move(record: Contest, mood: Mood, tried: [Size], edit rng: random.Rng) -> Move? {
   claim if result is some(:invent(excuse)) {
-    record.book.all(ruling => ruling.excuse.subject != excuse.subject)
+    excuse.author == :cook and record.book.all(ruling => ruling.excuse.subject != excuse.subject)
   }
 
   claim if result is some(:revive(at)) {
-    not tried.has(at) and record.leader_with(record.book[at].excuse) == :cook
+    record.book[at].is_hers()
+      and not tried.has(at)
+      and record.leader_with(record.book[at].excuse) == :cook
   }
 
   inventions = excuses.repertoire.filter(excuse => {
@@ -58,8 +60,22 @@ pub fn find_move(record: Contest, mood: Mood, tried: [Size], edit rng: random.Rn
   :invent(inventions[chosen])
 }
 
+spec fn haunts_player(record: Contest, ruling: Ruling) -> Bool {
+  ruling.excuse.author == :player
+    and ruling.is_dormant_in(record.round())
+    and not contest.is_no_better_for(:cook, record.leader(), record.leader_with(ruling.excuse))
+}
+
 // Returns the place of the player's oldest ruling that would improve her result in this round.
 pub fn find_hold(record: Contest) -> Size? {
+  claim if result is some(at) {
+    at < record.book.size and haunts_player(record, record.book[at])
+  }
+
+  claim every at, ruling in record.book {
+    if haunts_player(record, ruling) { result is some(oldest) and oldest <= at }
+  }
+
   record.dormant().first_where(at => {
     not record.book[at].is_hers() and record.would_improve(record.book[at].excuse, :cook)
   })
