@@ -44,6 +44,11 @@ fn Game.hear_ruling(edit self, subject: Subject, effect: Effect) {
     @record == old @record
   }
 
+  // The player never spends a ruling for nothing.
+  claim if @record.book.size > (old @record.book).size {
+    not contest.is_no_better_for(:player, (old @record).leader(), @record.leader())
+  }
+
   @argument.last_subject = subject
   excuse = excuses.by_player(subject, effect)
   if @refusal_of(excuse) is some(refusal) { return @refuse(refusal, excuse) }
