@@ -10,8 +10,9 @@ her old excuses back at her when they hurt.
 There are nine rounds, and each goes to whoever lands closer to pi. When Ottavia is behind, she
 invents a ruling. Bring it up in a later round, when it would wreck her, and she has to honor it
 there or eat her words and give back whatever they won her. She never gains by that: eaten words
-still stand in any round that would go better for her without them. At closing time, the dishwasher
-reads out what really happened.
+still stand in any round that would go better for her without them. You can make two rulings of your
+own, and she'll hold you to them in the same way. At closing time, the dishwasher reads out what
+really happened.
 
 With seed 12, type `spill` three times, and then `remember the cat?`:
 
@@ -78,6 +79,58 @@ Nobody can always tell what a phrase means. She goes by lists of English words, 
 - A line holds her to one ruling at most, the first that it demands. A line that holds her, or asks
   about a ruling, doesn't get a recount as well.
 
+## Making your own rulings
+With seed 12, type `spill`, `I rule that the cat doesn't count` and `spill`:
+
+    Ottavia (rattled): Aha! In round 1 you said: "Anything touching the cat
+        doesn't count." Emil heard. The cat heard!
+    If you honor the ruling, this round is hers: her 3.3523 to your 2.8723. If you
+    eat your words, round 1 must be rescored against you.
+
+The whole line has to be `I rule` or `new rule`, with one subject and one effect in either order.
+Any other line that opens so, a question included, only shows you the form. None of them holds her
+to a ruling, even in her own words.
+
+| Subject | Also |
+|-|-|
+| bent | bendy, crooked, curved, curly, kinked |
+| broken | short, shorter, snapped, fragments, stubs |
+| loners | alone, solitary, isolated, strays |
+| idlers | lazy, cross nothing |
+| show-offs | greedy, triples, (cross) three cracks |
+| cat | kitty, kitten, feline |
+| puddle | wet, water |
+| flour | |
+| drain | |
+| (her, your, my) clogs | shoes, foot, feet |
+
+| Effect | Also |
+|-|-|
+| don't count | doesn't / do not / won't / never count, aren't counted, count for nothing, worth nothing, are left out / thrown out / ruled out / excluded / ignored |
+| count double | doubled, twice, two times, times two, 2x, x2 |
+| get no cracks | no / zero / without cracks, don't get (any) cracks, cracks don't count |
+
+The only other words allowed are that, the, all, any, every, anything, everything, ones, strands,
+noodles, spaghetti, is, are, count, worth, get, have and for, most of them in more than one form.
+The last five subjects also take touching, lying, landing, in, on, at and over. The opening has to
+come first: `ok, new rule: the cat counts double` is ordinary talk, and may be taken for a quote.
+
+- **She refuses** if nothing is spilled, you've had your two (eaten or not), either of you has ever
+  ruled on that subject, she's icy, or it wouldn't improve your result in this round. She gives the
+  first reason that fits, and it uses up nothing. A tie ranks between winning and losing.
+- **Otherwise it applies to both handfuls in this round,** and she makes no more moves in it.
+- **In a later round, quote it** by its subject or as "it", by the rules for hers. She can't eat it,
+  but may answer with a move of her own. A round only picks out her rulings, so once you've made one,
+  `remember what I said in round 1` just lists them all.
+- **She holds you to it** in place of making or reviving a ruling, if it would improve her result.
+  She takes your oldest that would. That's one of her rulings for the round, and you can't object.
+- **`I honor it`, `honor it` or `it stands`** applies it, and she turns fond. "Honour" works too.
+- **`I eat my words` or `I take it back`** withdraws it for good, and she turns smug. It still stands
+  in any finished round that would go better for you without it. You can't eat at any other time.
+- **An answer has to be the whole line,** with no question mark. Until you give one, `score`,
+  `rulings`, `strands`, `list`, `look` and `help` work if you ask for them by those names. Leaving
+  honors the ruling, and anything else repeats the choice.
+
 ## What's proved
 Each item says where its proof stops. The proofs cover calls that return, and not ones that crash.
 
@@ -99,26 +152,32 @@ Each item says where its proof stops. The proofs cover calls that return, and no
 
 **The past**
 - Nothing that's said moves a strand that has fallen.
-- No ruling on record is ever lost, reworded or redated, and she never rules on a subject twice.
-  That she speaks and quotes the words on record is only tested.
-- A finished round keeps its rulings and its near misses, unless she eats one of those rulings. Its
-  result never gets better for her.
-- An eaten ruling stands in just the finished rounds that would have gone better for her without it,
-  when she ate it. It stays eaten, and never gains or loses a round after that.
+- No ruling on record is ever lost, reworded or redated, or changes its author, and no subject is
+  ruled on twice. That the words on record are the ones spoken and quoted is only tested.
+- A finished round keeps its rulings and its near misses, unless one of those rulings is eaten. Its
+  result only gets better for one of you when a ruling of the other's is eaten.
+- An eaten ruling stands in just the finished rounds that would have gone better for its author
+  without it, when it was eaten. It stays eaten, and never gains or loses a round after that.
 
 **What a line does.** These start from how the line was read, and reading it is only tested.
-- A valid quote leaves its ruling honored in this round, or eaten. A quote is valid if it points to
-  just one ruling and doesn't get its effect wrong, and that ruling covers a strand on the floor and
-  isn't eaten or applied already. If she eats it, no round's result gets better for her.
-- No other line makes her eat an old ruling, or applies one except by her own move, which she may
-  make after answering it.
+- A valid quote leaves its ruling honored in this round, or eaten if it's hers. A quote is valid if it
+  points to just one ruling and doesn't get its effect wrong, and that ruling covers a strand on the
+  floor and isn't eaten or applied already. If she eats it, no round's result gets better for her.
+- Your ruling is made just when none of her five reasons to refuse it fits. It then applies to this
+  round, and improves your result there. You never have more than two.
+- Once she holds you to a ruling, no strand falls and no score changes until you answer or leave.
+  Your answer honors or eats it, as you said. Leaving, or the end of input, honors it.
+- No other line gets a ruling eaten, or applies an old one except by her own move, which she may make
+  after answering it. That move never applies one of yours.
+- When she moves, she holds you to your oldest ruling whose preview improves her result, if there's
+  one that's neither eaten nor applied. When she's due to move, and that preview, are only tested.
 - Apart from that move, a misquote leaves its ruling just as it was, and a question or a passing
   remark leaves them all so. If she isn't behind, a question or a remark changes no score at all.
 - A quote only touches the ruling whose subject or round it names. If it names neither, it only
   touches the one that's noted as having come up last, and none if there's no such note. Keeping
   that note is only tested.
 - Strands fall only when you ask, and you get as many as you asked for, from 1 to 60. Only closing
-  time or one more ruling of hers holds up such a spill. There's no tenth round.
+  time, one more move of hers or an answer that you owe holds up such a spill. There's no tenth round.
 - No line hangs the game, and each gets at least one line in reply. Leaving or the end of input
   ends the evening, and the reply that ends it has the dishwasher's tally. Nothing else ends it but
   asking to spill after the ninth round.
@@ -134,11 +193,15 @@ Besides what's named above:
 - That strands fall fairly.
 - That the counts, winners and previews on the screen match a plain recount, and that every
   quotation was really said in the round that it names. These are tried on random evenings.
-- That the price of eating her words names just the rounds that it would turn, and that the rounds
+- That the price of eating anyone's words names just the rounds that it would turn, and that the rounds
   where they still stand are named.
 - Which lines hold her to a ruling. Each of her 26 rulings is tried against lists of demands,
   questions, refusals and passing remarks, both alone and among nine others, and alone against
   misquotes and after `I object`. Keeping track of which ruling "it" means is only tested too.
+- Which lines make, quote or answer for a ruling of yours. All 30 are tried in each wording of their
+  subject and effect, and against lists of demands, questions, refusals and misquotes.
+- Which reason she gives for refusing your ruling, that she makes no more moves in a round once she
+  has allowed one, and that you can't object when she has held you to it.
 - How other phrases are understood, and her moods and choices, objections included.
 - That no line crashes the game, and that replies are printed, and are safe to print.
 
