@@ -152,7 +152,7 @@ Each item says where its proof stops. The proofs cover calls that return, and no
 
 **The past**
 - Nothing that's said moves a strand that has fallen.
-- No ruling on record is ever lost, reworded or redated, or changes its author, and no subject is
+- No ruling on record is ever lost, reworded, redated or given another author, and no subject is
   ruled on twice. That the words on record are the ones spoken and quoted is only tested.
 - A finished round keeps its rulings and its near misses, unless one of those rulings is eaten. Its
   result only gets better for one of you when a ruling of the other's is eaten.
@@ -164,7 +164,8 @@ Each item says where its proof stops. The proofs cover calls that return, and no
   points to just one ruling and doesn't get its effect wrong, and that ruling covers a strand on the
   floor and isn't eaten or applied already. If she eats it, no round's result gets better for her.
 - Your ruling is made just when none of her five reasons to refuse it fits. It then applies to this
-  round, and improves your result there. You never have more than two.
+  round, and improves your result there. You never have more than two. The preview by which she
+  refuses one as no help is only tested.
 - Once she holds you to a ruling, no strand falls and no score changes until you answer or leave.
   Your answer honors or eats it, as you said. Leaving, or the end of input, honors it.
 - No other line gets a ruling eaten, or applies an old one except by her own move, which she may make
@@ -193,8 +194,8 @@ Besides what's named above:
 - That strands fall fairly.
 - That the counts, winners and previews on the screen match a plain recount, and that every
   quotation was really said in the round that it names. These are tried on random evenings.
-- That the price of eating anyone's words names just the rounds that it would turn, and that the rounds
-  where they still stand are named.
+- That the price of eating anyone's words names just the rounds that it would turn, and that the
+  rounds where they still stand are named.
 - Which lines hold her to a ruling. Each of her 26 rulings is tried against lists of demands,
   questions, refusals and passing remarks, both alone and among nine others, and alone against
   misquotes and after `I object`. Keeping track of which ruling "it" means is only tested too.
