@@ -23,6 +23,8 @@ None.
     favor.
 13. I make two rulings an evening at most, and no subject is ever ruled on twice. Only I can eat my
     words, and only when she's holding me to them.
+14. My reason always appears just as it was first read back.
+15. My reason never changes which strands the ruling touches, or what it does to them.
 
 Rules 8 and 9 hold within the limits that README.md gives under "Holding her to a ruling".
 
@@ -80,3 +82,11 @@ Rules 8 and 9 hold within the limits that README.md gives under "Holding her to 
 - If she holds me to a ruling as I reach for the box, I have to spill again after I've answered.
 - When she isn't holding me to anything, the answers are ordinary remarks: `honor it` is a demand,
   and `I take it back` is an objection.
+- My reason is the second sentence of my ruling, wherever that's read back, quoted or listed. If the
+  ruling isn't made, the reason is forgotten.
+- A line that's just my whole reason quotes my ruling, and is nothing else: it doesn't also flatter,
+  insult, object or get a recount. So that this never clashes with rules 7 to 9, a reason can't be a
+  line that already has a job, such as `good night` or her words on another subject.
+- Punctuation that's stuck to `because`, as in `because, he is asleep`, isn't part of my reason, and
+  nor are the spaces around the reason. A tab or any other blank is a space.
+- The capital skips an opening quotation mark or the like, but not a number: `9 lives` stays so.
