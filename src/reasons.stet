@@ -1,0 +1,45 @@
+// The reason that the player gives for a ruling. It's free text, and is never read for its meaning.
+import unicode
+
+pub const max_characters = 60
+
+fn is_in_word(c: Char) -> Bool { unicode.is_letter(c) or c.is_digit() }
+
+fn is_pause(c: Char) -> Bool { c is ',' | '.' | ';' | ':' | '!' | '-' | '—' | '…' }
+
+// Returns what comes before the word "because", and what was typed after it, if the line has it.
+pub fn cut(line: Str) -> (Str, Str?) {
+  var rest = line
+  while not rest.is_empty() {
+    from_word = unicode.split_prefix_where(rest, c => not is_in_word(c)).1
+    (word, after) = unicode.split_prefix_where(from_word, c => is_in_word(c))
+    if word.equals_no_case_ascii("because") {
+      typed = unicode.split_prefix_where(after, c => is_pause(c)).1
+      return (line[..line.size - from_word.size], unicode.trim(typed))
+    }
+
+    rest = after
+  }
+
+  (line, none)
+}
+
+// A sentence that opens with a number has no capital, or "3rd" would become "3Rd".
+fn capitalized(text: Str) -> Text {
+  (opening, rest) = unicode.split_prefix_where(text, c => not is_in_word(c))
+  first = rest.chars.first() else return text
+  "{opening}{unicode.title_char(first)}{rest[first.utf8_size()..]}"
+}
+
+// The reason as it goes on record. Returns none if it's too short or too long, if it's a question,
+// or if it couldn't be printed back as it is.
+pub fn sentence(typed: Str) -> Text? {
+  if typed.char_count() > max_characters or typed.has('?') { return none }
+
+  words = unicode.words(typed)
+  if words.count(word => word.chars.any(c => is_in_word(c))) < 2 { return none }
+
+  text = capitalized(words.join(" "))
+  if text.chars.any(c => c.is_unsafe_to_print()) { return none }
+  if text.ends_with(".") or text.ends_with("!") { text } else { "{text}." }
+}
