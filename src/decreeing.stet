@@ -27,19 +27,20 @@ spec fn Game.allows(self, subject: Subject, effect: Effect) -> Bool {
 }
 
 // The player's ruling is at this place in the book, and applies to the round on the floor.
-spec fn Game.has_ruled(self, at: Int, subject: Subject, effect: Effect) -> Bool {
+spec fn Game.has_ruled(self, at: Int, subject: Subject, effect: Effect, reason: Str) -> Bool {
   @record.book.get(at) is some(ruling)
     and ruling.excuse.author == :player
     and ruling.excuse.subject == subject
     and ruling.excuse.effect == effect
+    and ruling.excuse.reason == reason
     and ruling.governs(@record.round())
 }
 
-fn Game.hear_ruling(edit self, subject: Subject, effect: Effect) {
+fn Game.hear_ruling(edit self, subject: Subject, effect: Effect, reason: Str) {
   claim not @pending.is_empty()
   claim every at, was in old @record.book { @record.book[at] == was }
   claim if (old self).allows(subject, effect) {
-    @has_ruled((old @record.book).size, subject, effect) and @argument.has_yielded
+    @has_ruled((old @record.book).size, subject, effect, reason) and @argument.has_yielded
   } else {
     @record == old @record
   }
@@ -50,7 +51,7 @@ fn Game.hear_ruling(edit self, subject: Subject, effect: Effect) {
   }
 
   @argument.last_subject = subject
-  excuse = excuses.by_player(subject, effect)
+  excuse = excuses.by_player(subject, effect, reason)
   if @refusal_of(excuse) is some(refusal) { return @refuse(refusal, excuse) }
 
   @record.invent(excuse)
@@ -78,9 +79,13 @@ fn Game.show_ruling_form(edit self) {
   claim not @pending.is_empty()
 
   @narrate("""
-    To make a ruling, give one subject and one effect, and nothing else: "I rule that bent ones
-    don't count", or "new rule: the cat counts double".
+    To make a ruling, give one subject and one effect: "I rule that bent ones don't count", or
+    "new rule: the cat counts double".
     """)
   @narrate("Subjects: {Subject.all.map(subject => subject.title).join(", ")}.")
   @narrate("Effects: don't count, count double, get no cracks.")
+  @narrate("""
+    You can add "because" and a reason, of at least two words and at most {reasons.max_characters}
+    characters. Add nothing else, and no question mark.
+    """)
 }

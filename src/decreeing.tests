@@ -114,3 +114,87 @@ test "the opening and the help say that the player can rule" {
     expect not hear(edit game, "remember the cat ruling").contains("don't get to")
   }
 }
+
+const cat_asleep = "\"Anything touching the cat doesn't count. He is asleep.\""
+
+test "a reason is read back as the ruling's second sentence, and she throws it back" {
+  var game = after(12, "spill")
+  expect hear(edit game, "I rule that the cat doesn't count because he is asleep")
+    .starts_with("You rule: {cat_asleep} You have one ruling left.")
+  expect estimates(game) == "3.1141 to 3.2000"
+  for typed in [
+    "what about the cat?",
+    "remember the cat ruling",
+    "I said the cat counts double",
+    "I rule that the cat counts double because he is awake",
+    "I rule that the cat doesn't count because he is asleep",
+    "spill",
+    "rulings",
+  ] {
+    expect hear(edit game, typed).contains("In round 1 you said: {cat_asleep}")
+  }
+
+  expect game.is_waiting()
+}
+
+test "a reason keeps its own capitals and its exclamation mark" {
+  var game = after(12, "spill")
+  expect hear(edit game, "new rule: the drain counts double, because Uncle   Beppe dug it HIMSELF!")
+    .contains("\"Anything over the drain counts double. Uncle Beppe dug it HIMSELF!\"")
+  expect estimates(game) == "2.7157 to 2.5736"
+}
+
+test "a reason that's out of bounds, or follows no ruling, only shows the form" {
+  var game = after(12, "spill")
+  opening = "I rule that the cat doesn't count because"
+  long = "{opening} he has been asleep since supper and nobody is to wake him now"
+  for typed in [
+    "I rule because he is asleep",
+    "I rule because the cat doesn't count",
+    "I rule that the cat because it doesn't count",
+    "I rule that the cat doesn't count? because he is asleep",
+    "{opening}",
+    "{opening} naps",
+    "{opening} he is asleep?",
+    long,
+  ] {
+    form = hear(edit game, typed)
+    expect form.starts_with("To make a ruling")
+    expect form.contains(
+      "\"because\" and a reason, of at least two words and at most 60 characters"
+    )
+  }
+
+  expect hear(edit game, long.replace("supper", "lunch")).contains("You have one ruling left.")
+}
+
+test "the reason for a ruling that she refuses is forgotten" {
+  var game = after(12, "spill")
+  expect hear(edit game, "I rule that the cat counts double because he is very heavy")
+    .contains("her 2.4617 to your 2.0738")
+  words = "\"Anything touching the cat doesn't count.\""
+  expect hear(edit game, "I rule that the cat doesn't count")
+    .starts_with("You rule: {words} You have one ruling left.")
+  expect hear(edit game, "rulings") == "In round 1 you said: {words} It's applied to round 1."
+  expect not hear(edit game, "he is very heavy").contains("you said")
+}
+
+test "a reason that names other strands or another effect changes neither" {
+  reason = each("the flour is wet", "he is twice my size", "only hers smell", "he cracks no jokes")
+  game = after(12, "spill/I rule that the cat doesn't count because {reason}")
+  expect game.record.book[0].excuse is Excuse { subject: :cat, effect: :void, .. }
+  expect estimates(game) == "3.1141 to 3.2000"
+}
+
+test "the words of a reason mean nothing new in any other line" {
+  plain = after(12, "spill/I rule that the cat doesn't count")
+  excused = after(12, "spill/I rule that the cat doesn't count because Beppe is not awake")
+  typed = each(
+    "Beppe",
+    "not awake",
+    "remember Beppe?",
+    "I hear that Beppe is not awake",
+    "remember the flour ruling, Beppe is not awake",
+  )
+  expect excused.meaning_of(typed) == plain.meaning_of(typed)
+}

@@ -8,8 +8,8 @@ pub table Effect | meaning: Str {
   no_cracks      | "their length counts, but not their cracks"
 }
 
-// `catchword` is a word from the reason that's enough to name the ruling in a demand. The player
-// gives no reasons, so both are empty in the player's rulings.
+// `catchword` is a word from the reason that's enough to name the ruling in a demand. It's empty in
+// the player's rulings, and so is `reason` if none was given.
 pub data Excuse {
   author: Side,
   subject: Subject,
@@ -46,10 +46,10 @@ table predicate(effect: Effect, is_singular: Bool) -> Str {
   :no_cracks | true  => "gets no cracks"
 }
 
-// The player's ruling goes on record in one sentence, however it was typed.
-pub fn by_player(subject: Subject, effect: Effect) -> Excuse {
+// The player's decree goes on record in set words, however it was typed.
+pub fn by_player(subject: Subject, effect: Effect, reason: Str = "") -> Excuse {
   decree = "{strands_named(subject)} {predicate(effect, subject.is_a_place())}."
-  Excuse { author: :player, subject, effect, decree, reason: "", catchword: "" }
+  Excuse { author: :player, subject, effect, decree, reason, catchword: "" }
 }
 
 fn entry(subject: Subject, effect: Effect, decree: Str, reason: Str, catchword: Str) -> Excuse {

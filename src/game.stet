@@ -10,6 +10,7 @@ import ./excuses { Effect, Excuse }
 import ./intent { Intent }
 import ./mood { Mood, Stir }
 import ./picture
+import ./reasons
 import ./scheming
 import ./score { Count, Side }
 import ./spill { Subject }
@@ -145,8 +146,8 @@ pub fn Game.respond(edit self, typed: Str) -> List<Line> {
   }
 
   // A ruling that she has no reason to refuse is made, and applied to this round.
-  claim if meant is :rule(subject, effect) and (old self).allows(subject, effect) {
-    @has_ruled((old @record.book).size, subject, effect)
+  claim if meant is :rule(subject, effect, reason) and (old self).allows(subject, effect) {
+    @has_ruled((old @record.book).size, subject, effect, reason)
   }
 
   // A misquote does nothing to a ruling, though she may go on to revive it herself.
@@ -200,8 +201,8 @@ fn Game.answer(edit self, meant: Intent, typed: Str) {
     @record == old @record and @argument.held_to == old @argument.held_to
   }
 
-  claim if meant is :rule(subject, effect) and (old self).allows(subject, effect) {
-    @has_ruled((old @record.book).size, subject, effect) and @argument.has_yielded
+  claim if meant is :rule(subject, effect, reason) and (old self).allows(subject, effect) {
+    @has_ruled((old @record.book).size, subject, effect, reason) and @argument.has_yielded
   }
 
   claim if meant is :spill(strands) {
@@ -225,7 +226,7 @@ fn Game.answer(edit self, meant: Intent, typed: Str) {
     :ask_score => @show_score()
     :ask_rulings => @show_book()
     :quote(reference, account) => @hear_quote(reference, account)
-    :rule(subject, effect) => @hear_ruling(subject, effect)
+    :rule(subject, effect, reason) => @hear_ruling(subject, effect, reason)
     :malformed_ruling => @show_ruling_form()
     :honor_own => @honor_own()
     :eat_own => @eat_own()

@@ -5,6 +5,7 @@ import ./citation { Account, Citation, Reference }
 import ./excuses { Effect, Excuse }
 import ./phrase { Number, Phrase, number_words }
 import ./proposal
+import ./reasons
 import ./score { Side }
 import ./senses
 import ./spill { Subject }
@@ -25,7 +26,7 @@ pub type Intent =
   | recount
   | object(Subject?)
   | quote(Reference, Account)
-  | rule(Subject, Effect)
+  | rule(Subject, Effect, reason: Text)  // The reason is empty if none was given.
   | malformed_ruling
   | honor_own
   | eat_own
@@ -40,7 +41,13 @@ pub type Intent =
 
 // Any intent that's added counts as talk, until it's listed here.
 pub spec fn Intent.is_only_talk(self) -> Bool {
-  self is not :spill(_) | :recount | :object(_) | :quote(_, _) | :rule(_, _) | :honor_own | :eat_own
+  self is not :spill(_)
+    | :recount
+    | :object(_)
+    | :quote(_, _)
+    | :rule(_, _, _)
+    | :honor_own
+    | :eat_own
 }
 
 const usual_handful = 24
@@ -248,6 +255,13 @@ fn read_remark(phrase: Phrase) -> Intent? {
   read_courtesy(phrase) else read_question(phrase)
 }
 
+fn read_ruling(line: Str) -> Intent? {
+  (decree, offered) = reasons.cut(line)
+  (subject, effect) = try proposal.parse(Phrase(decree))
+  typed = offered else return :rule(subject, effect, "")
+  :rule(subject, effect, try reasons.sentence(typed))
+}
+
 // `said` has the rulings that have been made so far.
 pub fn understand(line: Str, said: [Excuse] = []) -> Intent {
   phrase = Phrase(line)
@@ -255,10 +269,7 @@ pub fn understand(line: Str, said: [Excuse] = []) -> Intent {
     return if line.has('?') { :help } else { :silence }
   }
 
-  if proposal.is_attempted(phrase) {
-    (subject, effect) = proposal.parse(phrase) else return :malformed_ruling
-    return :rule(subject, effect)
-  }
+  if proposal.is_attempted(phrase) { return read_ruling(line) else :malformed_ruling }
 
   if phrase.is_only(leaving) {
     return if phrase.is_question() { :chat(:quitting) } else { :leave }

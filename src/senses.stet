@@ -141,12 +141,14 @@ fn echoes(sentence: Str) -> Text {
   [Phrase(sentence), Phrase(contracted), Phrase(turned)].map(echo => echo.words.join(" ")).join(",")
 }
 
-// `said` has the rulings that have been made so far.
+// `said` has the rulings that have been made so far. The player's reasons may have any words at
+// all, so they're left out, and change no word's sense.
 pub fn clauses(phrase: Phrase, said: [Excuse]) -> List<Clause> {
   var glossary = List<(Text, Sense)>()
   for excuse in said {
     her_words = Sense.her_words(excuse.subject, excuse.effect)
-    glossary.push(("{echoes(excuse.decree)}, {echoes(excuse.reason)}", her_words))
+    glossary.push((echoes(excuse.decree), her_words))
+    if excuse.author == :cook { glossary.push((echoes(excuse.reason), her_words)) }
   }
 
   // The reasons that she has given are listed above, and so win over these.
@@ -156,7 +158,7 @@ pub fn clauses(phrase: Phrase, said: [Excuse]) -> List<Clause> {
   for subject in Subject.all { glossary.push((names(subject), :subject(subject))) }
 
   // A catchword may bring more of its reason along, as in "remember maritime law".
-  for excuse in said.filter(excuse => phrase.says(excuse.catchword)) {
+  for excuse in said.filter(excuse => excuse.author == :cook and phrase.says(excuse.catchword)) {
     glossary.push((Phrase(excuse.reason).words.join(","), :catchword(excuse.subject)))
   }
 
