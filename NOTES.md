@@ -87,6 +87,8 @@ Rules 8 and 9 hold within the limits that README.md gives under "Holding her to 
 - A line that's just my whole reason quotes my ruling, and is nothing else: it doesn't also flatter,
   insult, object or get a recount. So that this never clashes with rules 7 to 9, a reason can't be a
   line that already has a job, such as `good night` or her words on another subject.
+- If both of my rulings have the same reason, it quotes the older one that's neither eaten nor
+  applied, or else the older one.
 - Punctuation that's stuck to `because`, as in `because, he is asleep`, isn't part of my reason, and
   nor are the spaces around the reason. A tab or any other blank is a space.
 - The capital skips an opening quotation mark or the like, but not a number: `9 lives` stays so.

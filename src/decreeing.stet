@@ -1,4 +1,4 @@
-// The player makes a ruling.
+// The player makes a ruling, with or without a reason.
 part of game
 
 const rulings_per_evening = 2
@@ -88,4 +88,16 @@ fn Game.show_ruling_form(edit self) {
     You can add "because" and a reason, of at least two words and at most {reasons.max_characters}
     characters. Add nothing else, and no question mark.
     """)
+}
+
+// What a line means if it's just the reason for one of the player's rulings. If both have that
+// reason, it's about the older one that could be brought up.
+fn Game.read_own_reason(self, typed: Str) -> Intent? {
+  given = @record.book.filter(
+    ruling => not ruling.is_hers() and reasons.repeats(typed, ruling.excuse.reason)
+  )
+  ruling = given.first_where(own => not own.is_eaten() and not own.governs(@record.round()))
+    else try given.first()
+  Excuse { subject, effect, .. } = ruling.excuse
+  if typed.has('?') { :ask_about(subject) } else { :quote(:subject(subject), :does(effect)) }
 }

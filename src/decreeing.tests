@@ -198,3 +198,68 @@ test "the words of a reason mean nothing new in any other line" {
   )
   expect excused.meaning_of(typed) == plain.meaning_of(typed)
 }
+
+test "the reason is no answer while she waits, and afterward quotes the eaten words" {
+  var game = after(12, "spill/I rule that the cat doesn't count because he is asleep/spill")
+  before = copy game.record
+  expect hear(edit game, "he is asleep").starts_with("She's waiting.") and game.record == before
+  _ = hear(edit game, "I eat my words")
+  expect hear(edit game, "he is asleep").contains("{cat_asleep} In round 2 you took it back.")
+  expect estimates(game) == "2.8906 to 3.5288"
+}
+
+// It's round 3, and the drain ruling could be applied.
+fn with_drain_excused(reason: Str) -> Game {
+  after(12, "spill/new rule: the drain counts double, because {reason}/spill/honor it/spill")
+}
+
+test "the whole reason quotes the ruling, a question only shows it, and a part isn't enough" {
+  var game = with_drain_excused("Uncle   Beppe dug it HIMSELF!")
+  words = "\"Anything over the drain counts double. Uncle Beppe dug it HIMSELF!\""
+  expect estimates(game) == "3.7614 to 2.8322"
+  for typed in ["Uncle Beppe", "dug it himself", "they say Uncle Beppe dug it himself"] {
+    expect not hear(edit game, typed).contains(words) and estimates(game) == "3.7614 to 2.8322"
+  }
+
+  expect hear(edit game, "Uncle Beppe dug it himself?").contains(words)
+  expect estimates(game) == "3.7614 to 2.8322"
+  reply = hear(edit game, "uncle beppe dug it himself")
+  expect reply.contains(words) and reply.contains("pi = 3.5107") and reply.contains("pi = 2.6832")
+}
+
+test "a reason is answered just as the first sentence is, whatever else its words could mean" {
+  reason = each(
+    "you are a genius",
+    "you are an idiot",
+    "that is nonsense",
+    "nobody can measure it",
+    "you said so",
+    "why not",
+    "I rule this kitchen",
+    "the flour is wet",
+    "bent ones don't count",
+    "drains can't count",
+    "the drain is not here",
+    "there is no rule against drains",
+    "what about the flour",
+    "remember the Alamo",
+  )
+  var by_reason = with_drain_excused(reason), by_decree = with_drain_excused(reason)
+  expect hear(edit by_reason, "{reason}?") == hear(edit by_decree, "what about the drain?")
+  expect hear(edit by_reason, reason) == hear(edit by_decree, "the drain counts double")
+  expect by_reason.record.book[0].governs(3)
+}
+
+test "a reason that was given twice quotes the older ruling that could be brought up" {
+  var game = Game(1)
+  game.record.begin_round(staged.cat_saves_her())
+  for subject in [Subject.cat, :bent] {
+    game.record.invent(excuses.by_player(subject, :double, "I say so."))
+  }
+
+  game.record.begin_round(staged.laid(staged.handful(10, 1, bent: 1), staged.handful(16)))
+  if each(false, true) { game.record.eat(0) } else { _ = hear(edit game, "I say so") }
+  expect game.record.dormant() == [1]
+  _ = hear(edit game, "I say so")
+  expect game.record.book[1].governs(2)
+}

@@ -1,5 +1,6 @@
 // The reason that the player gives for a ruling. It's free text, and is never read for its meaning.
 import unicode
+import ./phrase { Phrase }
 
 pub const max_characters = 60
 
@@ -42,4 +43,21 @@ pub fn sentence(typed: Str) -> Text? {
   text = capitalized(words.join(" "))
   if text.chars.any(c => c.is_unsafe_to_print()) { return none }
   if text.ends_with(".") or text.ends_with("!") { text } else { "{text}." }
+}
+
+// Punctuation may stand for a space or for nothing: "well-fed" is "well fed" and "wellfed". Going
+// through capitals makes "ß" the same as "SS".
+fn spellings(text: Str) -> (List<Text>, List<Text>) {
+  upper = unicode.upper(text)
+  closed_up = unicode.words(upper).map(word => Phrase(word).words.join(""))
+  (Phrase(upper).words, closed_up.filter(word => not word.is_empty()))
+}
+
+// Whether the line is the whole reason and nothing more, apart from capitals and punctuation.
+pub fn repeats(line: Str, reason: Str) -> Bool {
+  if reason.is_empty() { return false }
+
+  typed = spellings(line)
+  recorded = spellings(reason)
+  typed.0 == recorded.0 or typed.1 == recorded.1
 }

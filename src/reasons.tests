@@ -32,3 +32,22 @@ test "the limit counts characters as they were typed" {
   expect sentence("a {"é".repeat(58)}") is not none and sentence("a {"é".repeat(59)}") is none
   expect sentence("a{" ".repeat(58)}b") == "A b." and sentence("a{" ".repeat(59)}b") is none
 }
+
+test "a line repeats a reason whatever its capitals and punctuation" {
+  for (line, reason) in [
+    ("  HE is, asleep!?", "He is asleep."),
+    ("he...is...asleep", "He is asleep."),
+    ("hes a well fed cat", "He's a well-fed cat."),
+    ("he’s a wellfed cat", "He's a well-fed cat."),
+    ("usa rules - ok", "U.S.A. rules ok."),
+    ("DIE STRASSE", "Die Straße."),
+    ("ılık su", "Ilık su."),
+  ] {
+    expect repeats(line, reason)
+  }
+}
+
+test "no more or less than the whole reason repeats it" {
+  line = each("", "?", "asleep", "he is", "he is a sleep", "is he asleep", "but he is asleep")
+  expect not repeats(line, "He is asleep.") and not repeats(line, "")
+}
