@@ -85,8 +85,8 @@ Rules 8 and 9 hold within the limits that README.md gives under "Holding her to 
 - My reason is the second sentence of my ruling, wherever that's read back, quoted or listed. If the
   ruling isn't made, the reason is forgotten.
 - A line that's just my whole reason quotes my ruling, and is nothing else: it doesn't also flatter,
-  insult, object or get a recount. So that this never clashes with rules 7 to 9, a reason can't be a
-  line that already has a job, such as `good night` or her words on another subject.
+  insult, object or get a recount. But rules 4, 8 and 9 come first: if that line also quotes another
+  ruling on record, or misquotes, asks about or declines mine, it's read as if I'd given no reason.
 - If both of my rulings have the same reason, it quotes the older one that's neither eaten nor
   applied, or else the older one.
 - Punctuation that's stuck to `because`, as in `because, he is asleep`, isn't part of my reason, and

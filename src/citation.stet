@@ -57,6 +57,23 @@ fn is_declined(clauses: [Clause]) -> Bool {
   clauses.any(clause => clause.has(:refusal)) or clauses[first..].any(clause => is_negated(clause))
 }
 
+// Whether the phrase plainly asks about the ruling on this subject, or declines it. "Cats can't
+// count" and "there is no rule against cats" do neither.
+pub fn only_asks_or_declines(phrase: Phrase, subject: Subject, said: [Excuse]) -> Bool {
+  clauses = senses.clauses(phrase, said)
+  words = clauses.flat_map(clause => clause)
+  is_about_it = if has_subject(words) {
+    words.any(word => word.named() == subject)
+  } else {
+    speaks_of_ruling(words)
+  }
+
+  if not is_about_it or not (is_understood(words) or phrase.says("ruling")) { return false }
+
+  if is_question(phrase, clauses) or words.has(:refusal) { return true }
+  (has_demand(words) or words.has(:ruling)) and (words.has(:query) or is_declined(clauses))
+}
+
 // Among words that aren't understood, a bare "twice" may be about anything.
 fn has_clear_effect(clause: Clause) -> Bool {
   has_her_words(clause)

@@ -98,6 +98,9 @@ fn Game.read_own_reason(self, typed: Str) -> Intent? {
   )
   ruling = given.first_where(own => not own.is_eaten() and not own.governs(@record.round()))
     else try given.first()
+  said = @record.book.map(other => other.excuse)
+  if intent.outranks_reason(typed, ruling.excuse, said) { return none }
+
   Excuse { subject, effect, .. } = ruling.excuse
   if typed.has('?') { :ask_about(subject) } else { :quote(:subject(subject), :does(effect)) }
 }

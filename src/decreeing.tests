@@ -240,6 +240,8 @@ test "a reason is answered just as the first sentence is, whatever else its word
     "bent ones don't count",
     "drains can't count",
     "the drain is not here",
+    "the drain is what it is",
+    "I object to drains",
     "there is no rule against drains",
     "what about the flour",
     "remember the Alamo",
@@ -262,4 +264,47 @@ test "a reason that was given twice quotes the older ruling that could be brough
   expect game.record.dormant() == [1]
   _ = hear(edit game, "I say so")
   expect game.record.book[1].governs(2)
+}
+
+test "a reason that misquotes, asks about or declines its own ruling never applies it" {
+  reason = each(
+    "the drain doesn't count",
+    "the drain counts triple",
+    "what about the drain",
+    "does the drain count double",
+    "what was that ruling",
+    "I wonder about the drain rule",
+    "forget the drain",
+    "don't apply it",
+    "I'd rather not apply the drain ruling",
+  )
+  var game = with_drain_excused(reason)
+  before = copy game.record
+  expect reasons.repeats(reason, before.book[0].excuse.reason)
+  expect hear(edit game, reason).contains(before.book[0].excuse.words()) and game.record == before
+}
+
+test "her words are hers once she has said them, even if the player gave them as a reason" {
+  hers = each(excuses.repertoire)
+  typed = each(
+    hers.decree,
+    hers.reason,
+    "I object, {hers.reason}",
+    "Remember the {hers.subject.title} ruling.",
+  )
+  own = excuses.by_player(if hers.subject == :cat { :bent } else { :cat }, :double, typed)
+  var game = Game(1)
+  game.record.begin_round(staged.cat_saves_her())
+  game.record.invent(own)
+  expect game.meaning_of(typed) == :quote(:subject(own.subject), :does(:double))
+  game.record.invent(hers)
+  expect game.meaning_of(typed) is :quote(:subject(subject), _) and subject == hers.subject
+}
+
+test "a reason that gets her ruling wrong isn't her words, and quotes the player's" {
+  var game = Game(1)
+  game.record.begin_round(staged.cat_saves_her())
+  game.record.invent(staged.excuse(:cat, :double))
+  game.record.invent(excuses.by_player(:bent, :void, "Cats don't count."))
+  expect game.meaning_of("cats don't count") == :quote(:subject(:bent), :does(:void))
 }

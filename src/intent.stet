@@ -303,6 +303,21 @@ pub fn understand(line: Str, said: [Excuse] = []) -> Intent {
     else :baffling(chatter.striking_word(phrase))
 }
 
+// Whether a line that's the reason for the player's `own` ruling has to be read like any other. It
+// does if it misquotes, asks about or declines that ruling, or if it quotes another.
+pub fn outranks_reason(line: Str, own: Excuse, said: [Excuse]) -> Bool {
+  statement = line.replace("?", ".")
+  :quote(:subject(subject), account) = understand(after_objection(statement) else statement, said)
+    else return citation.only_asks_or_declines(Phrase(statement), own.subject, said)
+
+  if subject == own.subject { return account != :unsaid and account != :does(own.effect) }
+
+  // A garbled quote may still have her own words in it.
+  said.any(other => {
+    other.subject == subject and (account is :unsaid | :garbled or account == :does(other.effect))
+  })
+}
+
 const reports = "score, rulings, strands, list, look, help"
 const report_extras = "at, mine, my, hers, her, yours, your, handful, floor, show, whats, what is"
 
