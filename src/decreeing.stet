@@ -86,7 +86,7 @@ fn Game.show_ruling_form(edit self) {
   @narrate("Effects: don't count, count double, get no cracks.")
   @narrate("""
     You can add "because" and a reason, of at least two words and at most {reasons.max_characters}
-    characters. Add nothing else, and no question mark.
+    characters. It can't be a command, such as "good night". Add nothing else, and no question mark.
     """)
 }
 

@@ -308,3 +308,24 @@ test "a reason that gets her ruling wrong isn't her words, and quotes the player
   game.record.invent(excuses.by_player(:bent, :void, "Cats don't count."))
   expect game.meaning_of("cats don't count") == :quote(:subject(:bent), :does(:void))
 }
+
+test "a reason can't be a command, though it can have one in it" {
+  command = each(
+    "good night",
+    "I give up",
+    "spill 30",
+    "it's my turn",
+    "I object!",
+    "a recount",
+    "look at mine",
+    "the score",
+    "it stands",
+    "I eat my words",
+    "new rule: loners count double",
+    "I rule loners count double because they are sad",
+  )
+  var game = after(12, "spill")
+  opening = "I rule that the cat doesn't count because"
+  expect hear(edit game, "{opening} {command}").contains("It can't be a command")
+  expect hear(edit game, "{opening} he says {command}").contains("You have one ruling left.")
+}

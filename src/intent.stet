@@ -255,11 +255,22 @@ fn read_remark(phrase: Phrase) -> Intent? {
   read_courtesy(phrase) else read_question(phrase)
 }
 
+// Typing a reason quotes its ruling, so a reason that was one of these would take a command away.
+fn is_command(line: Str) -> Bool {
+  phrase = Phrase(line)
+  phrase.is_only("{leaving}, object, objection, recount")
+    or phrase.is_only(reports, report_extras)
+    or handful_asked_for(phrase) is not none
+    or answer_in(phrase) is not none
+    or proposal.parse(Phrase(reasons.cut(line).0)) is not none
+}
+
 fn read_ruling(line: Str) -> Intent? {
   (decree, offered) = reasons.cut(line)
   (subject, effect) = try proposal.parse(Phrase(decree))
   typed = offered else return :rule(subject, effect, "")
-  :rule(subject, effect, try reasons.sentence(typed))
+  reason = try reasons.sentence(typed)
+  if is_command(reason) { none } else { :rule(subject, effect, reason) }
 }
 
 // `said` has the rulings that have been made so far.
@@ -321,18 +332,22 @@ pub fn outranks_reason(line: Str, own: Excuse, said: [Excuse]) -> Bool {
 const reports = "score, rulings, strands, list, look, help"
 const report_extras = "at, mine, my, hers, her, yours, your, handful, floor, show, whats, what is"
 
+fn answer_in(phrase: Phrase) -> Intent? {
+  if phrase.has_question_mark { return none }
+
+  match phrase.words.join(" ") {
+    "i honor it" | "honor it" | "i honour it" | "honour it" | "it stands" => :honor_own
+    "i eat my words" | "i take it back" => :eat_own
+    else => none
+  }
+}
+
 // What a line means while she's holding the player to a ruling.
 pub fn understand_answer(line: Str) -> Intent {
   claim result is :honor_own | :eat_own or result.is_only_talk()
 
   phrase = Phrase(line)
-  if not phrase.has_question_mark {
-    match phrase.words.join(" ") {
-      "i honor it" | "honor it" | "i honour it" | "honour it" | "it stands" => return :honor_own
-      "i eat my words" | "i take it back" => return :eat_own
-      else => {}
-    }
-  }
+  if answer_in(phrase) is some(answer) { return answer }
 
   // A report has to be asked for by name, or "should I honor it?" would only list the rulings.
   meant = understand(line)
