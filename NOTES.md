@@ -87,6 +87,7 @@ Rules 8 and 9 hold within the limits that README.md gives under "Holding her to 
 - A line that's just my whole reason quotes my ruling, and is nothing else: it doesn't also flatter,
   insult, object or get a recount. But rules 4, 8 and 9 come first: if that line also quotes another
   ruling on record, or misquotes, asks about or declines mine, it's read as if I'd given no reason.
+- A line that's just both sentences of my ruling quotes it, whatever the reason says.
 - A reason can't be a command, such as `good night` or `I honor it`, or typing it would do two things.
 - If both of my rulings have the same reason, it quotes the older one that's neither eaten nor
   applied, or else the older one.

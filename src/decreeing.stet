@@ -90,17 +90,18 @@ fn Game.show_ruling_form(edit self) {
     """)
 }
 
-// What a line means if it's just the reason for one of the player's rulings. If both have that
-// reason, it's about the older one that could be brought up.
-fn Game.read_own_reason(self, typed: Str) -> Intent? {
-  given = @record.book.filter(
-    ruling => not ruling.is_hers() and reasons.repeats(typed, ruling.excuse.reason)
-  )
-  ruling = given.first_where(own => not own.is_eaten() and not own.governs(@record.round()))
-    else try given.first()
-  said = @record.book.map(other => other.excuse)
-  if intent.outranks_reason(typed, ruling.excuse, said) { return none }
+// The player's ruling whose reason this line repeats, alone or after its decree. If both rulings
+// have that reason, it's the older one that could be brought up.
+fn Game.excused_by(self, typed: Str) -> Excuse? {
+  excused =
+    @record.book.filter(ruling => not ruling.is_hers() and not ruling.excuse.reason.is_empty())
+  if excused.first_where(own => reasons.repeats(typed, own.excuse.words())) is some(stated) {
+    return stated.excuse
+  }
 
-  Excuse { subject, effect, .. } = ruling.excuse
-  if typed.has('?') { :ask_about(subject) } else { :quote(:subject(subject), :does(effect)) }
+  given = excused.filter(own => reasons.repeats(typed, own.excuse.reason))
+  chosen = given.first_where(own => not own.is_eaten() and not own.governs(@record.round()))
+    else try given.first()
+  said = @record.book.map(ruling => ruling.excuse)
+  if intent.outranks_reason(typed, chosen.excuse, said) { none } else { chosen.excuse }
 }

@@ -329,3 +329,10 @@ test "a reason can't be a command, though it can have one in it" {
   expect hear(edit game, "{opening} {command}").contains("It can't be a command")
   expect hear(edit game, "{opening} he says {command}").contains("You have one ruling left.")
 }
+
+test "both sentences, as they were read back, are never taken for a misquote or a refusal" {
+  game = with_drain_excused(each("it is not a crack", "it is worth half", "maybe it leaks"))
+  words = game.record.book[0].excuse.words()
+  expect game.meaning_of(words) == :quote(:subject(:drain), :does(:double))
+  expect game.meaning_of("{words}?") == :ask_about(:drain)
+}

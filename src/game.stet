@@ -114,7 +114,10 @@ spec fn includes(lines: [Line], passage: [Line]) -> Bool { passage.all(line => l
 
 fn Game.meaning_of(self, typed: Str) -> Intent {
   if @is_waiting() { return intent.understand_answer(typed) }
-  if @read_own_reason(typed) is some(meant) { return meant }
+  if @excused_by(typed) is some(own) {
+    if typed.has('?') { return :ask_about(own.subject) }
+    return :quote(:subject(own.subject), :does(own.effect))
+  }
 
   said = @record.book.map(ruling => ruling.excuse)
   match intent.quote_after_objection(typed, said) {
