@@ -1,9 +1,10 @@
 // Whole evenings of random argument, checked against the rules in NOTES.md.
 import random
 import ./contest { Contest }
-import ./excuses { Effect }
+import ./excuses { Effect, Excuse }
 import ./floor { Point }
 import ./game { Game }
+import ./played
 import ./score { Count, Side }
 import ./spill { Subject }
 import ./transcript { Line }
@@ -410,4 +411,62 @@ test "the player's rulings are quoted as they were read back, recounted rightly,
   }
 
   expect quotes > 50
+}
+
+// Each subject has its own reason. They name other strands and effects, and have words that mean
+// something to her.
+fn reason_for(subject: Subject) -> Text {
+  other = Subject.all[(Int(subject) + 1) % Subject.all.size]
+  "\"Lovely\" {other.title} noodles are 100% NOT doubled, you cheat!"
+}
+
+test "an evening with reasons plays just as one without, but for the second sentences" {
+  var quotes = 0, by_reason = 0
+  for seed in 70..90 {
+    var excused = Game(seed)
+    for exchange in rule_all_night(seed) {
+      var typed = copy exchange.typed, expected = exchange.reply.map(line => text_of(line))
+      for subject in Subject.all {
+        if Effect.all.any(
+          effect => typed == "I rule that {excuses.by_player(subject, effect).decree}"
+        ) {
+          typed.add(" because {reason_for(subject)}")
+        }
+      }
+
+      for ruling in exchange.after.book.filter(ruling => not ruling.is_hers()) {
+        Excuse { subject, decree, .. } = ruling.excuse
+        if typed == decree {
+          typed = reason_for(subject).lower_ascii()
+          by_reason += 1
+        }
+
+        for edit text in expected {
+          quotes += text.count("\"{decree}\"")
+          text = text.replace("\"{decree}\"", "\"{decree} {reason_for(subject)}\"")
+        }
+      }
+
+      expect excused.respond(typed).map(line => text_of(line)) == expected
+    }
+  }
+
+  expect quotes > 100 and by_reason > 10
+}
+
+test "any reason gets the form, or is always shown as it was read back" (typed: Text) {
+  var evening = played.after(12, "spill")
+  reply = evening.respond("I rule that the cat doesn't count because so {typed}")
+  expect reply.all(line => text_of(line).chars.all(c => not c.is_unsafe_to_print()))
+  [ruling] = evening.record.book else {
+    expect text_of(reply[0]).starts_with("To make a ruling")
+    return
+  }
+
+  expect ruling.excuse is Excuse { subject: :cat, effect: :void, .. }
+  read_back = text_of(reply[0]).trim_prefix("You rule: ").trim_suffix(" You have one ruling left.")
+  expect read_back.starts_with("\"Anything touching the cat doesn't count. So ")
+  for line in ["so {typed}", "so {typed}?", "spill", "rulings", "so {typed}"] {
+    expect evening.respond(line).any(said => text_of(said).contains(read_back))
+  }
 }

@@ -65,3 +65,20 @@ expect_text 'Round 3 goes to you.'
 expect_text "She's waiting. In round 1 you said: \"Anything touching the cat doesn't count.\""
 expect_text '2 2.8906 3.7640 You Ottavia'
 awk 'length > 80 { print "too wide: " $0; bad = 1 } END { exit bad }' out
+
+# A reason of a megabyte, the longest one after a megabyte of ruling, and a megabyte that repeats it.
+reason='he has been asleep since lunch and nobody is to wake him now'
+{
+  printf 'spill\nI rule that the cat does not count because '
+  awk 'BEGIN { for (i = 0; i < 125000; i++) printf "because "; print "" }'
+  printf 'I rule that '
+  awk 'BEGIN { for (i = 0; i < 250000; i++) printf "the " }'
+  printf 'cat does not count because %s\n' "$reason"
+  awk 'BEGIN { for (i = 0; i < 500000; i++) printf "! " }'
+  printf '%s\n' "$reason"
+  awk 'BEGIN { for (i = 0; i < 500000; i++) printf "z "; print "" }'
+} > script
+"$PROGRAM" --seed 12 < script > out
+expect_text 'To make a ruling'
+expect_text "In round 1 you said: \"Anything touching the cat doesn't count. H${reason#h}.\""
+awk 'length > 80 { print "too wide: " $0; bad = 1 } END { exit bad }' out
