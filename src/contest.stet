@@ -337,6 +337,21 @@ pub fn Contest.leader_with(self, excuse: Excuse) -> Side? {
   score.closer(@count_with(excuse, :player), @count_with(excuse, :cook))
 }
 
+// A ruling gives the same result whatever its words, so a reason can't get it allowed or refused.
+pub proof fn words_change_no_leader(record: Contest, a: Excuse, b: Excuse) {
+  require a.subject == b.subject and a.effect == b.effect
+  claim if record.leader_with(a) returns with_a {
+    if record.leader_with(b) returns with_b { with_a == with_b }
+  }
+
+  if record.round() > 0 {
+    others = record.in_force(record.round())
+    is_by_eye = record.squinted.has(record.round())
+    excuses.words_change_no_count(record.on_floor().player, others, a, b, false)
+    excuses.words_change_no_count(record.on_floor().cook, others, a, b, is_by_eye)
+  }
+}
+
 // Whether one more ruling would improve this round's result for this side.
 pub fn Contest.would_improve(self, excuse: Excuse, side: Side) -> Bool {
   improves_for(side, @leader(), @leader_with(excuse))

@@ -14,7 +14,7 @@ fn Game.refusal_of(self, excuse: Excuse) -> Refusal? {
   if @record.would_improve(excuse, :player) { none } else { :no_help }
 }
 
-spec fn Game.allows(self, subject: Subject, effect: Effect) -> Bool {
+spec fn Game.allows(self, subject: Subject, effect: Effect, reason: Str) -> Bool {
   @record.round() > 0
     and @record.book.count(ruling => ruling.excuse.author == :player) < 2
     and @record.book.all(ruling => ruling.excuse.subject != subject)
@@ -22,7 +22,7 @@ spec fn Game.allows(self, subject: Subject, effect: Effect) -> Bool {
     and not contest.is_no_better_for(
       :player,
       @record.leader(),
-      @record.leader_with(excuses.by_player(subject, effect)),
+      @record.leader_with(excuses.by_player(subject, effect, reason)),
     )
 }
 
@@ -39,7 +39,7 @@ spec fn Game.has_ruled(self, at: Int, subject: Subject, effect: Effect, reason: 
 fn Game.hear_ruling(edit self, subject: Subject, effect: Effect, reason: Str) {
   claim not @pending.is_empty()
   claim every at, was in old @record.book { @record.book[at] == was }
-  claim if (old self).allows(subject, effect) {
+  claim if (old self).allows(subject, effect, reason) {
     @has_ruled((old @record.book).size, subject, effect, reason) and @argument.has_yielded
   } else {
     @record == old @record

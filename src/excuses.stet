@@ -176,6 +176,23 @@ pub fn count_under(handful: [Noodle], rulings: [Excuse], is_by_eye: Bool = false
   total
 }
 
+// Only its subject and its effect decide what a ruling does to a handful. Its words never do.
+pub proof fn words_change_no_count(
+  handful: [Noodle],
+  others: [Excuse],
+  a: Excuse,
+  b: Excuse,
+  is_by_eye: Bool,
+) {
+  require a.subject == b.subject and a.effect == b.effect
+  claim length_due(handful, others + [a]) == length_due(handful, others + [b])
+  claim cracks_due(handful, others + [a], is_by_eye) == cracks_due(handful, others + [b], is_by_eye)
+
+  if handful.size > 0 {
+    words_change_no_count(handful[..handful.size - 1], others, a, b, is_by_eye)
+  }
+}
+
 pub fn find(subject: Subject, effect: Effect) -> Excuse? {
   repertoire.first_where(excuse => excuse.subject == subject and excuse.effect == effect)
 }

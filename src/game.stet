@@ -150,7 +150,7 @@ pub fn Game.respond(edit self, typed: Str) -> List<Line> {
   }
 
   // A ruling that she has no reason to refuse is made, and applied to this round.
-  claim if meant is :rule(subject, effect, reason) and (old self).allows(subject, effect) {
+  claim if meant is :rule(subject, effect, reason) and (old self).allows(subject, effect, reason) {
     @has_ruled((old @record.book).size, subject, effect, reason)
   }
 
@@ -205,7 +205,7 @@ fn Game.answer(edit self, meant: Intent, typed: Str) {
     @record == old @record and @argument.held_to == old @argument.held_to
   }
 
-  claim if meant is :rule(subject, effect, reason) and (old self).allows(subject, effect) {
+  claim if meant is :rule(subject, effect, reason) and (old self).allows(subject, effect, reason) {
     @has_ruled((old @record.book).size, subject, effect, reason) and @argument.has_yielded
   }
 

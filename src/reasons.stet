@@ -10,16 +10,15 @@ fn is_pause(c: Char) -> Bool { c is ',' | '.' | ';' | ':' | '!' | '-' | '—' | 
 
 // Returns what comes before the word "because", and what was typed after it, if the line has it.
 pub fn cut(line: Str) -> (Str, Str?) {
-  var rest = line
-  while not rest.is_empty() {
-    from_word = unicode.split_prefix_where(rest, c => not is_in_word(c)).1
-    (word, after) = unicode.split_prefix_where(from_word, c => is_in_word(c))
-    if word.equals_no_case_ascii("because") {
-      typed = unicode.split_prefix_where(after, c => is_pause(c)).1
-      return (line[..line.size - from_word.size], unicode.trim(typed))
+  var word_start = 0
+  for (at, c) in unicode.char_indices("{line} ") {
+    if is_in_word(c) { continue }
+    if line[word_start..at].equals_no_case_ascii("because") {
+      typed = unicode.split_prefix_where(line[at..], mark => is_pause(mark)).1
+      return (line[..word_start], unicode.trim(typed))
     }
 
-    rest = after
+    word_start = at + c.utf8_size()
   }
 
   (line, none)
