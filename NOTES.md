@@ -26,7 +26,8 @@ None.
 14. My reason always appears just as it was first read back.
 15. My reason never changes which strands the ruling touches, or what it does to them.
 
-Rules 8 and 9 hold within the limits that README.md gives under "Holding her to a ruling".
+Rules 8 and 9 hold within the limits that README.md gives under "Holding her to a ruling". Rules 4, 8
+and 9 outrank quoting a ruling by my reason, as it says under "Giving a reason".
 
 ## Other rules
 - "Counts double" doubles the cracks that a strand crosses, and not its length.
@@ -84,13 +85,7 @@ Rules 8 and 9 hold within the limits that README.md gives under "Holding her to 
   and `I take it back` is an objection.
 - My reason is the second sentence of my ruling, wherever that's read back, quoted or listed. If the
   ruling isn't made, the reason is forgotten.
-- A line that's just my whole reason quotes my ruling, and is nothing else: it doesn't also flatter,
-  insult, object or get a recount. But rules 4, 8 and 9 come first: if that line also quotes another
-  ruling on record, or misquotes, asks about or declines mine, it's read as if I'd given no reason.
-- A line that's just both sentences of my ruling quotes it, whatever the reason says.
-- A reason can't be a command, such as `good night` or `I honor it`, or typing it would do two things.
-- If both of my rulings have the same reason, it quotes the older one that's neither eaten nor
-  applied, or else the older one.
+- If both of my rulings have the same reason, and each is eaten or applied, it quotes the older one.
 - Punctuation that's stuck to `because`, as in `because, he is asleep`, isn't part of my reason, and
   nor are the spaces around the reason. A tab or any other blank is a space.
 - The capital skips an opening quotation mark or the like, but not a number: `9 lives` stays so.

@@ -87,9 +87,9 @@ With seed 12, type `spill`, `I rule that the cat doesn't count` and `spill`:
     If you honor the ruling, this round is hers: her 3.3523 to your 2.8723. If you
     eat your words, round 1 must be rescored against you.
 
-The whole line has to be `I rule` or `new rule`, with one subject and one effect in either order.
-Any other line that opens so, a question included, only shows you the form. None of them holds her
-to a ruling, even in her own words.
+The whole line has to be `I rule` or `new rule`, with one subject and one effect in either order,
+and then `because` and a reason if you like. Any other line that opens so, a question included, only
+shows you the form. None of them holds her to a ruling, even in her own words.
 
 | Subject | Also |
 |-|-|
@@ -110,10 +110,11 @@ to a ruling, even in her own words.
 | count double | doubled, twice, two times, times two, 2x, x2 |
 | get no cracks | no / zero / without cracks, don't get (any) cracks, cracks don't count |
 
-The only other words allowed are that, the, all, any, every, anything, everything, ones, strands,
-noodles, spaghetti, is, are, count, worth, get, have and for, most of them in more than one form.
-The last five subjects also take touching, lying, landing, in, on, at and over. The opening has to
-come first: `ok, new rule: the cat counts double` is ordinary talk, and may be taken for a quote.
+The only other words allowed before `because` are that, the, all, any, every, anything, everything,
+ones, strands, noodles, spaghetti, is, are, count, worth, get, have and for, most of them in more
+than one form. The last five subjects also take touching, lying, landing, in, on, at and over. The
+opening has to come first: `ok, new rule: the cat counts double` is ordinary talk, and may be taken
+for a quote.
 
 - **She refuses** if nothing is spilled, you've had your two (eaten or not), either of you has ever
   ruled on that subject, she's icy, or it wouldn't improve your result in this round. She gives the
@@ -131,6 +132,32 @@ come first: `ok, new rule: the cat counts double` is ordinary talk, and may be t
   `rulings`, `strands`, `list`, `look` and `help` work if you ask for them by those names. Leaving
   honors the ruling, and anything else repeats the choice.
 
+## Giving a reason
+`I rule that the cat doesn't count because he is asleep` goes on record, and comes back at you, as:
+
+    "Anything touching the cat doesn't count. He is asleep."
+
+Your reason gains a capital, and a full stop unless it ends in one or in `!`. Runs of spaces become
+one. It has no say in whether she allows the ruling, or in what the ruling does.
+
+You're shown the form, and use up nothing, unless the reason keeps to these limits:
+- **It has at least two words, and at most 60 characters as typed.** Words have spaces between them,
+  and each has a letter or a digit.
+- **It has no question mark,** and no control character or mark that changes the direction of text.
+- **It isn't a command by itself:** an order to leave or spill (`good night`, `it's my turn`), an
+  answer (`it stands`), a valid ruling, a bare objection or recount (`I object`), or one of the
+  reports that work while she waits (`look at mine`). `because he says good night` is fine.
+
+**A line that's just your whole reason quotes the ruling,** and so does one that's just both of its
+sentences. Capitals and punctuation don't matter, but with a question mark it only asks.
+- Part of your reason isn't enough, and unlike hers it means nothing inside a longer line, even after
+  `remember` or `I object`.
+- The line does nothing else, even if its words would flatter her, insult her or get a recount.
+- If you gave both rulings the same reason, it quotes the older one that's neither eaten nor applied.
+- The rules for quoting come first. The line is read as if it weren't your reason if it quotes
+  another ruling that's been made (`he is staff`, once she has said so), misquotes this one, or
+  plainly asks about it or declines it (`forget the cat ruling`).
+
 ## What's proved
 Each item says where its proof stops. The proofs cover calls that return, and not ones that crash.
 
@@ -142,6 +169,7 @@ Each item says where its proof stops. The proofs cover calls that return, and no
   Only her near misses can be counted as hits.
 - Rulings leave alone a strand that they don't name. One that's ruled out is worth nothing. Any other
   keeps its length, and either gets no cracks or has them doubled once for each doubling.
+- A ruling's subject and effect alone decide what it does to a count, so your reason changes no score.
 - The rulings in force in a round are just those that govern it, each once. None applies to a new
   spill by itself.
 - An estimate is Buffon's formula, correctly rounded to four places. A round's winner is the one
@@ -153,7 +181,8 @@ Each item says where its proof stops. The proofs cover calls that return, and no
 **The past**
 - Nothing that's said moves a strand that has fallen.
 - No ruling on record is ever lost, reworded, redated or given another author, and no subject is
-  ruled on twice. That the words on record are the ones spoken and quoted is only tested.
+  ruled on twice. That goes for its reason too. That the words on record are the ones spoken and
+  quoted is only tested.
 - A finished round keeps its rulings and its near misses, unless one of those rulings is eaten. Its
   result only gets better for one of you when a ruling of the other's is eaten.
 - An eaten ruling stands in just the finished rounds that would have gone better for its author
@@ -163,8 +192,9 @@ Each item says where its proof stops. The proofs cover calls that return, and no
 - A valid quote leaves its ruling honored in this round, or eaten if it's hers. A quote is valid if it
   points to just one ruling and doesn't get its effect wrong, and that ruling covers a strand on the
   floor and isn't eaten or applied already. If she eats it, no round's result gets better for her.
-- Your ruling is made just when none of her five reasons to refuse it fits. It then applies to this
-  round, and improves your result there. You never have more than two. The preview by which she
+- Your ruling is made just when none of her five reasons to refuse it fits, whatever reason you give.
+  It then goes on record with that reason, applies to this round, and improves your result there. If
+  she refuses, the record is unchanged. You never have more than two. The preview by which she
   refuses one as no help is only tested.
 - Once she holds you to a ruling, no strand falls and no score changes until you answer or leave.
   Your answer honors or eats it, as you said. Leaving, or the end of input, honors it.
@@ -201,6 +231,8 @@ Besides what's named above:
   misquotes and after `I object`. Keeping track of which ruling "it" means is only tested too.
 - Which lines make, quote or answer for a ruling of yours. All 30 are tried in each wording of their
   subject and effect, and against lists of demands, questions, refusals and misquotes.
+- Cutting your reason from its line, its limits and its tidying, and which lines repeat it. Random
+  evenings are played with reasons and without, and differ only in the second sentences.
 - Which reason she gives for refusing your ruling, that she makes no more moves in a round once she
   has allowed one, and that you can't object when she has held you to it.
 - How other phrases are understood, and her moods and choices, objections included.
