@@ -159,54 +159,57 @@ sentences. Capitals and punctuation don't matter, but with a question mark it on
   plainly asks about it or declines it (`forget the cat ruling`).
 
 ## What's proved
-Each item says where its proof stops. The proofs cover calls that return, and not ones that crash.
+Each item says where its proof stops. That the game never crashes is only tested, and so is printing
+what it works out.
 
 **The scores**
 - A straight stretch of spaghetti is measured to the nearest millimeter, and crosses just the cracks
   that lie between its ends. Adding the halves of a bent strand, spotting a near miss and telling
   which subjects cover a strand are only tested.
-- A chalked count adds up that cook's own strands, each once, under the same rulings as the other's.
-  Only her near misses can be counted as hits.
-- Rulings leave alone a strand that they don't name. One that's ruled out is worth nothing. Any other
-  keeps its length, and either gets no cracks or has them doubled once for each doubling.
+- Your count adds up your own strands, each once, and hers adds up hers, under the same rulings. Only
+  her near misses can be counted as hits.
+- A ruling leaves alone a strand that it doesn't name. "Don't count" takes away a strand's length and
+  cracks, "no cracks" takes away just its cracks, and each "double" doubles just its cracks.
 - A ruling's subject and effect alone decide what it does to a count, so your reason changes no score.
-- The rulings in force in a round are just those that govern it, each once. None applies to a new
+  That its words describe that subject and effect is only tested.
+- A round is scored under just the rulings that are applied to it, each once. None applies to a new
   spill by itself.
 - An estimate is Buffon's formula, correctly rounded to four places. A round's winner is the one
-  whose chalked estimate is closer to 3.1416, and the rounds won are counted from that. Printing
-  them is only tested.
+  whose chalked estimate is closer to 3.1416, and the rounds won are counted from that. Who wins the
+  night is only tested.
 - Unless she's icy, a round's first recount takes back her near misses. That demanding one gets it
-  done is only tested.
+  done, and knowing that it's the first, are only tested.
 
 **The past**
 - Nothing that's said moves a strand that has fallen.
-- No ruling on record is ever lost, reworded, redated or given another author, and no subject is
-  ruled on twice. That goes for its reason too. That the words on record are the ones spoken and
-  quoted is only tested.
+- No ruling on record, reason included, is ever lost, reworded, redated or given another author. That
+  the words on record are the ones spoken and quoted is only tested.
+- No subject is ruled on twice.
 - A finished round keeps its rulings and its near misses, unless one of those rulings is eaten. Its
   result only gets better for one of you when a ruling of the other's is eaten.
 - An eaten ruling stands in just the finished rounds that would have gone better for its author
   without it, when it was eaten. It stays eaten, and never gains or loses a round after that.
 
-**What a line does.** These start from how the line was read, and reading it is only tested.
-- A valid quote leaves its ruling honored in this round, or eaten if it's hers. A quote is valid if it
-  points to just one ruling and doesn't get its effect wrong, and that ruling covers a strand on the
-  floor and isn't eaten or applied already. If she eats it, no round's result gets better for her.
+**What a line does.** These hold for what she takes your line to mean. Understanding it is only
+tested, and she can mistake a remark for a quote, or for an order to spill or leave. REVIEWS.md has
+examples.
+- A valid quote gets its ruling applied in this round, unless it's hers and she eats it. If she does,
+  no round's result gets better for her. A quote is valid if it points to just one ruling and doesn't
+  get its effect wrong, and that ruling covers a strand on the floor and isn't eaten or applied already.
 - Your ruling is made just when none of her five reasons to refuse it fits, whatever reason you give.
   It then goes on record with that reason, applies to this round, and improves your result there. If
-  she refuses, the record is unchanged. You never have more than two. The preview by which she
+  she refuses, the record is unchanged. You never have more than two. That she's right when she
   refuses one as no help is only tested.
 - Once she holds you to a ruling, no strand falls and no score changes until you answer or leave.
   Your answer honors or eats it, as you said. Leaving, or the end of input, honors it.
-- No other line gets a ruling eaten, or applies an old one except by her own move, which she may make
-  after answering it. That move never applies one of yours.
-- When she moves, she holds you to your oldest ruling whose preview improves her result, if there's
-  one that's neither eaten nor applied. When she's due to move, and that preview, are only tested.
-- Apart from that move, a misquote leaves its ruling just as it was, and a question or a passing
-  remark leaves them all so. If she isn't behind, a question or a remark changes no score at all.
-- A quote only touches the ruling whose subject or round it names. If it names neither, it only
-  touches the one that's noted as having come up last, and none if there's no such note. Keeping
-  that note is only tested.
+- No other line gets a ruling eaten, or an old one applied. After any line she may make a move of her
+  own, such as reviving a ruling of hers, but that never applies one of yours.
+- When she moves, she holds you to your oldest ruling that she reckons would improve her result, if
+  there's one that's neither eaten nor applied. Her timing and her reckoning are only tested.
+- Apart from her own move, a misquote leaves its ruling just as it was, and a question or a passing
+  remark changes no ruling. If she isn't behind, a question or a remark changes no score at all.
+- A quote only touches the ruling whose subject or round it names. If it names neither, it can only
+  touch the one that came up last. Keeping track of which that was is only tested.
 - Strands fall only when you ask, and you get as many as you asked for, from 1 to 60. Only closing
   time, one more move of hers or an answer that you owe holds up such a spill. There's no tenth round.
 - No line hangs the game, and each gets at least one line in reply. Leaving or the end of input
@@ -216,8 +219,8 @@ Each item says where its proof stops. The proofs cover calls that return, and no
 **The dishwasher's tally**
 - It counts every strand as it lies, by round and for the whole night.
 - No argument changes it: two evenings with the same seed and sizes of handful have the same tally.
-- He reads out a row made from it for each round, and one for the night. How a row is laid out, and
-  his remarks, are only tested.
+- He reads out a row for each round, and one for the night. That a row shows the right figures and
+  winners is only tested, as are his remarks.
 
 ## What's only tested
 Besides what's named above:
@@ -228,7 +231,7 @@ Besides what's named above:
   rounds where they still stand are named.
 - Which lines hold her to a ruling. Each of her 26 rulings is tried against lists of demands,
   questions, refusals and passing remarks, both alone and among nine others, and alone against
-  misquotes and after `I object`. Keeping track of which ruling "it" means is only tested too.
+  misquotes and after `I object`.
 - Which lines make, quote or answer for a ruling of yours. All 30 are tried in each wording of their
   subject and effect, and against lists of demands, questions, refusals and misquotes.
 - Cutting your reason from its line, its limits and its tidying, and which lines repeat it. Random
@@ -236,7 +239,7 @@ Besides what's named above:
 - Which reason she gives for refusing your ruling, that she makes no more moves in a round once she
   has allowed one, and that you can't object when she has held you to it.
 - How other phrases are understood, and her moods and choices, objections included.
-- That no line crashes the game, and that replies are printed, and are safe to print.
+- That replies are safe to print.
 
 ## What's checked at run time
 Indexes and arithmetic, and that an eaten ruling is never honored or eaten again, are checked
