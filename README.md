@@ -32,9 +32,26 @@ wrist`, `sorry` or `good night`. `help` lists more. Her mood matters:
 | fond | wins once, and she lets the round go | is honored | one half-hearted ruling |
 
 ## Spilling and leaving
-Neither can be taken back, so the whole line has to be the order. If she isn't sure, nothing happens.
-- `spill`, `next`, `a pinch`, `spill 30` and `spill twelve` start the next round. A remark about
-  spilling doesn't, nor does a line with two sizes, or a question that lacks "can" or "shall".
+Neither can be taken back, so the whole line has to be in one of these forms. An order in other words
+does nothing. Capitals, punctuation and symbols don't matter, except as it says here.
+
+**To spill,** which starts the next round, or ends the evening after the ninth:
+
+| Form | Such as |
+|-|-|
+| `spill` or `tip out`, alone or followed by `again` or a size | `spill`, `spill 30`, `spill twelve` |
+| the same after `I`, `I'll`, `let's`, `I want to` or `I'd like to` | `I'll spill a pinch` |
+| the same after `can I`, `can we`, `shall I` or `shall we` | `shall we spill again?` |
+| `a pinch`, `a handful`, `another handful` or `a fistful` | |
+| `next`, `next round`, `my turn`, `it's my turn`, `done` or `I'm done` | |
+
+- Any of them may open with `ok`, `okay` or `please`, and end with `please`, `chef` or `Ottavia`. Only
+  the third may have a question mark.
+- A size is one of the fourth row's, `a dozen`, or a whole number in digits or words, which may have
+  `strand` or `strands` after it. A dash before the number is a minus, so `spill -5` is refused as
+  `spill 0` is.
+
+**To leave:**
 - `good night`, `quit` and `I give up` end the evening. A question doesn't, and nor does a bare
   `stop` or `give up`, which may be aimed at her.
 

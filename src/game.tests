@@ -434,7 +434,7 @@ test "a remark about spilling doesn't end the round" {
 }
 
 test "the handful is the size that was asked for, however that's put" {
-  (typed, strands) = each(("spill 30 this round", 30), ("spill twelve", 12), ("spill one", 1))
+  (typed, strands) = each(("spill 30 strands", 30), ("spill twelve", 12), ("spill one", 1))
   var game = Game(12)
   _ = game.hear(typed)
   expect game.record.spills.map(landed => landed.player.size) == [strands]

@@ -3,7 +3,8 @@ import unicode
 import ./chatter
 import ./citation { Account, Citation, Reference }
 import ./excuses { Effect, Excuse }
-import ./phrase { Number, Phrase, number_words }
+import ./orders
+import ./phrase { Phrase }
 import ./proposal
 import ./reasons
 import ./score { Side }
@@ -50,8 +51,6 @@ pub spec fn Intent.is_only_talk(self) -> Bool {
     | :eat_own
 }
 
-const usual_handful = 24
-
 // A bare "stop" or "give up" may be aimed at her.
 const leaving = """
   quit, q, exit, bye, goodbye, goodnight, good night, leave, leaving, go home, going home,
@@ -62,50 +61,6 @@ const helping = """
   help, h, commands, instructions, hint, how do i play, what can i say, what do i do, what now,
   what next
   """
-
-const spilling = """
-  spill, tip, drop, throw, toss, pour, dump, scatter, next, again, another, go, continue, move on,
-  my turn, your turn, handful, pinch, fistful, start, begin, play, ready, done, spill it, tip it
-  """
-const spilling_extras = """
-  out, some, more, of, them, my, mine, spaghetti, pasta, noodle*, strand*, round, on, floor, few,
-  lot, can, shall, we, onto, ahead, id, like, would, for, time, its, this, in, with, piece*, usual,
-  normal, gently, carefully, slowly, quickly
-  """
-const small = "small, little, tiny"
-const large = "big, large, huge"
-const not_orders = """
-  my handful, the handful, my spill, the spill, my throw, the throw, my toss, the toss, a tip,
-  well done
-  """
-
-// The numbers in "round 2", "one more" and "a big one" don't count strands.
-fn counts_strands(phrase: Phrase, number: Number) -> Bool {
-  Number { value, at } = number
-  if phrase.precedes(at, "strand*, noodle*, more strand*, more noodle*") { return true }
-  if value < 10 and phrase.follows(at, "round") { return false }
-
-  is_one_handful = phrase.follows(at, "another, next, this, {small}, {large}")
-    or phrase.precedes(at, "handful, pinch, fistful, round, {small}, {large}")
-    or phrase.precedes(at, "more handful, more spill, more round, more time, more go")
-    or (phrase.words[at] == "one" and phrase.precedes(at, "more"))
-  value != 1 or not is_one_handful
-}
-
-// Spilling ends the argument for good, so a line is only taken for an order if all of it is one.
-fn handful_asked_for(phrase: Phrase) -> Int? {
-  is_order = phrase.is_only(spilling, "{spilling_extras}, {small}, {large}, {number_words}")
-  if not is_order or phrase.is_only(not_orders) { return none }
-  if phrase.is_question() and not phrase.says("can, shall") { return none }
-
-  match phrase.numbers().filter(number => counts_strands(phrase, number)) {
-    [strands] => strands.value
-    [] if phrase.says("pinch, few, {small}") => 10
-    [] if phrase.says("fistful, lot, {large}") => 48
-    [] => usual_handful
-    else => none
-  }
-}
 
 const praising = """
   brillian*, genius, beautiful*, lovely, gorgeous, wonderful*, amazing*, magnificent*, superb*,
@@ -260,7 +215,7 @@ fn is_command(line: Str) -> Bool {
   phrase = Phrase(line)
   phrase.is_only("{leaving}, object, objection, recount")
     or phrase.is_only(reports, report_extras)
-    or handful_asked_for(phrase) is not none
+    or orders.handful_asked_for(line, phrase) is not none
     or answer_in(phrase) is not none
     or proposal.parse(Phrase(reasons.cut(line).0)) is not none
 }
@@ -287,7 +242,7 @@ pub fn understand(line: Str, said: [Excuse] = []) -> Intent {
   }
 
   if phrase.is_only(helping) { return :help }
-  if handful_asked_for(phrase) is some(strands) { return :spill(strands) }
+  if orders.handful_asked_for(line, phrase) is some(strands) { return :spill(strands) }
 
   cited = citation.find(phrase, said)
   if is_recount(phrase, cited) { return :recount }

@@ -3,12 +3,32 @@ fn words_of(vocabulary: Str) -> List<Text> {
 }
 
 test "ways to spill" {
-  expect understand(each("spill", "Next!", "ok, my turn", "I tip out a handful", "go again"))
+  expect understand(each("spill", "Next!", "ok, my turn", "I tip out a handful", "spill again"))
     == :spill(24)
   expect understand("a pinch") == :spill(10)
-  expect understand("throw a big handful on the floor") == :spill(48)
+  expect understand("tip out a fistful") == :spill(48)
   expect understand("spill 33 strands") == :spill(33)
-  expect understand("next round 2") == :spill(24)
+  expect understand("spill a dozen") == :spill(12)
+}
+
+test "an order in unusual words is only talk" {
+  typed = each(
+    "go again",
+    "throw a big handful on the floor",
+    "next round 2",
+    "spill my handful",
+    "spill 30 this round",
+    "next round, 30",
+    "for round 2 I'll spill 30",
+    "throw 30 noodles in round two",
+    "a handful of 30",
+    "spill one more",
+    "another one",
+    "one handful",
+    "spill a big one",
+    "spill one more strand",
+  )
+  expect understand(typed) is :chat(_) | :baffling(_) | :look(_)
 }
 
 test "mentioning a spill doesn't end the argument" {
@@ -17,22 +37,15 @@ test "mentioning a spill doesn't end the argument" {
 }
 
 test "every order to spill works, until it's only the start of a remark" {
-  order = each(words_of(spilling) + ["I spill", "I'll spill", "I tip", "tip out", "next round"])
+  order = each("spill", "next", "my turn", "done", "a pinch", "I'll spill", "tip out", "next round")
   expect understand(order) is :spill(_)
   ending = each("better than you", "was rigged", "the beans", "I'll remember the cat ruling")
   expect understand("{order} {ending}") is not :spill(_)
 }
 
-test "a question only spills if it asks leave to" {
-  order = each(words_of(spilling))
-  expect understand("{order}?") is not :spill(_)
-  expect understand(each("can I %?", "shall we %?").replace("%", order)) is :spill(_)
-}
-
 test "naming the handful on the floor doesn't ask for another" {
   noun = each("handful", "spill", "throw", "toss")
   expect understand("{each("my", "the", "your")} {noun}") is not :spill(_)
-  expect understand("spill {each("my", "the")} handful") is :spill(_)
 }
 
 fn in_words(number: Int) -> Text {
@@ -49,16 +62,9 @@ fn in_words(number: Int) -> Text {
 test "any number is read as the size of the handful, in digits or in words" {
   strands = each(0..70)
   for number in ["{strands}", in_words(strands)] {
-    for form in [
-      "spill %",
-      "spill % this round",
-      "next round, %",
-      "next round % strands",
-      "for round 2 I'll spill %",
-      "throw % noodles in round two",
-      "a handful of %",
-    ] {
+    for form in ["spill %", "spill % strands", "ok, I'll tip out %, chef", "can I spill %?"] {
       expect understand(form.replace("%", number)) == :spill(strands)
+      expect understand(form.replace("%", "-{number}")) == :spill(-strands)
     }
   }
 }
@@ -66,15 +72,6 @@ test "any number is read as the size of the handful, in digits or in words" {
 test "a line with two sizes, or a size that isn't in strands, isn't an order" {
   form = each("spill 2.%", "spill 1,00%", "spill 30, %", "spill % dozen", "spill % handfuls")
   expect understand(form.replace("%", "{each(2..10)}")) is not :spill(_)
-}
-
-test "one more handful isn't one strand" {
-  expect understand(
-    each("spill one more", "another one", "next one", "one handful", "1 more spill")
-  ) == :spill(24)
-  expect understand("spill a big one") == :spill(48)
-  expect understand(each("spill one more strand", "spill 1 more")) == :spill(1)
-  expect understand("spill a dozen") == :spill(12)
 }
 
 test "ways to leave" {

@@ -55,6 +55,18 @@ pub fn Phrase.find(self, vocabulary: Str) -> Size? {
 
 pub fn Phrase.says(self, vocabulary: Str) -> Bool { @find(vocabulary) is not none }
 
+// Whether the whole phrase is one term from each of the vocabularies, in turn.
+pub fn Phrase.has_form(self, vocabularies: [Str]) -> Bool {
+  var ends: List<Size> = [0]
+  for vocabulary in vocabularies {
+    ends = ends.flat_map(at => {
+      terms(vocabulary).filter(term => @has_at(at, term)).map(term => at + term.size)
+    })
+  }
+
+  ends.has(@words.size)
+}
+
 // "Don't, forget it" doesn't say "dont forget". But a term that's a whole sentence may have a
 // comma.
 fn Phrase.has_unbroken_at(self, at: Size, term: [Str]) -> Bool {
@@ -113,18 +125,15 @@ const below_twenty = """
   """
 const tens = "twenty, thirty, forty, fifty, sixty, seventy, eighty, ninety"
 
-pub const number_words: Text = "{below_twenty}, {tens}, dozen"
-
 // Digits that are too long for an Int are the largest Int.
 fn value_of(word: Str) -> Int? {
   if is_number(word) { return word.to_int() else Int.max_value() }
-  if word == "dozen" { return 12 }
   if terms(tens).find_where(term => term[0] == word) is some(at) { return 20 + 10 * at }
   terms(below_twenty).find_where(term => term[0] == word)
 }
 
-// `at` is the place of its first word.
-pub data Number { value: Int, at: Size }
+// `at` is the place of its first word, and `last` is the place of its last.
+pub data Number { value: Int, at: Size, last: Size }
 
 // The numbers in the phrase, whether they're in digits or in words.
 pub fn Phrase.numbers(self) -> List<Number> {
@@ -132,9 +141,11 @@ pub fn Phrase.numbers(self) -> List<Number> {
   for at, word in @words {
     value = value_of(word) else continue
     if 1 <= value <= 9 and @follows(at, tens) {
-      numbers[numbers.size - 1].value += value
+      edit number = numbers[numbers.size - 1]
+      number.value += value
+      number.last = at
     } else {
-      numbers.push(Number { value, at })
+      numbers.push(Number { value, at, last: at })
     }
   }
 
@@ -192,6 +203,8 @@ expect not Phrase("scatter them").says("cat")
 expect Phrase("ok, I give up").is_only("quit, give up")
 expect not Phrase("quit cheating").is_only("quit, give up")
 expect not Phrase("ok").is_only("quit")
+expect Phrase(each("I give up", "ok, give up")).has_form([", ok", ", i", "give, give up"])
+expect not Phrase(each("I ok give", "I give up now", "")).has_form([", ok", ", i", "give, give up"])
 
 expect Phrase("12, twenty-one or twenty, one").numbers().map(number => number.value)
   == [12, 21, 20, 1]
