@@ -151,3 +151,22 @@ test "no mark in a size is passed over, so as to spill some other number" {
   _ = hear(edit evening, typed)
   expect evening.record.round() == 0
 }
+
+test "a remark, or telling her to go, doesn't end the evening" {
+  var evening = after(12, "spill")
+  typed = each(
+    "a close-up, please",
+    "I want a close-up",
+    "I want the chef to stop",
+    "go home, chef",
+    "please leave",
+  )
+  _ = hear(edit evening, typed)
+  expect not evening.is_over and evening.record.round() == 1
+}
+
+test "an order to leave brings the tally" {
+  var evening = after(12, "spill")
+  typed = each("good night", "good night, chef", "goodbye", "bye", "quit", "exit", "I give up")
+  expect hear(edit evening, typed).contains("Closing time") and evening.is_over
+}
