@@ -100,11 +100,20 @@ fn orders_to_spill() -> Map<Text, Intent> {
   orders
 }
 
+fn orders_to_leave() -> Map<Text, Intent> {
+  giving_up = spelled_out(["I|I'll|let's|I want to", "give up|stop|quit|leave|go home"]).join("|")
+  farewells =
+    spelled_out(["|ok|okay", "good night|goodnight|goodbye|bye|{giving_up}", "|chef|Ottavia"])
+  Map.of(farewells + ["quit", "q", "exit"], line => (copy line, Intent.leave))
+}
+
 const kitchen_talk = """
   a an the my mine your this it it's them I I'm I'll I'd let's we me you chef Ottavia ok okay please
   well fine oh so just now then not don't and but to of for in on out up like want can shall will
   spill tip throw toss drop pour scatter next again another more go start play ready done turn round
   time handful pinch fistful dozen few lot big little strand strands spaghetti floor 30 one
+  good night goodnight goodbye bye quit q exit leave leaving going home close closing end game give
+  stop
   """
 
 // Takes a few words in and out of the order, and may leave nothing of it.
@@ -130,14 +139,22 @@ test "every form of order spills its handful, and as a question only if it asks 
   }
 }
 
-test "a line spills only if it's in one of the forms, however near it comes" {
-  orders = orders_to_spill()
-  lines = orders.keys()
+test "every form of order to leave works as a statement, and none as a question" {
+  for line, _ in orders_to_leave() {
+    expect understand(line) == :leave and understand("{line}?") != :leave
+  }
+}
+
+test "a line spills or leaves only if it's in one of the forms, however near it comes" {
+  var orders = orders_to_spill()
+  for line, meant in orders_to_leave() { orders[line] = meant }
+
+  lines = each(orders_to_spill(), orders_to_leave()).keys()
   var rng = random.new(each(0..4)), misread = List<Text>()
   for _ in 0..1000 {
     line = muddled(lines[rng.below(lines.size)], edit rng)
     meant = understand(line)
-    if meant is :spill(_) and orders.get(line) != meant { misread.push(line) }
+    if meant is :spill(_) | :leave and orders.get(line) != meant { misread.push(line) }
   }
 
   expect misread == []
