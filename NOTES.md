@@ -25,6 +25,8 @@ None.
     words, and only when she's holding me to them.
 14. My reason always appears just as it was first read back.
 15. My reason never changes which strands the ruling touches, or what it does to them.
+16. Strands fall, or I leave, only on a line in one of README.md's forms for that. The end of input
+    closes up too.
 
 Rules 8 and 9 hold within the limits that README.md gives under "Holding her to a ruling". Rules 4, 8
 and 9 outrank quoting a ruling by my reason, as it says under "Giving a reason".
@@ -44,7 +46,7 @@ and 9 outrank quoting a ruling by my reason, as it says under "Giving a reason".
 - A handful is 24 strands, a pinch 10 and a fistful 48, or any number from 1 to 60. She spills half
   as many, rounded up.
 - A handful with no cracks has no estimate, and loses to any that has one. A tie goes to nobody.
-- Spilling again ends a round's argument. The end of input closes up, as `good night` does.
+- Spilling again ends a round's argument.
 - She only makes a ruling that helps her, but it may not help enough. She revives her old ones too.
   That's her own move. It can follow any line that leaves her behind, even one about that ruling.
 - Where rulings overlap on a strand, "doesn't count" beats "no cracks", which beats "double". Two

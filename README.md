@@ -51,9 +51,13 @@ does nothing. Capitals, punctuation and symbols don't matter, except as it says 
   `strand` or `strands` after it. A dash before the number is a minus, so `spill -5` is refused as
   `spill 0` is.
 
-**To leave:**
-- `good night`, `quit` and `I give up` end the evening. A question doesn't, and nor does a bare
-  `stop` or `give up`, which may be aimed at her.
+**To leave,** with no question mark:
+- `good night`, `goodnight`, `goodbye` or `bye`.
+- `I`, `I'll`, `let's` or `I want to`, and then `give up`, `stop`, `quit`, `leave` or `go home`. This
+  form and the one above may open with `ok` or `okay`, and end with `chef` or `Ottavia`.
+- `quit`, `q` or `exit` alone, since `quit, chef` and `please leave` may be aimed at her.
+
+The end of input closes up too.
 
 ## Holding her to a ruling
 You can't take it back, so you hold her to a ruling only by **demanding it** (`remember the cat?`,

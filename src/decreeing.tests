@@ -330,6 +330,13 @@ test "a reason can't be a command, though it can have one in it" {
   expect hear(edit game, "{opening} he says {command}").contains("You have one ruling left.")
 }
 
+test "a remark in the words of an order is no command, and can be a reason" {
+  reason = each("I like my handful", "go home, chef")
+  var game = with_drain_excused(reason)
+  _ = hear(edit game, reason)
+  expect game.record.book[0].governs(3)
+}
+
 test "both sentences, as they were read back, are never taken for a misquote or a refusal" {
   game = with_drain_excused(each("it is not a crack", "it is worth half", "maybe it leaks"))
   words = game.record.book[0].excuse.words()

@@ -51,8 +51,8 @@ pub spec fn Intent.is_only_talk(self) -> Bool {
     | :eat_own
 }
 
-// A bare "stop" or "give up" may be aimed at her.
-const leaving = """
+// A line that has little but these, and is no order, gets her to say how to leave.
+const quitting = """
   quit, q, exit, bye, goodbye, goodnight, good night, leave, leaving, go home, going home,
   closing time, close up, call it a night, end, end game, i give up, ill give up, lets give up,
   to give up, i stop, ill stop, lets stop, to stop
@@ -213,7 +213,8 @@ fn read_remark(phrase: Phrase) -> Intent? {
 // Typing a reason quotes its ruling, so a reason that was one of these would take a command away.
 fn is_command(line: Str) -> Bool {
   phrase = Phrase(line)
-  phrase.is_only("{leaving}, object, objection, recount")
+  orders.is_leaving(phrase)
+    or phrase.is_only("object, objection, recount")
     or phrase.is_only(reports, report_extras)
     or orders.handful_asked_for(line, phrase) is not none
     or answer_in(phrase) is not none
@@ -237,10 +238,8 @@ pub fn understand(line: Str, said: [Excuse] = []) -> Intent {
 
   if proposal.is_attempted(phrase) { return read_ruling(line) else :malformed_ruling }
 
-  if phrase.is_only(leaving) {
-    return if phrase.is_question() { :chat(:quitting) } else { :leave }
-  }
-
+  if orders.is_leaving(phrase) { return :leave }
+  if phrase.is_only(quitting) and not phrase.says("a close up") { return :chat(:quitting) }
   if phrase.is_only(helping) { return :help }
   if orders.handful_asked_for(line, phrase) is some(strands) { return :spill(strands) }
 

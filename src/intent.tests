@@ -79,12 +79,13 @@ test "ways to leave" {
   expect understand("quit stalling") != :leave
 }
 
-test "every way to leave works as a statement, and none as a question" {
-  words = each(words_of(leaving))
-  form = each("%", "ok, %", "%, chef")
-  expect understand(form.replace("%", words)) == :leave
-  expect understand("{form.replace("%", words)}?") != :leave
+test "talk of leaving that's no order gets her to say how, and a question never leaves" {
+  words = each(words_of(quitting))
+  typed = each("%?", "ok, %?", "%, chef?", "oh, % then", "please %").replace("%", words)
+  expect understand(typed) == :chat(:quitting)
 }
+
+expect understand("a close-up, please") == :baffling("close")
 
 test "telling her to stop or to give up isn't leaving, but doing so yourself is" {
   verb = each("stop", "give up")

@@ -1,5 +1,5 @@
-// Reads an order to spill. It can't be taken back, so the whole line has to be in one of these few
-// forms, which README.md lists.
+// Reads an order to spill or to leave. Neither can be taken back, so the whole line has to be in
+// one of these few forms, which README.md lists.
 import unicode
 import ./phrase { Number, Phrase }
 
@@ -61,4 +61,16 @@ pub fn handful_asked_for(line: Str, phrase: Phrase) -> Int? {
 
   [number] = phrase.numbers() else return none
   size_in(line, phrase, number)
+}
+
+const farewells = "good night, goodnight, goodbye, bye"
+const giving_up = "give up, stop, quit, leave, go home"
+
+// "Please leave", "quit, chef" and a bare "stop" may be aimed at her.
+pub fn is_leaving(phrase: Phrase) -> Bool {
+  (opening, ending) = (", ok, okay", ", chef, ottavia")
+  not phrase.has_question_mark
+    and (phrase.has_form(["quit, q, exit"])
+      or phrase.has_form([opening, farewells, ending])
+      or phrase.has_form([opening, "i, ill, lets, i want to", giving_up, ending]))
 }
