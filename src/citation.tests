@@ -250,3 +250,33 @@ test "the examples of README.md's limits do hold her" {
   _ = hear(edit evening, typed)
   expect standing(edit evening) == ("3.0976", "2.3173", :player)
 }
+
+// She ruled on the cat in round 2, and on broken ones in round 4. "It" is the broken ruling.
+fn in_round_six() -> Game {
+  var evening = after_spills(12, 6)
+  _ = hear(edit evening, "what about the broken ruling")
+  evening
+}
+
+test "round 2's ruling is the one from round 2, whichever came up last" {
+  var evening = in_round_six()
+  _ = hear(edit evening, each("remember round 2's ruling", "apply round 2's ruling"))
+  expect standing(edit evening) == ("3.0376", "2.7657", :player)
+}
+
+test "if she can't make out the round, she applies nothing and shows her rulings" {
+  var evening = in_round_six(), plain = in_round_six()
+  typed = each(
+    "in the second round, remember what you said",
+    "remember what you said, four rounds ago",
+    "remember the ruling before that",
+  )
+  expect hear(edit evening, typed).contains(hear(edit plain, "rulings"))
+  expect standing(edit evening) == ("3.4427", "3.0568", :cook)
+}
+
+test "a demand that speaks of no earlier round gets the ruling that came up last" {
+  var evening = in_round_six()
+  _ = hear(edit evening, each("honor it", "apply it in this round"))
+  expect standing(edit evening) == ("4.3033", "3.0568", :cook)
+}
