@@ -17,7 +17,8 @@ None.
    and never makes her eat it.
 9. A misquoted ruling is never applied, and her own words stated back to her always bring that
    ruling up.
-10. A demand never applies a ruling that I didn't point to and that hasn't come up in this round.
+10. A demand never applies a ruling other than the one whose subject or round it names. If it names
+    neither, it can only apply the one that came up last in this round.
 11. Once she holds me to a ruling, no strand falls and no score changes until it's honored or eaten.
 12. A finished round's result changes only when one of us eats their words, and never in the eater's
     favor.
@@ -28,7 +29,7 @@ None.
 16. Strands fall, or I leave, only on a line in one of README.md's forms for that. The end of input
     closes up too.
 
-Rules 8 and 9 hold within the limits that README.md gives under "Holding her to a ruling". Rules 4, 8
+Rules 8 to 10 hold within the limits that README.md gives under "Holding her to a ruling". Rules 4, 8
 and 9 outrank quoting a ruling by my reason, as it says under "Giving a reason".
 
 ## Other rules

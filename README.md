@@ -69,6 +69,10 @@ One word of her reason counts only within a demand (`remember the soup?`).
   it. If none has, or she has since listed them all, a demand that names no subject, no round and
   none of her words (`honor it`, `remember me?`) applies nothing, even if just one ruling is left.
   She shows her rulings, and how to hold her to one.
+- **A demand that speaks of an earlier round never means "it".** She follows `round 2`, `round two`,
+  `round 2's`, `the first round`, `last round`, `a round ago` and `the round before`. If she can't make
+  out the round (`the second round`, `four spills ago`, `the ruling before that`), or the line names
+  two, she applies nothing and shows her rulings. `apply it in this round` still means "it".
 - **A question only asks,** with or without its question mark, unless it has the word "remember".
   `what about the cat ruling` shows the ruling, and how to hold her to it. If the question names no
   subject, it shows her rulings.
@@ -95,6 +99,9 @@ Nobody can always tell what a phrase means. She goes by lists of English words, 
   staff at the hospital` applies the cat ruling.
 - A demand may hold her despite words that she doesn't know, so `you said strands away from the cat
   count double` and `remember the cat ruling? Actually, drop that` both apply it.
+- She takes any "round" but `this round` for an earlier one, even in `honor it and I win the round`.
+  She can miss a time that's given without that word, as in `back when I was winning, you said it`.
+- If a line names both a subject and a round, the subject wins, even from another clause.
 - The one word of her reason is its most striking one, such as "soup" or "staff".
 - Her words with a protest after them (`bent ones don't count, that's nonsense`) are an objection.
 - A line holds her to one ruling at most, the first that it demands. A line that holds her, or asks

@@ -1,12 +1,14 @@
 // Works out whether a line holds the cook to a ruling. That can't be taken back, so a line only
 // holds her if it has a shape that's known here. README.md gives the rule.
+import ./dating
 import ./excuses { Effect, Excuse }
 import ./phrase { Phrase }
 import ./senses { Clause, Sense }
 import ./spill { Subject }
 
-// How the player points to a ruling.
-pub type Reference = subject(Subject) | round(Int) | last_round | vague
+// How the player points to a ruling. One that's vague means whichever came up last. One that's
+// unclear speaks of a time that she can't make out, and means none.
+pub type Reference = subject(Subject) | round(Int) | last_round | vague | unclear
 
 // What the player says that the ruling does. No ruling fits an account that's garbled.
 pub type Account = unsaid | does(Effect) | garbled
@@ -106,22 +108,14 @@ pub fn opens_with_quote(phrase: Phrase, said: [Excuse]) -> Bool {
   senses.clauses(phrase, said).first() is some(clause) and holds_her(clause)
 }
 
-fn first_pointed_to(clauses: [Clause]) -> Subject? {
-  clauses.flat_map(clause => clause).filter_map(word => word.pointed_to()).first()
+// Whether it demands something from a round, even in words that are too unusual to hold her.
+pub fn demands_by_round(phrase: Phrase, said: [Excuse]) -> Bool {
+  dating.round_in(phrase) is not none
+    and senses.clauses(phrase, said).any(clause => has_demand(clause))
 }
 
-const places_in_order = """
-  first rul*, first excuse, first one, first thing, last rul*, last excuse, last one, last thing
-  """
-
-// "Your first ruling" isn't followed, and mustn't be taken for whichever one came up last.
-fn reference_by_time(phrase: Phrase) -> Reference? {
-  round = phrase.numbers().first_where(number => phrase.words[..number.at].last() == "round")
-  if round is some(named) { return :round(named.value) }
-  if phrase.says("first round") { return :round(1) }
-  if phrase.says("round before last, round before the last") { return none }
-  if phrase.says("last round, round ago, round before") { return :last_round }
-  if phrase.says(places_in_order) { none } else { :vague }
+fn first_pointed_to(clauses: [Clause]) -> Subject? {
+  clauses.flat_map(clause => clause).filter_map(word => word.pointed_to()).first()
 }
 
 // A round only picks out her rulings, so "what I said in round 1" mustn't get one of those.
@@ -141,7 +135,7 @@ fn reference_in(phrase: Phrase, clauses: [Clause], holding: [Clause]) -> Referen
   // In "I had lunch, remember?" and "I fed the cat, remember that" there's no ruling to remember.
   is_tag = holding.all(clause => clause.size == 1) and not is_understood(clauses[0])
   if is_tag or first_pointed_to(clauses) is not none { return none }
-  reference_by_time(phrase)
+  dating.reference_in(phrase)
 }
 
 // Whether it mixes up two rulings, negates one, or has her say something that isn't understood.

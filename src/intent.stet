@@ -263,8 +263,10 @@ pub fn understand(line: Str, said: [Excuse] = []) -> Intent {
     return :ask_about(subject)
   }
 
-  read_remark(phrase)
-    else chatter.topic_of(phrase).map(topic => Intent.chat(topic))
+  if read_remark(phrase) is some(remark) { return remark }
+  if citation.demands_by_round(phrase, said) { return :ask_rulings }
+
+  chatter.topic_of(phrase).map(topic => Intent.chat(topic))
     else :baffling(chatter.striking_word(phrase))
 }
 

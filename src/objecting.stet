@@ -10,7 +10,7 @@ fn Game.outranks_objection(self, reference: Reference) -> Bool {
       hers.all(ruling => ruling.excuse.subject != subject)
     (:round(round), _) => hers.all(ruling => ruling.made_in != round)
     (:last_round, _) => hers.all(ruling => ruling.made_in != @record.round() - 1)
-    (:vague, none) => false
+    (:vague, none) | (:unclear, _) => false
   }
 }
 

@@ -13,7 +13,7 @@ spec fn Game.points_to(self, reference: Reference, at: Int) -> Bool {
       ruling.is_hers_from(@record.round() - 1) == (other == at)
     }
     (:vague, some(subject)) => book[at].excuse.subject == subject
-    (:vague, none) => false
+    (:vague, none) | (:unclear, _) => false
   }
 }
 
@@ -69,6 +69,7 @@ fn Game.hear_quote(edit self, reference: Reference, account: Account) {
       :round(round) => was.is_hers_from(round)
       :last_round => was.is_hers_from(@record.round() - 1)
       :vague => old @argument.last_subject == was.excuse.subject
+      :unclear => false
     }
   }
 
@@ -118,7 +119,7 @@ fn Game.look_up(edit self, reference: Reference) -> Size? {
     }
     (:round(round), _) => @record.made_in(round)
     (:last_round, _) => @record.made_in(@record.round() - 1)
-    (:vague, none) => {
+    (:vague, none) | (:unclear, _) => {
       @ask_which_ruling()
       @suggest_demand()
       return none

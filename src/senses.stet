@@ -112,8 +112,8 @@ const plain_words = """
   think, believe, let, lets, like to, happen to, going, applied, double check, the count,
   count them, count it, count again, count that again, count those again, re count, mine, my side,
   my strand*, my handful, round, round 0*, round 1*, round 2*, round 3*, round 4*, round 5*,
-  round 6*, round 7*, round 8*, round 9*, round one, round two, round three, round four, round five,
-  round six, round seven, round eight, round nine
+  round 6*, round 7*, round 8*, round 9*, round one*, round two*, round three*, round four*,
+  round five*, round six*, round seven*, round eight*, round nine*
   """
 
 // The longest term wins, so "dont count" is no negation and "dont forget" is no refusal.
