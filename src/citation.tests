@@ -1,6 +1,7 @@
 // What does and doesn't hold her to a ruling, tried on the game itself.
 import ./game { Game }
 import ./score { Side }
+import ./spill { Subject }
 
 fn after_spills(seed: Int, spills: Int) -> Game {
   var evening = Game(seed)
@@ -279,4 +280,23 @@ test "a demand that speaks of no earlier round gets the ruling that came up last
   var evening = in_round_six()
   _ = hear(edit evening, each("honor it", "apply it in this round"))
   expect standing(edit evening) == ("4.3033", "3.0568", :cook)
+}
+
+test "a word that only begins like a subject doesn't bring up its ruling" {
+  (seed, spills, remark, demand, subject) = each(
+    (25, 3, "remember how stubborn you are", "remember the stubs?", Subject.broken),
+    (47, 2, "remember that flourish?", "remember the flour?", Subject.flour),
+  )
+  var evening = after_spills(seed, spills)
+  before = copy evening.record
+  _ = hear(edit evening, remark)
+  expect evening.record == before
+  _ = hear(edit evening, demand)
+  expect evening.record.in_force(spills).any(excuse => excuse.subject == subject)
+}
+
+test "a plural or a possessive names a subject" {
+  var evening = after_spills(12, 3)
+  _ = hear(edit evening, each("remember the cats?", "remember the cat's ruling?"))
+  expect standing(edit evening) == ("3.0976", "2.3173", :player)
 }

@@ -34,6 +34,16 @@ test "refusals and malformed rulings use up nothing" {
   expect estimates(game) == "2.8515 to 4.0443"
 }
 
+test "a word that only begins like a subject shows the form, and a plural makes a ruling" {
+  var game = after(3, "spill")
+  for word in ["stubborn", "flourless"] {
+    expect hear(edit game, "I rule that {word} ones don't count").starts_with("To make a ruling")
+  }
+
+  expect hear(edit game, "I rule that stubs don't count").contains("You have one ruling left.")
+  expect estimates(game) == "3.9600 to 4.0040"
+}
+
 test "a ruling on her subject is refused with her words, and doesn't hold her to them" {
   var game = after(12, "spill/spill/spill")
   before = copy game.record
