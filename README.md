@@ -121,16 +121,19 @@ shows you the form. None of them holds her to a ruling, even in her own words.
 
 | Subject | Also |
 |-|-|
-| bent | bendy, crooked, curved, curly, kinked |
-| broken | short, shorter, snapped, fragments, stubs |
-| loners | alone, solitary, isolated, strays |
-| idlers | lazy, cross nothing |
+| bent | bendy, bending, bends, crooked, curved, curly, kinked, kinky, kinks |
+| broken | broke, short, shorter, snapped, fragmented, fragments, stubby, stubs |
+| loners | lone, lonely, alone, solitary, isolated, strays |
+| idlers | idle, lazy, cross nothing |
 | show-offs | greedy, triples, (cross) three cracks |
 | cat | kitty, kitten, feline |
 | puddle | wet, water |
-| flour | |
+| flour | floury, floured |
 | drain | |
 | (her, your, my) clogs | shoes, foot, feet |
+
+Only a whole word names a subject, here or in any other line. A noun may be singular, plural or
+possessive.
 
 | Effect | Also |
 |-|-|

@@ -24,17 +24,23 @@ pub type Sense =
 
 pub type Clause = List<Sense>
 
+// These are whole words, since "stub*" would have "stubborn" name the broken ones. A possessive
+// has lost its apostrophe, and so is mostly spelled as the plural is.
 pub table names(subject: Subject) -> Str {
-  :bent   => "bent, bend*, crooked, curved, curly, kink*"
-  :broken => "broke*, short, shorter, snapped, fragment*, stub*"
-  :lonely => "lone*, alone, solitary, isolated, stray*"
-  :idle   => "idle*, lazy, cross nothing, crosses nothing, crossing nothing"
-  :greedy => "show off*, showoff*, greedy, three cracks, 3 cracks, triple*"
-  :cat    => "cat, cats, kitty, kitten, feline"
-  :puddle => "puddle*, wet, water"
-  :flour  => "flour*"
-  :drain  => "drain*"
-  :clogs  => "clog*, shoe*, foot, feet"
+  :bent   => "bent, bend, bends, bendy, bending, crooked, curved, curly, kink, kinks, kinked, kinky"
+  :broken => """
+    broken, broke, short, shorter, snapped, fragment, fragments, fragmented, stub, stubs, stubby
+    """
+  :lonely => "loner, loners, lone, lonely, alone, solitary, isolated, stray, strays"
+  :idle   => "idler, idlers, idle, lazy, cross nothing, crosses nothing, crossing nothing"
+  :greedy => """
+    show off, show offs, showoff, showoffs, greedy, three cracks, 3 cracks, triple, triples
+    """
+  :cat    => "cat, cats, kitty, kittys, kitties, kitten, kittens, feline, felines"
+  :puddle => "puddle, puddles, wet, water, waters"
+  :flour  => "flour, flours, floury, floured"
+  :drain  => "drain, drains"
+  :clogs  => "clog, clogs, shoe, shoes, foot, foots, feet"
 }
 
 pub table wordings(effect: Effect) -> Str {
@@ -119,7 +125,8 @@ const plain_words = """
 // The longest term wins, so "dont count" is no negation and "dont forget" is no refusal.
 const common_senses: List<(Text, Sense)> = [
   (other_effects, :falsehood),
-  ("triple rul*, triple cross*", :subject(:greedy)),
+  ("triple rule, triple rules, triple ruling*", :subject(:greedy)),
+  ("triple cross, triple crosses, triple crosser*, triple crossing*", :subject(:greedy)),
   ("my clogs", :subject(:clogs)),
   ("count, counts, counted, worth, crack, cracks", :counting),
   ("ruling, rule, ruled, excuse, decree, precedent, your word*, own words", :ruling),
