@@ -28,6 +28,7 @@ None.
 15. My reason never changes which strands the ruling touches, or what it does to them.
 16. Strands fall, or I leave, only on a line in one of README.md's forms for that. The end of input
     closes up too.
+17. A line that declines a recount, within README.md's limit, leaves the round's recount unspent.
 
 Rules 8 to 10 hold within the limits that README.md gives under "Holding her to a ruling". Rules 4, 8
 and 9 outrank quoting a ruling by my reason, as it says under "Giving a reason".
@@ -41,7 +42,8 @@ and 9 outrank quoting a ruling by my reason, as it says under "Giving a reason".
 - She openly counts her own near misses (tips within 5 mm of a crack) as hits when that helps her,
   and a recount takes them back. A strand gains one crack at most in this way.
 - A line that mentions a recount, the ruler, squinting or a near miss gets a recount, even as a
-  question. One that declines it (`I don't want a recount`) doesn't, and `no objection` isn't one.
+  question, unless it declines one. She says that there's no recount if the line does nothing else.
+- `no objection` isn't an objection.
 - How fast she snaps back is both a delay and a counterattack. The delay, of up to two seconds, is
   only acted out at a terminal.
 - A handful is 24 strands, a pinch 10 and a fistful 48, or any number from 1 to 60. She spills half

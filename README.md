@@ -107,6 +107,21 @@ Nobody can always tell what a phrase means. She goes by lists of English words, 
 - A line holds her to one ruling at most, the first that it demands. A line that holds her, or asks
   about a ruling, doesn't get a recount as well.
 
+## Declining a recount
+A round has one recount. A line that declines it gets none, and leaves it to be had later. She looks
+for a refusal, such as "no", "not", "don't", "never", "without", "forget", "skip" or "never mind":
+- **Before a word for a recount, in the same clause:** `no need for a recount`, `skip the ruler`.
+  Punctuation ends a clause, and so do "and", "but", "so" and "because".
+- **Or at the end of that clause or a later one,** apart from a few words such as "thanks", "now" and
+  "necessary": `recount? no thanks`, `a recount isn't necessary`.
+
+The words for a recount are "recount", "ruler", "measure", "count again", "check again", "check the
+count", "double-check" and "verify". That's all that she goes by, so there are limits:
+- A refusal that's put some other way gets a recount: `a recount would be a waste of time`, `forget
+  the near misses`. `no recount` is always understood.
+- A refusal in one of those places counts even if it's about something else, so `I don't trust you I
+  want a recount` needs a comma. Set phrases such as "no way", "not fair" and "shouldn't we" don't count.
+
 ## Making your own rulings
 With seed 12, type `spill`, `I rule that the cat doesn't count` and `spill`:
 

@@ -237,6 +237,7 @@ fn Game.answer(edit self, meant: Intent, typed: Str) {
     :stall => @repeat_choice()
     :object(subject) => @hear_objection(subject)
     :recount => @hear_recount()
+    :decline_recount => @say(:recount_declined)
     :ask_about(subject) => @tell_about(subject)
     :ask_strands => @show_overview()
     :ask_list(side) => @list_strands(side)

@@ -7,6 +7,7 @@ import ./orders
 import ./phrase { Phrase }
 import ./proposal
 import ./reasons
+import ./recounts { doubting, recounting }
 import ./score { Side }
 import ./senses
 import ./spill { Subject }
@@ -25,6 +26,7 @@ pub type Intent =
   | ask_why
   | ask_method
   | recount
+  | decline_recount
   | object(Subject?)
   | quote(Reference, Account)
   | rule(Subject, Effect, reason: Text)  // The reason is empty if none was given.
@@ -105,11 +107,11 @@ const dissenting = "object*, protest, disagree, appeal"
 const objecting = """
   unfair, not fair, no fair, cheat*, nonsense, ridiculous, absurd, outrage*, rubbish, bullshit,
   baloney, illegal, not allowed, not a rule, no such rule, made that up, made it up, making that up,
-  making it up, making this up, just made, cant do, cant just, refuse, liar, lying through, no way,
+  making it up, making this up, just made, cant do, cant just, liar, lying through, no way,
   come on, since when, says who, do count, does count, should count, still count*, counts too,
   count too, take that back, take it back, withdraw, overrule, challenge, drop it, stupid rule,
   silly, makes no sense, made up, making up, making things up, be serious, kidding, not right,
-  dont think, dont agree
+  dont agree
   """
 
 fn is_objection(phrase: Phrase) -> Bool {
@@ -125,18 +127,12 @@ fn is_objection(phrase: Phrase) -> Bool {
   // "Don't count again" and "check the count" have these words, but are about a recount.
   finds_fault = is_about_nothing_named or is_insisting or phrase.affirms("wrong")
   is_denial
+    or (phrase.says("refuse, dont think") and not recounts.is_declined(phrase))
     or (finds_fault and not phrase.says(recounting))
     or phrase.affirms(dissenting)
     or phrase.says(objecting)
     or phrase.is_only("no, nope, never")
 }
-
-const recounting = """
-  recount*, re count, miscount*, remeasure, measure, ruler, count again, count them again,
-  count it again, count that again, count those again, check again, check the count, near miss*,
-  squint*, counted wrong
-  """
-const doubting = "double check, verify, are you sure"
 
 // A line that holds her to a ruling, or asks about one, doesn't get a recount as well.
 fn is_recount(phrase: Phrase, cited: Citation?) -> Bool {
@@ -244,9 +240,10 @@ pub fn understand(line: Str, said: [Excuse] = []) -> Intent {
   if orders.handful_asked_for(line, phrase) is some(strands) { return :spill(strands) }
 
   cited = citation.find(phrase, said)
-  if is_recount(phrase, cited) { return :recount }
+  declines_recount = recounts.is_declined(phrase)
+  if not declines_recount and is_recount(phrase, cited) { return :recount }
   if phrase.affirms("object*") or cited?.outranks_protest != true {
-    if phrase.affirms(doubting) { return :recount }
+    if not declines_recount and phrase.affirms(doubting) { return :recount }
     if is_objection(phrase) { return :object(subject_of(phrase)) }
   }
 
@@ -264,6 +261,7 @@ pub fn understand(line: Str, said: [Excuse] = []) -> Intent {
   }
 
   if read_remark(phrase) is some(remark) { return remark }
+  if declines_recount { return :decline_recount }
   if citation.demands_by_round(phrase, said) { return :ask_rulings }
 
   chatter.topic_of(phrase).map(topic => Intent.chat(topic))

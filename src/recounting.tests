@@ -85,6 +85,8 @@ test "a refusal declines a recount if it ends that clause or a later one" {
     "? no thank you",
     "? nah",
     "? not now",
+    "? not really",
+    "? no need for that",
     "? I'd rather not",
     "? I don't think so",
     ", never mind",

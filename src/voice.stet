@@ -40,6 +40,7 @@ pub type Cue =
   | overruled
   | sustained
   | nothing_spilled
+  | recount_declined
   | recount_refused
   | recounted_already
   | caught_squinting
@@ -339,6 +340,10 @@ table script(cue: Cue, mood: Mood) -> Str {
   :nothing_spilled   | _        => """
     The floor is bare. Spill first, quibble after.
     There is nothing down there but the cat. Spill something.
+    """
+  :recount_declined  | _        => """
+    No recount. My knees thank you.
+    No recount, then. The ruler stays in the drawer, where it does the least harm.
     """
   :recount_refused   | _        => """
     I don't kneel for people I'm not speaking to.
