@@ -446,6 +446,17 @@ test "a number that isn't a whole handful spills nothing" {
   expect game.record.round() == 0
 }
 
+test "the player's praise of themselves is no compliment, and doesn't help to make her fond" {
+  var game = Game(12)
+  for _ in 0..3 { _ = game.hear("spill") }
+  _ = game.hear("I am the best")
+  expect game.compliments.is_empty() and game.charm == 0
+  _ = game.hear("you are the best")
+  expect game.compliments.size == 1 and game.mood == :smug
+  _ = game.hear("what a lovely wrist")
+  expect game.mood == :fond
+}
+
 test "a kind word after a denial of something else doesn't turn her icy" {
   var game = Game(1)
   _ = game.hear(
