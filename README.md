@@ -122,6 +122,11 @@ count", "double-check" and "verify". That's all that she goes by, so there are l
 - A refusal in one of those places counts even if it's about something else, so `I don't trust you I
   want a recount` needs a comma. Set phrases such as "no way", "not fair" and "shouldn't we" don't count.
 
+## Compliments and objections
+- **Praise of yourself is a boast,** and doesn't flatter her. She knows it by a word of praise just
+  after `I am`, `mine is`, `my throw was` or the like, so `nobody is as good as me` still flatters her.
+  Any more praise in the line is yours too, until a "you" or a "your".
+
 ## Making your own rulings
 With seed 12, type `spill`, `I rule that the cat doesn't count` and `spill`:
 

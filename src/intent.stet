@@ -80,6 +80,46 @@ const insulting = """
   """
 const apologizing = "sorry, apolog*, forgive, pardon me, my bad"
 
+const oneself = """
+  i am, im, i was, am i, arent i, i did, i played, i threw, mine, mines, my throw*, my spill*,
+  my toss*, my handful*, my strand*, my noodle*, my spaghetti, my wrist*, my aim, my technique
+  """
+const linking = """
+  is, was, are, were, isnt, not, a, an, the, so, such, very, really, truly, simply, just, quite,
+  pretty, rather, too, much, far, most, more, still, clearly, obviously, absolutely, definitely
+  """
+
+// These are about her, even after "I am".
+const tributes = """
+  impressed, inspired, flatter*, compliment*, marveling, marvelling, admire, adore, like you*,
+  love you*
+  """
+
+fn is_said_of_player(phrase: Phrase, at: Size) -> Bool {
+  // As in "how clever I am" and "what a great thrower I was".
+  is_exclaimed = phrase.words[0] is "what" | "how"
+    and phrase.words[at + 1..] is ["i", "am" | "was"] | [_, "i", "am" | "was"]
+  is_exclaimed or phrase.is_led_by(at, oneself, linking)
+}
+
+// Returns the place of the first praise that's meant for her. Once the player has praised
+// themselves, all the praise that follows is theirs too, until a "you".
+fn praise_for_her(phrase: Phrase) -> Size? {
+  praises = Set.of(phrase.places(praising))
+  for_her = Set.of(phrase.places(tributes))
+  var is_about_player = false
+  for at, word in phrase.words {
+    if word is "you" | "your" | "youre" | "yours" { is_about_player = false }
+    if not praises.has(at) { continue }
+    if for_her.has(at) { return at }
+
+    is_about_player = is_about_player or is_said_of_player(phrase, at)
+    if not is_about_player { return at }
+  }
+
+  none
+}
+
 // "Not bad" is praise and "not very good" isn't, but "I've never seen such skill" is.
 fn read_courtesy(phrase: Phrase) -> Intent? {
   if phrase.find(apologizing) is some(at) {
@@ -87,10 +127,14 @@ fn read_courtesy(phrase: Phrase) -> Intent? {
   }
 
   if phrase.find(insulting) is some(at) {
-    return if phrase.is_negated_at(at) { :flatter("not {phrase.words[at]}") } else { :insult }
+    if not phrase.is_negated_at(at) { return :insult }
+    return if is_said_of_player(phrase, at) { :boast } else { :flatter("not {phrase.words[at]}") }
   }
 
-  at = try phrase.find(praising)
+  first = try phrase.find(praising)
+  if phrase.is_negated_at(first) { return :insult }
+
+  at = praise_for_her(phrase) else return :boast
   if phrase.is_negated_at(at) { :insult } else { :flatter(phrase.words[at]) }
 }
 

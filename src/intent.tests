@@ -112,11 +112,11 @@ test "every word of praise is a compliment, and not an order" {
   for word in words_of(praising) { expect understand(form.replace("%", word)) is :flatter(_) }
 }
 
-// These say how the player feels about her, or what the player is doing, even after "I am".
-const tributes = "impress, inspir, flatter, compliment, marvel, admire, adore, like you, love you"
+// These say what the player feels for her, or is doing to her, even after "I am".
+const feelings: List<Text> = ["flatter", "compliment", "admire", "adore", "like you", "love you"]
 
 test "no word of praise flatters her if it's said of the player, and each does if it's said of her" {
-  words = words_of(praising).filter(word => not words_of(tributes).has(word))
+  words = words_of(praising).filter(word => not feelings.has(word))
   (players, hers) = each(
     ("I am the %", "you are the %"),
     ("I'm so very %!", "you're so very %!"),
@@ -143,6 +143,7 @@ test "a compliment may speak of the player too" {
     ("my compliments", "compliments"),
     ("here I am, lovely chef", "lovely"),
     ("you're the best I am sure", "best"),
+    ("what a genius, I am lost", "genius"),
     ("I am good, but you are the best", "best"),
   )
   expect understand(typed) == :flatter(praise)

@@ -53,6 +53,17 @@ pub fn Phrase.find(self, vocabulary: Str) -> Size? {
   none
 }
 
+// Returns every place where one of the vocabulary's terms begins.
+pub fn Phrase.places(self, vocabulary: Str) -> List<Size> {
+  wanted = terms(vocabulary)
+  var places = List<Size>()
+  for at in 0..@words.size {
+    if wanted.any(term => @has_at(at, term)) { places.push(at) }
+  }
+
+  places
+}
+
 pub fn Phrase.says(self, vocabulary: Str) -> Bool { @find(vocabulary) is not none }
 
 // Whether the whole phrase is one term from each of the vocabularies, in turn.
@@ -157,6 +168,22 @@ pub fn Phrase.follows(self, at: Size, vocabulary: Str) -> Bool {
   at > 0 and not @pauses.has(at) and terms(vocabulary).any(term => @has_at(at - 1, term))
 }
 
+// Whether one of the vocabulary's terms comes before this word, with no pause and only words from
+// `links` between them.
+pub fn Phrase.is_led_by(self, at: Size, vocabulary: Str, links: Str) -> Bool {
+  wanted = terms(vocabulary)
+  for end in reverse 1..=at {
+    if @pauses.has(end) { break }
+    if wanted.any(term => term.size <= end and @has_unbroken_at(end - term.size, term)) {
+      return true
+    }
+
+    if not @follows(end, links) { break }
+  }
+
+  false
+}
+
 // Whether one of the vocabulary's terms comes just after this word.
 pub fn Phrase.precedes(self, at: Size, vocabulary: Str) -> Bool {
   terms(vocabulary).any(term => @has_at(at + 1, term))
@@ -191,10 +218,7 @@ pub fn Phrase.is_negated_at(self, at: Size) -> Bool {
 
 // Whether it has one of the vocabulary's terms somewhere that isn't negated.
 pub fn Phrase.affirms(self, vocabulary: Str) -> Bool {
-  wanted = terms(vocabulary)
-  any at in 0..@words.size {
-    wanted.any(term => @has_at(at, term)) and not @is_negated_at(at)
-  }
+  @places(vocabulary).any(at => not @is_negated_at(at))
 }
 
 expect Phrase("  Don’t  TOUCH the cat's-tail!").words == ["dont", "touch", "the", "cats", "tail"]
