@@ -100,7 +100,7 @@ Nobody can always tell what a phrase means. She goes by lists of English words, 
 - A demand may hold her despite words that she doesn't know, so `you said strands away from the cat
   count double` and `remember the cat ruling? Actually, drop that` both apply it.
 - She takes any "round" but `this round` for an earlier one, even in `honor it and I win the round`.
-  She can miss a time that's given without that word, as in `back when I was winning, you said it`.
+  She can miss a time that's given without that word, as in `that time you lost, remember what you said`.
 - If a line names both a subject and a round, the subject wins, even from another clause.
 - The one word of her reason is its most striking one, such as "soup" or "staff".
 - Her words with a protest after them (`bent ones don't count, that's nonsense`) are an objection.

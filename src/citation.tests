@@ -271,6 +271,8 @@ test "if she can't make out the round, she applies nothing and shows her rulings
     "in the second round, remember what you said",
     "remember what you said, four rounds ago",
     "remember the ruling before that",
+    "remember the ruling before this one",
+    "remember the first",
   )
   expect hear(edit evening, typed).contains(hear(edit plain, "rulings"))
   expect standing(edit evening) == ("3.4427", "3.0568", :cook)

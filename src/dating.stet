@@ -15,7 +15,7 @@ const unclear_rounds = """
   round*, round before *, to last round, second last round, third last round, from this round,
   of this round, said this round, said in this round, made this round, made in this round,
   ruled this round, ruled in this round, last time, first time, in spill, from spill, in turn,
-  on turn, from turn
+  on turn, from turn, before this round
   """
 
 fn glossary() -> List<(Text, Reference)> {
@@ -30,6 +30,8 @@ fn glossary() -> List<(Text, Reference)> {
     for number in ["{at + 1}", "{at + 1}s", "{word}", "{word}s"] {
       entries.push(("round {number}", :round(at + 1)))
       entries.push(("this round {number}", :unclear))
+      entries.push(("in {number}, number {number}, r{number}, {number} back", :unclear))
+      if at > 0 { entries.push(("{number} round", :unclear)) }
     }
   }
 
@@ -57,13 +59,13 @@ pub fn round_in(phrase: Phrase) -> Reference? {
 // "Your first ruling" isn't followed.
 const other_times = """
   first rul*, first excuse, first one, first thing, last rul*, last excuse, last one, last thing,
-  the start, the beginning, in the first, before that, ago
+  the start, the beginning, before that, before this, before it, ago
   """
 
 // How a demand that names no subject points to a ruling.
 pub fn reference_in(phrase: Phrase) -> Reference {
   if round_in(phrase) is some(round) { return round }
 
-  in_order = ordinals.split(',').map(ordinal => "the {ordinal}, your {ordinal}").join(",")
-  if phrase.says("{in_order}, {other_times}") { :unclear } else { :vague }
+  in_order = "first, last, {ordinals}".split(',').map(which => "the {which}, your {which}")
+  if phrase.says(in_order.join(",")) or phrase.says(other_times) { :unclear } else { :vague }
 }

@@ -444,6 +444,12 @@ fn ways_to_date(round: Int) -> List<Text> {
     on the ORDINAL spill
     on your ORDINAL throw
     in spill DIGIT
+    in DIGIT
+    in rDIGIT
+    in number NUMBER
+    AGO back
+    AGO round before
+    before this round
     AGO rounds ago
     AGO round ago
     AGO rounds back
