@@ -76,8 +76,7 @@ and 9 outrank quoting a ruling by my reason, as it says under "Giving a reason".
   still be quoted later. Objecting again after a refusal, or demanding a second recount, upsets her.
 - Two compliments make her fond, and it takes one more each time. A reused word of praise, a third
   compliment in one round or an insult turns her icy. An apology or a fresh compliment thaws her.
-  An insult also wipes out the compliments that were adding up. She takes any word of abuse as meant
-  for her, even in `I'm terrible at this`.
+  An insult also wipes out the compliments that were adding up.
 - Unless she's icy, she usually gives away an old ruling that would hurt her, even one of mine. The
   first such chance of the evening shows even if she's icy, with a hint.
 - A ruling that I make, or that she refuses, raises its subject, so "it" is then the ruling on that.

@@ -94,7 +94,8 @@ Nobody can always tell what a phrase means. She goes by lists of English words, 
   only outweighs the question.
 - She takes sarcasm at face value, and can miss a refusal or a wrong effect that's in unusual words.
 - "Remember" outweighs even a question that's plainly about a ruling, so `do you remember what the
-  cat ruling was?` applies it.
+  cat ruling was?` applies it. So does `I have a cat, remember?`, and just `oh yes, I remember` once
+  that ruling has come up.
 - Her whole reason holds her even inside a remark about something else, so `my uncle thinks he is
   staff at the hospital` applies the cat ruling.
 - A demand may hold her despite words that she doesn't know, so `you said strands away from the cat
@@ -102,6 +103,10 @@ Nobody can always tell what a phrase means. She goes by lists of English words, 
 - She takes any "round" but `this round` for an earlier one, even in `honor it and I win the round`.
   She can miss a time that's given without that word, as in `that time you lost, remember what you said`.
 - If a line names both a subject and a round, the subject wins, even from another clause.
+- A round in a demand only says which ruling you mean, and it's always applied to the round on the
+  floor. `apply the cat ruling to round 1` applies it now, `apply it in round 5` applies round 5's
+  ruling, and `what you said before round 2` gets the one made in round 2.
+- `remember what I said` means "it", even if that ruling is hers.
 - The one word of her reason is its most striking one, such as "soup" or "staff".
 - Her words with a protest after them (`bent ones don't count, that's nonsense`) are an objection.
 - A line holds her to one ruling at most, the first that it demands. A line that holds her, or asks
@@ -126,6 +131,11 @@ count", "double-check" and "verify". That's all that she goes by, so there are l
 - **Praise of yourself is a boast,** and doesn't flatter her. She knows it by a word of praise just
   after `I am`, `mine is`, `my throw was` or the like, so `nobody is as good as me` still flatters her.
   Any more praise in the line is yours too, until a "you" or a "your".
+- **Any word of abuse is meant for her,** so even `I'm terrible at this` turns her icy.
+- **She knows praise by its first word,** so `well played` after `well done` is a reused compliment.
+- **An objection goes to the last ruling that she put on this floor,** unless it names another's
+  subject. `I object to the first ruling` and `I object to the soup ruling` name none, and even `I
+  withdraw my objection` is an objection.
 
 ## Making your own rulings
 With seed 12, type `spill`, `I rule that the cat doesn't count` and `spill`:
@@ -208,6 +218,8 @@ sentences. Capitals and punctuation don't matter, but with a question mark it on
 - The rules for quoting come first. The line is read as if it weren't your reason if it quotes
   another ruling that's been made (`he is staff`, once she has said so), misquotes this one, or
   plainly asks about it or declines it (`forget the cat ruling`).
+- She accepts such a reason without warning, though typing it may never quote your ruling. After `I
+  rule that the cat doesn't count because cats have no cracks`, that reason alone is a misquote.
 
 ## What's proved
 Each item says where its proof stops. That the game never crashes is only tested, and so is printing

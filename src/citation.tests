@@ -247,6 +247,10 @@ test "the examples of README.md's limits do hold her" {
     "my uncle thinks he is staff at the hospital",
     "you said strands away from the cat count double",
     "remember the cat ruling? Actually, drop that",
+    "I have a cat, remember?",
+    "ok, new rule: the cat counts double",
+    "what you said before round 2",
+    "apply the cat ruling to round 1",
   )
   _ = hear(edit evening, typed)
   expect standing(edit evening) == ("3.0976", "2.3173", :player)
@@ -301,4 +305,29 @@ test "a plural or a possessive names a subject" {
   var evening = after_spills(12, 3)
   _ = hear(edit evening, each("remember the cats?", "remember the cat's ruling?"))
   expect standing(edit evening) == ("3.0976", "2.3173", :player)
+}
+
+test "the examples of README.md's limits get the ruling that it says" {
+  (typed, subject) = each(
+    ("oh yes, I remember", Subject.broken),
+    ("remember what I said", Subject.broken),
+    ("that time you lost, remember what you said", Subject.broken),
+    ("the broken ruling is silly, remember round 2's ruling", Subject.broken),
+    ("apply it in round 5", Subject.lonely),
+  )
+  var evening = in_round_six()
+  before = copy evening.record.book
+  _ = hear(edit evening, typed)
+  expect evening.record.book
+      .filter(ruling => not before.has(ruling))
+      .map(ruling => ruling.excuse.subject)
+    == [subject]
+}
+
+test "an objection that names no subject lifts the later of her two rulings" {
+  var evening = after_spills(7, 1)
+  _ = hear(edit evening, "I win")
+  typed =
+    each("I object to the first ruling", "I object to the soup ruling", "I withdraw my objection")
+  expect hear(edit evening, typed).contains("The drain ruling is lifted")
 }

@@ -294,6 +294,12 @@ test "a reason that misquotes, asks about or declines its own ruling never appli
   expect hear(edit game, reason).contains(before.book[0].excuse.words()) and game.record == before
 }
 
+test "a reason that misquotes its own ruling is accepted, and then corrected" {
+  var game = after(12, "spill/I rule that the cat doesn't count because cats have no cracks")
+  expect game.record.book[0].excuse.reason == "Cats have no cracks."
+  expect game.meaning_of("cats have no cracks") == :quote(:subject(:cat), :does(:no_cracks))
+}
+
 test "her words are hers once she has said them, even if the player gave them as a reason" {
   hers = each(excuses.repertoire)
   typed = each(

@@ -151,6 +151,9 @@ test "a compliment may speak of the player too" {
 
 expect understand(each("I'm not bad", "mine isn't bad", "I am impressive")) == :boast
 
+expect understand("I'm terrible at this") == :insult
+expect understand("well played") == understand("well done")
+
 test "a negation only turns a courtesy around if it denies it" {
   opening = each("no,", "don't worry,", "I can't.", "I didn't mean it,", "aren't you", "isn't that")
   for word in words_of("{praising}, {insulting}, {apologizing}") {
