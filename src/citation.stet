@@ -109,9 +109,8 @@ pub fn opens_with_quote(phrase: Phrase, said: [Excuse]) -> Bool {
 }
 
 // Whether it demands something from a round, even in words that are too unusual to hold her.
-pub fn demands_by_round(phrase: Phrase, said: [Excuse]) -> Bool {
-  dating.round_in(phrase) is not none
-    and senses.clauses(phrase, said).any(clause => has_demand(clause))
+pub fn demands_by_round(phrase: Phrase) -> Bool {
+  phrase.says("{senses.demands}, {senses.attributions}") and dating.round_in(phrase) is not none
 }
 
 fn first_pointed_to(clauses: [Clause]) -> Subject? {

@@ -306,7 +306,7 @@ pub fn understand(line: Str, said: [Excuse] = []) -> Intent {
 
   if read_remark(phrase) is some(remark) { return remark }
   if declines_recount { return :decline_recount }
-  if citation.demands_by_round(phrase, said) { return :ask_rulings }
+  if citation.demands_by_round(phrase) { return :ask_rulings }
 
   chatter.topic_of(phrase).map(topic => Intent.chat(topic))
     else :baffling(chatter.striking_word(phrase))

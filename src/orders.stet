@@ -59,6 +59,8 @@ pub fn handful_asked_for(line: Str, phrase: Phrase) -> Int? {
     if spills(phrase, name) or is_just(phrase, name) { return strands }
   }
 
+  // Finding numbers is slow on a long line, and only a short one can be an order.
+  if not spills(phrase, "*, * *, * * *") { return none }
   [number] = phrase.numbers() else return none
   size_in(line, phrase, number)
 }

@@ -63,12 +63,12 @@ const other_effects = """
   void, worthless, left out, thrown out, exclude*, ignored, disqualif*
   """
 
-const attributions = """
+pub const attributions = """
   you said, you say, youd said, youve said, you just said, you also said, you had said,
   you once said, you always said, you have said, you did say, you yourself said, no you said,
   she said, you ruled, you told, you claimed, you declared, according to you
   """
-const demands = """
+pub const demands = """
   remember, recall, remind you, reminding you, honor, honour, invoke, invoking, cite, citing, quote,
   quoting, apply, it applies, applying, enforce, bring up, bring it up, bringing up, hold you,
   hold her, holding you, what you said, what you ruled, what she said, eat your words, dont forget,

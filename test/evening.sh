@@ -82,3 +82,17 @@ reason='he has been asleep since lunch and nobody is to wake him now'
 expect_text 'To make a ruling'
 expect_text "In round 1 you said: \"Anything touching the cat doesn't count. H${reason#h}.\""
 awk 'length > 80 { print "too wide: " $0; bad = 1 } END { exit bad }' out
+
+# A megabyte each of orders, farewells, self-praise and declined recounts, none of which does
+# anything, and then of a demand for round 2's ruling.
+{
+  printf 'spill\nspill\nspill\n'
+  awk 'BEGIN { for (i = 0; i < 110000; i++) printf "spill 30 "; print "" }'
+  awk 'BEGIN { for (i = 0; i < 90000; i++) printf "good night "; print "" }'
+  awk 'BEGIN { for (i = 0; i < 55000; i++) printf "I am so very good "; print "" }'
+  awk 'BEGIN { for (i = 0; i < 110000; i++) printf "recount, "; print "no thanks" }'
+  awk 'BEGIN { for (i = 0; i < 40000; i++) printf "remember round 2s ruling, "; print "" }'
+} > script
+"$PROGRAM" --seed 12 < script > out
+expect_text 'No recount'
+expect_text 'Round 3 goes to you.'
