@@ -33,7 +33,7 @@ wrist`, `sorry` or `good night`. `help` lists more. Her mood matters:
 
 ## Spilling and leaving
 Neither can be taken back, so the whole line has to be in one of these forms. An order in other words
-does nothing. Capitals, punctuation and symbols don't matter, except as it says here.
+is only talk. Capitals, punctuation and symbols don't matter, except as it says here.
 
 **To spill,** which starts the next round, or ends the evening after the ninth:
 
@@ -254,8 +254,8 @@ what it works out.
   without it, when it was eaten. It stays eaten, and never gains or loses a round after that.
 
 **What a line does.** These hold for what she takes your line to mean. Understanding it is only
-tested, and she can mistake a remark for a quote, or for an order to spill or leave. REVIEWS.md has
-examples.
+tested, and she can mistake a remark for a quote, as she does `what an honor` once a ruling has come
+up. REVIEWS.md says which of its misread lines are still open.
 - A valid quote gets its ruling applied in this round, unless it's hers and she eats it. If she does,
   no round's result gets better for her. A quote is valid if it points to just one ruling and doesn't
   get its effect wrong, and that ruling covers a strand on the floor and isn't eaten or applied already.
@@ -272,7 +272,8 @@ examples.
 - Apart from her own move, a misquote leaves its ruling just as it was, and a question or a passing
   remark changes no ruling. If she isn't behind, a question or a remark changes no score at all.
 - A quote only touches the ruling whose subject or round it names. If it names neither, it can only
-  touch the one that came up last. Keeping track of which that was is only tested.
+  touch the one that came up last, and if she finds its round unclear, it touches none. Keeping track
+  of which came up last, and noticing that a line speaks of a round, are only tested.
 - Strands fall only when you ask, and you get as many as you asked for, from 1 to 60. Only closing
   time, one more move of hers or an answer that you owe holds up such a spill. There's no tenth round.
 - No line hangs the game, and each gets at least one line in reply. Leaving or the end of input
@@ -292,6 +293,8 @@ Besides what's named above:
   quotation was really said in the round that it names. These are tried on random evenings.
 - That the price of eating anyone's words names just the rounds that it would turn, and that the
   rounds where they still stand are named.
+- Which lines spill or leave. Every form is tried, and so are thousands of lines that come near one.
+- Which words name a subject, which lines decline a recount, and whom a word of praise is meant for.
 - Which lines hold her to a ruling. Each of her 26 rulings is tried against lists of demands,
   questions, refusals and passing remarks, both alone and among nine others, and alone against
   misquotes and after `I object`.

@@ -1,4 +1,7 @@
 # Reviews
+Still open are bug 4 of the first review, and bugs 3, 4 and 5 of the second. The other bugs are fixed.
+The owner has settled every question: `go home, chef` and `spill -5` no longer leave or spill, and the
+rest are limits in README.md.
 
 ## 2027-01-07, at 8aa810d
 Tried on the built program: about 200 lines by hand (remarks that resemble commands, odd rulings, and
