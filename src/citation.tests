@@ -1,24 +1,7 @@
 // What does and doesn't hold her to a ruling, tried on the game itself.
 import ./game { Game }
-import ./score { Side }
+import ./played { after_spills, hear, standing }
 import ./spill { Subject }
-
-fn after_spills(seed: Int, spills: Int) -> Game {
-  var evening = Game(seed)
-  for _ in 0..spills { _ = evening.respond("spill") }
-  evening
-}
-
-// Returns the reply as one line of text.
-fn hear(edit evening: Game, typed: Str) -> Text {
-  evening.respond(typed).flat_map(line => line.rows()).map(row => row.trim()).join(" ")
-}
-
-// The player's estimate and hers, as `score` shows them, and who is closer.
-fn standing(edit evening: Game) -> (Text, Text, Side?) {
-  figures = hear(edit evening, "score").split_text("pi = ").map(part => copy part.cut(',').0)
-  (figures[1], figures[2], evening.record.leader())
-}
 
 test "a question about the cat ruling shows it, and costs nothing" {
   var evening = after_spills(65, 3)

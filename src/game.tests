@@ -1,27 +1,24 @@
+import ./played { as_text, hear }
 import ./staged
-
-fn text_of(lines: [Line]) -> Text {
-  lines.flat_map(line => line.rows()).map(row => row.trim()).join(" ")
-}
-
-// Returns the reply as one line of text.
-fn Game.hear(edit self, typed: Str) -> Text { text_of(@respond(typed)) }
 
 test "the kitchen closes after the last round's argument" {
   var game = Game(1)
-  for round in 1..=9 { expect game.hear("spill").contains("Round {round} of 9") }
+  for round in 1..=9 {
+    expect hear(edit game, "spill").contains("Round {round} of 9")
+  }
+
   expect not game.is_over
-  expect game.hear("done").contains("Closing time")
+  expect hear(edit game, "done").contains("Closing time")
   expect game.is_over and game.record.round() == 9
 }
 
 test "she spills half as many, if a hand could hold them" {
   var game = Game(1)
-  _ = game.hear(each("spill 0", "spill 61", "spill 99999999999999999999999"))
+  _ = hear(edit game, each("spill 0", "spill 61", "spill 99999999999999999999999"))
   expect game.record.round() == 0
 
   (strands, hers) = each((1, 1), (60, 30))
-  _ = game.hear("spill {strands}")
+  _ = hear(edit game, "spill {strands}")
   expect game.record.spills[0].player.size == strands and game.record.spills[0].cook.size == hers
 }
 
@@ -40,7 +37,7 @@ test "at closing time she knows whether she has won, lost or drawn" {
   (her_cracks, words) = each((16, "I win"), (12, "The chalk is defective"), (15, "Level."))
   var game = Game(1)
   game.record.begin_round(staged.laid(staged.handful(15), staged.handful(her_cracks)))
-  expect game.hear("good night").cut_text("Closing time").1?.contains(words) == true
+  expect hear(edit game, "good night").cut_text("Closing time").1?.contains(words) == true
 }
 
 test "a handful is listed strand by strand, as it lies" {
@@ -49,17 +46,18 @@ test "a handful is listed strand by strand, as it lies" {
     staged.laid(staged.handful(11, on_cat: 1)[..2], staged.two_near_misses().cook[9..])
   )
   game.argument.has_yielded = true
-  expect game.hear("list mine") == "Your strands: 1  25.0 cm  1 crack   cat 2  25.0 cm  2 cracks"
-  expect game.hear("list hers").ends_with("yours): 1  25.0 cm  1 crack   near miss")
+  expect hear(edit game, "list mine")
+    == "Your strands: 1  25.0 cm  1 crack   cat 2  25.0 cm  2 cracks"
+  expect hear(edit game, "list hers").ends_with("yours): 1  25.0 cm  1 crack   near miss")
 }
 
 test "two compliments win her over, and a third in the same round gives the game away" {
   var game = Game(1)
-  _ = game.hear("you are a genius")
+  _ = hear(edit game, "you are a genius")
   expect game.mood == :smug
-  _ = game.hear("what a lovely wrist")
+  _ = hear(edit game, "what a lovely wrist")
   expect game.mood == :fond
-  _ = game.hear("magnificent sauce")
+  _ = hear(edit game, "magnificent sauce")
   expect game.mood == :icy
 }
 
@@ -68,7 +66,7 @@ test "it takes three compliments to win her over a second time" {
   for praise in ["genius", "lovely", "superb", "divine", "splendid"] {
     game.record.begin_round(staged.cat_wrecks_her())
     game.mood = :smug
-    _ = game.hear(praise)
+    _ = hear(edit game, praise)
     moods.push(game.mood)
   }
 
@@ -84,30 +82,30 @@ test "a fresh compliment thaws her, but an insult has wiped out the ones before 
     ("lovely", :smug),
     ("idiot", :icy),
   ] {
-    _ = game.hear(line)
+    _ = hear(edit game, line)
     expect game.mood == mood
   }
 
   game.record.begin_round(staged.cat_wrecks_her())
-  _ = game.hear("superb")
+  _ = hear(edit game, "superb")
   expect game.mood == :smug
 }
 
 test "she quotes a compliment back when it's used again, and an apology thaws her" {
   var game = Game(1)
   game.record.begin_round(staged.cat_wrecks_her())
-  _ = game.hear("You're a Genius, 100%")
+  _ = hear(edit game, "You're a Genius, 100%")
   game.record.begin_round(staged.cat_wrecks_her())
-  expect game.hear("pure genius").contains("In round 1 you said \"You're a Genius, 100%\".")
+  expect hear(edit game, "pure genius").contains("In round 1 you said \"You're a Genius, 100%\".")
   expect game.mood == :icy
-  _ = game.hear("sorry")
+  _ = hear(edit game, "sorry")
   expect game.mood == :smug
 }
 
 test "she dates a compliment rightly if it came before the first spill" {
   var game = Game(1)
-  _ = game.hear("lovely apron")
-  expect game.hear("lovely").contains("Before we began you said \"lovely apron\".")
+  _ = hear(edit game, "lovely apron")
+  expect hear(edit game, "lovely").contains("Before we began you said \"lovely apron\".")
 }
 
 // Puts a staged floor in front of her, and returns what she makes of it.
@@ -116,7 +114,7 @@ fn Game.face(edit self, take landed: spill.Spill) -> Text {
   @argument = Argument {}
   @squint_if_it_helps()
   while @snap_back(is_last_chance: false) {}
-  text_of(replace(edit @pending, []))
+  as_text(replace(edit @pending, []))
 }
 
 // Only the cat ruling from the spec can save her here.
@@ -128,7 +126,7 @@ fn after_cat_ruling(seed: Int = 1) -> Game {
 
 test "when she's behind, and only then, she invents a ruling that really helps her" (seed: u32) {
   var game = Game(seed)
-  _ = game.hear("spill")
+  _ = hear(edit game, "spill")
   var before = copy game.record
   if not before.book.is_empty() { before.eat(0) }
   expect game.record.book.is_empty()
@@ -151,11 +149,11 @@ test "a new ruling says whose strands it covers, and what it does to them" {
 test "she stays icy for a whole round, and winning it is revenge enough" {
   var game = Game(1)
   _ = game.face(staged.cat_wrecks_her())
-  _ = game.hear("idiot")
-  _ = game.hear("spill")
+  _ = hear(edit game, "idiot")
+  _ = hear(edit game, "spill")
   expect game.mood == :icy
   game.record.begin_round(staged.cat_wrecks_her())
-  _ = game.hear("spill")
+  _ = hear(edit game, "spill")
   expect game.mood == :smug
 }
 
@@ -164,14 +162,14 @@ test "she brings up her own ruling when it helps her, word for word" {
   _ = game.face(staged.cat_wrecks_her())
   expect game.face(staged.cat_saves_her())
     .contains("In round 1 I said: \"Anything touching the cat counts double. He is staff.\"")
-  expect game.hear("rulings").ends_with("He is staff.\" It's applied to rounds 1, 3.")
+  expect hear(edit game, "rulings").ends_with("He is staff.\" It's applied to rounds 1, 3.")
 }
 
 test "when she's icy, she waits until you reach for the box, and you can still answer" {
   var game = Game(1)
   game.mood = :icy
   expect game.face(staged.cat_saves_her()) == ""
-  expect game.hear("spill").contains("counts double")
+  expect hear(edit game, "spill").contains("counts double")
   expect game.record.round() == 1 and game.record.leader() == :cook
 }
 
@@ -195,7 +193,7 @@ fn cornered(mood: Mood) -> Game {
 
 test "five spills later, smug or fond, she honors the cat ruling and loses the round" {
   var game = cornered(each(Mood.smug, Mood.fond))
-  reply = game.hear("remember the cat?")
+  reply = hear(edit game, "remember the cat?")
   expect reply.contains(
     "In round 1 she said: \"Anything touching the cat counts double. He is staff.\""
   )
@@ -206,9 +204,9 @@ test "five spills later, smug or fond, she honors the cat ruling and loses the r
 
 test "icy, she eats her words, loses the old round, and can't be made to again" {
   var game = cornered(:icy)
-  expect game.hear("he is staff").contains("struck from every round")
+  expect hear(edit game, "he is staff").contains("struck from every round")
   expect game.record.winner(1) == :player and game.record.winner(6) == :cook
-  expect game.hear("remember the cat?").contains("In round 6 I took it back.")
+  expect hear(edit game, "remember the cat?").contains("In round 6 I took it back.")
   expect game.record.winner(6) == :cook
 }
 
@@ -217,7 +215,7 @@ test "rattled, she may go either way, and it costs her one round or the other" {
   for seed in 0..12 {
     var game = cornered(:rattled)
     game.whims = random.new(seed)
-    _ = game.hear("remember the cat?")
+    _ = hear(edit game, "remember the cat?")
     outcomes.add((game.record.winner(1), game.record.winner(6)))
   }
 
@@ -229,19 +227,19 @@ test "icy, she honors a ruling that has won her two rounds, and respects you for
   _ = game.face(staged.cat_saves_her())
   _ = game.face(staged.cat_wrecks_her())
   game.mood = :icy
-  expect game.hear("the cat counts double").contains("rounds 1, 2 must be rescored")
+  expect hear(edit game, "the cat counts double").contains("rounds 1, 2 must be rescored")
   expect game.record.leader() == :player and game.mood == :fond
 }
 
 test "a ruling that's misquoted, never made or beside the point changes nothing" {
   var game = cornered(:smug)
   before = copy game.record
-  expect game.hear("you said the cat doesn't count").contains("counts double. He is staff.")
-  expect game.hear("you said bent ones don't count").contains("no bent ruling")
+  expect hear(edit game, "you said the cat doesn't count").contains("counts double. He is staff.")
+  expect hear(edit game, "you said bent ones don't count").contains("no bent ruling")
   expect game.record == before
 
   _ = game.face(staged.laid(staged.handful(12), staged.handful(16)))
-  expect game.hear("what you said in round 1").contains("is touching the cat")
+  expect hear(edit game, "what you said in round 1").contains("is touching the cat")
   expect game.record.book == before.book
 }
 
@@ -250,34 +248,35 @@ test "a careless quote can hand her the round" {
   game.mood = :icy
   _ = game.face(staged.cat_saves_her())
   expect game.record.leader() == :player
-  _ = game.hear("remember the cat?")
+  _ = hear(edit game, "remember the cat?")
   expect game.record.leader() == :cook
 }
 
 test "she gives away the ruling that would hurt" {
   var game = cornered(:rattled)
-  expect game.hear("score").contains("between you and the cat")
-  expect not game.hear("score").contains("the cat")
+  expect hear(edit game, "score").contains("between you and the cat")
+  expect not hear(edit game, "score").contains("the cat")
 }
 
 test "the first giveaway comes with a hint in any mood, and icy she gives no other" {
   var game = cornered(each(Mood.all))
-  expect game.hear("score").ends_with("the cat. (You could try: \"remember the cat ruling?\")")
+  expect hear(edit game, "score")
+    .ends_with("the cat. (You could try: \"remember the cat ruling?\")")
   _ = game.face(staged.cat_wrecks_her())
   game.mood = :rattled
-  expect game.hear("score").ends_with("between you and the cat.")
+  expect hear(edit game, "score").ends_with("between you and the cat.")
   _ = game.face(staged.cat_wrecks_her())
   game.mood = :icy
-  expect not game.hear("score").contains("the cat")
+  expect not hear(edit game, "score").contains("the cat")
 }
 
 test "after honoring a ruling that hurts, she makes no other, though one would save her" {
   var game = after_cat_ruling()
   _ = game.face(staged.laid(staged.handful(15), staged.handful(16, on_cat: 2, bent: 2)))
-  _ = game.hear("remember the cat?")
+  _ = hear(edit game, "remember the cat?")
   expect game.record.leader() == :player
   expect game.record.leader_with(staged.excuse(:bent, :no_cracks)) == :cook
-  expect game.hear("spill").starts_with("Round 2 goes to you.")
+  expect hear(edit game, "spill").starts_with("Round 2 goes to you.")
 }
 
 test "smug, she lifts the ruling that's named if she doesn't need it, and icy she doesn't" {
@@ -288,24 +287,24 @@ test "smug, she lifts the ruling that's named if she doesn't need it, and icy sh
   game.argument.her_rulings = [0, 1]
   mood = each(Mood.smug, Mood.icy)
   game.mood = mood
-  _ = game.hear("I object to the bent ruling")
+  _ = hear(edit game, "I object to the bent ruling")
   expect game.record.book.map(ruling => ruling.governs(1)) == [mood == :icy, true]
 }
 
 test "smug or icy, she overrules an objection to the ruling that she needs" {
   var game = after_cat_ruling()
   game.mood = each(Mood.smug, Mood.icy)
-  _ = game.hear("I object")
+  _ = hear(edit game, "I object")
   expect game.record.leader() == :cook
 }
 
 test "fond, she lifts a ruling and lets the round go, but the ruling can still be quoted" {
   var game = after_cat_ruling()
   game.mood = :fond
-  expect game.hear("I object").contains("lifted from this round")
+  expect hear(edit game, "I object").contains("lifted from this round")
   expect game.record.leader() == :player and game.mood == :smug
   _ = game.face(staged.cat_wrecks_her())
-  expect game.hear("remember the cat").contains("only pride")
+  expect hear(edit game, "remember the cat").contains("only pride")
 }
 
 test "rattled, she gives way once and snaps straight back with another ruling" {
@@ -313,20 +312,20 @@ test "rattled, she gives way once and snaps straight back with another ruling" {
   game.record.begin_round(staged.laid(staged.handful(15), staged.handful(13, on_cat: 3, bent: 3)))
   game.record.invent(staged.excuse(:cat, :double))
   game.argument.her_rulings.push(0)
-  _ = game.hear("I object")
-  _ = game.hear("I object")
+  _ = hear(edit game, "I object")
+  _ = hear(edit game, "I object")
   expect game.mood == :rattled and game.record.book.size == 1
-  expect game.hear("I object").contains("lifted from this round")
+  expect hear(edit game, "I object").contains("lifted from this round")
   expect game.record.in_force(1).map(excuse => excuse.subject) == [:bent]
-  _ = game.hear("I object")
+  _ = hear(edit game, "I object")
   expect game.mood == :icy and game.record.book[1].governs(1)
 }
 
 test "there's no objecting to the floor itself, or to your own quote" {
   var game = cornered(:fond)
-  _ = game.hear("I object")
-  _ = game.hear("remember the cat")
-  _ = game.hear("I object")
+  _ = hear(edit game, "I object")
+  _ = hear(edit game, "remember the cat")
+  _ = hear(edit game, "I object")
   expect game.record.book[0].standing == :governs([1, 6])
 }
 
@@ -334,7 +333,7 @@ test "a recount takes back her near misses" {
   var game = Game(1)
   expect game.face(staged.two_near_misses()).contains("squints at 2 tips")
   expect game.record.chalked(1, :cook).crossings == 16 and game.record.leader() == :cook
-  expect game.hear("recount").contains("Ottavia 6 with 1, 4 with 2: 14 in all")
+  expect hear(edit game, "recount").contains("Ottavia 6 with 1, 4 with 2: 14 in all")
   expect game.record.chalked(1, :cook).crossings == 14 and game.record.leader() == :player
   expect game.mood == :rattled
 }
@@ -342,15 +341,15 @@ test "a recount takes back her near misses" {
 test "a second recount upsets her" {
   var game = Game(1)
   _ = game.face(staged.cat_wrecks_her())
-  expect game.hear("recount").contains("with a ruler") and game.mood == :smug
-  expect not game.hear("recount").contains("with a ruler") and game.mood == :rattled
+  expect hear(edit game, "recount").contains("with a ruler") and game.mood == :smug
+  expect not hear(edit game, "recount").contains("with a ruler") and game.mood == :rattled
 }
 
 test "icy, she refuses a recount" {
   var game = Game(1)
   _ = game.face(staged.two_near_misses())
   game.mood = :icy
-  _ = game.hear("recount")
+  _ = hear(edit game, "recount")
   expect game.record.chalked(1, :cook).crossings == 16
 }
 
@@ -358,45 +357,46 @@ test "recounting an honest count changes nothing, and restores her confidence" {
   var game = after_cat_ruling()
   game.mood = :rattled
   before = copy game.record
-  expect game.hear("recount").contains("So it stays")
+  expect hear(edit game, "recount").contains("So it stays")
   expect game.record == before and game.mood == :smug
 }
 
 test "asking about an old ruling shows what it would do, without doing it" {
   var game = cornered(:icy)
   before = copy game.record
-  reply = game.hear("how many touch the cat?")
+  reply = hear(edit game, "how many touch the cat?")
   expect reply.contains("You     no strand is touching the cat")
   expect reply.contains("Ottavia 4 are touching the cat: 100.0 cm, 4 cracks")
   expect reply.contains("20 cracks   pi = 2.5000")
-  expect game.hear("strands").contains("are touching the cat        0      4   ruled on in round 1")
+  expect hear(edit game, "strands")
+    .contains("are touching the cat        0      4   ruled on in round 1")
   expect game.record == before
 }
 
 test "asked why, she gives the reason that she gave" {
   var game = after_cat_ruling()
-  expect game.hear("why?").contains("He is staff.")
+  expect hear(edit game, "why?").contains("He is staff.")
 }
 
 test "asked why after a later ruling, she gives the reason for that one" {
   var game = after_cat_ruling()
   _ = game.face(staged.laid(staged.handful(15), staged.handful(13, bent: 3)))
-  expect game.hear("why?").contains(game.record.book[1].excuse.reason)
+  expect hear(edit game, "why?").contains(game.record.book[1].excuse.reason)
 }
 
 test "she turns a baffling remark back to pasta in every mood, and nothing else changes" {
   var game = cornered(each(Mood.all))
   before = copy game
-  expect game.hear("my uncle owns a submarine").contains("\"submarine")
+  expect hear(edit game, "my uncle owns a submarine").contains("\"submarine")
   expect game.record == before.record and game.mood == before.mood
 }
 
 test "a boast only rattles her if it's true" {
   var game = after_cat_ruling()
-  _ = game.hear("I win")
+  _ = hear(edit game, "I win")
   expect game.mood == :smug
   _ = game.face(staged.laid(staged.handful(16), staged.handful(12)))
-  _ = game.hear("I win")
+  _ = hear(edit game, "I win")
   expect game.mood == :rattled
 }
 
@@ -404,31 +404,32 @@ test "with several rulings to choose from, \"it\" is the one that was last asked
   var game = after_cat_ruling()
   game.record.invent(staged.excuse(:bent, :void))
   _ = game.face(staged.cat_wrecks_her())
-  _ = game.hear("honor it")
+  _ = hear(edit game, "honor it")
   expect game.record.leader() == :cook
-  _ = game.hear("cat?")
-  _ = game.hear("honor it")
+  _ = hear(edit game, "cat?")
+  _ = hear(edit game, "honor it")
   expect game.record.leader() == :player
 }
 
 test "taunting her, or asking about closing time, doesn't end the evening" {
   var game = Game(12)
-  _ = game.hear("spill")
-  _ = game.hear(each("give up?", "just give up, chef", "oh stop", "closing time?"))
+  _ = hear(edit game, "spill")
+  _ = hear(edit game, each("give up?", "just give up, chef", "oh stop", "closing time?"))
   expect not game.is_over
 }
 
 test "a remark about spilling doesn't end the round" {
   var game = Game(12)
-  _ = game.hear("spill")
-  _ = game.hear(
+  _ = hear(edit game, "spill")
+  _ = hear(
+    edit game,
     each(
       "I tip my hat to you",
       "I spill better than you",
       "spill the beans about the cat ruling",
       "spill 1 was rigged",
       "my handful?",
-    )
+    ),
   )
   expect game.record.round() == 1
 }
@@ -436,36 +437,37 @@ test "a remark about spilling doesn't end the round" {
 test "the handful is the size that was asked for, however that's put" {
   (typed, strands) = each(("spill 30 strands", 30), ("spill twelve", 12), ("spill one", 1))
   var game = Game(12)
-  _ = game.hear(typed)
+  _ = hear(edit game, typed)
   expect game.record.spills.map(landed => landed.player.size) == [strands]
 }
 
 test "a number that isn't a whole handful spills nothing" {
   var game = Game(12)
-  _ = game.hear(each("spill 1,000", "spill 2.5"))
+  _ = hear(edit game, each("spill 1,000", "spill 2.5"))
   expect game.record.round() == 0
 }
 
 test "the player's praise of themselves is no compliment, and doesn't help to make her fond" {
   var game = Game(12)
-  for _ in 0..3 { _ = game.hear("spill") }
-  _ = game.hear("I am the best")
+  for _ in 0..3 { _ = hear(edit game, "spill") }
+  _ = hear(edit game, "I am the best")
   expect game.compliments.is_empty() and game.charm == 0
-  _ = game.hear("you are the best")
+  _ = hear(edit game, "you are the best")
   expect game.compliments.size == 1 and game.mood == :smug
-  _ = game.hear("what a lovely wrist")
+  _ = hear(edit game, "what a lovely wrist")
   expect game.mood == :fond
 }
 
 test "a kind word after a denial of something else doesn't turn her icy" {
   var game = Game(1)
-  _ = game.hear(
+  _ = hear(
+    edit game,
     each(
       "I didn't mean it, sorry",
       "no, sorry",
       "don't worry, you're brilliant",
       "aren't you clever",
-    )
+    ),
   )
   expect game.mood == :smug
 }
@@ -511,7 +513,7 @@ test "eaten words stand just where striking them would help her, and the price i
   }
 
   game.mood = :icy
-  reply = game.hear("remember the cat")
+  reply = hear(edit game, "remember the cat")
   price = if at_stake.is_empty() {
     "it costs her no round, only pride"
   } else {
@@ -540,15 +542,15 @@ test "each round where eaten words stand is named, and she can't revive them" {
   for _ in 0..2 {
     _ = game.face(staged.cat_wrecks_her())
     game.mood = :smug
-    _ = game.hear("remember the cat")
+    _ = hear(edit game, "remember the cat")
   }
 
   _ = game.face(staged.cat_wrecks_her())
   game.mood = :icy
-  expect game.hear("remember the cat").contains("struck from every round but rounds 2, 3.")
+  expect hear(edit game, "remember the cat").contains("struck from every round but rounds 2, 3.")
   _ = game.face(staged.cat_saves_her())
   expect game.record.leader() == :player
-  expect game.hear("rulings").ends_with("in round 4. They still stand in rounds 2, 3.")
+  expect hear(edit game, "rulings").ends_with("in round 4. They still stand in rounds 2, 3.")
 }
 
 test "a round is judged as it's chalked when she eats, with whatever else still stands there" {
@@ -572,9 +574,9 @@ test "a round is judged as it's chalked when she eats, with whatever else still 
 
 test "the first objection that she refuses doesn't upset her, though she granted one before it" {
   var game = Game(9)
-  for line in ["spill", "recount"] { _ = game.hear(line) }
-  expect game.hear("I object").contains("lifted from this round")
-  expect not game.hear("I object").contains("lifted from this round")
+  for line in ["spill", "recount"] { _ = hear(edit game, line) }
+  expect hear(edit game, "I object").contains("lifted from this round")
+  expect not hear(edit game, "I object").contains("lifted from this round")
   expect game.mood == :rattled
 }
 
@@ -590,7 +592,7 @@ test "an objection upsets her just when she refuses it, and has refused one in t
     if game.record.in_force(1).is_empty() { return }
     was = each(Mood.all)
     game.mood = was
-    if game.hear("I object").contains("lifted from this round") {
+    if hear(edit game, "I object").contains("lifted from this round") {
       expect game.mood == if was == :fond { :smug } else { was }
     } else {
       expect game.mood == if has_refused { mood.after(was, :nagged) } else { was }
@@ -614,27 +616,28 @@ test "she can't eat the player's ruling in any mood, and it's listed as the play
   _ = game.face(staged.cat_wrecks_her())
   mood = each(Mood.all)
   game.mood = mood
-  expect game.hear("remember the cat").contains(players_cat_ruling)
+  expect hear(edit game, "remember the cat").contains(players_cat_ruling)
   expect game.record.leader() == :player and game.mood == mood
-  expect game.hear(each("rulings", "cat?"))
+  expect hear(edit game, each("rulings", "cat?"))
     .ends_with("{players_cat_ruling} It's applied to rounds 1, 2.")
 }
 
 test "she may answer a quote of the player's ruling with one of her own" {
   var game = after_players_cat_ruling()
   _ = game.face(staged.laid(staged.handful(15), staged.handful(16, on_cat: 2, bent: 2)))
-  _ = game.hear("remember the cat")
+  _ = hear(edit game, "remember the cat")
   expect game.record.in_force(2).map(excuse => excuse.author) == [:player, :cook]
 }
 
 test "the player's ruling isn't applied if it covers no strand, or once it's eaten" {
   var game = after_players_cat_ruling()
   _ = game.face(staged.laid(staged.handful(12), staged.handful(16)))
-  expect game.hear("remember the cat").contains("is touching the cat")
+  expect hear(edit game, "remember the cat").contains("is touching the cat")
   expect game.record.in_force(2) == []
 
   _ = game.face(staged.cat_wrecks_her())
   game.record.eat(0)
-  expect game.hear("remember the cat").contains("{players_cat_ruling} In round 3 you took it back.")
-  expect game.hear("rulings") == "{players_cat_ruling} You ate those words in round 3."
+  expect hear(edit game, "remember the cat")
+    .contains("{players_cat_ruling} In round 3 you took it back.")
+  expect hear(edit game, "rulings") == "{players_cat_ruling} You ate those words in round 3."
 }

@@ -17,7 +17,17 @@ pub fn after(seed: Int, script: Str) -> Game {
   evening
 }
 
+pub fn after_spills(seed: Int, spills: Int) -> Game {
+  after(seed, List.filled(spills, "spill").join("/"))
+}
+
 // The player's estimate and hers, for the round on the floor.
 pub fn estimates(evening: Game) -> Text {
   Side.all.map(side => evening.record.chalked(evening.record.round(), side).figure()).join(" to ")
+}
+
+// The player's estimate and hers, as `score` shows them, and who is closer.
+pub fn standing(edit evening: Game) -> (Text, Text, Side?) {
+  figures = hear(edit evening, "score").split_text("pi = ").map(part => copy part.cut(',').0)
+  (figures[1], figures[2], evening.record.leader())
 }

@@ -23,7 +23,7 @@ fn outcome(excuse: Excuse, typed: Str) -> Outcome {
   var game = with_old_ruling(excuse)
   before = copy game.record.book
   lines = game.respond(typed)
-  reply = lines.flat_map(line => line.rows()).map(row => row.trim()).join(" ")
+  reply = played.as_text(lines)
   if game.record.book != before { return :held }
   quoted =
     "In round 1 {if excuse.author == :cook { "I" } else { "you" }} said: \"{excuse.words()}\""
