@@ -142,22 +142,6 @@ fn quotation(ruling: Ruling, cook: Str) -> Text {
   "In round {ruling.made_in} {speaker} said: \"{ruling.excuse.words()}\""
 }
 
-fn Game.show_effect(edit self, at: Size) {
-  excuse = @record.book[at].excuse
-  landed = @record.on_floor()
-  yours = spill.covered(landed.player, excuse.subject).size
-  hers = spill.covered(landed.cook, excuse.subject).size
-  @narrate("That's {yours} of yours and {hers} of hers: {excuse.effect.meaning}.")
-  @show_counts()
-}
-
-// What this round's estimates would be with one more ruling.
-fn Game.estimates_with(self, excuse: Excuse) -> Text {
-  hers = @record.count_with(excuse, :cook)
-  yours = @record.count_with(excuse, :player)
-  "her {hers.figure()} to your {yours.figure()}"
-}
-
 fn standing_text(ruling: Ruling) -> Text {
   eater = if ruling.is_hers() { "She" } else { "You" }
   match ruling.standing {

@@ -116,15 +116,6 @@ test "she makes no ruling for the rest of the round, whatever comes over her" {
   expect game.record.in_force(1).size == 1
 }
 
-test "the opening and the help say that the player can rule" {
-  var game = Game(1)
-  expect played.as_text(game.open()).contains("I rule that")
-  expect hear(edit game, "help").contains("I rule that")
-  for _ in 0..3 {
-    expect not hear(edit game, "remember the cat ruling").contains("don't get to")
-  }
-}
-
 const cat_asleep = "\"Anything touching the cat doesn't count. He is asleep.\""
 
 test "a reason is read back as the ruling's second sentence, and she throws it back" {

@@ -1,5 +1,14 @@
 // One evening in the kitchen. It takes typed lines and returns lines to print, and uses no ports.
-part answering, arguing, asking, courtesy, decreeing, objecting, quoting, recounting
+part answering
+part arguing
+part asking
+part chalking
+part courtesy
+part decreeing
+part objecting
+part quoting
+part recounting
+part welcoming
 
 import random
 import ./chatter
@@ -84,30 +93,6 @@ pub fn Game.new(seed: Int) -> Game {
   claim result.seed == seed and result.has_fallen_by_seed()
 
   Game { seed, whims: random.stream(seed, -1), voice: Voice(random.stream(seed, 0)) }
-}
-
-pub fn Game.open(edit self) -> List<Line> {
-  @pending.push(:narration("THAT NOODLE DOESN'T COUNT"))
-  @pending.push(:gap)
-  @narrate("""
-    The last table has paid. Ottavia, the cook, has cleared a stretch of floor and opened a box of
-    spaghetti. Emil, the dishwasher, has a pencil behind his ear. The cat has not been consulted.
-    """)
-  @pending.push(:gap)
-  @narrate("""
-    Spill spaghetti on floorboards 10 cm wide, and pi is about 2 x length spilled / (10 cm x cracks
-    crossed). Whoever lands closer to 3.1416 takes the round. There are {rounds_until_closing}
-    rounds until closing time.
-    """)
-  @pending.push(:gap)
-  @say(:greeting)
-  @pending.push(:gap)
-  @narrate("""
-    Type "spill" to tip out a handful. Argue, and spill again when you're ready for the next round.
-    Remember what she says. Type "help" for ways to use it. You can make two rulings of your own, as
-    in "I rule that bent ones don't count", but she'll remember those.
-    """)
-  replace(edit @pending, [])
 }
 
 spec fn includes(lines: [Line], passage: [Line]) -> Bool { passage.all(line => lines.has(line)) }
@@ -299,30 +284,6 @@ fn Game.stir(edit self, stir: Stir) {
   @mood = next
 }
 
-fn Game.show_help(edit self) {
-  claim not @pending.is_empty()
-
-  @narrate("Talk to her in short phrases. For instance:")
-  for (example, meaning) in [
-    ("spill", "start the next round (or: a pinch, a fistful, spill 30)"),
-    ("what a lovely wrist", "flatter her (or insult her, or apologize)"),
-    ("how many are bent?", "ask about some strands, and any ruling on them"),
-    ("strands", "see what lies where (or: list hers, list mine)"),
-    ("look", "draw her handful (or: look at mine)"),
-    ("remember the cat?", "hold her to an old ruling, in this round"),
-    ("I rule that...", "make a ruling, twice an evening (\"I rule\" shows how)"),
-    ("I honor it", "answer when she holds you to one (or: I eat my words)"),
-    ("I object", "challenge the ruling that she has just made"),
-    ("recount", "check her eyesight with a ruler"),
-    ("rulings", "go over everything that either of you has ruled"),
-    ("score", "read the chalkboard"),
-    ("how are you?", "find out what her mood is good for"),
-    ("good night", "close up early"),
-  ] {
-    @show("{example.pad_end(23)}{meaning}")
-  }
-}
-
 // The handful that falls is the one that was asked for. It's only held up if it's too large or too
 // small, if it's closing time, or if she gets one more ruling in first.
 spec fn Game.has_spilled_as_asked(self, strands: Int, earlier: Game) -> Bool {
@@ -396,39 +357,6 @@ fn Game.settle_round(edit self) {
   }
 
   @pending.push(:gap)
-}
-
-fn Game.chalkboard(self) -> Text {
-  "The chalkboard says: you {@record.rounds_won(:player)}, Ottavia {@record.rounds_won(:cook)}."
-}
-
-fn count_row(side: Side, count: Count, leader: Side?) -> Text {
-  length = score.centimeters(count.length).pad_start(9)
-  cracks = count.crossings.with_noun("crack ", "cracks").pad_start(10)
-  mark = if leader == side { "  << closer" } else { "" }
-  "{side.title.pad_end(8)}{length} {cracks}   {count.verdict()}{mark}"
-}
-
-fn Game.show_counts(edit self) {
-  claim @pending.size == (old @pending).size + 2
-
-  for side in Side.all {
-    @show(count_row(side, @record.chalked(@record.round(), side), @record.leader()))
-  }
-}
-
-fn Game.show_score(edit self) {
-  claim not @pending.is_empty()
-
-  if @record.round() == 0 {
-    return @narrate("The chalkboard is blank. Nobody has spilled yet.")
-  }
-
-  @narrate("Round {@record.round()}, as it stands:")
-  @show_counts()
-  @narrate(
-    "Counting this round: you {@record.rounds_won(:player)}, Ottavia {@record.rounds_won(:cook)}."
-  )
 }
 
 fn Game.close(edit self) {

@@ -22,17 +22,6 @@ test "she spills half as many, if a hand could hold them" {
   expect game.record.spills[0].player.size == strands and game.record.spills[0].cook.size == hers
 }
 
-test "the chalkboard shows both counts, and who is closer" {
-  var game = Game(1)
-  game.record.begin_round(staged.cat_wrecks_her())
-  expect game.respond("score").flat_map(line => line.rows()) == [
-    "Round 1, as it stands:",
-    "  You      250.0 cm  15 cracks   pi = 3.3333, off by 0.1917",
-    "  Ottavia  250.0 cm  16 cracks   pi = 3.1250, off by 0.0166  << closer",
-    "Counting this round: you 0, Ottavia 1.",
-  ]
-}
-
 test "at closing time she knows whether she has won, lost or drawn" {
   (her_cracks, words) = each((16, "I win"), (12, "The chalk is defective"), (15, "Level."))
   var game = Game(1)
@@ -138,12 +127,6 @@ test "when she's behind, and only then, she invents a ruling that really helps h
 fn gap(record: Contest) -> Int {
   misses = Side.all.map(side => record.chalked(1, side).miss() else 1_000_000_000)
   misses[1] - misses[0]
-}
-
-test "a new ruling says whose strands it covers, and what it does to them" {
-  var game = Game(1)
-  expect game.face(staged.cat_saves_her())
-    .contains("That's 0 of yours and 3 of hers: their cracks count twice.")
 }
 
 test "she stays icy for a whole round, and winning it is revenge enough" {
