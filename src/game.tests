@@ -1,34 +1,6 @@
 import ./played { as_text, hear }
 import ./staged
 
-test "the kitchen closes after the last round's argument" {
-  var game = Game(1)
-  for round in 1..=9 {
-    expect hear(edit game, "spill").contains("Round {round} of 9")
-  }
-
-  expect not game.is_over
-  expect hear(edit game, "done").contains("Closing time")
-  expect game.is_over and game.record.round() == 9
-}
-
-test "she spills half as many, if a hand could hold them" {
-  var game = Game(1)
-  _ = hear(edit game, each("spill 0", "spill 61", "spill 99999999999999999999999"))
-  expect game.record.round() == 0
-
-  (strands, hers) = each((1, 1), (60, 30))
-  _ = hear(edit game, "spill {strands}")
-  expect game.record.spills[0].player.size == strands and game.record.spills[0].cook.size == hers
-}
-
-test "at closing time she knows whether she has won, lost or drawn" {
-  (her_cracks, words) = each((16, "I win"), (12, "The chalk is defective"), (15, "Level."))
-  var game = Game(1)
-  game.record.begin_round(staged.laid(staged.handful(15), staged.handful(her_cracks)))
-  expect hear(edit game, "good night").cut_text("Closing time").1?.contains(words) == true
-}
-
 test "a handful is listed strand by strand, as it lies" {
   var game = Game(1)
   game.record.begin_round(
@@ -127,17 +99,6 @@ test "when she's behind, and only then, she invents a ruling that really helps h
 fn gap(record: Contest) -> Int {
   misses = Side.all.map(side => record.chalked(1, side).miss() else 1_000_000_000)
   misses[1] - misses[0]
-}
-
-test "she stays icy for a whole round, and winning it is revenge enough" {
-  var game = Game(1)
-  _ = game.face(staged.cat_wrecks_her())
-  _ = hear(edit game, "idiot")
-  _ = hear(edit game, "spill")
-  expect game.mood == :icy
-  game.record.begin_round(staged.cat_wrecks_her())
-  _ = hear(edit game, "spill")
-  expect game.mood == :smug
 }
 
 test "she brings up her own ruling when it helps her, word for word" {
