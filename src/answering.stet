@@ -16,13 +16,7 @@ fn Game.hold_player_to(edit self, at: Size) {
 fn Game.offer_choice(edit self, at: Size) {
   claim not @pending.is_empty()
 
-  excuse = @record.book[at].excuse
-  outcome = if @record.leader_with(excuse) is none { "a tie" } else { "hers" }
-  price = price_text(scheming.weigh(@record, at), "you")
-  @narrate("""
-    If you honor the ruling, this round is {outcome}: {@estimates_with(excuse)}.
-    If you eat your words, {price}.
-    """)
+  @narrate(@dilemma_text(at, scheming.weigh(@record, at)))
   @narrate("(Say \"I honor it\" or \"I eat my words\".)")
 }
 

@@ -135,41 +135,3 @@ fn Game.interrupt(edit self, is_last_chance: Bool) {
     @narrate("As you reach for the box, a ladle comes down across your wrist.")
   }
 }
-
-// Every mention of an old ruling's words goes through here. `cook` is the pronoun for her.
-fn quotation(ruling: Ruling, cook: Str) -> Text {
-  speaker = if ruling.is_hers() { cook } else { "you" }
-  "In round {ruling.made_in} {speaker} said: \"{ruling.excuse.words()}\""
-}
-
-fn standing_text(ruling: Ruling) -> Text {
-  eater = if ruling.is_hers() { "She" } else { "You" }
-  match ruling.standing {
-    :eaten(round, []) => "{eater} ate those words in round {round}."
-    :eaten(round, stands_in) => {
-      "{eater} ate those words in round {round}. They still stand in {rounds_text(stands_in)}."
-    }
-    :governs(rounds) => "It's applied to {rounds_text(rounds)}."
-  }
-}
-
-fn rounds_text(rounds: [Int]) -> Text {
-  match rounds {
-    [] => "no round"
-    [round] => "round {round}"
-    else => "rounds {rounds.map(round => "{round}").join(", ")}"
-  }
-}
-
-fn Game.recall(edit self, at: Size) {
-  ruling = @record.book[at]
-  @narrate("{quotation(ruling, "she")} {standing_text(ruling)}")
-}
-
-fn Game.show_book(edit self) {
-  claim not @pending.is_empty()
-
-  if @record.book.is_empty() { return @say(:no_rulings) }
-  @argument.last_subject = none
-  for at in 0..@record.book.size { @recall(at) }
-}

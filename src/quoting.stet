@@ -172,7 +172,8 @@ fn Game.hold_her_to(edit self, at: Size) {
   }
 
   dilemma = scheming.weigh(@record, at)
-  @describe(dilemma, at)
+  @narrate("She sees it. {@dilemma_text(at, dilemma)}")
+  @pending.push(:gap)
   match scheming.choose(@mood, dilemma, edit @whims) {
     :honor => {
       @record.honor(at)
@@ -188,29 +189,6 @@ fn Game.hold_her_to(edit self, at: Size) {
       @stir(:ate_words)
     }
   }
-}
-
-fn Game.announce_strike(edit self, at: Size) {
-  stands_in = @record.book[at].rounds()
-  exception = if stands_in.is_empty() { "" } else { " but {rounds_text(stands_in)}" }
-  @narrate("The ruling is struck from every round{exception}. {@chalkboard()}")
-}
-
-// `eater` is "her" or "you".
-fn price_text(dilemma: scheming.Dilemma, eater: Str) -> Text {
-  if dilemma.rounds_at_stake.is_empty() { return "it costs {eater} no round, only pride" }
-  "{rounds_text(dilemma.rounds_at_stake)} must be rescored against {eater}"
-}
-
-fn Game.describe(edit self, dilemma: scheming.Dilemma, at: Size) {
-  excuse = @record.book[at].excuse
-  outcome = if @record.leader_with(excuse) is none { "a tie" } else { "yours" }
-  price = price_text(dilemma, "her")
-  @narrate("""
-    She sees it. If she honors the ruling, this round is {outcome}: {@estimates_with(excuse)}.
-    If she eats her words, {price}.
-    """)
-  @pending.push(:gap)
 }
 
 // She knows which old ruling would hurt, and unless she's icy it may show.
