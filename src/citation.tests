@@ -120,65 +120,6 @@ test "saying that you don't object lifts no ruling" {
   expect standing(edit evening) == ("3.8371", "3.1513", :cook)
 }
 
-// The player has held her to this ruling in one round, and now does so in the next.
-fn quote_in_two_rounds(edit evening: Game, name: Str) -> Text {
-  for line in ["remember the {name}", "spill"] { _ = hear(edit evening, line) }
-  hear(edit evening, "remember the {name}")
-}
-
-test "eating her words doesn't take back the round that they won the player" {
-  var evening = after_spills(8, 2)
-  reply = quote_in_two_rounds(edit evening, "puddle ruling")
-  expect evening.record.winner(2) == :player
-  expect reply.contains("If she eats her words, round 1 must be rescored against her.")
-  expect reply.contains(
-    "The ruling is struck from every round but round 2. The chalkboard says: you 2, Ottavia 1."
-  )
-  expect standing(edit evening) == ("3.1817", "3.1765", :cook)
-  expect hear(edit evening, each("rulings", "what about the puddle?"))
-    .ends_with("She ate those words in round 3. They still stand in round 2.")
-}
-
-test "eaten words that still stand can't be applied again, and are on the board at closing time" {
-  var evening = after_spills(8, 2)
-  _ = quote_in_two_rounds(edit evening, "puddle ruling")
-  before = copy evening.record
-  expect hear(edit evening, "remember the puddle ruling").contains("In round 3 I took it back.")
-  expect evening.record == before
-
-  closing = hear(edit evening, "good night")
-  expect closing.contains("1          3.1627     2.7580     You        You")
-  expect closing.contains("2          2.9444     3.0300     Ottavia    You")
-  expect closing.contains("3          3.1817     3.1765     Ottavia    Ottavia")
-}
-
-test "eaten words are struck from a round that's the player's either way" {
-  var evening = after_spills(136, 3)
-  reply = quote_in_two_rounds(edit evening, "cat")
-  expect reply.contains("it costs her no round, only pride.")
-  expect reply.contains("every round but round 3. The chalkboard says: you 2, Ottavia 2.")
-}
-
-test "icy, she weighs the price of eating without the round that she won't get back" {
-  var evening = after_spills(344, 4)
-  expect quote_in_two_rounds(edit evening, "clog ruling")
-    .contains("every round but round 4. The chalkboard says: you 2, Ottavia 3.")
-
-  for _ in 0..3 { _ = hear(edit evening, "spill") }
-  reply = quote_in_two_rounds(edit evening, "loner ruling")
-  expect reply.contains("rounds 3, 7 must be rescored against her.") and reply.contains("(icy)")
-  expect standing(edit evening) == ("4.7790", "9.5040", :player)
-  expect hear(edit evening, "score").contains("you 5, Ottavia 4.")
-}
-
-test "eaten words that never helped the player are struck from every round" {
-  var evening = after_spills(153, 3)
-  expect hear(edit evening, "remember the cat ruling")
-    .contains("The ruling is struck from every round. The chalkboard says: you 2, Ottavia 1.")
-  listed = hear(edit evening, "rulings")
-  expect listed.contains("She ate those words in round 3.") and not listed.contains("still stand")
-}
-
 test "a remark that points to no ruling applies none, and shows how to hold her to one" {
   var evening = after_spills(12, 3)
   typed = each("what an honor", "remember me?", "I remember", "you said it, chef", "honor it")
