@@ -1,4 +1,4 @@
-// The argument over one round's floor.
+// The argument over one round's floor, and the moves that she makes in it when she's behind.
 part of game
 
 // This starts afresh with each round.

@@ -1,5 +1,5 @@
 // One evening in the kitchen. It takes typed lines and returns lines to print, and uses no ports.
-part answering, eating, leaving, spilling, wording
+part answering, eating, fidgeting, leaving, spilling, wording
 part arguing
 part asking
 part chalking

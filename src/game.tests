@@ -85,44 +85,6 @@ fn after_cat_ruling(seed: Int = 1) -> Game {
   game
 }
 
-test "when she's behind, and only then, she invents a ruling that really helps her" (seed: u32) {
-  var game = Game(seed)
-  _ = hear(edit game, "spill")
-  var before = copy game.record
-  if not before.book.is_empty() { before.eat(0) }
-  expect game.record.book.is_empty()
-    == (before.leader() != :player or game.argument.has_admitted_defeat)
-  if not game.record.book.is_empty() { expect gap(game.record) < gap(before) }
-}
-
-// How much further from pi she is than the player, in the first round.
-fn gap(record: Contest) -> Int {
-  misses = Side.all.map(side => record.chalked(1, side).miss() else 1_000_000_000)
-  misses[1] - misses[0]
-}
-
-test "she brings up her own ruling when it helps her, word for word" {
-  var game = after_cat_ruling()
-  _ = game.face(staged.cat_wrecks_her())
-  expect game.face(staged.cat_saves_her())
-    .contains("In round 1 I said: \"Anything touching the cat counts double. He is staff.\"")
-  expect hear(edit game, "rulings").ends_with("He is staff.\" It's applied to rounds 1, 3.")
-}
-
-test "when she's icy, she waits until you reach for the box, and you can still answer" {
-  var game = Game(1)
-  game.mood = :icy
-  expect game.face(staged.cat_saves_her()) == ""
-  expect hear(edit game, "spill").contains("counts double")
-  expect game.record.round() == 1 and game.record.leader() == :cook
-}
-
-test "if no ruling would save her, she makes none" {
-  var game = Game(1)
-  expect game.face(staged.laid(staged.handful(16), staged.handful(12))).contains("Ottavia")
-  expect game.record.book.is_empty() and game.record.leader() == :player
-}
-
 // The cat ruling won her round 1, and five spills later it would lose her round 6.
 fn cornered(mood: Mood) -> Game {
   var game = after_cat_ruling()
@@ -154,24 +116,6 @@ test "a careless quote can hand her the round" {
   expect game.record.leader() == :player
   _ = hear(edit game, "remember the cat?")
   expect game.record.leader() == :cook
-}
-
-test "she gives away the ruling that would hurt" {
-  var game = cornered(:rattled)
-  expect hear(edit game, "score").contains("between you and the cat")
-  expect not hear(edit game, "score").contains("the cat")
-}
-
-test "the first giveaway comes with a hint in any mood, and icy she gives no other" {
-  var game = cornered(each(Mood.all))
-  expect hear(edit game, "score")
-    .ends_with("the cat. (You could try: \"remember the cat ruling?\")")
-  _ = game.face(staged.cat_wrecks_her())
-  game.mood = :rattled
-  expect hear(edit game, "score").ends_with("between you and the cat.")
-  _ = game.face(staged.cat_wrecks_her())
-  game.mood = :icy
-  expect not hear(edit game, "score").contains("the cat")
 }
 
 test "smug, she lifts the ruling that's named if she doesn't need it, and icy she doesn't" {
