@@ -1,14 +1,19 @@
 // One evening in the kitchen. It takes typed lines and returns lines to print, and uses no ports.
-part answering, eating, fidgeting, leaving, spilling, wording
+part answering
 part arguing
 part asking
 part chalking
 part courtesy
 part decreeing
+part eating
+part fidgeting
+part leaving
 part objecting
 part quoting
 part recounting
+part spilling
 part welcoming
+part wording
 
 import random
 import ./chatter

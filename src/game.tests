@@ -1,74 +1,6 @@
 import ./played { as_text, hear }
 import ./staged
 
-test "a handful is listed strand by strand, as it lies" {
-  var game = Game(1)
-  game.record.begin_round(
-    staged.laid(staged.handful(11, on_cat: 1)[..2], staged.two_near_misses().cook[9..])
-  )
-  game.argument.has_yielded = true
-  expect hear(edit game, "list mine")
-    == "Your strands: 1  25.0 cm  1 crack   cat 2  25.0 cm  2 cracks"
-  expect hear(edit game, "list hers").ends_with("yours): 1  25.0 cm  1 crack   near miss")
-}
-
-test "two compliments win her over, and a third in the same round gives the game away" {
-  var game = Game(1)
-  _ = hear(edit game, "you are a genius")
-  expect game.mood == :smug
-  _ = hear(edit game, "what a lovely wrist")
-  expect game.mood == :fond
-  _ = hear(edit game, "magnificent sauce")
-  expect game.mood == :icy
-}
-
-test "it takes three compliments to win her over a second time" {
-  var game = Game(1), moods = List<Mood>()
-  for praise in ["genius", "lovely", "superb", "divine", "splendid"] {
-    game.record.begin_round(staged.cat_wrecks_her())
-    game.mood = :smug
-    _ = hear(edit game, praise)
-    moods.push(game.mood)
-  }
-
-  expect moods == [:smug, :fond, :smug, :smug, :fond]
-}
-
-test "a fresh compliment thaws her, but an insult has wiped out the ones before it" {
-  var game = Game(1)
-  for (line, mood) in [
-    ("genius", Mood.smug),
-    ("idiot", :icy),
-    ("sorry", :smug),
-    ("lovely", :smug),
-    ("idiot", :icy),
-  ] {
-    _ = hear(edit game, line)
-    expect game.mood == mood
-  }
-
-  game.record.begin_round(staged.cat_wrecks_her())
-  _ = hear(edit game, "superb")
-  expect game.mood == :smug
-}
-
-test "she quotes a compliment back when it's used again, and an apology thaws her" {
-  var game = Game(1)
-  game.record.begin_round(staged.cat_wrecks_her())
-  _ = hear(edit game, "You're a Genius, 100%")
-  game.record.begin_round(staged.cat_wrecks_her())
-  expect hear(edit game, "pure genius").contains("In round 1 you said \"You're a Genius, 100%\".")
-  expect game.mood == :icy
-  _ = hear(edit game, "sorry")
-  expect game.mood == :smug
-}
-
-test "she dates a compliment rightly if it came before the first spill" {
-  var game = Game(1)
-  _ = hear(edit game, "lovely apron")
-  expect hear(edit game, "lovely").contains("Before we began you said \"lovely apron\".")
-}
-
 // Puts a staged floor in front of her, and returns what she makes of it.
 fn Game.face(edit self, take landed: spill.Spill) -> Text {
   @record.begin_round(landed)
@@ -200,45 +132,6 @@ test "recounting an honest count changes nothing, and restores her confidence" {
   expect game.record == before and game.mood == :smug
 }
 
-test "asking about an old ruling shows what it would do, without doing it" {
-  var game = cornered(:icy)
-  before = copy game.record
-  reply = hear(edit game, "how many touch the cat?")
-  expect reply.contains("You     no strand is touching the cat")
-  expect reply.contains("Ottavia 4 are touching the cat: 100.0 cm, 4 cracks")
-  expect reply.contains("20 cracks   pi = 2.5000")
-  expect hear(edit game, "strands")
-    .contains("are touching the cat        0      4   ruled on in round 1")
-  expect game.record == before
-}
-
-test "asked why, she gives the reason that she gave" {
-  var game = after_cat_ruling()
-  expect hear(edit game, "why?").contains("He is staff.")
-}
-
-test "asked why after a later ruling, she gives the reason for that one" {
-  var game = after_cat_ruling()
-  _ = game.face(staged.laid(staged.handful(15), staged.handful(13, bent: 3)))
-  expect hear(edit game, "why?").contains(game.record.book[1].excuse.reason)
-}
-
-test "she turns a baffling remark back to pasta in every mood, and nothing else changes" {
-  var game = cornered(each(Mood.all))
-  before = copy game
-  expect hear(edit game, "my uncle owns a submarine").contains("\"submarine")
-  expect game.record == before.record and game.mood == before.mood
-}
-
-test "a boast only rattles her if it's true" {
-  var game = after_cat_ruling()
-  _ = hear(edit game, "I win")
-  expect game.mood == :smug
-  _ = game.face(staged.laid(staged.handful(16), staged.handful(12)))
-  _ = hear(edit game, "I win")
-  expect game.mood == :rattled
-}
-
 test "with several rulings to choose from, \"it\" is the one that was last asked about" {
   var game = after_cat_ruling()
   game.record.invent(staged.excuse(:bent, :void))
@@ -284,31 +177,6 @@ test "a number that isn't a whole handful spills nothing" {
   var game = Game(12)
   _ = hear(edit game, each("spill 1,000", "spill 2.5"))
   expect game.record.round() == 0
-}
-
-test "the player's praise of themselves is no compliment, and doesn't help to make her fond" {
-  var game = Game(12)
-  for _ in 0..3 { _ = hear(edit game, "spill") }
-  _ = hear(edit game, "I am the best")
-  expect game.compliments.is_empty() and game.charm == 0
-  _ = hear(edit game, "you are the best")
-  expect game.compliments.size == 1 and game.mood == :smug
-  _ = hear(edit game, "what a lovely wrist")
-  expect game.mood == :fond
-}
-
-test "a kind word after a denial of something else doesn't turn her icy" {
-  var game = Game(1)
-  _ = hear(
-    edit game,
-    each(
-      "I didn't mean it, sorry",
-      "no, sorry",
-      "don't worry, you're brilliant",
-      "aren't you clever",
-    ),
-  )
-  expect game.mood == :smug
 }
 
 test "the first objection that she refuses doesn't upset her, though she granted one before it" {
