@@ -143,42 +143,6 @@ test "with several rulings to choose from, \"it\" is the one that was last asked
   expect game.record.leader() == :player
 }
 
-test "taunting her, or asking about closing time, doesn't end the evening" {
-  var game = Game(12)
-  _ = hear(edit game, "spill")
-  _ = hear(edit game, each("give up?", "just give up, chef", "oh stop", "closing time?"))
-  expect not game.is_over
-}
-
-test "a remark about spilling doesn't end the round" {
-  var game = Game(12)
-  _ = hear(edit game, "spill")
-  _ = hear(
-    edit game,
-    each(
-      "I tip my hat to you",
-      "I spill better than you",
-      "spill the beans about the cat ruling",
-      "spill 1 was rigged",
-      "my handful?",
-    ),
-  )
-  expect game.record.round() == 1
-}
-
-test "the handful is the size that was asked for, however that's put" {
-  (typed, strands) = each(("spill 30 strands", 30), ("spill twelve", 12), ("spill one", 1))
-  var game = Game(12)
-  _ = hear(edit game, typed)
-  expect game.record.spills.map(landed => landed.player.size) == [strands]
-}
-
-test "a number that isn't a whole handful spills nothing" {
-  var game = Game(12)
-  _ = hear(edit game, each("spill 1,000", "spill 2.5"))
-  expect game.record.round() == 0
-}
-
 test "the first objection that she refuses doesn't upset her, though she granted one before it" {
   var game = Game(9)
   for line in ["spill", "recount"] { _ = hear(edit game, line) }

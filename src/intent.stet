@@ -53,12 +53,6 @@ pub spec fn Intent.is_only_talk(self) -> Bool {
     | :eat_own
 }
 
-// A line that has little but these, and is no order, gets her to say how to leave.
-const quitting = """
-  quit, q, exit, bye, goodbye, goodnight, good night, leave, leaving, go home, going home,
-  closing time, close up, call it a night, end, end game, i give up, ill give up, lets give up,
-  to give up, i stop, ill stop, lets stop, to stop
-  """
 const helping = """
   help, h, commands, instructions, hint, how do i play, what can i say, what do i do, what now,
   what next
@@ -279,7 +273,7 @@ pub fn understand(line: Str, said: [Excuse] = []) -> Intent {
   if proposal.is_attempted(phrase) { return read_ruling(line) else :malformed_ruling }
 
   if orders.is_leaving(phrase) { return :leave }
-  if phrase.is_only(quitting) and not phrase.says("a close up") { return :chat(:quitting) }
+  if orders.speaks_of_leaving(phrase) { return :chat(:quitting) }
   if phrase.is_only(helping) { return :help }
   if orders.handful_asked_for(line, phrase) is some(strands) { return :spill(strands) }
 

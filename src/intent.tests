@@ -1,98 +1,4 @@
-fn words_of(vocabulary: Str) -> List<Text> {
-  vocabulary.split(',').map(term => term.trim().replace("*", ""))
-}
-
-test "ways to spill" {
-  expect understand(each("spill", "Next!", "ok, my turn", "I tip out a handful", "spill again"))
-    == :spill(24)
-  expect understand("a pinch") == :spill(10)
-  expect understand("tip out a fistful") == :spill(48)
-  expect understand("spill 33 strands") == :spill(33)
-  expect understand("spill a dozen") == :spill(12)
-}
-
-test "an order in unusual words is only talk" {
-  typed = each(
-    "go again",
-    "throw a big handful on the floor",
-    "next round 2",
-    "spill my handful",
-    "spill 30 this round",
-    "next round, 30",
-    "for round 2 I'll spill 30",
-    "throw 30 noodles in round two",
-    "a handful of 30",
-    "spill one more",
-    "another one",
-    "one handful",
-    "spill a big one",
-    "spill one more strand",
-  )
-  expect understand(typed) is :chat(_) | :baffling(_) | :look(_)
-}
-
-test "mentioning a spill doesn't end the argument" {
-  expect understand(each("don't spill", "what a spill", "drop it", "go away", "spill? never"))
-    is not :spill(_)
-}
-
-test "every order to spill works, until it's only the start of a remark" {
-  order = each("spill", "next", "my turn", "done", "a pinch", "I'll spill", "tip out", "next round")
-  expect understand(order) is :spill(_)
-  ending = each("better than you", "was rigged", "the beans", "I'll remember the cat ruling")
-  expect understand("{order} {ending}") is not :spill(_)
-}
-
-test "naming the handful on the floor doesn't ask for another" {
-  noun = each("handful", "spill", "throw", "toss")
-  expect understand("{each("my", "the", "your")} {noun}") is not :spill(_)
-}
-
-fn in_words(number: Int) -> Text {
-  small = """
-    zero one two three four five six seven eight nine ten eleven twelve thirteen fourteen fifteen
-    sixteen seventeen eighteen nineteen
-    """.words()
-    .list()
-  if number < 20 { return small[number] }
-  tens = ["twenty", "thirty", "forty", "fifty", "sixty"][number / 10 - 2]
-  if number % 10 == 0 { tens } else { "{tens}-{small[number % 10]}" }
-}
-
-test "any number is read as the size of the handful, in digits or in words" {
-  strands = each(0..70)
-  for number in ["{strands}", in_words(strands)] {
-    for form in ["spill %", "spill % strands", "ok, I'll tip out %, chef", "can I spill %?"] {
-      expect understand(form.replace("%", number)) == :spill(strands)
-      expect understand(form.replace("%", "-{number}")) == :spill(-strands)
-    }
-  }
-}
-
-test "a line with two sizes, or a size that isn't in strands, isn't an order" {
-  form = each("spill 2.%", "spill 1,00%", "spill 30, %", "spill % dozen", "spill % handfuls")
-  expect understand(form.replace("%", "{each(2..10)}")) is not :spill(_)
-}
-
-test "ways to leave" {
-  expect understand(each("quit", "Good night, chef.", "I give up")) == :leave
-  expect understand("quit stalling") != :leave
-}
-
-test "talk of leaving that's no order gets her to say how, and a question never leaves" {
-  words = each(words_of(quitting))
-  typed = each("%?", "ok, %?", "%, chef?", "oh, % then", "please %").replace("%", words)
-  expect understand(typed) == :chat(:quitting)
-}
-
-expect understand("a close-up, please") == :baffling("close")
-
-test "telling her to stop or to give up isn't leaving, but doing so yourself is" {
-  verb = each("stop", "give up")
-  expect understand(each("%!", "oh %", "just %, chef", "please %").replace("%", verb)) != :leave
-  expect understand(each("I %", "ok, I'll %", "let's %", "I want to %").replace("%", verb))
-    == :leave
-}
+import ./phrasings { words_of }
 
 expect understand("  ") == :silence
 expect understand("?") == :help

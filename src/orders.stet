@@ -76,3 +76,15 @@ pub fn is_leaving(phrase: Phrase) -> Bool {
       or phrase.has_form([opening, farewells, ending])
       or phrase.has_form([opening, "i, ill, lets, i want to", giving_up, ending]))
 }
+
+const quitting = """
+  quit, q, exit, bye, goodbye, goodnight, good night, leave, leaving, go home, going home,
+  closing time, close up, call it a night, end, end game, i give up, ill give up, lets give up,
+  to give up, i stop, ill stop, lets stop, to stop
+  """
+
+// Whether it's little but talk of leaving. That only gets her to say how, so it takes more words
+// than an order does. "A" is a filler, but "a close-up" is a picture, and isn't closing up.
+pub fn speaks_of_leaving(phrase: Phrase) -> Bool {
+  phrase.is_only(quitting) and not phrase.says("a close up")
+}
