@@ -7,6 +7,7 @@ import ./manners
 import ./orders
 import ./phrase { Phrase }
 import ./proposal
+import ./questions
 import ./reasons
 import ./recounts { doubting, recounting }
 import ./score { Side }
@@ -54,17 +55,6 @@ pub spec fn Intent.is_only_talk(self) -> Bool {
     | :eat_own
 }
 
-const helping = """
-  help, h, commands, instructions, hint, how do i play, what can i say, what do i do, what now,
-  what next
-  """
-
-fn subject_of(phrase: Phrase) -> Subject? {
-  named =
-    Subject.all.filter_map(subject => phrase.find(senses.names(subject)).map(at => (at, subject)))
-  named.min_by(pair => pair.0).map(pair => pair.1)
-}
-
 const doubling = "double*, twice"
 
 // A negation takes these back, but not the others: "don't cheat" is a protest.
@@ -83,8 +73,9 @@ fn is_objection(phrase: Phrase) -> Bool {
   is_denial = phrase.find(doubling) is some(at)
     and phrase.is_negated_at(at)
     and not phrase.precedes(at, "check")
-  is_about_nothing_named = subject_of(phrase) is none and phrase.says("doesnt count, dont count")
-  is_insisting = subject_of(phrase) is not none
+  is_about_nothing_named =
+    senses.subject_in(phrase) is none and phrase.says("doesnt count, dont count")
+  is_insisting = senses.subject_in(phrase) is not none
     and phrase.words.last() == "count"
     and not phrase.is_negated()
     and not phrase.is_question()
@@ -109,63 +100,15 @@ fn is_recount(phrase: Phrase, cited: Citation?) -> Bool {
   phrase.affirms(recounting) or phrase.is_only("count", "them, it, those, cracks")
 }
 
-const inquiring =
-  "what was, what is, whats, what did, what have, what if, what would, how many, why"
-
-const strand_nouns = """
-  strand*, noodle*, spaghetti, handful*, crack*, cross*, how many, how long, length, longest,
-  shortest, inspect, examine, mine, yours, hers
-  """
-const method_nouns = """
-  pi, π, buffon*, formula, math*, theorem, explain, this work, it work, that work, the rules
-  """
-
-fn side_of(phrase: Phrase) -> Side {
-  if phrase.says("mine, my") { :player } else { :cook }
-}
-
-fn read_question(phrase: Phrase) -> Intent? {
-  if subject_of(phrase) is some(subject) { return :ask_about(subject) }
-  if phrase.says("ruling, rule") { return :ask_rulings }
-  if phrase.says("list, each strand, every strand, one by one") {
-    return :ask_list(side_of(phrase))
-  }
-
-  if phrase.says(
-    "score*, winning, ahead, losing, chalkboard, standings, closer, who won, what round, estimate*"
-  ) {
-    return :ask_score
-  }
-
-  if phrase.says("look, draw, picture, map, floor, show me") { return :look(side_of(phrase)) }
-  if phrase.says(method_nouns) { return :ask_method }
-
-  // "I love spaghetti" isn't a request to see it.
-  is_request =
-    phrase.is_question() or phrase.says("ask, about, show, check, inspect, examine, count")
-  if (is_request and phrase.says(strand_nouns)) or phrase.is_only(strand_nouns, "my, her, your") {
-    return :ask_strands
-  }
-
-  if phrase.is_only("why, how come, how so, what do you mean, huh", "not, is, that, though") {
-    return :ask_why
-  }
-
-  none
-}
-
-const asking_after_her =
-  "how are you, how do you feel, mood, are you ok*, are you angry, are you mad, are you upset"
-
 fn read_remark(phrase: Phrase) -> Intent? {
   if chatter.set_phrase(phrase) is some(topic) { return :chat(topic) }
-  if phrase.says(asking_after_her) { return :ask_mood }
+  if questions.asks_after_her(phrase) { return :ask_mood }
   if phrase.is_question() {
-    return read_question(phrase) else manners.courtesy_in(phrase)
+    return questions.question_in(phrase) else manners.courtesy_in(phrase)
   }
 
   if manners.is_boast(phrase) { return :boast }
-  manners.courtesy_in(phrase) else read_question(phrase)
+  manners.courtesy_in(phrase) else questions.question_in(phrase)
 }
 
 // Typing a reason quotes its ruling, so a reason that was one of these would take a command away.
@@ -198,7 +141,7 @@ pub fn understand(line: Str, said: [Excuse] = []) -> Intent {
 
   if orders.is_leaving(phrase) { return :leave }
   if orders.speaks_of_leaving(phrase) { return :chat(:quitting) }
-  if phrase.is_only(helping) { return :help }
+  if questions.asks_for_help(phrase) { return :help }
   if orders.handful_asked_for(line, phrase) is some(strands) { return :spill(strands) }
 
   cited = citation.find(phrase, said)
@@ -206,10 +149,10 @@ pub fn understand(line: Str, said: [Excuse] = []) -> Intent {
   if not declines_recount and is_recount(phrase, cited) { return :recount }
   if phrase.affirms("object*") or cited?.outranks_protest != true {
     if not declines_recount and phrase.affirms(doubting) { return :recount }
-    if is_objection(phrase) { return :object(subject_of(phrase)) }
+    if is_objection(phrase) { return :object(senses.subject_in(phrase)) }
   }
 
-  if phrase.says("rulings, excuses, precedents, history, rulebook") { return :ask_rulings }
+  if questions.asks_for_rulings(phrase) { return :ask_rulings }
 
   match cited?.request {
     some(:hold(reference, account)) => return :quote(reference, account)
@@ -218,9 +161,7 @@ pub fn understand(line: Str, said: [Excuse] = []) -> Intent {
     none => {}
   }
 
-  if phrase.find(inquiring) == 0 and subject_of(phrase) is some(subject) {
-    return :ask_about(subject)
-  }
+  if questions.subject_of_inquiry(phrase) is some(subject) { return :ask_about(subject) }
 
   if read_remark(phrase) is some(remark) { return remark }
   if declines_recount { return :decline_recount }

@@ -2,7 +2,6 @@ import ./phrasings { words_of }
 
 expect understand("  ") == :silence
 expect understand("?") == :help
-expect understand("who's winning?") == :ask_score
 
 test "ways to bring up a ruling" {
   expect understand(each("remember the cat?", "apply the cat rule"))
@@ -70,26 +69,6 @@ test "a recount or an objection is still made after a denial of something else" 
 test "a ruling that's protested or declined doesn't stop a recount" {
   opening = each("the cat counts double, that's nonsense", "forget what you said about the cat")
   expect understand("{opening}, I want a recount") == :recount
-}
-
-test "ways to ask" {
-  expect understand(each("cat", "how many touch the cat?", "what was the cat ruling?"))
-    == :ask_about(:cat)
-  expect understand(each("what about the cat ruling", "does the cat still count double?"))
-    == :ask_about(:cat)
-  expect understand(each("tell me about the strands", "how many cracks did I cross"))
-    == :ask_strands
-  expect understand("list mine") == :ask_list(:player)
-  expect understand("but why?") == :ask_why
-  expect understand("how does this work") == :ask_method
-  expect understand("what did you say earlier?") == :ask_rulings
-  expect understand("what a handsome cat") == :flatter("handsome")
-}
-
-test "ways to look" {
-  expect understand(each("look", "show me the floor")) == :look(:cook)
-  expect understand("look at mine") == :look(:player)
-  expect understand("you look lovely") == :flatter("lovely")
 }
 
 test "small talk" {

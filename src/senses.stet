@@ -43,6 +43,12 @@ pub table names(subject: Subject) -> Str {
   :clogs  => "clog, clogs, shoe, shoes, foot, foots, feet"
 }
 
+// The subject that the phrase names first.
+pub fn subject_in(phrase: Phrase) -> Subject? {
+  named = Subject.all.filter_map(subject => phrase.find(names(subject)).map(at => (at, subject)))
+  named.min_by(pair => pair.0).map(pair => pair.1)
+}
+
 pub table wordings(effect: Effect) -> Str {
   :double    => "double*, doubling, twice, two times, 2 times, times two, 2x, x2"
   :void      => """
