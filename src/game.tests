@@ -212,3 +212,46 @@ test "the player's ruling isn't applied if it covers no strand, or once it's eat
     .contains("{players_cat_ruling} In round 3 you took it back.")
   expect hear(edit game, "rulings") == "{players_cat_ruling} You ate those words in round 3."
 }
+
+// This ruling was made in round 1, and it covers strands in round 2, where it has just come up.
+// She'll make no move unasked.
+pub fn with_old_ruling(excuse: Excuse) -> Game {
+  var game = Game(1), landed = staged.cat_wrecks_her()
+  for at in 0..4 { landed.cook[at].subjects = [excuse.subject] }
+  game.record.begin_round(landed)
+  game.record.invent(excuse)
+  game.record.begin_round(landed)
+  game.argument.last_subject = excuse.subject
+  game.argument.has_yielded = true
+  game
+}
+
+// She ruled on every subject in round 1, and each covers a strand in round 2. Between them, the
+// editions 0, 1 and 2 have her whole repertoire.
+pub fn with_full_book(edition: Size) -> Game {
+  var game = Game(1), landed = staged.cat_wrecks_her()
+  for at, subject in Subject.all { landed.cook[at].subjects = [subject] }
+  game.record.begin_round(landed)
+  for subject in Subject.all {
+    choices = excuses.repertoire.filter(excuse => excuse.subject == subject)
+    game.record.invent(choices[edition % choices.size])
+  }
+
+  game.record.begin_round(landed)
+  game.argument.has_yielded = true
+  game
+}
+
+// She made one ruling in each of rounds 1 to 3, and it's now round 4.
+pub fn with_a_ruling_a_round() -> Game {
+  var game = Game(1), landed = staged.cat_wrecks_her()
+  landed.cook[0].subjects = [:cat, :bent, :drain]
+  for subject in [Subject.cat, :bent, :drain] {
+    game.record.begin_round(landed)
+    game.record.invent(staged.excuse(subject, :double))
+  }
+
+  game.record.begin_round(landed)
+  game.argument.has_yielded = true
+  game
+}

@@ -1,6 +1,7 @@
 // Helpers for tests that play an evening by typing.
 import ./game { Game }
 import ./score { Side }
+import ./spill { Subject }
 import ./transcript { Line }
 
 pub fn as_text(lines: [Line]) -> Text {
@@ -30,4 +31,13 @@ pub fn estimates(evening: Game) -> Text {
 pub fn standing(edit evening: Game) -> (Text, Text, Side?) {
   figures = hear(edit evening, "score").split_text("pi = ").map(part => copy part.cut(',').0)
   (figures[1], figures[2], evening.record.leader())
+}
+
+// The subjects of the rulings that the line holds her to.
+pub fn subjects_held(game: Game, typed: Str) -> List<Subject> {
+  var quoted = copy game
+  _ = quoted.respond(typed)
+  quoted.record.book
+    .filter(ruling => not game.record.book.has(ruling))
+    .map(ruling => ruling.excuse.subject)
 }

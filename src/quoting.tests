@@ -1,20 +1,7 @@
 // Every ruling in her repertoire, against each way of speaking of one.
-import ./excuses { Effect, Excuse }
-import ./played
+import ./phrasings { accounts, asking, declining, describing, filled, holding, mentioning, passing }
+import ./played { subjects_held }
 import ./staged
-
-// This ruling was made in round 1, and it covers strands in round 2, where it has just come up.
-// She'll make no move unasked.
-fn with_old_ruling(excuse: Excuse) -> Game {
-  var game = Game(1), landed = staged.cat_wrecks_her()
-  for at in 0..4 { landed.cook[at].subjects = [excuse.subject] }
-  game.record.begin_round(landed)
-  game.record.invent(excuse)
-  game.record.begin_round(landed)
-  game.argument.last_subject = excuse.subject
-  game.argument.has_yielded = true
-  game
-}
 
 type Outcome = held | corrected | shown | untouched
 
@@ -31,42 +18,10 @@ fn outcome(excuse: Excuse, typed: Str) -> Outcome {
   if reply.contains(excuse.words()) { :shown } else { :untouched }
 }
 
-// Puts the ruling's name, decree, reason and catchword into each line.
-fn filled(forms: Str, excuse: Excuse) -> List<Text> {
-  forms.lines().map(form => {
-    form
-      .replace("NAME", excuse.subject.title)
-      .replace("DECREE", excuse.decree.trim_suffix("."))
-      .replace("REASON", excuse.reason.trim_suffix("."))
-      .replace("WORD", excuse.catchword)
-  })
-}
-
 // Returns the lines that don't have the outcome that's wanted.
 fn exceptions(excuse: Excuse, lines: [Text], wanted: Outcome) -> List<Text> {
   lines.filter(line => outcome(excuse, line) != wanted)
 }
-
-const holding = """
-  DECREE. REASON.
-  DECREE
-  REASON
-  but you said DECREE!
-  no, you said "REASON"
-  remember the NAME ruling?
-  do you remember the NAME?
-  don't you remember the NAME rule
-  don't forget the NAME ruling
-  remember the WORD?
-  remember that DECREE?
-  apply the NAME rule
-  apply it to my strands
-  use the NAME ruling
-  I hold you to the NAME ruling, you old fraud
-  I'd like to invoke your silly NAME ruling
-  what you said in round 1
-  honor it
-  """
 
 test "a demand, or her own words, holds her to any ruling" {
   excuse = each(excuses.repertoire)
@@ -82,30 +37,6 @@ test "her words hold her if they follow a protest, but not if they're what is pr
   expect exceptions(excuse, protests, :untouched) == []
 }
 
-const asking = """
-  did you say DECREE
-  so chef didn't you say REASON
-  is it true that DECREE
-  you said DECREE, didn't you
-  you said DECREE right
-  I wonder whether REASON
-  what about the NAME ruling
-  tell me about the NAME rule
-  remind me of the NAME ruling
-  would the NAME ruling help me
-  are you sure that DECREE
-  can you apply the NAME ruling
-  will you honor it
-  must I apply the NAME ruling
-  whose idea was it that REASON
-  aren't NAME ones doubled
-  doesn't the NAME one still count
-  DECREE, correct
-  what if I invoke the NAME rule
-  did you say WORD
-  did you make a ruling
-  """
-
 test "a question shows any ruling and never applies it, with or without its question mark" {
   excuse = each(excuses.repertoire)
   questions = filled(asking, excuse).flat_map(line => [line, "{line}?"])
@@ -117,21 +48,6 @@ test "a question mark turns whatever would hold her into a question, unless it s
   lines = filled(holding, excuse).filter(line => not line.contains("remember"))
   expect exceptions(excuse, lines.map(line => "{line}?"), :shown) == []
 }
-
-const declining = """
-  don't apply the NAME ruling
-  please do not honor it
-  forget the NAME ruling
-  forget that REASON
-  don't, forget the NAME ruling
-  I don't remember the NAME ruling
-  what was the NAME ruling? I can't remember
-  no need to invoke the NAME rule
-  I'd rather not bring up the NAME ruling
-  never mind that DECREE
-  apply anything but the NAME ruling
-  I'll remember the NAME ruling
-  """
 
 test "declining any ruling never applies it" {
   excuse = each(excuses.repertoire)
@@ -145,42 +61,10 @@ test "whatever would hold her can be declined in the same breath" {
   expect exceptions(excuse, lines, :shown) == []
 }
 
-const passing = """
-  WORD
-  I had WORD for lunch
-  can I have some WORD?
-  I saw the WORD earlier
-  that reminds me of my WORD
-  I remember my WORD
-  you said you had WORD for lunch
-  I had WORD for lunch, remember?
-  I had lunch earlier
-  I had lunch, remember?
-  I liked what you said
-  you said hello
-  excuse me
-  yes, your honor
-  I'll apply for a job
-  """
-
 test "a passing remark is small talk, whatever word of a ruling or a demand it has" {
   excuse = each(excuses.repertoire)
   expect exceptions(excuse, filled(passing, excuse), :untouched) == []
 }
-
-const mentioning = """
-  the NAME ruling
-  what a lovely NAME ruling
-  I saw the NAME earlier
-  I washed my NAME twice
-  a double espresso and a NAME
-  it's an honor to meet the NAME
-  as a rule I avoid the NAME
-  remember to buy a NAME
-  I'd hate to apply the NAME ruling
-  the NAME ignored me
-  I want the NAME ruling thrown out
-  """
 
 test "naming a ruling or its subject isn't demanding it" {
   excuse = each(excuses.repertoire)
@@ -192,36 +76,6 @@ test "no one word of a ruling holds her to it, alone or in a remark" {
   remark = each("%", "I saw % on television", "the %, please", "my aunt said % twice")
   for word in excuse.words().words() { expect outcome(excuse, remark.replace("%", word)) != :held }
 }
-
-// What a player might say that a ruling does, and which effect that is, if it's any.
-const accounts: List<(Text, Effect?)> = [
-  ("counts double", some(:double)),
-  ("counts twice", some(:double)),
-  ("doesn't count", some(:void)),
-  ("counts for nothing", some(:void)),
-  ("gets no cracks", some(:no_cracks)),
-  ("doesn't get any cracks", some(:no_cracks)),
-  ("counts", none),
-  ("counts triple", none),
-  ("is tripled", none),
-  ("counts half", none),
-  ("counts 5 times", none),
-  ("counts backwards", none),
-  ("gets two cracks", none),
-  ("counts more than double", none),
-  ("doesn't count double", none),
-  ("counts double and gets no cracks", none),
-]
-
-const describing = """
-  you said the NAME one ACCOUNT
-  remember that the NAME one ACCOUNT?
-  apply the NAME ruling: it ACCOUNT
-  remember the WORD? It ACCOUNT
-  in round 1 you said it ACCOUNT
-  you always said the NAME one ACCOUNT
-  you said it ACCOUNT. REASON
-  """
 
 test "a demand that says what the ruling does is honored if it's right, and else corrected" {
   excuse = each(excuses.repertoire)
@@ -238,31 +92,6 @@ test "the words of a ruling that she might have made on the same subject are cor
     lines = filled("DECREE\nDECREE. REASON\nyou said REASON\nyou said the NAME is a WORD", other)
     expect exceptions(excuse, lines, :corrected) == []
   }
-}
-
-// She ruled on every subject in round 1, and each covers a strand in round 2. Between them, the
-// editions 0, 1 and 2 have her whole repertoire.
-fn with_full_book(edition: Size) -> Game {
-  var game = Game(1), landed = staged.cat_wrecks_her()
-  for at, subject in Subject.all { landed.cook[at].subjects = [subject] }
-  game.record.begin_round(landed)
-  for subject in Subject.all {
-    choices = excuses.repertoire.filter(excuse => excuse.subject == subject)
-    game.record.invent(choices[edition % choices.size])
-  }
-
-  game.record.begin_round(landed)
-  game.argument.has_yielded = true
-  game
-}
-
-// The subjects of the rulings that the line holds her to.
-fn subjects_held(game: Game, typed: Str) -> List<Subject> {
-  var after = copy game
-  _ = after.respond(typed)
-  after.record.book
-    .filter(ruling => not game.record.book.has(ruling))
-    .map(ruling => ruling.excuse.subject)
 }
 
 test "among ten rulings, a demand or her own words holds her to just the one that's meant" {
@@ -384,20 +213,6 @@ test "\"it\" isn't her only ruling, once she has listed it" {
   var game = with_old_ruling(excuse)
   for line in filled("what about the NAME ruling\nrulings", excuse) { _ = game.respond(line) }
   expect pointing_nowhere.lines().filter(line => subjects_held(game, line) != []) == []
-}
-
-// She made one ruling in each of rounds 1 to 3, and it's now round 4.
-fn with_a_ruling_a_round() -> Game {
-  var game = Game(1), landed = staged.cat_wrecks_her()
-  landed.cook[0].subjects = [:cat, :bent, :drain]
-  for subject in [Subject.cat, :bent, :drain] {
-    game.record.begin_round(landed)
-    game.record.invent(staged.excuse(subject, :double))
-  }
-
-  game.record.begin_round(landed)
-  game.argument.has_yielded = true
-  game
 }
 
 test "a ruling that's picked out by when she made it is that one, or none" {
