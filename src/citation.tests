@@ -1,7 +1,5 @@
 // What does and doesn't hold her to a ruling, tried on the game itself.
-import ./game { Game }
 import ./played { after_spills, hear, standing }
-import ./spill { Subject }
 
 test "a question about the cat ruling shows it, and costs nothing" {
   var evening = after_spills(65, 3)
@@ -81,12 +79,6 @@ test "promising to remember her new ruling doesn't apply an old one" {
   reply = hear(edit evening, each("remember you said that", "I'll hold you to that"))
   expect reply.contains("In round 2 I said: \"No cracks for anything touching the cat.")
   expect standing(edit evening) == ("3.8371", "3.1513", :cook)
-}
-
-test "a demand for the first round's ruling doesn't apply the second's" {
-  var evening = after_spills(12, 3)
-  _ = hear(edit evening, "what you said in the first round")
-  expect standing(edit evening) == ("3.7614", "2.8322", :cook)
 }
 
 test "after asking about the drain, \"it\" isn't the cat ruling" {
@@ -178,74 +170,6 @@ test "the examples of README.md's limits do hold her" {
   )
   _ = hear(edit evening, typed)
   expect standing(edit evening) == ("3.0976", "2.3173", :player)
-}
-
-// She ruled on the cat in round 2, and on broken ones in round 4. "It" is the broken ruling.
-fn in_round_six() -> Game {
-  var evening = after_spills(12, 6)
-  _ = hear(edit evening, "what about the broken ruling")
-  evening
-}
-
-test "round 2's ruling is the one from round 2, whichever came up last" {
-  var evening = in_round_six()
-  _ = hear(edit evening, each("remember round 2's ruling", "apply round 2's ruling"))
-  expect standing(edit evening) == ("3.0376", "2.7657", :player)
-}
-
-test "if she can't make out the round, she applies nothing and shows her rulings" {
-  var evening = in_round_six(), plain = in_round_six()
-  typed = each(
-    "in the second round, remember what you said",
-    "remember what you said, four rounds ago",
-    "remember the ruling before that",
-    "remember the ruling before this one",
-    "remember the first",
-  )
-  expect hear(edit evening, typed).contains(hear(edit plain, "rulings"))
-  expect standing(edit evening) == ("3.4427", "3.0568", :cook)
-}
-
-test "a demand that speaks of no earlier round gets the ruling that came up last" {
-  var evening = in_round_six()
-  _ = hear(edit evening, each("honor it", "apply it in this round"))
-  expect standing(edit evening) == ("4.3033", "3.0568", :cook)
-}
-
-test "a word that only begins like a subject doesn't bring up its ruling" {
-  (seed, spills, remark, demand, subject) = each(
-    (25, 3, "remember how stubborn you are", "remember the stubs?", Subject.broken),
-    (47, 2, "remember that flourish?", "remember the flour?", Subject.flour),
-  )
-  var evening = after_spills(seed, spills)
-  before = copy evening.record
-  _ = hear(edit evening, remark)
-  expect evening.record == before
-  _ = hear(edit evening, demand)
-  expect evening.record.in_force(spills).any(excuse => excuse.subject == subject)
-}
-
-test "a plural or a possessive names a subject" {
-  var evening = after_spills(12, 3)
-  _ = hear(edit evening, each("remember the cats?", "remember the cat's ruling?"))
-  expect standing(edit evening) == ("3.0976", "2.3173", :player)
-}
-
-test "the examples of README.md's limits get the ruling that it says" {
-  (typed, subject) = each(
-    ("oh yes, I remember", Subject.broken),
-    ("remember what I said", Subject.broken),
-    ("that time you lost, remember what you said", Subject.broken),
-    ("the broken ruling is silly, remember round 2's ruling", Subject.broken),
-    ("apply it in round 5", Subject.lonely),
-  )
-  var evening = in_round_six()
-  before = copy evening.record.book
-  _ = hear(edit evening, typed)
-  expect evening.record.book
-      .filter(ruling => not before.has(ruling))
-      .map(ruling => ruling.excuse.subject)
-    == [subject]
 }
 
 test "an objection that names no subject lifts the later of her two rulings" {

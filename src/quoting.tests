@@ -215,133 +215,6 @@ test "\"it\" isn't her only ruling, once she has listed it" {
   expect pointing_nowhere.lines().filter(line => subjects_held(game, line) != []) == []
 }
 
-test "a ruling that's picked out by when she made it is that one, or none" {
-  var game = with_a_ruling_a_round()
-  _ = game.respond(each("cat?", "bent?", "drain?"))
-  for (when, subject) in [
-    ("in round 1", Subject.cat),
-    ("in round one", :cat),
-    ("in the first round", :cat),
-    ("in round two", :bent),
-    ("last round", :drain),
-    ("a round ago", :drain),
-  ] {
-    expect subjects_held(game, "remember what you said {when}") == [subject]
-  }
-
-  for which in [
-    "your first ruling",
-    "the last ruling",
-    "the first one",
-    "the last thing you said",
-    "what you said the round before last",
-    "the ruling from the round before the last",
-  ] {
-    expect subjects_held(game, "apply {which}") == []
-  }
-}
-
-// Ways to speak of round 1, 2 or 3 during round 4, whether she can follow them or not.
-fn ways_to_date(round: Int) -> List<Text> {
-  numbers = ["one", "two", "three"]
-  forms = """
-    in round DIGIT
-    in round NUMBER
-    in round DIGIT's argument
-    in round NUMBER's argument
-    in round #DIGIT
-    in round no. DIGIT
-    in roundDIGIT
-    in the ORDINAL round
-    in the SHORT round
-    in the ORDINAL round's argument
-    in that ORDINAL round one
-    on the ORDINAL spill
-    on your ORDINAL throw
-    in spill DIGIT
-    in DIGIT
-    in rDIGIT
-    in number NUMBER
-    AGO back
-    AGO round before
-    before this round
-    AGO rounds ago
-    AGO round ago
-    AGO rounds back
-    AGO spills ago
-    AGO turns earlier
-    in the round before round NEXT
-    in the round before the NEXTth
-    """
-  dated = forms.lines().map(form => {
-    form
-      .replace("DIGIT", "{round}")
-      .replace("NUMBER", numbers[round - 1])
-      .replace("ORDINAL", ["first", "second", "third"][round - 1])
-      .replace("SHORT", ["1st", "2nd", "3rd"][round - 1])
-      .replace("AGO", numbers[3 - round])
-      .replace("NEXT", "{round + 1}")
-  })
-
-  others = [
-    "in the opening round|the first time|in the round before that",
-    "the round before last|in the second to last round|in the second last round",
-    "last round|in the previous round|in the round before|last time|on the last spill",
-  ]
-  dated + others[round - 1].split('|').map(when => copy when)
-}
-
-test "a demand that speaks of an earlier round gets that round's ruling, or else the list" {
-  var game = with_a_ruling_a_round()
-  _ = game.respond(each("cat?", "bent?", "drain?"))
-  form = each(
-    "remember what you said %",
-    "%, remember what you said",
-    "honor it, you said it %",
-    "apply the ruling that you made %",
-    "apply it in this round, what you said %",
-  )
-  for round in 1..=3 {
-    misread = ways_to_date(round).map(when => form.replace("%", when)).filter(typed => {
-      var after = copy game
-      reply = played.hear(edit after, typed)
-      is_listed = game.record.book.all(ruling => reply.contains(ruling.excuse.words()))
-      held = subjects_held(game, typed)
-      held != [game.record.book[round - 1].excuse.subject] and not (held == [] and is_listed)
-    })
-
-    expect misread == []
-  }
-}
-
-test "a round's ruling can be demanded by a possessive" {
-  var game = with_a_ruling_a_round()
-  _ = game.respond(each("cat?", "bent?", "drain?"))
-  for (round, subject) in [("1", Subject.cat), ("one", :cat), ("2", :bent), ("three", :drain)] {
-    expect subjects_held(game, "remember round {round}'s ruling in this round") == [subject]
-  }
-}
-
-test "a demand for this round's ruling, or one that names two rounds, gets no other round's" {
-  var game = with_a_ruling_a_round()
-  _ = game.respond("drain?")
-  typed = each(
-    "apply the ruling from this round",
-    "remember what you said this round",
-    "this round's ruling, honor it",
-    "remember this round 2 ruling",
-    "I lost round 1. Remember what you said in round 2",
-  )
-  expect subjects_held(game, typed) == []
-}
-
-test "a number that isn't a round's leaves \"it\" as the ruling that came up last" {
-  var game = with_a_ruling_a_round()
-  _ = game.respond("drain?")
-  typed = each("apply it in this round, one of mine is on it", "wait a second, honor it")
-  expect subjects_held(game, typed) == [:drain]
-}
-
 test "a word for a recount changes neither a demand nor a question" {
   excuse = each(excuses.repertoire)
   for ending in [

@@ -1,4 +1,5 @@
 import ./intent { understand }
+import ./played { after_spills, hear, standing }
 
 // The words of README.md's table. Those after the bar are nouns, and so have other forms.
 table listed(subject: Subject) -> Str {
@@ -46,4 +47,23 @@ test "\"triple\" only names show-offs before a whole word for a ruling or a cros
   expect understand("remember the triple {each("rule", "ruling", "crossers", "crossings")}")
     == :quote(:subject(:greedy), :unsaid)
   expect understand("remember the triple {each("ruler", "crossword")}") is not :quote(_, _)
+}
+
+test "a word that only begins like a subject doesn't bring up its ruling" {
+  (seed, spills, remark, demand, subject) = each(
+    (25, 3, "remember how stubborn you are", "remember the stubs?", Subject.broken),
+    (47, 2, "remember that flourish?", "remember the flour?", Subject.flour),
+  )
+  var evening = after_spills(seed, spills)
+  before = copy evening.record
+  _ = hear(edit evening, remark)
+  expect evening.record == before
+  _ = hear(edit evening, demand)
+  expect evening.record.in_force(spills).any(excuse => excuse.subject == subject)
+}
+
+test "a plural or a possessive names a subject" {
+  var evening = after_spills(12, 3)
+  _ = hear(edit evening, each("remember the cats?", "remember the cat's ruling?"))
+  expect standing(edit evening) == ("3.0976", "2.3173", :player)
 }
