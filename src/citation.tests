@@ -106,12 +106,6 @@ test "a question about a ruling, or declining a recount, gets no recount" {
   expect not hear(edit evening, typed).contains("with a ruler")
 }
 
-test "saying that you don't object lifts no ruling" {
-  var evening = after_spills(7, 2)
-  _ = hear(edit evening, each("no objection", "I don't object"))
-  expect standing(edit evening) == ("3.8371", "3.1513", :cook)
-}
-
 test "a remark that points to no ruling applies none, and shows how to hold her to one" {
   var evening = after_spills(12, 3)
   typed = each("what an honor", "remember me?", "I remember", "you said it, chef", "honor it")
@@ -122,38 +116,6 @@ test "a remark that points to no ruling applies none, and shows how to hold her 
 
   for line in ["what about the cat?", "honor it"] { _ = hear(edit evening, line) }
   expect standing(edit evening) == ("3.0976", "2.3173", :player)
-}
-
-test "objecting in her own words holds her to them" {
-  var evening = after_spills(12, 3)
-  _ = hear(
-    edit evening,
-    each(
-      "I object, you said the cat counts double",
-      "Objection! Anything touching the cat counts double. He is staff.",
-    ),
-  )
-  expect standing(edit evening) == ("3.0976", "2.3173", :player)
-}
-
-test "an objection that misquotes her is corrected" {
-  var evening = after_spills(12, 3)
-  expect hear(edit evening, "I object, you said the cat counts triple")
-    .contains("In round 2 I said: \"Anything touching the cat counts double. He is staff.\"")
-  expect standing(edit evening) == ("3.7614", "2.8322", :cook)
-}
-
-test "an objection to an old ruling is an objection to nothing" {
-  var evening = after_spills(12, 3), plain = after_spills(12, 3)
-  expect hear(edit evening, "I object to the cat ruling") == hear(edit plain, "I object")
-  expect standing(edit evening) == ("3.7614", "2.8322", :cook)
-}
-
-test "an objection that quotes the ruling that she has just made is still an objection" {
-  var evening = after_spills(12, 2), plain = after_spills(12, 2)
-  expect hear(edit evening, "I object, you said the cat counts double")
-    == hear(edit plain, "I object")
-  expect standing(edit evening) == ("2.5380", "2.9716", :cook)
 }
 
 test "the examples of README.md's limits do hold her" {
@@ -170,12 +132,4 @@ test "the examples of README.md's limits do hold her" {
   )
   _ = hear(edit evening, typed)
   expect standing(edit evening) == ("3.0976", "2.3173", :player)
-}
-
-test "an objection that names no subject lifts the later of her two rulings" {
-  var evening = after_spills(7, 1)
-  _ = hear(edit evening, "I win")
-  typed =
-    each("I object to the first ruling", "I object to the soup ruling", "I withdraw my objection")
-  expect hear(edit evening, typed).contains("The drain ruling is lifted")
 }

@@ -23,6 +23,7 @@ import ./contest { Contest, Ruling }
 import ./excuses { Effect, Excuse }
 import ./intent { Intent }
 import ./mood { Mood, Stir }
+import ./objections
 import ./picture
 import ./reasons
 import ./scheming
@@ -109,7 +110,7 @@ fn Game.meaning_of(self, typed: Str) -> Intent {
   }
 
   said = @record.book.map(ruling => ruling.excuse)
-  match intent.quote_after_objection(typed, said) {
+  match objections.quote_after_opening(typed, said) {
     some((reference, account)) if @outranks_objection(reference) => :quote(reference, account)
     else => intent.understand(typed, said)
   }

@@ -50,56 +50,6 @@ test "a careless quote can hand her the round" {
   expect game.record.leader() == :cook
 }
 
-test "smug, she lifts the ruling that's named if she doesn't need it, and icy she doesn't" {
-  var game = Game(1)
-  game.record.begin_round(staged.cat_saves_her())
-  game.record.invent(staged.excuse(:bent, :void))
-  game.record.invent(staged.excuse(:cat, :double))
-  game.argument.her_rulings = [0, 1]
-  mood = each(Mood.smug, Mood.icy)
-  game.mood = mood
-  _ = hear(edit game, "I object to the bent ruling")
-  expect game.record.book.map(ruling => ruling.governs(1)) == [mood == :icy, true]
-}
-
-test "smug or icy, she overrules an objection to the ruling that she needs" {
-  var game = after_cat_ruling()
-  game.mood = each(Mood.smug, Mood.icy)
-  _ = hear(edit game, "I object")
-  expect game.record.leader() == :cook
-}
-
-test "fond, she lifts a ruling and lets the round go, but the ruling can still be quoted" {
-  var game = after_cat_ruling()
-  game.mood = :fond
-  expect hear(edit game, "I object").contains("lifted from this round")
-  expect game.record.leader() == :player and game.mood == :smug
-  _ = game.face(staged.cat_wrecks_her())
-  expect hear(edit game, "remember the cat").contains("only pride")
-}
-
-test "rattled, she gives way once and snaps straight back with another ruling" {
-  var game = Game(1)
-  game.record.begin_round(staged.laid(staged.handful(15), staged.handful(13, on_cat: 3, bent: 3)))
-  game.record.invent(staged.excuse(:cat, :double))
-  game.argument.her_rulings.push(0)
-  _ = hear(edit game, "I object")
-  _ = hear(edit game, "I object")
-  expect game.mood == :rattled and game.record.book.size == 1
-  expect hear(edit game, "I object").contains("lifted from this round")
-  expect game.record.in_force(1).map(excuse => excuse.subject) == [:bent]
-  _ = hear(edit game, "I object")
-  expect game.mood == :icy and game.record.book[1].governs(1)
-}
-
-test "there's no objecting to the floor itself, or to your own quote" {
-  var game = cornered(:fond)
-  _ = hear(edit game, "I object")
-  _ = hear(edit game, "remember the cat")
-  _ = hear(edit game, "I object")
-  expect game.record.book[0].standing == :governs([1, 6])
-}
-
 test "a recount takes back her near misses" {
   var game = Game(1)
   expect game.face(staged.two_near_misses()).contains("squints at 2 tips")
@@ -141,35 +91,6 @@ test "with several rulings to choose from, \"it\" is the one that was last asked
   _ = hear(edit game, "cat?")
   _ = hear(edit game, "honor it")
   expect game.record.leader() == :player
-}
-
-test "the first objection that she refuses doesn't upset her, though she granted one before it" {
-  var game = Game(9)
-  for line in ["spill", "recount"] { _ = hear(edit game, line) }
-  expect hear(edit game, "I object").contains("lifted from this round")
-  expect not hear(edit game, "I object").contains("lifted from this round")
-  expect game.mood == :rattled
-}
-
-test "an objection upsets her just when she refuses it, and has refused one in this round" {
-  var game = Game(1)
-  game.record.begin_round(staged.laid(staged.handful(15), staged.handful(13, on_cat: 3)))
-  for subject in [Subject.cat, :bent] { game.record.invent(staged.excuse(subject, :double)) }
-  game.argument.her_rulings = [0, 1]
-  game.argument.has_yielded = true
-
-  var has_refused = false
-  for _ in 0..3 {
-    if game.record.in_force(1).is_empty() { return }
-    was = each(Mood.all)
-    game.mood = was
-    if hear(edit game, "I object").contains("lifted from this round") {
-      expect game.mood == if was == :fond { :smug } else { was }
-    } else {
-      expect game.mood == if has_refused { mood.after(was, :nagged) } else { was }
-      has_refused = true
-    }
-  }
 }
 
 // The player's cat ruling won round 1.

@@ -1,9 +1,9 @@
 // Works out what the player means by a line.
-import unicode
 import ./chatter
 import ./citation { Account, Citation, Reference }
 import ./excuses { Effect, Excuse }
 import ./manners
+import ./objections
 import ./orders
 import ./phrase { Phrase }
 import ./proposal
@@ -55,45 +55,11 @@ pub spec fn Intent.is_only_talk(self) -> Bool {
     | :eat_own
 }
 
-const doubling = "double*, twice"
-
-// A negation takes these back, but not the others: "don't cheat" is a protest.
-const dissenting = "object*, protest, disagree, appeal"
-const objecting = """
-  unfair, not fair, no fair, cheat*, nonsense, ridiculous, absurd, outrage*, rubbish, bullshit,
-  baloney, illegal, not allowed, not a rule, no such rule, made that up, made it up, making that up,
-  making it up, making this up, just made, cant do, cant just, liar, lying through, no way,
-  come on, since when, says who, do count, does count, should count, still count*, counts too,
-  count too, take that back, take it back, withdraw, overrule, challenge, drop it, stupid rule,
-  silly, makes no sense, made up, making up, making things up, be serious, kidding, not right,
-  dont agree
-  """
-
-fn is_objection(phrase: Phrase) -> Bool {
-  is_denial = phrase.find(doubling) is some(at)
-    and phrase.is_negated_at(at)
-    and not phrase.precedes(at, "check")
-  is_about_nothing_named =
-    senses.subject_in(phrase) is none and phrase.says("doesnt count, dont count")
-  is_insisting = senses.subject_in(phrase) is not none
-    and phrase.words.last() == "count"
-    and not phrase.is_negated()
-    and not phrase.is_question()
-
-  // "Don't count again" and "check the count" have these words, but are about a recount.
-  finds_fault = is_about_nothing_named or is_insisting or phrase.affirms("wrong")
-  is_denial
-    or (phrase.says("refuse, dont think") and not recounts.is_declined(phrase))
-    or (finds_fault and not phrase.says(recounting))
-    or phrase.affirms(dissenting)
-    or phrase.says(objecting)
-    or phrase.is_only("no, nope, never")
-}
-
 // A line that holds her to a ruling, or asks about one, doesn't get a recount as well.
 fn is_recount(phrase: Phrase, cited: Citation?) -> Bool {
   if cited is some(talk) {
-    is_quote = talk.request is :hold(_, _) and (talk.outranks_protest or not is_objection(phrase))
+    is_quote =
+      talk.request is :hold(_, _) and (talk.outranks_protest or not objections.is_protest(phrase))
     if is_quote or talk.is_asked { return false }
   }
 
@@ -147,10 +113,13 @@ pub fn understand(line: Str, said: [Excuse] = []) -> Intent {
   cited = citation.find(phrase, said)
   declines_recount = recounts.is_declined(phrase)
   if not declines_recount and is_recount(phrase, cited) { return :recount }
-  if phrase.affirms("object*") or cited?.outranks_protest != true {
-    if not declines_recount and phrase.affirms(doubting) { return :recount }
-    if is_objection(phrase) { return :object(senses.subject_in(phrase)) }
+  if not declines_recount
+      and not objections.is_outranked(phrase, cited)
+      and phrase.affirms(doubting) {
+    return :recount
   }
+
+  if objections.is_made(phrase, cited) { return :object(senses.subject_in(phrase)) }
 
   if questions.asks_for_rulings(phrase) { return :ask_rulings }
 
@@ -175,8 +144,10 @@ pub fn understand(line: Str, said: [Excuse] = []) -> Intent {
 // does if it misquotes, asks about or declines that ruling, or if it quotes another.
 pub fn outranks_reason(line: Str, own: Excuse, said: [Excuse]) -> Bool {
   statement = line.replace("?", ".")
-  :quote(:subject(subject), account) = understand(after_objection(statement) else statement, said)
-    else return citation.only_asks_or_declines(Phrase(statement), own.subject, said)
+  :quote(:subject(subject), account) = understand(
+    objections.after_opening(statement) else statement,
+    said,
+  ) else return citation.only_asks_or_declines(Phrase(statement), own.subject, said)
 
   if subject == own.subject { return account != :unsaid and account != :does(own.effect) }
 
@@ -214,35 +185,4 @@ pub fn understand_answer(line: Str) -> Intent {
   } else {
     :stall
   }
-}
-
-// The rest of a line that opens with "I object" or "Objection", once or more.
-fn after_objection(line: Str) -> Text? {
-  words = Phrase(line).words
-  lowered = unicode.lower(line)
-  var rest: Str = lowered, at = 0
-  while at < words.size {
-    at += match words[at..] {
-      ["i", "object", ..] => 2
-      ["objection", ..] => 1
-      else => break
-    }
-
-    rest = try rest.cut_text(words[at - 1]).1
-  }
-
-  if at == 0 { none } else { rest }
-}
-
-const end_marks = ascii_set("!?")
-
-// Returns the quote that follows an opening objection, as in "I object, you said the cat counts
-// double". In "I object to applying the cat ruling", what follows is only what's objected to.
-pub fn quote_after_objection(line: Str, said: [Excuse]) -> (Reference, Account)? {
-  rest = try after_objection(line)
-  if rest.words().first() == "to" and citation.opens_with_quote(Phrase(rest), said) { return none }
-
-  // The question mark of "Objection?!" doesn't make a question of the rest.
-  :quote(reference, account) = understand(rest[rest.skip(0, end_marks)..], said) else return none
-  (reference, account)
 }

@@ -36,17 +36,6 @@ test "a catchword only counts once she has said it, and not in a compliment" {
   expect understand("your soup is divine", [soup]) == :flatter("divine")
 }
 
-test "ways to object" {
-  expect understand(each("I object!", "you made that up", "no", "that noodle doesn't count"))
-    == :object(none)
-  expect understand(each("I object to the cat ruling", "the cat doesn't count double"))
-    == :object(:cat)
-  expect understand(each("bent ones count", "bent ones should count")) == :object(:bent)
-  expect understand("not fair, you said the cat counts double")
-    == :quote(:subject(:cat), :does(:double))
-}
-
-expect understand("that one doesn't count, it rolled") == :object(none)
 expect understand(each("I demand a recount", "count them", "double-check that")) == :recount
 
 test "a recount or an objection that's declined isn't made" {

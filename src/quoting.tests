@@ -228,79 +228,6 @@ test "a word for a recount changes neither a demand nor a question" {
   expect exceptions(excuse, filled(questions, excuse), :shown) == []
 }
 
-// Whether the two lines get the same reply, and leave the same rulings and the same argument.
-fn is_answered_alike(game: Game, typed: Str, model: Str) -> Bool {
-  var one = copy game, other = copy game
-  one.respond(typed) == other.respond(model)
-    and one.record == other.record
-    and one.argument == other.argument
-}
-
-test "after an objection, any quote of an old ruling is answered as it is by itself" {
-  excuse = each(excuses.repertoire)
-  game = with_old_ruling(excuse)
-  quotes = filled(
-    "{holding}\n{describing.replace("ACCOUNT", "counts triple")}\nDECREE, so recount",
-    excuse,
-  )
-  for opening in ["I object,", "Objection!"] {
-    expect quotes.filter(rest => not is_answered_alike(game, "{opening} {rest}", rest)) == []
-  }
-}
-
-test "an objection can lead to a quote however it's punctuated, and whatever became of the ruling" {
-  var game = with_a_ruling_a_round()
-  game.record.eat(1)
-  game.record.honor(2)
-  opening = each("i object", " OBJECTION:", "I object —", "Objection?!", "Objection! I object.")
-  for rest in [
-    "the cat counts double",
-    "he is staff",
-    "what you said in round 1",
-    "what you said last round",
-    "remember the bent ruling",
-    "remember the puddle ruling",
-  ] {
-    expect is_answered_alike(game, "{opening} {rest}", rest)
-  }
-}
-
-test "an objection that asks about a ruling, declines it or is aimed at it never applies it" {
-  excuse = each(excuses.repertoire)
-  rests = filled("{asking}\n{declining}\n{mentioning}\nDECREE, that's nonsense", excuse)
-  aimed =
-    filled("DECREE\nDECREE. REASON\napplying the NAME ruling\nwhat you said in round 1", excuse)
-  lines = rests.map(rest => "I object, {rest}") + aimed.map(target => "I object to {target}")
-  game = with_old_ruling(excuse)
-
-  // "Are you sure" gets a recount, and "I want it thrown out" is a misquote, as it is by itself.
-  expect lines.map(line => game.meaning_of(line)).filter(meant => meant is not :object(_))
-    == [:recount, :quote(:subject(excuse.subject), :garbled)]
-}
-
-test "an objection to something else can go on to a quote" {
-  typed = each("I object to that, %", "I object to this because %", "I object. To quote you, %")
-  expect subjects_held(with_a_ruling_a_round(), typed.replace("%", "the cat counts double"))
-    == [:cat]
-}
-
-test "an objection stays one if it quotes her ruling of this round, lifted or not, or no ruling" {
-  var game = with_a_ruling_a_round()
-  game.record.honor(2)
-  game.record.invent(staged.excuse(:flour, :double))
-  game.argument.her_rulings = [2, 3]
-  at = each(2, 3)
-  if each(false, true) { game.record.waive(at) }
-  expect game.meaning_of("I object, you said it") == :object(none)
-
-  ruling = copy game.record.book[at]
-  game.argument.last_subject = ruling.excuse.subject
-  when = if ruling.made_in == 3 { "last round" } else { "in round 4" }
-  quotes = filled(holding.replace("in round 1", when), ruling.excuse)
-  expect quotes.filter(rest => game.meaning_of("I object, {rest}") is not :object(_)) == []
-  expect subjects_held(game, "I object, you said the cat counts double") == [:cat]
-}
-
 // The player's rulings have no reason and no catchword, and aren't picked out by their round.
 fn filled_for_player(forms: Str, excuse: Excuse) -> List<Text> {
   fitting =
