@@ -88,24 +88,6 @@ test "after asking about the drain, \"it\" isn't the cat ruling" {
   expect standing(edit evening) == ("3.7614", "2.8322", :cook)
 }
 
-test "quoting her and asking for a fresh count applies the ruling" {
-  var evening = after_spills(12, 3)
-  _ = hear(
-    edit evening,
-    each(
-      "remember the cat ruling? count them again",
-      "Anything touching the cat counts double, so recount",
-    ),
-  )
-  expect standing(edit evening) == ("3.0976", "2.3173", :player)
-}
-
-test "a question about a ruling, or declining a recount, gets no recount" {
-  var evening = after_spills(12, 3)
-  typed = each("does the cat ruling cover near misses?", "I don't want a recount")
-  expect not hear(edit evening, typed).contains("with a ruler")
-}
-
 test "a remark that points to no ruling applies none, and shows how to hold her to one" {
   var evening = after_spills(12, 3)
   typed = each("what an honor", "remember me?", "I remember", "you said it, chef", "honor it")

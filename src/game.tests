@@ -50,38 +50,6 @@ test "a careless quote can hand her the round" {
   expect game.record.leader() == :cook
 }
 
-test "a recount takes back her near misses" {
-  var game = Game(1)
-  expect game.face(staged.two_near_misses()).contains("squints at 2 tips")
-  expect game.record.chalked(1, :cook).crossings == 16 and game.record.leader() == :cook
-  expect hear(edit game, "recount").contains("Ottavia 6 with 1, 4 with 2: 14 in all")
-  expect game.record.chalked(1, :cook).crossings == 14 and game.record.leader() == :player
-  expect game.mood == :rattled
-}
-
-test "a second recount upsets her" {
-  var game = Game(1)
-  _ = game.face(staged.cat_wrecks_her())
-  expect hear(edit game, "recount").contains("with a ruler") and game.mood == :smug
-  expect not hear(edit game, "recount").contains("with a ruler") and game.mood == :rattled
-}
-
-test "icy, she refuses a recount" {
-  var game = Game(1)
-  _ = game.face(staged.two_near_misses())
-  game.mood = :icy
-  _ = hear(edit game, "recount")
-  expect game.record.chalked(1, :cook).crossings == 16
-}
-
-test "recounting an honest count changes nothing, and restores her confidence" {
-  var game = after_cat_ruling()
-  game.mood = :rattled
-  before = copy game.record
-  expect hear(edit game, "recount").contains("So it stays")
-  expect game.record == before and game.mood == :smug
-}
-
 test "with several rulings to choose from, \"it\" is the one that was last asked about" {
   var game = after_cat_ruling()
   game.record.invent(staged.excuse(:bent, :void))
@@ -175,4 +143,12 @@ pub fn with_a_ruling_a_round() -> Game {
   game.record.begin_round(landed)
   game.argument.has_yielded = true
   game
+}
+
+// What she takes the line to mean.
+pub fn meaning(game: Game, typed: Str) -> Intent { game.meaning_of(typed) }
+
+// Whether the two have the same record, the same argument and the same mood.
+pub fn is_argued_alike(one: Game, other: Game) -> Bool {
+  one.record == other.record and one.argument == other.argument and one.mood == other.mood
 }

@@ -1,6 +1,6 @@
 // Works out what the player means by a line.
 import ./chatter
-import ./citation { Account, Citation, Reference }
+import ./citation { Account, Reference }
 import ./excuses { Effect, Excuse }
 import ./manners
 import ./objections
@@ -9,7 +9,7 @@ import ./phrase { Phrase }
 import ./proposal
 import ./questions
 import ./reasons
-import ./recounts { doubting, recounting }
+import ./recounts
 import ./score { Side }
 import ./senses
 import ./spill { Subject }
@@ -53,17 +53,6 @@ pub spec fn Intent.is_only_talk(self) -> Bool {
     | :rule(_, _, _)
     | :honor_own
     | :eat_own
-}
-
-// A line that holds her to a ruling, or asks about one, doesn't get a recount as well.
-fn is_recount(phrase: Phrase, cited: Citation?) -> Bool {
-  if cited is some(talk) {
-    is_quote =
-      talk.request is :hold(_, _) and (talk.outranks_protest or not objections.is_protest(phrase))
-    if is_quote or talk.is_asked { return false }
-  }
-
-  phrase.affirms(recounting) or phrase.is_only("count", "them, it, those, cracks")
 }
 
 fn read_remark(phrase: Phrase) -> Intent? {
@@ -111,14 +100,8 @@ pub fn understand(line: Str, said: [Excuse] = []) -> Intent {
   if orders.handful_asked_for(line, phrase) is some(strands) { return :spill(strands) }
 
   cited = citation.find(phrase, said)
-  declines_recount = recounts.is_declined(phrase)
-  if not declines_recount and is_recount(phrase, cited) { return :recount }
-  if not declines_recount
-      and not objections.is_outranked(phrase, cited)
-      and phrase.affirms(doubting) {
-    return :recount
-  }
-
+  on_recount = recounts.stance_in(phrase, cited)
+  if on_recount == :asks { return :recount }
   if objections.is_made(phrase, cited) { return :object(senses.subject_in(phrase)) }
 
   if questions.asks_for_rulings(phrase) { return :ask_rulings }
@@ -133,7 +116,7 @@ pub fn understand(line: Str, said: [Excuse] = []) -> Intent {
   if questions.subject_of_inquiry(phrase) is some(subject) { return :ask_about(subject) }
 
   if read_remark(phrase) is some(remark) { return remark }
-  if declines_recount { return :decline_recount }
+  if on_recount == :declines { return :decline_recount }
   if citation.demands_by_round(phrase) { return :ask_rulings }
 
   chatter.topic_of(phrase).map(topic => Intent.chat(topic))

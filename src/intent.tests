@@ -1,5 +1,3 @@
-import ./phrasings { words_of }
-
 expect understand("  ") == :silence
 expect understand("?") == :help
 
@@ -34,30 +32,6 @@ test "a catchword only counts once she has said it, and not in a compliment" {
   expect understand(each("soup", "remember the soup?")) is not :quote(_, _)
   expect understand("remember the soup?", [soup]) is :quote(:subject(:puddle), _)
   expect understand("your soup is divine", [soup]) == :flatter("divine")
-}
-
-expect understand(each("I demand a recount", "count them", "double-check that")) == :recount
-
-test "a recount or an objection that's declined isn't made" {
-  form =
-    each("no %", "don't %", "I won't %", "no need to %", "I don't want to %", "I'd rather not %")
-  for word in words_of("{recounting}, {doubting}, object, objection, protest, disagree, appeal") {
-    expect understand(form.replace("%", word)) is not :recount | :object(_)
-  }
-}
-
-test "a recount or an objection is still made after a denial of something else" {
-  opening = each("no,", "that can't be.", "I don't believe it,")
-  for word in words_of(recounting) { expect understand("{opening} {word}") == :recount }
-  expect understand("{opening} I object") == :object(none)
-  expect understand("no objection, but I want a recount") == :recount
-  expect understand("no objection, remember the cat") == :quote(:subject(:cat), :unsaid)
-  expect understand(each("don't cheat", "don't be ridiculous")) == :object(none)
-}
-
-test "a ruling that's protested or declined doesn't stop a recount" {
-  opening = each("the cat counts double, that's nonsense", "forget what you said about the cat")
-  expect understand("{opening}, I want a recount") == :recount
 }
 
 test "small talk" {

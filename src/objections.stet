@@ -27,9 +27,9 @@ pub fn is_protest(phrase: Phrase) -> Bool {
   is_denial = phrase.find(doubling) is some(at)
     and phrase.is_negated_at(at)
     and not phrase.precedes(at, "check")
-  is_about_nothing_named =
-    senses.subject_in(phrase) is none and phrase.says("doesnt count, dont count")
-  is_insisting = senses.subject_in(phrase) is not none
+  names_a_subject = senses.subject_in(phrase) is not none
+  is_about_nothing_named = not names_a_subject and phrase.says("doesnt count, dont count")
+  is_insisting = names_a_subject
     and phrase.words.last() == "count"
     and not phrase.is_negated()
     and not phrase.is_question()

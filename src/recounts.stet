@@ -1,4 +1,6 @@
 // Works out whether a line asks for a recount, or declines one. README.md gives the rule.
+import ./citation { Citation }
+import ./objections
 import ./phrase { Phrase }
 
 const asking = """
@@ -7,8 +9,10 @@ const asking = """
   """
 const checking = "double check, verify"
 
+// Both of these ask for a recount, but they rank differently against talk of a ruling. What they
+// add to the two lists above can't be declined by name: "forget the near misses" gets a recount.
 pub const recounting: Text = "{asking}, miscount*, near miss*, squint*, counted wrong"
-pub const doubting: Text = "{checking}, are you sure"
+const doubting: Text = "{checking}, are you sure"
 
 type Part = request | refusal | padding | other
 
@@ -50,4 +54,29 @@ pub fn is_declined(phrase: Phrase) -> Bool {
   }
 
   false
+}
+
+// A line that holds her to a ruling, or asks about one, doesn't get a recount as well.
+fn is_demanded(phrase: Phrase, cited: Citation?) -> Bool {
+  if cited is some(talk) {
+    is_quote =
+      talk.request is :hold(_, _) and (talk.outranks_protest or not objections.is_protest(phrase))
+    if is_quote or talk.is_asked { return false }
+  }
+
+  phrase.affirms(recounting) or phrase.is_only("count", "them, it, those, cracks")
+}
+
+// A doubt ranks as a protest does. So "are you sure that the cat counts double?" only asks about
+// the ruling, but "the cat counts double, check it" gets a recount.
+fn is_doubted(phrase: Phrase, cited: Citation?) -> Bool {
+  not objections.is_outranked(phrase, cited) and phrase.affirms(doubting)
+}
+
+pub type Stance = asks | declines | neither
+
+// `cited` is what the phrase says of a ruling.
+pub fn stance_in(phrase: Phrase, cited: Citation?) -> Stance {
+  if is_declined(phrase) { return :declines }
+  if is_demanded(phrase, cited) or is_doubted(phrase, cited) { :asks } else { :neither }
 }
