@@ -1,127 +1,38 @@
-// Every ruling in her repertoire, against each way of speaking of one.
-import ./phrasings { accounts, asking, declining, describing, filled, holding, mentioning, passing }
-import ./played { subjects_held }
+// What a quote does, and which ruling "it" is. Which lines are quotes is tested in citation.tests.
+import ./phrasings { filled }
+import ./played { after_spills, hear, standing, subjects_held }
 import ./staged
 
-type Outcome = held | corrected | shown | untouched
+test "a ruling that's misquoted, never made or beside the point changes nothing" {
+  var game = cornered(:smug)
+  before = copy game.record
+  expect hear(edit game, "you said the cat doesn't count").contains("counts double. He is staff.")
+  expect hear(edit game, "you said bent ones don't count").contains("no bent ruling")
+  expect game.record == before
 
-// She's held to it if the book changes at all, whether she honors it or eats it.
-fn outcome(excuse: Excuse, typed: Str) -> Outcome {
-  var game = with_old_ruling(excuse)
-  before = copy game.record.book
-  lines = game.respond(typed)
-  reply = played.as_text(lines)
-  if game.record.book != before { return :held }
-  quoted =
-    "In round 1 {if excuse.author == :cook { "I" } else { "you" }} said: \"{excuse.words()}\""
-  if lines.any(line => line is :cook(_, words) and words.contains(quoted)) { return :corrected }
-  if reply.contains(excuse.words()) { :shown } else { :untouched }
+  _ = game.face(staged.laid(staged.handful(12), staged.handful(16)))
+  expect hear(edit game, "what you said in round 1").contains("is touching the cat")
+  expect game.record.book == before.book
 }
 
-// Returns the lines that don't have the outcome that's wanted.
-fn exceptions(excuse: Excuse, lines: [Text], wanted: Outcome) -> List<Text> {
-  lines.filter(line => outcome(excuse, line) != wanted)
+test "a careless quote can hand her the round" {
+  var game = after_cat_ruling()
+  game.mood = :icy
+  _ = game.face(staged.cat_saves_her())
+  expect game.record.leader() == :player
+  _ = hear(edit game, "remember the cat?")
+  expect game.record.leader() == :cook
 }
 
-test "a demand, or her own words, holds her to any ruling" {
-  excuse = each(excuses.repertoire)
-  expect exceptions(excuse, filled(holding, excuse), :held) == []
-}
-
-test "her words hold her if they follow a protest, but not if they're what is protested" {
-  excuse = each(excuses.repertoire)
-  expect exceptions(excuse, filled("come on, DECREE\nyou cheat, REASON", excuse), :held) == []
-
-  // These are objections, and there's no objecting to an old ruling.
-  protests = filled("DECREE, that's nonsense\nI object to DECREE\nno way, REASON, come on", excuse)
-  expect exceptions(excuse, protests, :untouched) == []
-}
-
-test "a question shows any ruling and never applies it, with or without its question mark" {
-  excuse = each(excuses.repertoire)
-  questions = filled(asking, excuse).flat_map(line => [line, "{line}?"])
-  expect exceptions(excuse, questions, :shown) == []
-}
-
-test "a question mark turns whatever would hold her into a question, unless it says remember" {
-  excuse = each(excuses.repertoire)
-  lines = filled(holding, excuse).filter(line => not line.contains("remember"))
-  expect exceptions(excuse, lines.map(line => "{line}?"), :shown) == []
-}
-
-test "declining any ruling never applies it" {
-  excuse = each(excuses.repertoire)
-  expect exceptions(excuse, filled(declining, excuse), :shown) == []
-}
-
-test "whatever would hold her can be declined in the same breath" {
-  excuse = each(excuses.repertoire)
-  ending = each("but don't apply it", "but never mind")
-  lines = filled(holding, excuse).map(line => "{line}, {ending}")
-  expect exceptions(excuse, lines, :shown) == []
-}
-
-test "a passing remark is small talk, whatever word of a ruling or a demand it has" {
-  excuse = each(excuses.repertoire)
-  expect exceptions(excuse, filled(passing, excuse), :untouched) == []
-}
-
-test "naming a ruling or its subject isn't demanding it" {
-  excuse = each(excuses.repertoire)
-  expect filled(mentioning, excuse).filter(line => outcome(excuse, line) == :held) == []
-}
-
-test "no one word of a ruling holds her to it, alone or in a remark" {
-  excuse = each(excuses.repertoire)
-  remark = each("%", "I saw % on television", "the %, please", "my aunt said % twice")
-  for word in excuse.words().words() { expect outcome(excuse, remark.replace("%", word)) != :held }
-}
-
-test "a demand that says what the ruling does is honored if it's right, and else corrected" {
-  excuse = each(excuses.repertoire)
-  for (account, effect) in accounts {
-    lines = filled(describing.replace("ACCOUNT", account), excuse)
-    expect exceptions(excuse, lines, if effect == excuse.effect { :held } else { :corrected }) == []
-  }
-}
-
-test "the words of a ruling that she might have made on the same subject are corrected" {
-  excuse = each(excuses.repertoire)
-  for other in excuses.repertoire {
-    if other.subject != excuse.subject or other == excuse { continue }
-    lines = filled("DECREE\nDECREE. REASON\nyou said REASON\nyou said the NAME is a WORD", other)
-    expect exceptions(excuse, lines, :corrected) == []
-  }
-}
-
-test "among ten rulings, a demand or her own words holds her to just the one that's meant" {
-  game = with_full_book(each(0..3))
-  for ruling in game.record.book {
-    // A line that names no ruling could mean any of them.
-    naming = filled(holding, ruling.excuse).filter(line => not holding.lines().has(line))
-    expect naming.filter(line => subjects_held(game, line) != [ruling.excuse.subject]) == []
-  }
-
-  for line in ["honor it", "what you said in round 1"] { expect subjects_held(game, line) == [] }
-}
-
-test "among ten rulings, no question, refusal or remark holds her to any" {
-  game = with_full_book(each(0..3))
-  forms = each(asking, declining, passing, mentioning)
-  lines = game.record.book.flat_map(ruling => filled(forms, ruling.excuse))
-  expect lines.filter(line => subjects_held(game, line) != []) == []
-}
-
-test "a line that demands two rulings holds her to the first" {
-  game = with_full_book(each(0..3))
-  form = each("remember the NAME ruling", "DECREE", "REASON")
-  for first in game.record.book {
-    lines = game.record.book.map(second => {
-      "{filled(form, first.excuse)[0]}. And {filled(form, second.excuse)[0]}"
-    })
-
-    expect lines.filter(line => subjects_held(game, line) != [first.excuse.subject]) == []
-  }
+test "with several rulings to choose from, \"it\" is the one that was last asked about" {
+  var game = after_cat_ruling()
+  game.record.invent(staged.excuse(:bent, :void))
+  _ = game.face(staged.cat_wrecks_her())
+  _ = hear(edit game, "honor it")
+  expect game.record.leader() == :cook
+  _ = hear(edit game, "cat?")
+  _ = hear(edit game, "honor it")
+  expect game.record.leader() == :player
 }
 
 // Each of these gets her to speak of one ruling, and leaves it unapplied.
@@ -215,41 +126,6 @@ test "\"it\" isn't her only ruling, once she has listed it" {
   expect pointing_nowhere.lines().filter(line => subjects_held(game, line) != []) == []
 }
 
-test "a word for a recount changes neither a demand nor a question" {
-  excuse = each(excuses.repertoire)
-  for ending in [
-    "recount", "count again", "count those again", "get the ruler", "check the count",
-  ] {
-    demands = filled("remember the NAME ruling? %\nDECREE, so %\n%. REASON", excuse)
-    expect exceptions(excuse, demands.map(line => line.replace("%", ending)), :held) == []
-  }
-
-  questions = "does the NAME ruling cover near misses\nwould a recount change the NAME ruling?"
-  expect exceptions(excuse, filled(questions, excuse), :shown) == []
-}
-
-// The player's rulings have no reason and no catchword, and aren't picked out by their round.
-fn filled_for_player(forms: Str, excuse: Excuse) -> List<Text> {
-  fitting =
-    forms.lines().filter(form => ["REASON", "WORD", "round"].all(gap => not form.contains(gap)))
-  filled(fitting.join("\n"), excuse)
-}
-
-test "any ruling of the player's is demanded, asked about and declined as hers are" {
-  excuse = excuses.by_player(each(Subject.all), each(Effect.all))
-  demands = filled_for_player("{holding}\nI said DECREE\nremember my NAME ruling", excuse)
-  expect exceptions(excuse, demands, :held) == []
-  expect exceptions(excuse, filled_for_player("{asking}\n{declining}", excuse), :shown) == []
-}
-
-test "a misquote of any ruling of the player's is corrected" {
-  excuse = excuses.by_player(each(Subject.all), each(Effect.all))
-  for (account, effect) in accounts {
-    typed = "remember that the {excuse.subject.title} one {account}?"
-    expect outcome(excuse, typed) == if effect == excuse.effect { :held } else { :corrected }
-  }
-}
-
 test "a round never picks out the player's ruling, and \"what I said\" never picks out hers" {
   var game = Game(1), landed = staged.cat_wrecks_her()
   landed.cook[0].subjects = [:cat, :bent]
@@ -263,4 +139,71 @@ test "a round never picks out the player's ruling, and \"what I said\" never pic
   when = each("in round 1", "last round")
   expect subjects_held(game, "remember what you said {when}") == hers
   expect subjects_held(game, "remember what I said {when}") == []
+}
+
+test "promising to remember her new ruling doesn't apply an old one" {
+  var evening = after_spills(7, 2)
+  reply = hear(edit evening, each("remember you said that", "I'll hold you to that"))
+  expect reply.contains("In round 2 I said: \"No cracks for anything touching the cat.")
+  expect standing(edit evening) == ("3.8371", "3.1513", :cook)
+}
+
+test "after asking about the drain, \"it\" isn't the cat ruling" {
+  var evening = after_spills(12, 3)
+  _ = hear(edit evening, "what about the drain ruling")
+  expect hear(edit evening, "apply it").contains("no drain ruling")
+  expect standing(edit evening) == ("3.7614", "2.8322", :cook)
+}
+
+test "a remark that points to no ruling applies none, and shows how to hold her to one" {
+  var evening = after_spills(12, 3)
+  typed = each("what an honor", "remember me?", "I remember", "you said it, chef", "honor it")
+  reply = hear(edit evening, typed)
+  expect standing(edit evening) == ("3.7614", "2.8322", :cook)
+  expect reply.contains("In round 2 she said: \"Anything touching the cat counts double.")
+  expect reply.contains("\"remember the cat ruling\"")
+
+  for line in ["what about the cat?", "honor it"] { _ = hear(edit evening, line) }
+  expect standing(edit evening) == ("3.0976", "2.3173", :player)
+}
+
+// The player's cat ruling won round 1.
+fn after_players_cat_ruling() -> Game {
+  var game = Game(1)
+  game.record.begin_round(staged.cat_wrecks_her())
+  game.record.invent(excuses.by_player(:cat, :double))
+  game
+}
+
+const players_cat_ruling = "In round 1 you said: \"Anything touching the cat counts double.\""
+
+test "she can't eat the player's ruling in any mood, and it's listed as the player's" {
+  var game = after_players_cat_ruling()
+  _ = game.face(staged.cat_wrecks_her())
+  mood = each(Mood.all)
+  game.mood = mood
+  expect hear(edit game, "remember the cat").contains(players_cat_ruling)
+  expect game.record.leader() == :player and game.mood == mood
+  expect hear(edit game, each("rulings", "cat?"))
+    .ends_with("{players_cat_ruling} It's applied to rounds 1, 2.")
+}
+
+test "she may answer a quote of the player's ruling with one of her own" {
+  var game = after_players_cat_ruling()
+  _ = game.face(staged.laid(staged.handful(15), staged.handful(16, on_cat: 2, bent: 2)))
+  _ = hear(edit game, "remember the cat")
+  expect game.record.in_force(2).map(excuse => excuse.author) == [:player, :cook]
+}
+
+test "the player's ruling isn't applied if it covers no strand, or once it's eaten" {
+  var game = after_players_cat_ruling()
+  _ = game.face(staged.laid(staged.handful(12), staged.handful(16)))
+  expect hear(edit game, "remember the cat").contains("is touching the cat")
+  expect game.record.in_force(2) == []
+
+  _ = game.face(staged.cat_wrecks_her())
+  game.record.eat(0)
+  expect hear(edit game, "remember the cat")
+    .contains("{players_cat_ruling} In round 3 you took it back.")
+  expect hear(edit game, "rulings") == "{players_cat_ruling} You ate those words in round 3."
 }
