@@ -103,5 +103,5 @@ fn Game.excused_by(self, typed: Str) -> Excuse? {
   chosen = given.first_where(own => not own.is_eaten() and not own.governs(@record.round()))
     else try given.first()
   said = @record.book.map(ruling => ruling.excuse)
-  if intent.outranks_reason(typed, chosen.excuse, said) { none } else { chosen.excuse }
+  if reasons.is_outranked(typed, chosen.excuse, said) { none } else { chosen.excuse }
 }

@@ -16,6 +16,7 @@ part welcoming
 part wording
 
 import random
+import ./answers
 import ./chatter
 import ./citation { Account, Reference }
 import ./closing
@@ -103,7 +104,7 @@ pub fn Game.new(seed: Int) -> Game {
 spec fn includes(lines: [Line], passage: [Line]) -> Bool { passage.all(line => lines.has(line)) }
 
 fn Game.meaning_of(self, typed: Str) -> Intent {
-  if @is_waiting() { return intent.understand_answer(typed) }
+  if @is_waiting() { return answers.understand(typed) }
   if @excused_by(typed) is some(own) {
     if typed.has('?') { return :ask_about(own.subject) }
     return :quote(:subject(own.subject), :does(own.effect))

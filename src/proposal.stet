@@ -1,7 +1,11 @@
 // Reads a ruling that the player proposes. It can't be taken back, so every word has to be one
 // that's known here. README.md gives the wordings.
+import ./answers
 import ./excuses { Effect }
+import ./intent { Intent }
+import ./orders
 import ./phrase { Phrase }
+import ./reasons
 import ./senses
 import ./spill { Subject }
 
@@ -50,4 +54,24 @@ pub fn parse(phrase: Phrase) -> (Subject, Effect)? {
   ([subject], [effect]) = (subjects, effects) else return none
   if parts.has(:position) and not subject.is_a_place() { return none }
   (subject, effect)
+}
+
+// Typing a reason quotes its ruling, so a reason that was one of these would take a command away.
+fn is_command(line: Str) -> Bool {
+  phrase = Phrase(line)
+  orders.is_leaving(phrase)
+    or phrase.is_only("object, objection, recount")
+    or answers.names_a_report(phrase)
+    or orders.handful_asked_for(line, phrase) is not none
+    or answers.answer_in(phrase) is not none
+    or parse(Phrase(reasons.cut(line).0)) is not none
+}
+
+// Returns none unless the line is a ruling, with a reason that can go on record or with none.
+pub fn ruling_in(line: Str) -> Intent? {
+  (decree, offered) = reasons.cut(line)
+  (subject, effect) = try parse(Phrase(decree))
+  typed = offered else return :rule(subject, effect, "")
+  reason = try reasons.sentence(typed)
+  if is_command(reason) { none } else { :rule(subject, effect, reason) }
 }

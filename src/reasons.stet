@@ -1,5 +1,10 @@
-// The reason that the player gives for a ruling. It's free text, and is never read for its meaning.
+// The reason that the player gives for a ruling: how it goes on record, and which lines repeat it.
+// It's free text, and its meaning has no say in what the ruling does.
 import unicode
+import ./citation
+import ./excuses { Excuse }
+import ./intent
+import ./objections
 import ./phrase { Phrase }
 
 pub const max_characters = 60
@@ -59,4 +64,21 @@ pub fn repeats(line: Str, reason: Str) -> Bool {
   typed = spellings(line)
   recorded = spellings(reason)
   typed.0 == recorded.0 or typed.1 == recorded.1
+}
+
+// Whether a line that's the reason for the player's `own` ruling has to be read like any other. It
+// does if it misquotes, asks about or declines that ruling, or if it quotes another by its subject
+// or its words.
+pub fn is_outranked(line: Str, own: Excuse, said: [Excuse]) -> Bool {
+  statement = line.replace("?", ".")
+  meant = intent.understand(objections.after_opening(statement) else statement, said)
+  :quote(:subject(subject), account) =
+    meant else return citation.only_asks_or_declines(Phrase(statement), own.subject, said)
+
+  if subject == own.subject { return account != :unsaid and account != :does(own.effect) }
+
+  // A garbled quote may still have her own words in it.
+  said.any(other => {
+    other.subject == subject and (account is :unsaid | :garbled or account == :does(other.effect))
+  })
 }
