@@ -1,3 +1,4 @@
+// Which reading wins. Each kind of line has its own tests, beside its reader.
 expect understand("  ") == :silence
 expect understand("?") == :help
 
@@ -20,4 +21,24 @@ test "phrases that were misheard in trial games" {
   expect understand("who won that round") == :ask_score
   expect understand("what now?") == :help
   expect understand("I love spaghetti") == :chat(:romance)
+}
+
+test "a line that could be read in two ways gets the earlier reading" {
+  for (line, meant) in [
+    ("new rule: recount", Intent.malformed_ruling),
+    ("bye", :leave),
+    ("I object, recount", :recount),
+    ("I object to your rulings", :object(none)),
+    ("remember the cat rulings", :ask_rulings),
+    ("remember the cat ruling, idiot", :quote(:subject(:cat), :unsaid)),
+    ("how many times can I pet the cat", :ask_about(:cat)),
+    ("are you mad about the cat?", :ask_mood),
+    ("is that a lovely cat?", :ask_about(:cat)),
+    ("I win, idiot", :boast),
+    ("no recount, genius", :flatter("genius")),
+    ("no recount, remember the weather in round 2", :decline_recount),
+    ("remember the weather in round 2", :ask_rulings),
+  ] {
+    expect understand(line) == meant
+  }
 }
