@@ -1,5 +1,6 @@
 // A typed line, reduced to lower-case words so that it can be searched.
 import unicode
+import ./denials
 
 pub type Phrase {
   pub readonly words: List<Text>,
@@ -196,11 +197,7 @@ pub fn Phrase.is_question(self) -> Bool {
       and @find("what*, which, how*, why, where*, who, whos, whose, tell me") == 0)
 }
 
-const negations = """
-  not, dont, doesnt, isnt, arent, cant, cannot, wont, shouldnt, didnt, hardly, no need
-  """
-
-pub fn Phrase.is_negated(self) -> Bool { @says(negations) or @says("no, never") }
+pub fn Phrase.is_negated(self) -> Bool { @says(denials.of_next_words) or @says("no, never") }
 
 // These have a negation, but deny nothing that follows.
 const exclamations = """
@@ -213,7 +210,7 @@ pub fn Phrase.is_negated_at(self, at: Size) -> Bool {
   while start > max(at - 3, 0) and not @pauses.has(start) { start -= 1 }
 
   before = Phrase { words: @words[start..at], has_question_mark: false }
-  (before.says(negations) and not before.says(exclamations)) or @follows(at, "no")
+  (before.says(denials.of_next_words) and not before.says(exclamations)) or @follows(at, "no")
 }
 
 // Whether it has one of the vocabulary's terms somewhere that isn't negated.

@@ -1,5 +1,6 @@
 // Works out whether a line asks for a recount, or declines one. README.md gives the rule.
 import ./citation { Citation }
+import ./denials
 import ./objections
 import ./phrase { Phrase }
 
@@ -15,12 +16,6 @@ pub const recounting: Text = "{asking}, miscount*, near miss*, squint*, counted 
 const doubting: Text = "{checking}, are you sure"
 
 type Part = request | refusal | padding | other
-
-const refusals = """
-  no, nope, nah, not, never, dont, doesnt, didnt, isnt, arent, cant, cannot, wont, wouldnt,
-  shouldnt, neednt, hardly, without, unnecessary, forget, skip, cancel, refuse, decline, spare,
-  never mind, nevermind, no need, not so, dont think so
-  """
 
 // These have a word of refusal, but deny something else, or ask.
 const not_refusals = """
@@ -38,7 +33,7 @@ const padding = """
 // The longest term wins.
 const parts: List<(Text, Part)> = [
   ("{asking}, {checking}", :request),
-  (refusals, :refusal),
+  (denials.of_recount, :refusal),
   (not_refusals, :other),
   (padding, :padding),
 ]

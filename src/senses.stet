@@ -1,4 +1,5 @@
 // The part that each word of a line can play in talk of a ruling.
+import ./denials
 import ./excuses { Effect, Excuse }
 import ./phrase { Phrase }
 import ./spill { Subject }
@@ -96,18 +97,6 @@ const auxiliaries = """
   may, must
   """
 
-// A ruling that's only supposed, or put off, isn't wanted now either.
-const refusals = """
-  forget, forgot*, ignore, skip, cancel, waive, decline, refuse, scrap, disregard, never mind,
-  nevermind, leave it, let it go, let it slide, just kidding, not sure, if, whether, unless,
-  suppose, imagine, maybe, perhaps, might, i may, i could, was going to, later, next round,
-  next time, ill remember, i will remember, anything but, everything but, except
-  """
-const negations = """
-  no, not, never, nope, nah, dont, doesnt, didnt, isnt, arent, wasnt, havent, cant, cannot, couldnt,
-  wont, wouldnt, shouldnt, mustnt, neednt, hardly, barely, without, stop
-  """
-
 const interjections = """
   and, but, so, because, ok, okay, alright, well, please, now, then, just, chef, ottavia, oh, ah,
   aha, ha, hey, hm*, um, yes, wait, look, listen, sorry, actually, anyway, also, i mean, excuse me,
@@ -141,8 +130,8 @@ const common_senses: List<(Text, Sense)> = [
   (wishes, :wish),
   (queries, :query),
   (auxiliaries, :auxiliary),
-  (refusals, :refusal),
-  (negations, :negation),
+  (denials.setting_ruling_aside, :refusal),
+  (denials.of_ruling, :negation),
   (interjections, :interjection),
   (plain_words, :plain),
 ]
