@@ -4,6 +4,13 @@ import ./citation { Reference }
 import ./phrase { Phrase }
 
 const round_numbers = "one two three four five six seven eight nine"
+
+// A round with its number, for senses to pass over. These are looser than the ones that she
+// follows, so that a demand for "round 0" or "round 12" is still a demand, though its round is
+// unclear.
+pub const numbered_rounds: Text =
+  "0 1 2 3 4 5 6 7 8 9 {round_numbers}".words().map(number => "round {number}*").join(",")
+
 const ordinals = """
   second, third, fourth, fifth, sixth, seventh, eighth, ninth, 1st, 2nd, 3rd, 4th, 5th, 6th, 7th,
   8th, 9th, previous, earlier

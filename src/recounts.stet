@@ -4,14 +4,19 @@ import ./denials
 import ./objections
 import ./phrase { Phrase }
 
-const asking = """
-  recount*, re count, remeasure, measure, ruler, count again, count them again, count it again,
-  count that again, count those again, check again, check the count
+// senses reads these two lists too, since "count" and "double" would be talk of a ruling there.
+pub const counting_again = """
+  re count, count again, count them again, count it again, count that again, count those again
   """
-const checking = "double check, verify"
+pub const double_checking = "double check"
 
-// Both of these ask for a recount, but they rank differently against talk of a ruling. What they
-// add to the two lists above can't be declined by name: "forget the near misses" gets a recount.
+const asking: Text =
+  "{counting_again}, recount*, remeasure, measure, ruler, check again, check the count"
+
+const checking: Text = "{double_checking}, verify"
+
+// Both of these ask for a recount, but they rank differently against talk of a ruling.
+// `is_declined` only looks for `asking` and `checking`, so "forget the near misses" gets a recount.
 pub const recounting: Text = "{asking}, miscount*, near miss*, squint*, counted wrong"
 const doubting: Text = "{checking}, are you sure"
 

@@ -1,7 +1,9 @@
 // The part that each word of a line can play in talk of a ruling.
+import ./dating
 import ./denials
 import ./excuses { Effect, Excuse }
 import ./phrase { Phrase }
+import ./recounts
 import ./spill { Subject }
 
 pub type Sense =
@@ -110,12 +112,13 @@ const plain_words = """
   spaghetti, pasta, piece*, handful, floor, touch*, lying, lie, lies, land*, in, on, at, by, to, of,
   for, from, with, over, near, about, as, get, gets, got, be, made, says, said, own, old, first,
   last, time, earlier, before, ago, back, again, already, still, too, even, surely, clearly, really,
-  think, believe, let, lets, like to, happen to, going, applied, double check, the count,
-  count them, count it, count again, count that again, count those again, re count, mine, my side,
-  my strand*, my handful, round, round 0*, round 1*, round 2*, round 3*, round 4*, round 5*,
-  round 6*, round 7*, round 8*, round 9*, round one*, round two*, round three*, round four*,
-  round five*, round six*, round seven*, round eight*, round nine*
+  think, believe, let, lets, like to, happen to, going, applied, mine, my side, my strand*, my handful, round
   """
+
+// In these, "count" and "double" say nothing of what a ruling does. The other words for a recount
+// need no such exception, and are unknown here.
+const recount_talk: Text =
+  "{recounts.counting_again}, {recounts.double_checking}, the count, count them, count it"
 
 // The longest term wins, so "dont count" is no negation and "dont forget" is no refusal.
 const common_senses: List<(Text, Sense)> = [
@@ -134,6 +137,8 @@ const common_senses: List<(Text, Sense)> = [
   (denials.of_ruling, :negation),
   (interjections, :interjection),
   (plain_words, :plain),
+  (recount_talk, :plain),
+  (dating.numbered_rounds, :plain),
 ]
 
 // The ways to say one of her sentences back to her, as a vocabulary.
