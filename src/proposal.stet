@@ -22,7 +22,6 @@ const common_parts: List<(Text, Part)> = [
   ("i rule, new rule", :opening),
   ("her clogs, your clogs, my clogs", :subject(:clogs)),
   ("cross* three cracks, cross* 3 cracks", :subject(:greedy)),
-  ("triple", :unknown),
   ("touch*, lying, lie, lies, land*, in, on, at, over", :position),
   ("is, are", :verb),
   ("that, the, all, any, every, anything, everything, ones, strand*, noodle*, spaghetti", :plain),

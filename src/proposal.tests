@@ -2,10 +2,8 @@ test "every subject goes with every effect, in every wording of each" {
   subject = each(Subject.all)
   effect = each(Effect.all)
   for name in senses.names(subject).split(',') {
-    // "Triple" by itself is taken for an effect.
-    strands = if name.trim() == "triple" { "triples" } else { name }
     for wording in senses.wordings(effect).split(',') {
-      expect parse(Phrase("I rule that the {strands} {wording}")) == (subject, effect)
+      expect parse(Phrase("I rule that the {name} {wording}")) == (subject, effect)
     }
   }
 }

@@ -36,9 +36,7 @@ pub table names(subject: Subject) -> Str {
     """
   :lonely => "loner, loners, lone, lonely, alone, solitary, isolated, stray, strays"
   :idle   => "idler, idlers, idle, lazy, cross nothing, crosses nothing, crossing nothing"
-  :greedy => """
-    show off, show offs, showoff, showoffs, greedy, three cracks, 3 cracks, triple, triples
-    """
+  :greedy => "show off, show offs, showoff, showoffs, greedy, three cracks, 3 cracks, triples"
   :cat    => "cat, cats, kitty, kittys, kitties, kitten, kittens, feline, felines"
   :puddle => "puddle, puddles, wet, water, waters"
   :flour  => "flour, flours, floury, floured"
@@ -46,9 +44,19 @@ pub table names(subject: Subject) -> Str {
   :clogs  => "clog, clogs, shoe, shoes, foot, foots, feet"
 }
 
-// The subject that the phrase names first.
+// The subject that a question or an objection names first. Only here is a bare "triple" a name for
+// show-offs. In a quote or a new ruling it would be what the ruling does, as in "counts triple".
 pub fn subject_in(phrase: Phrase) -> Subject? {
-  named = Subject.all.filter_map(subject => phrase.find(names(subject)).map(at => (at, subject)))
+  named = Subject.all.filter_map(subject => {
+    place = if subject == :greedy {
+      phrase.find("{names(subject)}, triple")
+    } else {
+      phrase.find(names(subject))
+    }
+
+    place.map(at => (at, subject))
+  })
+
   named.min_by(pair => pair.0).map(pair => pair.1)
 }
 

@@ -49,6 +49,12 @@ test "\"triple\" only names show-offs before a whole word for a ruling or a cros
   expect understand("remember the triple {each("ruler", "crossword")}") is not :quote(_, _)
 }
 
+test "\"triple\" by itself names show-offs in a question or an objection, but not in a ruling" {
+  expect understand("triple?") == :ask_about(:greedy)
+  expect understand("I object to the triple") == :object(:greedy)
+  expect understand("I rule that the triple doesn't count") == :malformed_ruling
+}
+
 test "a word that only begins like a subject doesn't bring up its ruling" {
   (seed, spills, remark, demand, subject) = each(
     (25, 3, "remember how stubborn you are", "remember the stubs?", Subject.broken),
