@@ -71,5 +71,5 @@ fn Game.eat_own(edit self) {
   @narrate("You eat your words.")
   @announce_strike(at)
   @stir(:saw_eaten)
-  @say(:yours_withdrawn)
+  @say(:yours_just_eaten)
 }

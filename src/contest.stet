@@ -249,7 +249,7 @@ pub fn Contest.measure(edit self) {
 }
 
 pub fn Contest.in_force(self, round: Int) -> List<Excuse> {
-  // Words that she has eaten only count where they still stand.
+  // Eaten words, hers or the player's, only count where they still stand.
   claim every ruling in @book {
     if ruling.standing is :eaten(_, stands_in) and not stands_in.has(round) {
       not result.has(ruling.excuse)

@@ -77,7 +77,12 @@ fn Game.hear_quote(edit self, reference: Reference, account: Account) {
   ruling = @record.book[at]
   @argument.last_subject = ruling.excuse.subject
   if ruling.standing is :eaten(round, _) {
-    (cue, eater) = if ruling.is_hers() { (Cue.already_eaten, "I") } else { (:yours_eaten, "you") }
+    (cue, eater) = if ruling.is_hers() {
+      (Cue.already_eaten, "I")
+    } else {
+      (:yours_already_eaten, "you")
+    }
+
     return @say(cue, "{quotation(ruling, "I")} In round {round} {eater} took it back.")
   }
 

@@ -86,7 +86,8 @@ pub fn would_wreck(record: Contest, at: Size) -> Bool {
   record.would_improve(record.book[at].excuse, :player)
 }
 
-// Her lead on the chalkboard after each way out, and the rounds that eating her words would turn.
+// The two ways out for whoever is held to a ruling of their own. Both leads are hers, even if the
+// ruling is the player's. The rounds at stake are those that eating the words would turn.
 pub data Dilemma { lead_if_honored: Int, lead_if_eaten: Int, rounds_at_stake: List<Int> }
 
 pub fn weigh(record: Contest, at: Size) -> Dilemma {
