@@ -4,6 +4,7 @@ import ./game { with_full_book, with_old_ruling }
 import ./intent { understand }
 import ./phrasings { accounts, asking, declining, describing, filled, holding, mentioning, passing }
 import ./played { after_spills, as_text, hear, standing, subjects_held }
+import ./staged
 
 test "a question about the cat ruling shows it, and costs nothing" {
   var evening = after_spills(65, 3)
@@ -116,12 +117,12 @@ test "her reason may be contracted, or turned to face her" {
     ("you said you don't pay loafers", Subject.idle, excuses.Effect.void),
     ("remember maritime law", Subject.puddle, excuses.Effect.no_cracks),
   )
-  excuse = excuses.find(subject, effect) else panic("no such excuse")
+  excuse = staged.excuse(subject, effect)
   expect understand(line, [excuse]) is :quote(reference, _) and reference == :subject(subject)
 }
 
 test "a catchword only counts once she has said it, and not in a compliment" {
-  soup = excuses.find(:puddle, :void) else panic("no such excuse")
+  soup = staged.excuse(:puddle, :void)
   expect understand(each("soup", "remember the soup?")) is not :quote(_, _)
   expect understand("remember the soup?", [soup]) is :quote(:subject(:puddle), _)
   expect understand("your soup is divine", [soup]) == :flatter("divine")

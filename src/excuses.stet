@@ -192,7 +192,3 @@ pub proof fn words_change_no_count(
     words_change_no_count(handful[..handful.size - 1], others, a, b, is_by_eye)
   }
 }
-
-pub fn find(subject: Subject, effect: Effect) -> Excuse? {
-  repertoire.first_where(excuse => excuse.subject == subject and excuse.effect == effect)
-}

@@ -1,5 +1,6 @@
 import random
 import ./floor { Leg, Point }
+import ./staged
 
 // It's 250 mm long, and crosses two cracks.
 fn noodle(subjects: [Subject]) -> Noodle {
@@ -9,7 +10,7 @@ fn noodle(subjects: [Subject]) -> Noodle {
 
 fn counted(rulings: [(Subject, Effect)]) -> (Int, Int) {
   handful = [noodle([]), noodle([:cat]), noodle([:cat, :bent])]
-  excuses = rulings.map(((subject, effect)) => find(subject, effect) else panic("no such excuse"))
+  excuses = rulings.map(((subject, effect)) => staged.excuse(subject, effect))
   total = count_under(handful, excuses)
   (total.length, total.crossings)
 }

@@ -39,5 +39,6 @@ pub fn cat_saves_her() -> Spill { laid(handful(15), handful(13, on_cat: 3)) }
 pub fn cat_wrecks_her() -> Spill { laid(handful(15), handful(16, on_cat: 4)) }
 
 pub fn excuse(subject: Subject, effect: Effect) -> Excuse {
-  excuses.find(subject, effect) else panic("no such excuse")
+  excuses.repertoire.first_where(hers => hers.subject == subject and hers.effect == effect)
+    else panic("no such excuse")
 }
