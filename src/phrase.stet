@@ -44,22 +44,24 @@ fn Phrase.has_at(self, at: Size, term: [Str]) -> Bool {
   at + term.size <= @words.size and every i in 0..term.size { fits(@words[at + i], term[i]) }
 }
 
-// Returns where the earliest of the vocabulary's terms begins.
-pub fn Phrase.find(self, vocabulary: Str) -> Size? {
-  wanted = terms(vocabulary)
-  for at in 0..@words.size {
+fn Phrase.find_from(self, start: Size, wanted: [List<Str>]) -> Size? {
+  for at in start..@words.size {
     if wanted.any(term => @has_at(at, term)) { return at }
   }
 
   none
 }
 
+// Returns where the earliest of the vocabulary's terms begins.
+pub fn Phrase.find(self, vocabulary: Str) -> Size? { @find_from(0, terms(vocabulary)) }
+
 // Returns every place where one of the vocabulary's terms begins.
 pub fn Phrase.places(self, vocabulary: Str) -> List<Size> {
   wanted = terms(vocabulary)
-  var places = List<Size>()
-  for at in 0..@words.size {
-    if wanted.any(term => @has_at(at, term)) { places.push(at) }
+  var places = List<Size>(), start: Size = 0
+  while @find_from(start, wanted) is some(at) {
+    places.push(at)
+    start = at + 1
   }
 
   places
@@ -220,6 +222,7 @@ pub fn Phrase.affirms(self, vocabulary: Str) -> Bool {
 
 expect Phrase("  Don’t  TOUCH the cat's-tail!").words == ["dont", "touch", "the", "cats", "tail"]
 expect Phrase("you are cheating").says("liar, cheat*")
+expect Phrase("no, no way").places("no, way") == [0, 1, 2]
 expect not Phrase("scatter them").says("cat")
 expect Phrase("ok, I give up").is_only("quit, give up")
 expect not Phrase("quit cheating").is_only("quit, give up")
