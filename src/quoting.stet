@@ -38,40 +38,27 @@ spec fn misquotes(account: Account, ruling: Ruling) -> Bool {
 }
 
 // A valid quote has got its ruling honored, or eaten if it's hers, and no other has been touched.
+// So a misquote touches none, and no quote touches one that it doesn't point to.
 spec fn Game.has_settled_quote(
   self,
   reference: Reference,
   account: Account,
   earlier: Game,
 ) -> Bool {
-  @record.book.size == earlier.record.book.size and every at, was in earlier.record.book {
-    if earlier.is_held_by(reference, account, at) {
-      @record.book[at].governs(@record.round()) or (was.is_hers() and @record.book[at].is_eaten())
-    } else {
-      @record.book[at] == was
+  @record.spills == earlier.record.spills
+    and @record.book.size == earlier.record.book.size
+    and every at, was in earlier.record.book {
+      if earlier.is_held_by(reference, account, at) {
+        @record.book[at].governs(@record.round()) or (was.is_hers() and @record.book[at].is_eaten())
+      } else {
+        @record.book[at] == was
+      }
     }
-  }
 }
 
 fn Game.hear_quote(edit self, reference: Reference, account: Account) {
   claim not @pending.is_empty()
   claim @has_settled_quote(reference, account, old self)
-
-  // No ruling is honored or eaten on a wrong account of what it does.
-  claim every at in 0..(old @record.book).size {
-    if misquotes(account, (old @record.book)[at]) { @record.book[at] == (old @record.book)[at] }
-  }
-
-  // No ruling is touched unless the player pointed to it, or it has come up in this round.
-  claim every at, was in old @record.book {
-    @record.book[at] == was or match reference {
-      :subject(subject) => subject == was.excuse.subject
-      :round(round) => was.is_hers_from(round)
-      :last_round => was.is_hers_from(@record.round() - 1)
-      :vague => old @argument.last_subject == was.excuse.subject
-      :unclear => false
-    }
-  }
 
   at = @look_up(reference) else return
   ruling = @record.book[at]
