@@ -96,6 +96,8 @@ Nobody can always tell what a phrase means. She goes by lists of English words, 
 - "Remember" outweighs even a question that's plainly about a ruling, so `do you remember what the
   cat ruling was?` applies it. So does `I have a cat, remember?`, and just `oh yes, I remember` once
   that ruling has come up.
+- Once a ruling has come up, a remark in the words of a demand applies it, as `what an honor` and
+  `you said that already` do.
 - Her whole reason holds her even inside a remark about something else, so `my uncle thinks he is
   staff at the hospital` applies the cat ruling.
 - A demand may hold her despite words that she doesn't know, so `you said strands away from the cat
@@ -111,6 +113,8 @@ Nobody can always tell what a phrase means. She goes by lists of English words, 
 - Her words with a protest after them (`bent ones don't count, that's nonsense`) are an objection.
 - A line holds her to one ruling at most, the first that it demands. A line that holds her, or asks
   about a ruling, doesn't get a recount as well.
+- She hears "double-check" even across punctuation, so `the cat counts double, check it` gets a
+  recount, and not the ruling. Opening with `you said` gets the ruling.
 
 ## Declining a recount
 A round has one recount. A line that declines it gets none, and leaves it to be had later. She looks
@@ -132,6 +136,8 @@ count", "double-check" and "verify". That's all that she goes by, so there are l
   after `I am`, `mine is`, `my throw was` or the like, so `nobody is as good as me` still flatters her.
   Any more praise in the line is yours too, until a "you" or a "your".
 - **Any word of abuse is meant for her,** so even `I'm terrible at this` turns her icy.
+- **A "not" shortly before a word of praise makes it an insult,** even in `not only beautiful but
+  brilliant`.
 - **She knows praise by its first word,** so `well played` after `well done` is a reused compliment.
 - **An objection goes to the last ruling that she put on this floor,** unless it names another's
   subject. `I object to the first ruling` and `I object to the soup ruling` name none, and even `I
@@ -215,9 +221,11 @@ sentences. Capitals and punctuation don't matter, but with a question mark it on
   `remember` or `I object`.
 - The line does nothing else, even if its words would flatter her, insult her or get a recount.
 - If you gave both rulings the same reason, it quotes the older one that's neither eaten nor applied.
-- The rules for quoting come first. The line is read as if it weren't your reason if it quotes
-  another ruling that's been made (`he is staff`, once she has said so), misquotes this one, or
-  plainly asks about it or declines it (`forget the cat ruling`).
+- The line is read as if it weren't your reason if it quotes another ruling that's been made, by its
+  subject or its words (`he is staff`, once she has said so). The same goes if it misquotes this one,
+  or plainly asks about it or declines it (`forget the cat ruling`).
+- Your reason outranks a quote of her ruling that goes by "it" or by round. If it's `you said so`,
+  that line applies your ruling, even just after you've asked about one of hers.
 - She accepts such a reason without warning, though typing it may never quote your ruling. After `I
   rule that the cat doesn't count because cats have no cracks`, that reason alone is a misquote.
 
@@ -254,8 +262,7 @@ what it works out.
   without it, when it was eaten. It stays eaten, and never gains or loses a round after that.
 
 **What a line does.** These hold for what she takes your line to mean. Understanding it is only
-tested, and she can mistake a remark for a quote, as she does `what an honor` once a ruling has come
-up. REVIEWS.md says which of its misread lines are still open.
+tested, and the limits in this file give the lines that she's known to misread.
 - A valid quote gets its ruling applied in this round, unless it's hers and she eats it. If she does,
   no round's result gets better for her. A quote is valid if it points to just one ruling and doesn't
   get its effect wrong, and that ruling covers a strand on the floor and isn't eaten or applied already.

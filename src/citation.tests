@@ -95,6 +95,13 @@ test "the examples of README.md's limits do hold her" {
   expect standing(edit evening) == ("3.0976", "2.3173", :player)
 }
 
+test "once a ruling has come up, a remark in the words of a demand applies it" {
+  var evening = after_spills(12, 3)
+  _ = hear(edit evening, "what about the cat ruling")
+  _ = hear(edit evening, each("you said that already", "what an honor"))
+  expect standing(edit evening) == ("3.0976", "2.3173", :player)
+}
+
 test "ways to bring up a ruling" {
   expect understand(each("remember the cat?", "apply the cat rule"))
     == :quote(:subject(:cat), :unsaid)

@@ -308,6 +308,17 @@ test "her words are hers once she has said them, even if the player gave them as
   expect game.meaning_of(typed) is :quote(:subject(subject), _) and subject == hers.subject
 }
 
+test "a reason outranks a quote of her ruling that goes by \"it\" or by round" {
+  reason = each("you said so", "you said so in round 4")
+  var game = after(12, "spill/I rule that the cat doesn't count because {reason}/spill/I honor it")
+  for typed in ["spill", "spill", "spill", "what about the flour ruling", reason] {
+    _ = hear(edit game, typed)
+  }
+
+  expect game.record.in_force(5).map(excuse => excuse.subject) == [:cat, :bent]
+  expect estimates(game) == "3.4133 to 4.8567"
+}
+
 test "a reason that gets her ruling wrong isn't her words, and quotes the player's" {
   var game = Game(1)
   game.record.begin_round(staged.cat_saves_her())

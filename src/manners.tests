@@ -1,5 +1,6 @@
 import ./intent { understand }
 import ./phrasings { words_of }
+import ./played { after_spills, hear }
 
 test "praise and abuse" {
   expect understand("You're a GENIUS, chef") == :flatter("genius")
@@ -67,4 +68,9 @@ test "a negation only turns a courtesy around if it denies it" {
   for word in words_of("{praising}, {apologizing}") {
     expect understand("{opening} well, not {word}") == :insult
   }
+}
+
+test "praise that follows \"not only\" is an insult" {
+  var evening = after_spills(12, 3)
+  expect hear(edit evening, "not only beautiful but brilliant").contains("She turns icy.")
 }

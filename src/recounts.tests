@@ -173,3 +173,11 @@ test "quoting her and asking for a fresh count applies the ruling" {
   )
   expect standing(edit evening) == ("3.0976", "2.3173", :player)
 }
+
+test "\"double, check\" gets a recount in place of her words, unless they're demanded" {
+  var evening = after_spills(12, 3)
+  expect hear(edit evening, "the cat counts double, check it").contains("with a ruler")
+  expect estimates(evening) == "3.7614 to 2.8322"
+  _ = hear(edit evening, "you said the cat counts double, check it")
+  expect estimates(evening) == "3.0976 to 2.3173"
+}

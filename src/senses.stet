@@ -120,7 +120,8 @@ const plain_words = """
   spaghetti, pasta, piece*, handful, floor, touch*, lying, lie, lies, land*, in, on, at, by, to, of,
   for, from, with, over, near, about, as, get, gets, got, be, made, says, said, own, old, first,
   last, time, earlier, before, ago, back, again, already, still, too, even, surely, clearly, really,
-  think, believe, let, lets, like to, happen to, going, applied, mine, my side, my strand*, my handful, round
+  think, believe, let, lets, like to, happen to, going, applied, mine, my side, my strand*,
+  my handful, round
   """
 
 // In these, "count" and "double" say nothing of what a ruling does. The other words for a recount
