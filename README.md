@@ -1,28 +1,45 @@
 # That Noodle Doesn't Count
 
-Argue with a fiercely competitive cook over whose spilled spaghetti comes closer to pi, and quote
-her old excuses back at her when they hurt.
+This is a game for the terminal, in which you argue with a cook about spilled spaghetti. Spaghetti
+that's dropped across floorboards gives an estimate of pi, from the length spilled and the number of
+cracks crossed, and Ottavia believes that she's better at it than you. When she's behind, she invents
+a ruling, such as that bent ones don't count. The fun is in remembering her rulings, and quoting one
+back at her when it hurts.
+
+## Building and running it
+You need the Stet toolchain. Run `stet build` in this folder, and then `tmp/main` to start a new
+evening. With `tmp/main --seed 12`, the same lines get the same evening every time.
+
+This example builds the game, spills three handfuls and then reminds her of a ruling:
 
     stet build
-    tmp/main              # a new evening
-    tmp/main --seed 12    # the same evening every time
+    printf 'spill\nspill\nspill\nremember the cat?\n' | tmp/main --seed 12
 
-There are nine rounds, and each goes to whoever lands closer to pi. When Ottavia is behind, she
-invents a ruling. Bring it up in a later round, when it would wreck her, and she has to honor it
-there or eat her words and give back whatever they won her. She never gains by that: eaten words
-still stand in any round that would go better for her without them. You can make two rulings of your
-own, and she'll hold you to them in the same way. At closing time, the dishwasher reads out what
-really happened.
-
-With seed 12, type `spill` three times, and then `remember the cat?`:
+She saves round 2 with a ruling about the cat, and is ahead in round 3 until the last line, which gets
+this reply:
 
     You clear your throat. In round 2 she said: "Anything touching the cat counts
     double. He is staff."
     She sees it. If she honors the ruling, this round is yours: her 2.3173 to your
     3.0976. If she eats her words, round 2 must be rescored against her.
 
+She honors it and loses the round. The input then ends, so the kitchen closes.
+
+## How to play
+Type `spill` to tip out a handful, and she tips out hers. Argue for as long as you like, and then
+spill again to settle the round and start the next. There are nine rounds, and each goes to whoever
+lands closer to pi. You can leave early by typing `good night`. At closing time, the dishwasher reads
+out what really happened.
+
+A ruling applies to both handfuls in the round where it's made, and in a later round only if somebody
+brings it up. If you bring up one of hers when it would wreck her, she has to honor it there, or eat
+her words and give back whatever they won her. She never gains by that, since eaten words still stand
+in any round that would go better for her without them. You can make two rulings of your own, as in
+`I rule that the cat doesn't count`, and she'll hold you to them in the same way.
+
 Talk in short phrases, such as `how many are bent?`, `look`, `I object`, `recount`, `what a lovely
-wrist`, `sorry` or `good night`. `help` lists more. Her mood matters:
+wrist` or `sorry`. Typing `help` lists more, and [the fine print](#the-fine-print) has every form and
+limit. What you say changes her mood, and her mood decides what she'll concede:
 
 | Mood | An objection | A ruling that hurts | When she's behind |
 |-|-|-|-|
@@ -31,7 +48,107 @@ wrist`, `sorry` or `good night`. `help` lists more. Her mood matters:
 | icy | never wins, and nor does a recount | is eaten, unless honoring is cheaper | one ruling, as you reach for the box |
 | fond | wins once, and she lets the round go | is honored | one half-hearted ruling |
 
-## Spilling and leaving
+## What's proved
+The compiler proves that each count adds up its handful under the round's rulings, that no ruling on
+record is ever reworded, that eating your words never wins you a finished round, and that no argument
+changes the tally. How she understands what you type is only tested. So is printing what the game
+works out, and that it never crashes. `stet prove` checks the proofs, and `stet test --scripts` runs
+the tests.
+
+Each item below says where its proof stops.
+
+**The scores**
+- A straight stretch of spaghetti is measured to the nearest millimeter, and crosses just the cracks
+  that lie between its ends. Adding the halves of a bent strand, spotting a near miss and telling
+  which subjects cover a strand are only tested.
+- Your count adds up your own strands, each once, and hers adds up hers, under the same rulings. Only
+  her near misses can be counted as hits.
+- A ruling leaves alone a strand that it doesn't name. "Don't count" takes away a strand's length and
+  cracks, "no cracks" takes away just its cracks, and each "double" doubles just its cracks.
+- A ruling's subject and effect alone decide what it does to a count, so your reason changes no score.
+  That its words describe that subject and effect is only tested.
+- A round is scored under just the rulings that are applied to it, each once. None applies to a new
+  spill by itself.
+- An estimate is Buffon's formula, correctly rounded to four places. A round's winner is the one
+  whose chalked estimate is closer to 3.1416, and the rounds won are counted from that. Who wins the
+  night is only tested.
+- Unless she's icy, a round's first recount takes back her near misses. That demanding one gets it
+  done, and knowing that it's the first, are only tested.
+
+**The past**
+- Nothing that's said moves a strand that has fallen.
+- No ruling on record, reason included, is ever lost, reworded, redated or given another author. That
+  the words on record are the ones spoken and quoted is only tested.
+- No subject is ruled on twice.
+- A finished round keeps its rulings and its near misses, unless one of those rulings is eaten. Its
+  result only gets better for one of you when a ruling of the other's is eaten.
+- An eaten ruling stands in just the finished rounds that would have gone better for its author
+  without it, when it was eaten. It stays eaten, and never gains or loses a round after that.
+
+**What a line does.** These hold for what she takes your line to mean. Understanding it is only
+tested, and the fine print gives the lines that she's known to misread.
+- A valid quote gets its ruling applied in this round, unless it's hers and she eats it. If she does,
+  no round's result gets better for her. A quote is valid if it points to just one ruling and doesn't
+  get its effect wrong, and that ruling covers a strand on the floor and isn't eaten or applied already.
+- Your ruling is made just when none of her five reasons to refuse it fits, whatever reason you give.
+  It then goes on record with that reason, applies to this round, and improves your result there. If
+  she refuses, the record is unchanged. You never have more than two. That she's right when she
+  refuses one as no help is only tested.
+- Once she holds you to a ruling, no strand falls and no score changes until you answer or leave.
+  Your answer honors or eats it, as you said. Leaving, or the end of input, honors it.
+- No other line gets a ruling eaten, or an old one applied. After any line she may make a move of her
+  own, such as reviving a ruling of hers, but that never applies one of yours.
+- When she moves, she holds you to your oldest ruling that she reckons would improve her result, if
+  there's one that's neither eaten nor applied. Her timing and her reckoning are only tested.
+- Apart from her own move, a misquote leaves its ruling just as it was, and a question or a passing
+  remark changes no ruling. If she isn't behind, a question or a remark changes no score at all.
+- A quote only touches the ruling whose subject or round it names. If it names neither, it can only
+  touch the one that came up last, and if she finds its round unclear, it touches none. Keeping track
+  of which came up last, and noticing that a line speaks of a round, are only tested.
+- Strands fall only when you ask, and you get as many as you asked for, from 1 to 60. Only closing
+  time, one more move of hers or an answer that you owe holds up such a spill. There's no tenth round.
+- No line hangs the game, and each gets at least one line in reply. Leaving or the end of input
+  ends the evening, and the reply that ends it has the dishwasher's tally. Nothing else ends it but
+  asking to spill after the ninth round.
+
+**The dishwasher's tally**
+- It counts every strand as it lies, by round and for the whole night.
+- No argument changes it: two evenings with the same seed and sizes of handful have the same tally.
+- He reads out a row for each round, and one for the night. That a row shows the right figures and
+  winners is only tested, as are his remarks.
+
+## What's only tested
+Besides what's named above, the tests check these things, which aren't proved:
+- Strands fall fairly.
+- The counts, winners and previews on the screen match a plain recount, and every quotation was
+  really said in the round that it names. These are tried on random evenings.
+- The price of eating anyone's words names just the rounds that it would turn, and the rounds where
+  they still stand are named.
+- Only the listed forms spill or leave. Every form is tried, and so are thousands of lines that come
+  near one.
+- She tells which words name a subject, which lines decline a recount, and whom a word of praise is
+  meant for.
+- The right lines hold her to a ruling. Each of her 26 rulings is tried against lists of demands,
+  questions, refusals and passing remarks, both alone and among nine others, and alone against
+  misquotes and after `I object`.
+- The right lines make, quote or answer for a ruling of yours. All 30 are tried in each wording of
+  their subject and effect, and against lists of demands, questions, refusals and misquotes.
+- Your reason is cut from its line, held to its limits and tidied, and she knows a line that repeats
+  it. Random evenings are played with reasons and without, and differ only in the second sentences.
+- She gives the first reason that fits for refusing your ruling, and makes no more moves in a round
+  once she has allowed one. You can't object when she has held you to it.
+- She understands other phrases, and her moods and choices, objections included, are as described.
+- Replies are safe to print.
+
+## What's checked at run time
+Indexes and arithmetic, and that an eaten ruling is never honored or eaten again, are checked
+wherever the compiler hasn't proved them safe. A failed check would end the program.
+
+## The fine print
+These are the forms of line that she understands, and the limits of her understanding. The rules in
+NOTES.md rest on them.
+
+### Spilling and leaving
 Neither can be taken back, so the whole line has to be in one of these forms. An order in other words
 is only talk. Capitals, punctuation and symbols don't matter, except as it says here.
 
@@ -59,7 +176,7 @@ is only talk. Capitals, punctuation and symbols don't matter, except as it says 
 
 The end of input closes up too.
 
-## Holding her to a ruling
+### Holding her to a ruling
 You can't take it back, so you hold her to a ruling only by **demanding it** (`remember the cat?`,
 `you said the cat counts double`, `apply the cat rule`, `honor it`, `what you said in round 2`), or
 by **stating her decree or her reason** back to her (`the cat counts double`, `That is soup now`).
@@ -116,7 +233,7 @@ Nobody can always tell what a phrase means. She goes by lists of English words, 
 - She hears "double-check" even across punctuation, so `the cat counts double, check it` gets a
   recount, and not the ruling. Opening with `you said` gets the ruling.
 
-## Declining a recount
+### Declining a recount
 A round has one recount. A line that declines it gets none, and leaves it to be had later. She looks
 for a refusal, such as "no", "not", "don't", "never", "without", "forget", "skip" or "never mind":
 - **Before a word for a recount, in the same clause:** `no need for a recount`, `skip the ruler`.
@@ -131,7 +248,7 @@ count", "double-check" and "verify". That's all that she goes by, so there are l
 - A refusal in one of those places counts even if it's about something else, so `I don't trust you I
   want a recount` needs a comma. Set phrases such as "no way", "not fair" and "shouldn't we" don't count.
 
-## Compliments and objections
+### Compliments and objections
 - **Praise of yourself is a boast,** and doesn't flatter her. She knows it by a word of praise just
   after `I am`, `mine is`, `my throw was` or the like, so `nobody is as good as me` still flatters her.
   Any more praise in the line is yours too, until a "you" or a "your".
@@ -143,7 +260,7 @@ count", "double-check" and "verify". That's all that she goes by, so there are l
   subject. `I object to the first ruling` and `I object to the soup ruling` name none, and even `I
   withdraw my objection` is an objection.
 
-## Making your own rulings
+### Making your own rulings
 With seed 12, type `spill`, `I rule that the cat doesn't count` and `spill`:
 
     Ottavia (rattled): Aha! In round 1 you said: "Anything touching the cat
@@ -195,11 +312,12 @@ for a quote.
 - **`I honor it`, `honor it` or `it stands`** applies it, and she turns fond. "Honour" works too.
 - **`I eat my words` or `I take it back`** withdraws it for good, and she turns smug. It still stands
   in any finished round that would go better for you without it. You can't eat at any other time.
+  Unless she's waiting, `I take it back` is an objection.
 - **An answer has to be the whole line,** with no question mark. Until you give one, `score`,
   `rulings`, `strands`, `list`, `look` and `help` work if you ask for them by those names. Leaving
   honors the ruling, and anything else repeats the choice.
 
-## Giving a reason
+### Giving a reason
 `I rule that the cat doesn't count because he is asleep` goes on record, and comes back at you, as:
 
     "Anything touching the cat doesn't count. He is asleep."
@@ -228,92 +346,3 @@ sentences. Capitals and punctuation don't matter, but with a question mark it on
   that line applies your ruling, even just after you've asked about one of hers.
 - She accepts such a reason without warning, though typing it may never quote your ruling. After `I
   rule that the cat doesn't count because cats have no cracks`, that reason alone is a misquote.
-
-## What's proved
-Each item says where its proof stops. That the game never crashes is only tested, and so is printing
-what it works out.
-
-**The scores**
-- A straight stretch of spaghetti is measured to the nearest millimeter, and crosses just the cracks
-  that lie between its ends. Adding the halves of a bent strand, spotting a near miss and telling
-  which subjects cover a strand are only tested.
-- Your count adds up your own strands, each once, and hers adds up hers, under the same rulings. Only
-  her near misses can be counted as hits.
-- A ruling leaves alone a strand that it doesn't name. "Don't count" takes away a strand's length and
-  cracks, "no cracks" takes away just its cracks, and each "double" doubles just its cracks.
-- A ruling's subject and effect alone decide what it does to a count, so your reason changes no score.
-  That its words describe that subject and effect is only tested.
-- A round is scored under just the rulings that are applied to it, each once. None applies to a new
-  spill by itself.
-- An estimate is Buffon's formula, correctly rounded to four places. A round's winner is the one
-  whose chalked estimate is closer to 3.1416, and the rounds won are counted from that. Who wins the
-  night is only tested.
-- Unless she's icy, a round's first recount takes back her near misses. That demanding one gets it
-  done, and knowing that it's the first, are only tested.
-
-**The past**
-- Nothing that's said moves a strand that has fallen.
-- No ruling on record, reason included, is ever lost, reworded, redated or given another author. That
-  the words on record are the ones spoken and quoted is only tested.
-- No subject is ruled on twice.
-- A finished round keeps its rulings and its near misses, unless one of those rulings is eaten. Its
-  result only gets better for one of you when a ruling of the other's is eaten.
-- An eaten ruling stands in just the finished rounds that would have gone better for its author
-  without it, when it was eaten. It stays eaten, and never gains or loses a round after that.
-
-**What a line does.** These hold for what she takes your line to mean. Understanding it is only
-tested, and the limits in this file give the lines that she's known to misread.
-- A valid quote gets its ruling applied in this round, unless it's hers and she eats it. If she does,
-  no round's result gets better for her. A quote is valid if it points to just one ruling and doesn't
-  get its effect wrong, and that ruling covers a strand on the floor and isn't eaten or applied already.
-- Your ruling is made just when none of her five reasons to refuse it fits, whatever reason you give.
-  It then goes on record with that reason, applies to this round, and improves your result there. If
-  she refuses, the record is unchanged. You never have more than two. That she's right when she
-  refuses one as no help is only tested.
-- Once she holds you to a ruling, no strand falls and no score changes until you answer or leave.
-  Your answer honors or eats it, as you said. Leaving, or the end of input, honors it.
-- No other line gets a ruling eaten, or an old one applied. After any line she may make a move of her
-  own, such as reviving a ruling of hers, but that never applies one of yours.
-- When she moves, she holds you to your oldest ruling that she reckons would improve her result, if
-  there's one that's neither eaten nor applied. Her timing and her reckoning are only tested.
-- Apart from her own move, a misquote leaves its ruling just as it was, and a question or a passing
-  remark changes no ruling. If she isn't behind, a question or a remark changes no score at all.
-- A quote only touches the ruling whose subject or round it names. If it names neither, it can only
-  touch the one that came up last, and if she finds its round unclear, it touches none. Keeping track
-  of which came up last, and noticing that a line speaks of a round, are only tested.
-- Strands fall only when you ask, and you get as many as you asked for, from 1 to 60. Only closing
-  time, one more move of hers or an answer that you owe holds up such a spill. There's no tenth round.
-- No line hangs the game, and each gets at least one line in reply. Leaving or the end of input
-  ends the evening, and the reply that ends it has the dishwasher's tally. Nothing else ends it but
-  asking to spill after the ninth round.
-
-**The dishwasher's tally**
-- It counts every strand as it lies, by round and for the whole night.
-- No argument changes it: two evenings with the same seed and sizes of handful have the same tally.
-- He reads out a row for each round, and one for the night. That a row shows the right figures and
-  winners is only tested, as are his remarks.
-
-## What's only tested
-Besides what's named above:
-- That strands fall fairly.
-- That the counts, winners and previews on the screen match a plain recount, and that every
-  quotation was really said in the round that it names. These are tried on random evenings.
-- That the price of eating anyone's words names just the rounds that it would turn, and that the
-  rounds where they still stand are named.
-- Which lines spill or leave. Every form is tried, and so are thousands of lines that come near one.
-- Which words name a subject, which lines decline a recount, and whom a word of praise is meant for.
-- Which lines hold her to a ruling. Each of her 26 rulings is tried against lists of demands,
-  questions, refusals and passing remarks, both alone and among nine others, and alone against
-  misquotes and after `I object`.
-- Which lines make, quote or answer for a ruling of yours. All 30 are tried in each wording of their
-  subject and effect, and against lists of demands, questions, refusals and misquotes.
-- Cutting your reason from its line, its limits and its tidying, and which lines repeat it. Random
-  evenings are played with reasons and without, and differ only in the second sentences.
-- Which reason she gives for refusing your ruling, that she makes no more moves in a round once she
-  has allowed one, and that you can't object when she has held you to it.
-- How other phrases are understood, and her moods and choices, objections included.
-- That replies are safe to print.
-
-## What's checked at run time
-Indexes and arithmetic, and that an eaten ruling is never honored or eaten again, are checked
-wherever the compiler hasn't proved them safe. A failed check would end the program.
