@@ -75,12 +75,13 @@ pub fn understand(line: Str, said: [Excuse] = []) -> Intent {
   if orders.handful_asked_for(line, phrase) is some(strands) { return :spill(strands) }
 
   // A recount goes before an objection, since one is often demanded with a protest. Both go before
-  // a quote, since they may repeat the ruling that they dispute. Each is given `cited`, so that it
-  // can give way to a line that plainly holds her or asks.
+  // a quote, since they may repeat the ruling that they dispute. But each gives way to a line that
+  // plainly holds her or asks.
   cited = citation.find(phrase, said)
-  on_recount = recounts.stance_in(phrase, cited)
+  can_protest = objections.can_protest(phrase, cited)
+  on_recount = recounts.stance_in(phrase, cited, can_protest)
   if on_recount == :asks { return :recount }
-  if objections.is_made(phrase, cited) { return :object(senses.subject_in(phrase)) }
+  if can_protest and objections.is_protest(phrase) { return :object(senses.subject_in(phrase)) }
 
   // A quote can't be taken back, so a line that speaks of all her rulings only gets the list.
   if questions.asks_for_rulings(phrase) { return :ask_rulings }

@@ -44,13 +44,10 @@ pub fn is_protest(phrase: Phrase) -> Bool {
     or phrase.is_only("no, nope, never")
 }
 
-// Whether the line's talk of a ruling outranks any protest in it. It never outranks "object".
-pub fn is_outranked(phrase: Phrase, cited: Citation?) -> Bool {
-  cited?.outranks_protest == true and not phrase.affirms("object*")
-}
-
-pub fn is_made(phrase: Phrase, cited: Citation?) -> Bool {
-  not is_outranked(phrase, cited) and is_protest(phrase)
+// Whether a protest would count, or the line's talk of a ruling would outrank it. Nothing outranks
+// the word "object".
+pub fn can_protest(phrase: Phrase, cited: Citation?) -> Bool {
+  cited?.outranks_protest != true or phrase.affirms("object*")
 }
 
 // The rest of a line that opens with "I object" or "Objection", once or more.

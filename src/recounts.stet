@@ -67,16 +67,14 @@ fn is_demanded(phrase: Phrase, cited: Citation?) -> Bool {
   phrase.affirms(recounting) or phrase.is_only("count", "them, it, those, cracks")
 }
 
-// A doubt ranks as a protest does. So "are you sure that the cat counts double?" only asks about
-// the ruling, but "the cat counts double, check it" gets a recount.
-fn is_doubted(phrase: Phrase, cited: Citation?) -> Bool {
-  not objections.is_outranked(phrase, cited) and phrase.affirms(doubting)
-}
-
 pub type Stance = asks | declines | neither
 
-// `cited` is what the phrase says of a ruling.
-pub fn stance_in(phrase: Phrase, cited: Citation?) -> Stance {
+// `cited` is what the phrase says of a ruling, and `can_protest` is whether a protest would count.
+pub fn stance_in(phrase: Phrase, cited: Citation?, can_protest: Bool) -> Stance {
   if is_declined(phrase) { return :declines }
-  if is_demanded(phrase, cited) or is_doubted(phrase, cited) { :asks } else { :neither }
+  if is_demanded(phrase, cited) { return :asks }
+
+  // A doubt ranks as a protest does. So "are you sure that the cat counts double?" only asks about
+  // the ruling, but "the cat counts double, check it" gets a recount.
+  if can_protest and phrase.affirms(doubting) { :asks } else { :neither }
 }
